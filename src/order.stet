@@ -1,0 +1,174 @@
+// All that the storekeeper lists: the terms of hire, the trail, the porters, the cold boxes and the
+// goods.
+import ./sheet { Mistake, Row, Sheet }
+import ./trail { PlaceId, StageId, Trail, is_same_name }
+import ./units { Count, Kg, Price, Weight }
+
+pub type PorterId = index of Order.porters
+pub type BoxId = index of Order.boxes
+pub type ItemId = index of Order.items
+
+pub type PositiveCount = Count where it >= 1
+pub type PositiveWeight = Weight where it > 0
+
+pub data Terms {
+  daily_wage: Price,
+  ration_weight: PositiveWeight,
+  ration_price: Price,
+  max_walking_days: PositiveCount,
+  has_fridge: Bool,  // Whether chilled goods can wait at the road end without using up cold life.
+}
+
+pub data Porter {
+  name: Text,
+  home: PlaceId,
+  gear: Weight,
+  usual_weight: Weight,
+  agreements: Map<StageId, Weight> = Map(),  // These replace the usual weight on their stages.
+}
+
+// A kind of cold box. The empty weight includes its ice.
+pub data ColdBox {
+  name: Text,
+  count: Count,
+  empty_weight: Weight,
+  holds: Weight,
+  cold_hours: Count,
+}
+
+// The most pressing comes first.
+pub type Urgency = urgent | soon | routine
+
+// A number of packages that are all alike. A package is never opened or split.
+pub data Item {
+  name: Text,
+  count: Count,
+  weight: PositiveWeight,
+  urgency: Urgency,
+  is_chilled: Bool,
+}
+
+pub data Order {
+  terms: Terms,
+  trail: Trail,
+  porters: List<Porter>,
+  boxes: List<ColdBox>,
+  items: List<Item>,
+}
+
+// The most that a porter carries on a stage, all told. Zero means that they don't walk it at all.
+pub fn Order.agreed_weight(self, porter: PorterId, stage: StageId) -> Kg {
+  spec own = @porters[porter].agreements.get(stage) else @porters[porter].usual_weight
+  claim result <= own
+  claim if @trail.stages[stage].max_weight is some(limit) { result <= limit }
+  claim result == own or @trail.stages[stage].max_weight == result
+
+  agreed = @porters[porter].agreements.get(stage) else @porters[porter].usual_weight
+  if @trail.stages[stage].max_weight is some(limit) { min(agreed, limit) } else { agreed }
+}
+
+const headings: List<Str> = ["terms", "stages", "lodges", "porters", "agreements", "boxes", "goods"]
+
+const term_names: List<Str> = [
+  "road end",
+  "hospital",
+  "daily wage",
+  "ration kg",
+  "ration price",
+  "walking days before rest",
+  "fridge at road end",
+]
+
+pub fn Order.read(text: Str) -> Order {
+  sheet = Sheet.read(text, headings)
+  term_row = sheet.settings("terms", term_names)
+  terms = read_terms(term_row)
+  trail = Trail.read(sheet, term_row)
+  porters = read_porters(sheet, trail)
+  boxes = sheet.rows("boxes", ["name", "count", "empty kg", "holds kg", "cold hours"]).map(read_box)
+  items = sheet.rows("goods", ["item", "count", "kg each", "urgency", "chilled"]).map(read_item)
+  if porters.is_empty() {
+    fail Mistake { line: none, message: "no [porters] are listed" }
+  }
+
+  if items.is_empty() {
+    fail Mistake { line: none, message: "no [goods] are listed" }
+  }
+
+  Order { terms, trail, porters, boxes, items }
+}
+
+fn positive_weight(row: Row, column: Str) -> PositiveWeight {
+  PositiveWeight.of(row.weight(column)) else fail row.mistake(column, "expected more than 0")
+}
+
+fn read_terms(row: Row) -> Terms {
+  Terms {
+    daily_wage: row.price("daily wage"),
+    ration_weight: positive_weight(row, "ration kg"),
+    ration_price: if row.has("ration price") { row.price("ration price") } else { 0 },
+    max_walking_days: row.count("walking days before rest", at_least: 1),
+    has_fridge: row.has("fridge at road end") and row.yes_or_no("fridge at road end"),
+  }
+}
+
+fn read_porters(sheet: Sheet, trail: Trail) -> List<Porter> {
+  var porters = List<Porter>()
+  for row in sheet.rows("porters", ["name", "home", "agreed kg", "gear kg"]) {
+    name = row.text("name")
+    if porters.any(porter => is_same_name(porter.name, name)) {
+      fail row.mistake("name", "another porter has that name")
+    }
+
+    porters.push(Porter {
+      name,
+      home: trail.read_place(row, "home"),
+      gear: row.weight("gear kg"),
+      usual_weight: row.weight("agreed kg"),
+    })
+  }
+
+  for row in sheet.rows("agreements", ["porter", "from", "to", "agreed kg"]) {
+    name = row.text("porter")
+    edit porter = porters.first_where(listed => is_same_name(listed.name, name))
+      else fail row.mistake("porter", "no porter has that name")
+    stage = read_stage(row, trail)
+    if porter.agreements.has(stage) {
+      fail row.mistake("porter", "they already have an agreement for this stage")
+    }
+
+    porter.agreements[stage] = row.weight("agreed kg")
+  }
+
+  porters
+}
+
+fn read_stage(row: Row, trail: Trail) -> StageId {
+  from = trail.read_place(row, "from")
+  to = trail.read_place(row, "to")
+  at = trail.stages.find_where(stage => stage.joins(from, to))
+    else fail row.mistake("to", "that isn't one stage from {trail.name(from)}")
+  StageId(at)
+}
+
+fn read_box(row: Row) -> ColdBox {
+  ColdBox {
+    name: row.text("name"),
+    count: row.count("count", at_least: 1),
+    empty_weight: row.weight("empty kg"),
+    holds: positive_weight(row, "holds kg"),
+    cold_hours: row.count("cold hours", at_least: 1),
+  }
+}
+
+fn read_item(row: Row) -> Item {
+  urgency = Urgency.from_name(row.text("urgency").lower_ascii())
+    else fail row.mistake("urgency", "expected urgent, soon or routine")
+  Item {
+    name: row.text("item"),
+    count: row.count("count", at_least: 1),
+    weight: positive_weight(row, "kg each"),
+    urgency,
+    is_chilled: row.yes_or_no("chilled"),
+  }
+}

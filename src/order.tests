@@ -1,0 +1,54 @@
+import ./valley { place, valley_order, valley_text }
+
+const ang = "Ang | Farm | 30 | 4"
+const rice = "Rice | 3 | 10 | routine | no"
+
+test "an order is read with its porters, boxes and goods" {
+  order = valley_order(ang, "Insulin | 12 | 0.25 | Urgent | yes", boxes: "Blue | 2 | 6 | 3 | 96")
+  expect order.porters
+    == [Porter { name: "Ang", home: place(order, "Farm"), gear: 4, usual_weight: 30 }]
+  expect order.boxes
+    == [ColdBox { name: "Blue", count: 2, empty_weight: 6, holds: 3, cold_hours: 96 }]
+  expect order.items
+    == [Item { name: "Insulin", count: 12, weight: 0.25, urgency: :urgent, is_chilled: true }]
+  expect order.terms.max_walking_days == 4 and not order.terms.has_fridge
+}
+
+test "an agreement replaces the usual weight, but never lifts a stage's own limit" {
+  agreements = "ang | Camp | Bridge | 0; Ang | Camp | Pass | 35; Ang | Pass | Hospital | 35"
+  order = valley_order(ang, rice, agreements: agreements)
+  expect [0, 1, 2, 3].map(stage => order.agreed_weight(PorterId(0), StageId(stage)))
+    == [30, 0, 28, 35]
+}
+
+fn complaint(text: Str) -> Text {
+  _ = Order.read(text) catch mistake { return mistake.message }
+  "accepted"
+}
+
+test "porters need names of their own, and homes on the trail" {
+  expect complaint(valley_text("{ang}; ANG | Road | 25 | 3", rice))
+    == `name "ANG": another porter has that name`
+  expect complaint(valley_text("Ang | Mill | 25 | 3", rice)) == `home "Mill": no stage leads there`
+  expect complaint(valley_text("Ang | Road | 25 |", rice)) == "gear kg: this is missing"
+  expect complaint(valley_text("", rice)) == "no [porters] are listed"
+}
+
+test "an agreement names one porter and one stage, once" {
+  expect complaint(valley_text(ang, rice, agreements: "Dawa | Road | Bridge | 20"))
+    == `porter "Dawa": no porter has that name`
+  expect complaint(valley_text(ang, rice, agreements: "Ang | Road | Camp | 20"))
+    == `to "Camp": that isn't one stage from Road`
+  twice = "Ang | Road | Bridge | 20; Ang | Bridge | Road | 25"
+  expect complaint(valley_text(ang, rice, agreements: twice))
+    == `porter "Ang": they already have an agreement for this stage`
+}
+
+test "goods need a weight and an urgency, and have to say whether they're chilled" {
+  expect complaint(valley_text(ang, "Rice | 1 | 0 | soon | no"))
+    == `kg each "0": expected more than 0`
+  expect complaint(valley_text(ang, "Rice | 1 | 5 | now | no"))
+    == `urgency "now": expected urgent, soon or routine`
+  expect complaint(valley_text(ang, "Insulin | 1 | 5 | soon |")) == "chilled: this is missing"
+  expect complaint(valley_text(ang, "")) == "no [goods] are listed"
+}
