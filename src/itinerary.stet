@@ -1,0 +1,182 @@
+// One porter's days, from leaving home to resting there again, with a load for part of the way.
+import ./order { Order, PorterId, PositiveCount }
+import ./trail { PlaceId, StageId, Step, Trail }
+import ./units { Kg }
+
+pub data Day {
+  from: PlaceId,
+  to: PlaceId,      // where the porter sleeps
+  stage: StageId?,  // A rest day has none.
+  has_load: Bool,
+  food: Food = Food {},
+}
+
+// In rations. What's carried is counted in the morning, after buying and before eating.
+pub data Food { bought: Size = 0, carried: Size = 0, eaten: Size = 0 }
+
+// An itinerary has no dates, so it's worked out once and then used for any number of trips.
+pub data Itinerary {
+  porter: PorterId,
+  days: List<Day>,
+  pick_up: Size,  // the positions in `days` of the first and last days with the load
+  put_down: Size,
+  room: Kg,  // the heaviest load that the porter can take
+}
+
+// Returns none if the porter can't walk the whole way, or would have no room for a load.
+pub fn Itinerary.of(order: Order, porter: PorterId, from: PlaceId, to: PlaceId) -> Itinerary? {
+  require from != to
+
+  home = order.porters[porter].home
+  moves = moves_between(order.trail, home, from, has_load: false)
+    + moves_between(order.trail, from, to, has_load: true)
+    + moves_between(order.trail, to, home, has_load: false)
+  var days = with_rest_days(order.trail, home, moves, order.terms.max_walking_days)
+  for at, food in provisions(days.map(day => larder(order.trail, home, day))) {
+    days[at].food = food
+  }
+
+  room = try room_for_load(order, porter, days)
+  pick_up = days.find_where(day => day.has_load) else panic("a leg has a stage")
+  put_down = days.find_last_where(day => day.has_load) else panic("a leg has a stage")
+  Itinerary { porter, days, pick_up, put_down, room }
+}
+
+data Move { step: Step, has_load: Bool }
+
+fn moves_between(trail: Trail, from: PlaceId, to: PlaceId, has_load: Bool) -> List<Move> {
+  trail.path(from, to).map(step => Move { step, has_load })
+}
+
+// Any run of days that's longer than the limit has a rest day in it.
+pub spec fn is_rested(days: [Day], limit: Int) -> Bool {
+  every last in limit..days.size {
+    any at in last - limit..=last { days[at].stage is none }
+  }
+}
+
+// Gives each move a day, and adds rest days on the way and one at the end.
+fn with_rest_days(trail: Trail, home: PlaceId, moves: [Move], limit: PositiveCount) -> List<Day> {
+  claim is_rested(result, limit)
+  claim result.last() is some(last) and last.stage is none
+
+  var days = List<Day>(), place = home, walked = 0, has_load = false
+  for at, move in moves {
+    invariant 0 <= walked <= limit and walked <= days.size and is_rested(days, limit)
+    invariant walked == days.size or days[days.size - walked - 1].stage is none
+
+    is_picking_up = move.has_load and not has_load
+    stretch = stretch_ahead(trail, home, place, moves[at..], is_picking_up)
+    if walked > 0 and (walked >= limit or walked + stretch > limit) {
+      days.push(Day { from: place, to: place, stage: none, has_load: has_load and move.has_load })
+      walked = 0
+    }
+
+    days.push(Day {
+      from: place,
+      to: move.step.to,
+      stage: move.step.stage,
+      has_load: move.has_load,
+    })
+
+    place = move.step.to
+    has_load = move.has_load
+    walked += 1
+  }
+
+  days.push(Day { from: place, to: place, stage: none, has_load: false })
+  days
+}
+
+// How many days it's best to walk from here without a rest. A porter rests early, under a roof,
+// rather than in a camp, and before picking up a load rather than holding it up on the way.
+fn stretch_ahead(
+  trail: Trail,
+  home: PlaceId,
+  place: PlaceId,
+  ahead: [Move],
+  is_picking_up: Bool,
+) -> Int {
+  with_load = if is_picking_up { ahead.count(move => move.has_load) } else { 1 }
+  if not has_roof(trail, home, place) { return with_load }
+  next_roof = ahead.find_where(move => has_roof(trail, home, move.step.to))
+    else panic("the last move ends at home")
+  max(with_load, next_roof + 1)
+}
+
+fn has_roof(trail: Trail, home: PlaceId, place: PlaceId) -> Bool {
+  place == home or trail.has_lodge(place)
+}
+
+// Whether rations can be had on a day's morning, and whether the day needs one.
+data Larder { can_buy: Bool, needs_ration: Bool }
+
+fn larder(trail: Trail, home: PlaceId, day: Day) -> Larder {
+  can_buy = day.from == home or trail.sells_food(day.from)
+  has_meals = if day.stage is some(stage) { trail.stages[stage].has_food } else { can_buy }
+  Larder { can_buy, needs_ration: not has_meals }
+}
+
+// Buys each ration at the last chance before it's eaten, so that it's carried no farther than it
+// has to be.
+fn provisions(days: [Larder]) -> List<Food> {
+  claim result.size == days.size
+
+  // Nobody goes hungry, and food is only bought where it's sold.
+  claim every at, day in days {
+    result[at].eaten == (if day.needs_ration { 1 } else { 0 })
+      and result[at].carried >= result[at].eaten
+      and (day.can_buy or result[at].bought == 0)
+  }
+
+  // Each morning's pack is what was left the day before, and what's bought.
+  claim every at in 1..days.size {
+    result[at].carried == result[at - 1].carried - result[at - 1].eaten + result[at].bought
+  }
+
+  // Nothing is carried past a place that sells food.
+  claim every at, day in days {
+    if day.can_buy { result[at].carried == result[at].bought }
+  }
+
+  var foods = List.filled(days.size, Food {}), for_later: Size = 0
+  for at, day in reverse days {
+    eaten = if day.needs_ration { 1 } else { 0 }
+    carried = for_later + eaten
+    foods[at] = Food { bought: if day.can_buy { carried } else { 0 }, carried, eaten }
+    for_later = if day.can_buy { 0 } else { carried }
+  }
+
+  foods
+}
+
+// A porter's gear and food.
+pub fn own_weight(order: Order, porter: PorterId, day: Day) -> Kg {
+  order.porters[porter].gear + order.terms.ration_weight * day.food.carried
+}
+
+spec fn fits(order: Order, porter: PorterId, day: Day, load: Kg?) -> Bool {
+  stage = day.stage else return true
+  spare = order.agreed_weight(porter, stage) - own_weight(order, porter, day)
+  if day.has_load { load is some(kg) and kg <= spare } else { spare >= 0 }
+}
+
+// The days without the load count too, since food alone can be too much on a long, bare way home.
+fn room_for_load(order: Order, porter: PorterId, days: [Day]) -> Kg? {
+  claim if result is not none {
+    every day in days { fits(order, porter, day, result) }
+  }
+
+  var room: Kg? = none
+  for at, day in days {
+    invariant every done in days[..at] { fits(order, porter, done, room) }
+
+    stage = day.stage else continue
+    agreed = order.agreed_weight(porter, stage)
+    spare = agreed - own_weight(order, porter, day)
+    if agreed == 0 or spare < 0 or (day.has_load and spare == 0) { return none }
+    if day.has_load { room = min(room else spare, spare) }
+  }
+
+  room
+}
