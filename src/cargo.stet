@@ -1,0 +1,140 @@
+// What goes into one load, and the stock at the road end that it's packed from.
+import ./order { BoxId, ItemId, Order }
+import ./units { Kg }
+
+// Some packages of one item.
+pub data Lot { item: ItemId, count: Size }
+pub data PackedBox { kind: BoxId, lots: List<Lot> }
+pub data Cargo { boxes: List<PackedBox> = [], loose: List<Lot> = [] }
+
+pub fn weight_of(order: Order, lots: [Lot]) -> Kg {
+  lots.sum(lot => order.items[lot.item].weight * lot.count)
+}
+
+// This includes the boxes themselves.
+pub fn Cargo.weight(self, order: Order) -> Kg {
+  boxed = @boxes.sum(box => order.boxes[box.kind].empty_weight + weight_of(order, box.lots))
+  boxed + weight_of(order, @loose)
+}
+
+pub fn Cargo.lots(self) -> List<Lot> { @boxes.flat_map(box => box.lots) + @loose }
+
+pub fn Cargo.package_count(self) -> Int { @lots().sum(lot => lot.count) }
+
+pub type Stock {
+  // The most urgent come first. Among those, chilled goods can't wait, and heavy packages are the
+  // hardest to fit.
+  pub readonly waiting: List<Lot>,
+  pub readonly boxes: SideTable<BoxId, Size>,
+}
+
+pub fn Stock.of(order: Order) -> Stock {
+  var waiting = List<Lot>()
+  for id: ItemId, item in order.items { waiting.push(Lot { item: id, count: item.count }) }
+  waiting.sort_by(lot => {
+    item = order.items[lot.item]
+    (Int(item.urgency), not item.is_chilled, -item.weight)
+  })
+
+  Stock { waiting, boxes: SideTable.filled_by(order.boxes, box => box.count) }
+}
+
+pub fn Stock.remove(edit self, cargo: Cargo) {
+  for box in cargo.boxes { @boxes[box.kind] -= 1 }
+  for lot in cargo.lots() { remove_lot(edit @waiting, lot) }
+}
+
+// Takes the first lot out of the queue, when there's no way to send it.
+pub fn Stock.set_aside_first(edit self) -> Lot { @waiting.remove(0) }
+
+pub fn add_lot(edit lots: List<Lot>, added: Lot) {
+  if added.count == 0 { return }
+  at = lots.find_where(lot => lot.item == added.item) else return lots.push(added)
+  lots[at].count += added.count
+}
+
+pub fn remove_lot(edit lots: List<Lot>, removed: Lot) {
+  at = lots.find_where(lot => lot.item == removed.item) else panic("only what's there is removed")
+  lots[at].count -= removed.count
+  if lots[at].count == 0 { _ = lots.remove(at) }
+}
+
+// Packs as much as fits in `room`, in the order of the queue, for a journey on which a box would
+// have to stay cold for `hours`. The stock isn't changed, so that several loads can be compared.
+pub fn Stock.pack(self, order: Order, room: Kg, hours: Int) -> Cargo {
+  chilled = @waiting.filter(lot => order.items[lot.item].is_chilled)
+  var packer = Packer { room, hours, spare_boxes: @boxes, chilled_left: weight_of(order, chilled) }
+  var may_open_boxes = true
+  for lot in @waiting {
+    if not order.items[lot.item].is_chilled {
+      packer.add_loose(order, lot)
+      continue
+    }
+
+    // Once a chilled package has to wait, the remaining boxes are kept for it.
+    if packer.add_chilled(order, lot, may_open_boxes) < lot.count { may_open_boxes = false }
+  }
+
+  packer.cargo
+}
+
+type Packer {
+  cargo: Cargo = Cargo {},
+  room: Kg,
+  hours: Int,
+  spare_boxes: SideTable<BoxId, Size>,
+  chilled_left: Kg,
+}
+
+// The part of a lot that fits in `room`.
+fn part_that_fits(order: Order, lot: Lot, room: Kg) -> Lot {
+  Lot { ..lot, count: min(lot.count, room.units / order.items[lot.item].weight.units) }
+}
+
+fn Packer.add_loose(edit self, order: Order, lot: Lot) {
+  part = part_that_fits(order, lot, @room)
+  if part.count > 0 { @cargo.loose.push(part) }
+  @room -= weight_of(order, [part])
+}
+
+// Returns how many packages went in.
+fn Packer.add_chilled(edit self, order: Order, lot: Lot, may_open_boxes: Bool) -> Size {
+  var rest = lot
+  for at in 0..@cargo.boxes.size { rest.count -= @add_to_box(order, at, rest) }
+  while may_open_boxes and rest.count > 0 {
+    kind = @box_to_open(order, rest.item) else break
+    @spare_boxes[kind] -= 1
+    @room -= order.boxes[kind].empty_weight
+    @cargo.boxes.push(PackedBox { kind, lots: [] })
+    rest.count -= @add_to_box(order, @cargo.boxes.size - 1, rest)
+  }
+
+  lot.count - rest.count
+}
+
+fn Packer.add_to_box(edit self, order: Order, at: Size, lot: Lot) -> Size {
+  edit box = @cargo.boxes[at]
+  space = order.boxes[box.kind].holds - weight_of(order, box.lots)
+  part = part_that_fits(order, lot, min(space, @room))
+  add_lot(edit box.lots, part)
+  @room -= weight_of(order, [part])
+  @chilled_left -= weight_of(order, [part])
+  part.count
+}
+
+// Chooses the box that takes the most chilled goods, and then the lightest. A box is used only
+// once, so one isn't squeezed half empty into what's left of a load.
+fn Packer.box_to_open(self, order: Order, item: ItemId) -> BoxId? {
+  is_first = @cargo == Cargo {}
+  var choices = List<(Kg, Kg, Int, BoxId)>()
+  for kind: BoxId, box in order.boxes {
+    if @spare_boxes[kind] == 0 or box.cold_hours < @hours { continue }
+    wanted = min(box.holds, @chilled_left)
+    taken = min(wanted, @room - box.empty_weight)
+    if taken >= order.items[item].weight and (is_first or taken == wanted) {
+      choices.push((-taken, box.empty_weight, box.cold_hours, kind))
+    }
+  }
+
+  (try choices.min()).3
+}
