@@ -1,0 +1,175 @@
+// The rules that a plan has to keep. The planner only proposes: these decide, by looking at each
+// day of the finished plan, and they rely on none of the planner's own sums.
+import ./cargo { Lot, weight_of }
+import ./itinerary { Day }
+import ./order { BoxId, ItemId, Order, PorterId }
+import ./plan { Load, Plan, Trip, cold_hours_used, lodge_for_night }
+import ./trail { PlaceId }
+import ./units { Kg }
+
+pub table Rule | description: Str {
+  walk_home    | "every trip follows the trail from home to home"
+  rest         | "every porter gets their rest"
+  one_place    | "nobody is needed in two places at once"
+  food         | "nobody goes hungry"
+  beds         | "no lodge is overfilled"
+  weight       | "nobody carries more than they agreed"
+  relay        | "every load is passed from hand to hand until it reaches the hospital"
+  cold         | "chilled goods stay cold"
+  packages     | "every package is sent once or listed as not sent"
+}
+
+// A plan that keeps every rule. Only these are printed.
+pub type Approved { pub readonly order: Order, pub readonly plan: Plan }
+  claim every load in @plan.loads {
+    is_within_weights(@order, load) and is_relayed(@order, load) and stays_cold(@order, load)
+  }
+  claim every load in @plan.loads {
+    every trip in load.trips {
+      walks_home(@order, trip) and is_rested(@order, trip) and is_fed(@order, trip)
+    }
+  }
+  claim is_in_one_place(@plan) and has_beds(@order, @plan)
+  claim has_boxes(@order, @plan) and accounts_for_packages(@order, @plan)
+
+// Fails with the first rule that the plan breaks.
+pub fn approve(take order: Order, take plan: Plan) -> Approved {
+  if not every_trip(plan, trip => walks_home(order, trip)) { fail Rule.walk_home }
+  if not every_trip(plan, trip => is_rested(order, trip)) { fail Rule.rest }
+  if not is_in_one_place(plan) { fail Rule.one_place }
+  if not every_trip(plan, trip => is_fed(order, trip)) { fail Rule.food }
+  if not has_beds(order, plan) { fail Rule.beds }
+  if not plan.loads.all(load => is_within_weights(order, load)) { fail Rule.weight }
+  if not plan.loads.all(load => is_relayed(order, load)) { fail Rule.relay }
+  if not plan.loads.all(load => stays_cold(order, load)) { fail Rule.cold }
+  if not has_boxes(order, plan) { fail Rule.cold }
+  if not accounts_for_packages(order, plan) { fail Rule.packages }
+  Approved { order, plan }
+}
+
+fn every_trip(plan: Plan, holds: fn(Trip) -> Bool) -> Bool {
+  plan.loads.all(load => load.trips.all(holds))
+}
+
+fn walks_home(order: Order, trip: Trip) -> Bool {
+  home = order.porters[trip.porter].home
+  trip.first_day >= 1 and leads(order, trip.days, home, home)
+}
+
+// Whether these days go from one place to another, a stage at a time, with no gaps.
+fn leads(order: Order, days: [Day], from: PlaceId, to: PlaceId) -> Bool {
+  if days.is_empty() or days[0].from != from or days[days.size - 1].to != to { return false }
+  every at, day in days {
+    (at == 0 or day.from == days[at - 1].to) and follows_trail(order, day)
+  }
+}
+
+fn follows_trail(order: Order, day: Day) -> Bool {
+  stage = day.stage else return day.from == day.to
+  order.trail.stages[stage].joins(day.from, day.to)
+}
+
+// A trip ends with a rest day, so no run of walking days carries over to the next trip.
+fn is_rested(order: Order, trip: Trip) -> Bool {
+  limit = order.terms.max_walking_days
+  days = trip.days
+  ends_with_rest = days.last() is some(day) and day.stage is none
+  ends_with_rest
+    and every last in limit..days.size { days[last - limit..=last].any(day => day.stage is none) }
+}
+
+fn is_in_one_place(plan: Plan) -> Bool {
+  var uses = Map<(PorterId, Int), Int>()
+  for load in plan.loads {
+    for trip in load.trips {
+      for at in 0..trip.days.size { uses.increment((trip.porter, trip.first_day + at)) }
+    }
+  }
+
+  uses.all((_, count) => count == 1)
+}
+
+fn is_fed(order: Order, trip: Trip) -> Bool {
+  var rations = 0
+  for day in trip.days {
+    can_buy = day.from == order.porters[trip.porter].home or order.trail.sells_food(day.from)
+    has_meals = if day.stage is some(stage) { order.trail.stages[stage].has_food } else { can_buy }
+    if day.food.bought > 0 and not can_buy { return false }
+    if day.food.eaten == 0 and not has_meals { return false }
+    if day.food.carried != rations + day.food.bought { return false }
+    if day.food.eaten > day.food.carried { return false }
+    rations = day.food.carried - day.food.eaten
+  }
+
+  true
+}
+
+fn has_beds(order: Order, plan: Plan) -> Bool {
+  var guests = Map<(PlaceId, Int), Int>()
+  for load in plan.loads {
+    for trip in load.trips {
+      for at, day in trip.days {
+        place = lodge_for_night(order, trip.porter, day) else continue
+        guests.increment((place, trip.first_day + at))
+      }
+    }
+  }
+
+  guests.all(((place, _), count) => {
+    order.trail.places[place].lodge is some(lodge) and count <= lodge.beds
+  })
+}
+
+fn is_within_weights(order: Order, load: Load) -> Bool {
+  weight = load.cargo.weight(order)
+  load.trips.all(trip => {
+    trip.days.all(day => may_carry(order, trip.porter, day, weight))
+  })
+}
+
+fn may_carry(order: Order, porter: PorterId, day: Day, load: Kg) -> Bool {
+  stage = day.stage else return true
+  agreed = order.agreed_weight(porter, stage)
+  food = order.terms.ration_weight * day.food.carried
+  carried = order.porters[porter].gear + food + if day.has_load { load } else { 0 }
+  agreed > 0 and carried <= agreed
+}
+
+// Each porter keeps the load from picking it up to putting it down, and the next one takes it from
+// the same lodge on a later day.
+fn is_relayed(order: Order, load: Load) -> Bool {
+  trips = load.trips
+  if not trips.all(trip => trip.days.any(day => day.has_load)) { return false }
+  carrying_days = trips.flat_map(trip => trip.days.filter(day => day.has_load))
+  leads(order, carrying_days, order.trail.road_end, order.trail.hospital)
+    and trips.all(trip => {
+      trip.days.count(day => day.has_load) == trip.put_down_day() - trip.pick_up_day() + 1
+    })
+    and every at in 1..trips.size {
+      trips[at - 1].put_down_day() < trips[at].pick_up_day()
+        and order.trail.has_lodge(trips[at].pick_up_place())
+    }
+}
+
+fn stays_cold(order: Order, load: Load) -> Bool {
+  hours = cold_hours_used(order, load.departure(), load.arrival())
+  not load.cargo.loose.any(lot => order.items[lot.item].is_chilled)
+    and load.cargo.boxes.all(box => {
+      hours <= order.boxes[box.kind].cold_hours
+        and weight_of(order, box.lots) <= order.boxes[box.kind].holds
+    })
+}
+
+fn has_boxes(order: Order, plan: Plan) -> Bool {
+  used = plan.loads.flat_map(load => load.cargo.boxes.map(box => box.kind))
+  every at, box in order.boxes { used.count(kind => kind == BoxId(at)) <= box.count }
+}
+
+fn accounts_for_packages(order: Order, plan: Plan) -> Bool {
+  lots = plan.loads.flat_map(load => load.cargo.lots()) + plan.unsent.map(unsent => unsent.lot)
+  every at, item in order.items { count_of(lots, ItemId(at)) == item.count }
+}
+
+fn count_of(lots: [Lot], item: ItemId) -> Int {
+  lots.sum(lot => if lot.item == item { lot.count } else { 0 })
+}

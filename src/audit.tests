@@ -1,0 +1,122 @@
+// A plan that's made by hand and only just keeps the rules, and then ways to break each of them.
+import ./cargo { Cargo, PackedBox }
+import ./itinerary { Food, Itinerary }
+import ./plan { Unsent }
+import ./valley { place, valley_order }
+
+data Case { order: Order, plan: Plan }
+
+fn trip_of(order: Order, porter: Size, from: Str, to: Str, first_day: Int) -> Trip {
+  itinerary = Itinerary.of(order, PorterId(porter), place(order, from), place(order, to))
+    else panic("it can be walked")
+  Trip { porter: PorterId(porter), first_day, days: itinerary.days }
+}
+
+// Ang takes 23 kg to Bridge on day 1. Dawa takes it on from day 3, and arrives on day 5.
+fn tight_case() -> Case {
+  order = valley_order(
+    "Ang | Road | 27 | 4; Dawa | Bridge | 29 | 4",
+    "Rice | 3 | 8 | routine | no; Insulin | 3 | 1 | urgent | yes",
+    boxes: "Blue | 1 | 4 | 3 | 120",
+  )
+  cargo = Cargo {
+    boxes: [PackedBox { kind: BoxId(0), lots: [Lot { item: ItemId(1), count: 3 }] }],
+    loose: [Lot { item: ItemId(0), count: 2 }],
+  }
+
+  trips = [trip_of(order, 0, "Road", "Bridge", 1), trip_of(order, 1, "Bridge", "Hospital", 3)]
+  unsent = Unsent { lot: Lot { item: ItemId(0), count: 1 }, reason: :no_relay }
+  Case { order, plan: Plan { loads: [Load { cargo, trips: copy trips }], unsent: [unsent] } }
+}
+
+fn broken_by(change: fn(edit Order, edit Plan)) -> Rule? {
+  var case = tight_case()
+  change(edit case.order, edit case.plan)
+  _ = approve(case.order, case.plan) catch rule { return rule }
+  none
+}
+
+fn broken_by_trips(change: fn(edit List<Trip>)) -> Rule? {
+  broken_by((_, plan) => change(edit plan.loads[0].trips))
+}
+
+test "the plan as it stands is approved" {
+  expect broken_by((_, _) => {}) is none
+}
+
+test "a load's whereabouts are known every night" {
+  case = tight_case()
+  expect [0, 1, 2, 3, 4, 5, 6].map(night => case.plan.loads[0].whereabouts(night)) == [
+    :at_road_end,
+    :with_porter(PorterId(0), place(case.order, "Bridge")),
+    :with_lodge_keeper(place(case.order, "Bridge")),
+    :with_porter(PorterId(1), place(case.order, "Camp")),
+    :with_porter(PorterId(1), place(case.order, "Pass")),
+    :delivered,
+    :delivered,
+  ]
+}
+
+test "one gram too many is refused, whether it's goods, box, gear or food" {
+  expect broken_by((order, _) => order.items[0].weight = 8.001) == :weight
+  expect broken_by((order, _) => order.boxes[0].empty_weight = 4.001) == :weight
+  expect broken_by((order, _) => order.porters[0].gear = 4.001) == :weight
+  expect broken_by((order, _) => order.terms.ration_weight = 1.001) == :weight
+  expect broken_by((order, _) => order.trail.stages[2].max_weight = 27.999) == :weight
+}
+
+test "a late, overfull or missing box is refused" {
+  expect broken_by((order, _) => order.boxes[0].cold_hours = 119) == :cold
+  expect broken_by_trips(trips => trips[1].first_day = 4) == :cold
+  expect broken_by((order, _) => order.boxes[0].holds = 2.999) == :cold
+  expect broken_by((order, _) => order.boxes[0].count = 0) == :cold
+  expect broken_by((order, _) => order.items[0].is_chilled = true) == :cold
+}
+
+test "a box can wait at the road end only if there's a fridge" {
+  has_fridge = each(true, false)
+  broken = broken_by((order, plan) => {
+    order.terms.has_fridge = has_fridge
+    for edit trip in plan.loads[0].trips { trip.first_day += 1 }
+  })
+
+  expect broken == if has_fridge { none } else { some(Rule.cold) }
+}
+
+test "a trip without its walk home or its rest is refused" {
+  expect broken_by_trips(trips => trips[0].days.truncate(1)) == :walk_home
+  expect broken_by_trips(trips => _ = trips[1].days.remove(1)) == :walk_home
+  expect broken_by_trips(trips => trips[0].days[1].stage = none) == :walk_home
+  expect broken_by_trips(trips => trips[0].first_day = 0) == :walk_home
+  expect broken_by_trips(trips => trips[0].days.truncate(2)) == :rest
+  expect broken_by((order, _) => order.terms.max_walking_days = 3) == :rest
+}
+
+test "trips can't overlap, or share a bed" {
+  expect broken_by((_, plan) => plan.loads.push(copy plan.loads[0])) == :one_place
+  expect broken_by((order, _) => {
+    if edit order.trail.places[place(order, "Pass")].lodge is some(lodge) { lodge.beds = 0 }
+  }) == :beds
+}
+
+test "a missed meal, or food from nowhere, is refused" {
+  expect broken_by((order, _) => order.trail.stages[0].has_food = false) == :food
+  expect broken_by_trips(trips => trips[1].days[0].food.bought = 1) == :food
+  expect broken_by_trips(trips => trips[0].days[0].food.eaten = 1) == :food
+  expect broken_by_trips(trips => {
+    trips[1].days[0].food = Food { bought: 1, carried: 1, eaten: 1 }
+    trips[1].days[1].food = Food { bought: 1, carried: 1, eaten: 1 }
+  }) == :food
+}
+
+test "a load can't skip a stage, be taken on before it comes, or be left without a keeper" {
+  expect broken_by_trips(trips => trips.truncate(each(0, 1))) == :relay
+  expect broken_by_trips(trips => trips[1].days[each(0..3)].has_load = false) == :relay
+  expect broken_by_trips(trips => trips[1].first_day = 1) == :relay
+  expect broken_by((order, _) => order.trail.places[1].lodge = none) == :relay
+}
+
+test "a package can't vanish or be counted twice" {
+  expect broken_by((_, plan) => plan.unsent.clear()) == :packages
+  expect broken_by((_, plan) => plan.unsent[0].lot.count = 2) == :packages
+}
