@@ -1,0 +1,35 @@
+import ./valley { place, valley_order }
+
+// Bridge has one bed. Ang and Bal would sleep there on the first night, and Chhiri lives there.
+fn crowded() -> Order {
+  porters = "Ang | Road | 30 | 4; Bal | Road | 30 | 4; Chhiri | Bridge | 30 | 4"
+  var order = valley_order(porters, "Rice | 1 | 10 | routine | no")
+  if edit order.trail.places[1].lodge is some(lodge) { lodge.beds = 1 }
+  order
+}
+
+fn to_bridge(order: Order, porter: Size) -> Itinerary {
+  Itinerary.of(order, PorterId(porter), place(order, "Road"), place(order, "Bridge"))
+    else panic("it can be walked")
+}
+
+test "a trip goes in the first gap that's long enough" {
+  order = crowded()
+  three_days = to_bridge(order, 0)
+  var calendar = Calendar(order)
+  for start in [3, 9] { calendar.book(order, three_days, start) }
+  expect calendar.first_start(order, three_days, 1) == 6
+  expect calendar.first_start(order, three_days, 7) == 12
+  expect calendar.first_quiet_day() == 12 and calendar.days_worked.items == [6, 0, 0]
+
+  calendar.cancel(order, three_days, 3)
+  expect calendar.first_start(order, three_days, 1) == 1
+}
+
+test "a full lodge delays a visitor, but not someone who lives there" {
+  order = crowded()
+  var calendar = Calendar(order)
+  for start in [1, 5] { calendar.book(order, to_bridge(order, 0), start) }
+  expect calendar.first_start(order, to_bridge(order, 1), 1) == 2
+  expect calendar.first_start(order, to_bridge(order, 2), 4) == 4
+}
