@@ -1,0 +1,198 @@
+// Finds a chain of porters to take one load from the road end to the hospital.
+import ./calendar { Calendar }
+import ./itinerary { Itinerary }
+import ./order { Order, PorterId }
+import ./plan { Trip, cold_hours_used }
+import ./trail { PlaceId }
+import ./units { Kg }
+
+// How many days of porters' time it's worth spending to bring a load in one day sooner.
+pub table Pace | days_per_day_saved: Int {
+  thrifty      | 1
+  steady       | 3
+  hurried      | 10_000
+}
+
+// A leg that a porter could carry. Stops are the places where a load can change hands, and count
+// from 0 at the road end.
+type Offer {
+  to_stop: Size,
+  itinerary: Itinerary,
+  not_before: Int = 1,  // It can't start sooner. This saves searching the calendar from day 1.
+}
+
+type Booking { from_stop: Size, offer: Size, first_day: Int }
+
+pub type Relay {
+  bookings: List<Booking>,
+  pub readonly departure: Int,
+  pub readonly arrival: Int,
+  pub readonly room: Kg,
+  pub readonly porter_days: Int,
+  days_worked_before: Int,
+}
+
+// The offers from each stop but the hospital, and the calendar that they have to fit into.
+pub type Dispatcher { offers: List<List<Offer>>, calendar: Calendar }
+
+pub fn Dispatcher.new(order: Order) -> Dispatcher {
+  trail = order.trail
+  var stops: List<PlaceId> = [trail.road_end]
+  for step in trail.path(trail.road_end, trail.hospital) {
+    if trail.has_lodge(step.to) or step.to == trail.hospital { stops.push(step.to) }
+  }
+
+  offers = List.filled_by(stops.size - 1, from_stop => offers_from(order, stops, from_stop))
+  Dispatcher { offers, calendar: Calendar(order) }
+}
+
+fn offers_from(order: Order, stops: [PlaceId], from_stop: Size) -> List<Offer> {
+  var offers = List<Offer>()
+  for to_stop in from_stop + 1..stops.size {
+    for porter: PorterId, _ in order.porters {
+      itinerary = Itinerary.of(order, porter, stops[from_stop], stops[to_stop]) else continue
+      offers.push(Offer { to_stop, itinerary })
+    }
+  }
+
+  offers
+}
+
+// The heaviest load that can go the whole way, however long it takes.
+pub fn Dispatcher.heaviest_load(self) -> Kg? {
+  var heaviest = List.filled(@offers.size + 1, Kg(0))
+  for stop, offers in @offers {
+    for offer in offers {
+      room = if stop == 0 {
+        offer.itinerary.room
+      } else {
+        min(heaviest[stop], offer.itinerary.room)
+      }
+
+      heaviest[offer.to_stop] = max(heaviest[offer.to_stop], room)
+    }
+  }
+
+  if heaviest[@offers.size] > 0 { heaviest[@offers.size] } else { none }
+}
+
+// Finds a cheap relay with room for `weight`, which leaves on `not_before` or later. It keeps the
+// best way to each stop, and extends that by every offer from there. The calendar ends as it began.
+pub fn Dispatcher.find(
+  edit self,
+  order: Order,
+  weight: Kg,
+  pace: Pace,
+  not_before: Int = 1,
+) -> Relay? {
+  var best = List<Relay?>.filled(@offers.size + 1, none)
+  best[0] = Relay {
+    bookings: [],
+    departure: not_before,
+    arrival: not_before - 1,
+    room: Kg.units(Int.max_value()),
+    porter_days: 0,
+    days_worked_before: 0,
+  }
+
+  for stop in 0..@offers.size {
+    so_far = best[stop].take() else continue
+
+    // The relay's own legs are penciled in, since a later one may want the same porter or bed.
+    for booking in so_far.bookings { @hold(order, booking) }
+    for at, offer in @offers[stop] {
+      if offer.itinerary.room < weight { continue }
+      soonest = max(offer.not_before, so_far.arrival + 1 - offer.itinerary.pick_up)
+      if not @improves(best[offer.to_stop], so_far, offer, soonest, pace) { continue }
+      first_day = @calendar.first_start(order, offer.itinerary, soonest)
+      if not @improves(best[offer.to_stop], so_far, offer, first_day, pace) { continue }
+      best[offer.to_stop] = @extended(so_far, Booking { from_stop: stop, offer: at, first_day })
+    }
+
+    for booking in so_far.bookings { @release(order, booking) }
+  }
+
+  best[@offers.size].take()
+}
+
+// Between two relays that cost the same, the work goes to those who've had less of it.
+fn Dispatcher.improves(
+  self,
+  best: Relay?,
+  so_far: Relay,
+  offer: Offer,
+  first_day: Int,
+  pace: Pace,
+) -> Bool {
+  rival = best else return true
+  itinerary = offer.itinerary
+  days = so_far.porter_days + itinerary.days.size
+  worked = so_far.days_worked_before + @calendar.days_worked[itinerary.porter]
+  (pace.cost(first_day + itinerary.put_down, days), worked)
+    < (pace.cost(rival.arrival, rival.porter_days), rival.days_worked_before)
+}
+
+pub fn Pace.cost(self, days_taken: Int, porter_days: Int) -> Int {
+  days_taken * @days_per_day_saved + porter_days
+}
+
+fn Dispatcher.extended(self, so_far: Relay, booking: Booking) -> Relay {
+  itinerary = @offers[booking.from_stop][booking.offer].itinerary
+  is_first = so_far.bookings.is_empty()
+  Relay {
+    bookings: so_far.bookings + [booking],
+    departure: if is_first { booking.first_day + itinerary.pick_up } else { so_far.departure },
+    arrival: booking.first_day + itinerary.put_down,
+    room: min(so_far.room, itinerary.room),
+    porter_days: so_far.porter_days + itinerary.days.size,
+    days_worked_before: so_far.days_worked_before + @calendar.days_worked[itinerary.porter],
+  }
+}
+
+// Finds a relay that a box with this cold life would survive. If there's a fridge, the box waits
+// in it until its porters are free one after another.
+pub fn Dispatcher.find_cold(edit self, order: Order, weight: Kg, cold_hours: Int) -> Relay? {
+  var relay = try @find(order, weight, :hurried)
+  if relay.cold_hours(order) <= cold_hours { return relay }
+  if not order.terms.has_fridge { return none }
+
+  // By this day, any porter could have walked to the load with nothing else in the way.
+  longest_approach = @offers.flat_map(offers => offers.map(offer => offer.itinerary.pick_up)).max()
+  clear_day = @calendar.first_quiet_day() + try longest_approach
+  unhindered = try @find(order, weight, :hurried, clear_day)
+  if unhindered.cold_hours(order) > cold_hours { return none }
+
+  while relay.cold_hours(order) > cold_hours {
+    // Nothing arrives sooner than this relay, so leaving before this day is no use.
+    departure = relay.arrival - cold_hours / 24 + 1
+    if departure >= clear_day { return unhindered }
+    relay = try @find(order, weight, :hurried, departure)
+  }
+
+  relay
+}
+
+pub fn Relay.cold_hours(self, order: Order) -> Int { cold_hours_used(order, @departure, @arrival) }
+
+// The relay has to have been found since the last one was booked.
+pub fn Dispatcher.book(edit self, order: Order, relay: Relay) -> List<Trip> {
+  for booking in relay.bookings { @hold(order, booking) }
+  for edit offers in @offers {
+    for edit offer in offers {
+      offer.not_before = @calendar.first_start(order, offer.itinerary, offer.not_before)
+    }
+  }
+
+  relay.bookings.map(booking => {
+    itinerary = @offers[booking.from_stop][booking.offer].itinerary
+    Trip { porter: itinerary.porter, first_day: booking.first_day, days: itinerary.days }
+  })
+}
+
+fn Dispatcher.hold(edit self, order: Order, booking: Booking) {
+  @calendar.book(order, @offers[booking.from_stop][booking.offer].itinerary, booking.first_day)
+}
+
+fn Dispatcher.release(edit self, order: Order, booking: Booking) {
+  @calendar.cancel(order, @offers[booking.from_stop][booking.offer].itinerary, booking.first_day)
+}

@@ -1,0 +1,77 @@
+import ./valley { valley_order }
+
+fn crew(porters: Str, agreements: Str = "") -> Order {
+  valley_order(porters, "Rice | 1 | 10 | routine | no", agreements: agreements)
+}
+
+// Books a relay, and says who takes it where on which days.
+fn Dispatcher.hire(edit self, order: Order, found: Relay?) -> Text {
+  relay = found else return "none"
+  legs = @book(order, relay).map(trip => {
+    to = order.trail.name(trip.put_down_place())
+    "{order.porters[trip.porter].name} to {to} {trip.pick_up_day()}-{trip.put_down_day()}"
+  })
+
+  legs.join(", ")
+}
+
+fn relays(order: Order, weights: [Kg], pace: Pace) -> List<Text> {
+  var dispatcher = Dispatcher(order)
+  weights.map(weight => {
+    found = dispatcher.find(order, weight, pace)
+    dispatcher.hire(order, found)
+  })
+}
+
+test "a load changes hands where one porter's agreement ends" {
+  order = crew(
+    "Ang | Road | 30 | 4; Dawa | Pass | 30 | 4",
+    agreements: "Ang | Camp | Pass | 0; Dawa | Road | Bridge | 0",
+  )
+  expect relays(order, [10], each(Pace.all)) == ["Ang to Bridge 1-1, Dawa to Hospital 4-6"]
+}
+
+test "a hurried relay hires a second porter to save a rest day" {
+  var order = crew("Ang | Road | 30 | 4; Dawa | Bridge | 30 | 4")
+  order.terms.max_walking_days = 3
+  expect relays(order, [10], :hurried) == ["Ang to Bridge 1-1, Dawa to Hospital 2-4"]
+
+  order.porters[1].home = order.trail.road_end
+  expect relays(order, [10], :thrifty) == ["Ang to Hospital 1-5"]
+}
+
+test "the work goes round" {
+  order = crew("Ang | Road | 30 | 4; Bal | Road | 30 | 4")
+  expect relays(order, [10, 10, 10], :thrifty)
+    == ["Ang to Hospital 1-4", "Bal to Hospital 1-4", "Ang to Hospital 11-14"]
+
+  var dispatcher = Dispatcher(order)
+  for not_before in [1, 50] {
+    found = dispatcher.find(order, 10, :thrifty, not_before)
+    expect dispatcher.hire(order, found).starts_with(if not_before == 1 { "Ang" } else { "Bal" })
+  }
+}
+
+test "the heaviest load is found, and no heavier one" {
+  order = crew("Ang | Road | 30 | 4; Bal | Road | 20 | 4")
+  expect Dispatcher(order).heaviest_load() == 23  // 28 kg on the pass, less gear and one ration
+  expect relays(order, [23.001, 23], :hurried) == ["none", "Ang to Hospital 1-4"]
+  expect Dispatcher(crew("Ang | Road | 30 | 4", "Ang | Camp | Pass | 0")).heaviest_load() is none
+}
+
+test "a cold box waits in the fridge until it can go straight through" {
+  var order = crew(
+    "Ang | Road | 30 | 4; Dawa | Pass | 30 | 4",
+    agreements: "Ang | Camp | Pass | 0; Dawa | Road | Bridge | 0",
+  )
+  (has_fridge, hours, expected) = each(
+    (false, 143, "none"),
+    (false, 144, "Ang to Bridge 1-1, Dawa to Hospital 4-6"),
+    (true, 95, "none"),
+    (true, 96, "Ang to Bridge 3-3, Dawa to Hospital 4-6"),
+  )
+  order.terms.has_fridge = has_fridge
+  var dispatcher = Dispatcher(order)
+  found = dispatcher.find_cold(order, 10, hours)
+  expect dispatcher.hire(order, found) == expected
+}
