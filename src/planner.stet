@@ -1,0 +1,114 @@
+// Proposes a plan, one load at a time, starting with the most urgent goods. It looks for a good
+// plan, which may not be the best one. The audit decides whether it's safe.
+import ./cargo { Cargo, Stock, weight_of }
+import ./order { BoxId, Item, Order, Urgency }
+import ./plan { Load, Plan, Reason, Unsent }
+import ./relay { Dispatcher, Pace, Relay }
+import ./units { Kg }
+
+const gram: Kg = 0.001
+
+type Draft { plan: Plan = Plan {}, stock: Stock, dispatcher: Dispatcher }
+
+// One way to send the next load.
+type Choice { relay: Relay, cargo: Cargo }
+
+pub fn propose(order: Order) -> Plan {
+  var draft = Draft { stock: Stock.of(order), dispatcher: Dispatcher(order) }
+  for urgency in Urgency.all {
+    // Hurrying each load can tie up the porters that the next one needs, so every pace is tried.
+    attempts = Pace.all.map(pace => draft.after_sending(order, urgency, pace))
+    draft = attempts.min_by(attempt => attempt.shortcomings(draft.plan.loads.size))
+      else panic("there's a pace")
+  }
+
+  draft.plan
+}
+
+// What counts against a draft, gravest first: packages left behind, the day that its new loads are
+// all in, and the days of work that they take.
+fn Draft.shortcomings(self, first_new_load: Size) -> (Int, Int, Int) {
+  loads = @plan.loads[first_new_load..]
+  left_behind = @plan.unsent.sum(unsent => unsent.lot.count)
+  last_arrival = loads.map(load => load.arrival()).max() else 0
+  (left_behind, last_arrival, loads.sum(load => load.trips.sum(trip => trip.days.size)))
+}
+
+fn Draft.after_sending(take self, order: Order, urgency: Urgency, pace: Pace) -> Draft {
+  while @stock.waiting.first() is some(lot) and order.items[lot.item].urgency == urgency {
+    item = order.items[lot.item]
+    if best_choice(order, @choices(order, item, pace), pace) is some(choice) {
+      @stock.remove(choice.cargo)
+      trips = @dispatcher.book(order, choice.relay)
+      @plan.loads.push(Load { cargo: choice.cargo, trips })
+    } else {
+      reason = @why_unsent(order, item)
+      @plan.unsent.push(Unsent { lot: @stock.set_aside_first(), reason })
+    }
+  }
+
+  self
+}
+
+// Ways to send a load that has a package of this item, which is first in the queue.
+fn Draft.choices(edit self, order: Order, item: Item, pace: Pace) -> List<Choice> {
+  if not item.is_chilled { return @ever_stronger_relays(order, item.weight, pace, none) }
+  var choices = List<Choice>()
+  for kind in @spare_boxes_for(order, item) {
+    box = order.boxes[kind]
+    weight = item.weight + box.empty_weight
+    choices.append(@ever_stronger_relays(order, weight, pace, box.cold_hours))
+  }
+
+  choices
+}
+
+fn Draft.spare_boxes_for(self, order: Order, item: Item) -> List<BoxId> {
+  var kinds = List<BoxId>()
+  for kind: BoxId, box in order.boxes {
+    if @stock.boxes[kind] > 0 and box.holds >= item.weight { kinds.push(kind) }
+  }
+
+  kinds
+}
+
+// A relay carries only what its weakest porter can, so a later or dearer one may be better value.
+fn Draft.ever_stronger_relays(
+  edit self,
+  order: Order,
+  least_weight: Kg,
+  pace: Pace,
+  cold_hours: Int?,
+) -> List<Choice> {
+  var choices = List<Choice>(), weight = least_weight
+  loop {
+    found = match cold_hours {
+      some(hours) => @dispatcher.find_cold(order, weight, hours)
+      none => @dispatcher.find(order, weight, pace)
+    }
+
+    relay = found else return choices
+    weight = relay.room + gram
+    cargo = @stock.pack(order, relay.room, relay.cold_hours(order))
+    choices.push(Choice { relay, cargo })
+  }
+}
+
+// Chooses the lowest cost for each kilogram, where lateness is measured from the quickest choice.
+fn best_choice(order: Order, choices: [Choice], pace: Pace) -> Choice? {
+  soonest = try choices.map(choice => choice.relay.arrival).min()
+  choices.min_by(choice => {
+    cost = pace.cost(choice.relay.arrival - soonest, choice.relay.porter_days)
+    F64(cost) / F64(weight_of(order, choice.cargo.lots()))
+  })
+}
+
+fn Draft.why_unsent(self, order: Order, item: Item) -> Reason {
+  most = @dispatcher.heaviest_load() else return :no_relay
+  if item.weight > most { return :too_heavy(most) }
+  if not item.is_chilled { panic("a package that isn't too heavy always has a relay") }
+  if not order.boxes.any(box => box.holds >= item.weight) { return :no_box }
+  lightest_box = @spare_boxes_for(order, item).map(kind => order.boxes[kind].empty_weight).min()
+    else return :boxes_used_up
+  if item.weight + lightest_box > most { :too_heavy(most) } else { :too_slow }
+}

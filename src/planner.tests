@@ -1,0 +1,57 @@
+import ./audit
+import ./valley { valley_order }
+
+// Describes each load as its arrival day and contents, and then whatever isn't sent.
+fn outcome(order: Order) -> List<Text> {
+  plan = audit.approve(order, propose(order)).plan
+  sent = plan.loads.map(load => {
+    lots = load.cargo.lots().map(lot => "{lot.count} {order.items[lot.item].name}")
+    "day {load.arrival()}: {lots.join(", ")}"
+  })
+
+  sent
+    + plan.unsent.map(left => "{left.lot.count} {order.items[left.lot.item].name}: {left.reason}")
+}
+
+// Ang can take 23 kg the whole way, and is home and rested after 10 days.
+const ang = "Ang | Road | 30 | 4"
+
+test "urgent goods go first, wherever they're listed" {
+  goods = "Rice | 1 | 20 | routine | no; Gauze | 1 | 20 | soon | no; Oxygen | 1 | 20 | urgent | no"
+  expect outcome(valley_order(ang, goods))
+    == ["day 4: 1 Oxygen", "day 14: 1 Gauze", "day 24: 1 Rice"]
+}
+
+test "a stronger porter is chosen if that saves a trip" {
+  order = valley_order("Bal | Road | 18 | 4; {ang}", "Rice | 2 | 11.5 | routine | no")
+  expect outcome(order) == ["day 4: 2 Rice"]
+}
+
+test "a package that nobody can lift stays behind, and the rest still go" {
+  goods = "Generator | 1 | 23.001 | urgent | no; Stove | 1 | 23 | routine | no"
+  expect outcome(valley_order(ang, goods)) == ["day 4: 1 Stove", "1 Generator: too_heavy(23.000)"]
+}
+
+test "nothing is sent if nobody crosses the pass" {
+  order = valley_order(ang, "Rice | 2 | 5 | soon | no", agreements: "Ang | Camp | Pass | 0")
+  expect outcome(order) == ["2 Rice: no_relay"]
+}
+
+test "chilled goods that can't be kept cold stay behind, with the reason" {
+  (boxes, expected) = each(
+    ("", "4 Insulin: no_box"),
+    ("Flask | 1 | 1 | 0.5 | 200", "4 Insulin: no_box"),
+    ("Chest | 1 | 22.5 | 9 | 200", "4 Insulin: too_heavy(23.000)"),
+    ("Blue | 1 | 4 | 4 | 95", "4 Insulin: too_slow"),
+    ("Blue | 1 | 4 | 4 | 96", "day 4: 4 Insulin"),
+    ("Blue | 1 | 4 | 3 | 96", "day 4: 3 Insulin; 1 Insulin: boxes_used_up"),
+  )
+  expect outcome(valley_order(ang, "Insulin | 4 | 1 | urgent | yes", boxes)).join("; ") == expected
+}
+
+test "a second cold box can wait for its porter only in a fridge" {
+  var order = valley_order(ang, "Blood | 2 | 9 | urgent | yes", "Chest | 2 | 10 | 9 | 96")
+  expect outcome(order) == ["day 4: 1 Blood", "1 Blood: too_slow"]
+  order.terms.has_fridge = true
+  expect outcome(order) == ["day 4: 1 Blood", "day 14: 1 Blood"]
+}
