@@ -39,14 +39,18 @@ pub fn Trip.put_down_place(self) -> PlaceId { @days[@put_down()].to }
 pub fn Load.departure(self) -> Int { @trips[0].pick_up_day() }
 pub fn Load.arrival(self) -> Int { @trips[@trips.size - 1].put_down_day() }
 
+// The morning on which a box's cold life starts.
+pub fn packing_day(order: Order, departure: Int) -> Int {
+  if order.terms.has_fridge { departure } else { 1 }
+}
+
 // How much of a box's cold life a journey uses. The day of arrival counts in full.
 pub fn cold_hours_used(order: Order, departure: Int, arrival: Int) -> Int {
   // A box is never counted as colder than it is, and without a fridge, waiting counts too.
   claim if departure >= 1 { result >= 24 * (arrival - departure + 1) }
   claim if not order.terms.has_fridge { result == 24 * arrival }
 
-  packing_day = if order.terms.has_fridge { departure } else { 1 }
-  24 * (arrival - packing_day + 1)
+  24 * (arrival - packing_day(order, departure) + 1)
 }
 
 pub type Whereabouts =
