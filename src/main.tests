@@ -4,6 +4,7 @@ import server/scenarios { CommandResult, run_command, start_command }
 import ./valley { valley_text }
 
 const spring: [u8] = embed "../examples/spring.txt"
+const spring_plan: [u8] = embed "../examples/spring-plan.txt"
 
 fn with_tool(scene: fn()) {
   scenarios.run(main, autostart: false, files: [("order", rice_order())], scene)
@@ -11,6 +12,20 @@ fn with_tool(scene: fn()) {
 
 fn rice_order() -> Text {
   valley_text("Ang | Road | 30 | 4", "Rice | 2 | 10 | routine | no")
+}
+
+test "the example gives the plan that's kept beside it" with scenarios {
+  with_tool(() => {
+    expect run_command("-", input: spring.utf8_lossy())
+      == CommandResult { exit_code: 1, stdout: spring_plan.utf8_lossy() }
+  })
+}
+
+test "a porter who isn't needed is still listed" with scenarios {
+  with_tool(() => {
+    order = valley_text("Ang | Road | 30 | 4; Bal | Farm | 30 | 4", "Rice | 1 | 10 | soon | no")
+    expect run_command("-", input: order).stdout.contains("Bal of Farm has no trips.")
+  })
 }
 
 test "a plan that sends everything exits with 0, from a file or standard input" with scenarios {

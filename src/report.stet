@@ -1,19 +1,27 @@
 // Writes an approved plan out for the storekeeper.
+part journeys, nights
+
 import unicode { Align }
 import ./audit { Approved }
 import ./cargo { Lot, weight_of }
-import ./order { ItemId, Order }
-import ./plan { Load, Plan, Reason, cold_hours_used, packing_day }
-import ./units { Kg }
+import ./itinerary { Day, own_weight }
+import ./order { ItemId, Order, PorterId }
+import ./pay { Pay, trip_pay }
+import ./plan { Load, Plan, Reason, Trip, cold_hours_used, lodge_for_night, packing_day }
+import ./units { Kg, Money }
 
 pub fn report(approved: Approved) -> Text {
   order = approved.order
   plan = approved.plan
+  rosters = rosters_of(order, plan)
   sections = [
     ("SUMMARY", summary(order, plan)),
     ("NOT SENT", not_sent(order, plan)),
     ("ARRIVALS", arrivals(order, plan)),
     ("LOADS", loads(order, plan)),
+    ("JOURNEYS", rosters.map(roster => journey(order, roster)).join("\n")),
+    ("PAY", payroll(order, rosters)),
+    ("NIGHTS", nights(order, plan)),
   ]
   sections
     .filter(((_, body)) => not body.is_empty())

@@ -22,7 +22,7 @@ examples=$(dirname "$0")/../examples
 
 # The example leaves a generator and some reagents behind.
 expect_exit 1 "$PROGRAM" "$examples/spring.txt"
-expect_text out 'NOT SENT'
+diff "$examples/spring-plan.txt" out
 
 grep -v -e Generator -e reagents "$examples/spring.txt" > order
 expect_exit 0 "$PROGRAM" - < order
