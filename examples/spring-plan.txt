@@ -18,13 +18,12 @@ ARRIVALS
   Antibiotics        urgent     4 of 4    5  1
   Saline, case of 6  soon       1 of 4    5  2
   Saline, case of 6  soon       1 of 4    7  3
-  Saline, case of 6  soon       2 of 4   13  4
+  Saline, case of 6  soon       2 of 4   13  4, 5
   Dressings          soon       4 of 6    5  1, 2
   Dressings          soon       2 of 6    7  3
-  Rice               routine    2 of 3   13  5
+  Rice               routine    2 of 3   13  4, 5
   Rice               routine    1 of 3   15  6
-  Soap               routine   3 of 12    7  3
-  Soap               routine   9 of 12   13  4
+  Soap               routine  12 of 12   15  6
 
 LOADS
   Load 1: 21.2 kg, arrives on day 5
@@ -43,27 +42,28 @@ LOADS
     Maya Tamang takes it from Bensi on day 1 to Phedi on day 2.
     Pemba Lama takes it from Phedi on day 3 to Thang Gompa on day 5.
 
-  Load 3: 21.4 kg, arrives on day 7
+  Load 3: 19.9 kg, arrives on day 7
     1 x Oxygen cylinder
     1 x Saline, case of 6
     2 x Dressings
-    3 x Soap
     Kiran Magar takes it from Bensi on day 3 to Phedi on day 4.
     Tsering Dolma takes it from Phedi on day 5 to Thang Gompa on day 7.
 
-  Load 4: 17.5 kg, arrives on day 13
-    2 x Saline, case of 6
-    9 x Soap
+  Load 4: 16.5 kg, arrives on day 13
+    1 x Saline, case of 6
+    1 x Rice
     Bishnu Rai takes it from Bensi on day 6 to Phedi on day 7.
     Dawa Sherpa takes it from Phedi on day 11 to Thang Gompa on day 13.
 
-  Load 5: 20 kg, arrives on day 13
-    2 x Rice
+  Load 5: 16.5 kg, arrives on day 13
+    1 x Rice
+    1 x Saline, case of 6
     Maya Tamang takes it from Bensi on day 6 to Phedi on day 7.
     Pemba Lama takes it from Phedi on day 11 to Thang Gompa on day 13.
 
-  Load 6: 10 kg, arrives on day 15
+  Load 6: 16 kg, arrives on day 15
     1 x Rice
+    12 x Soap
     Bishnu Rai takes it from Bensi on day 11 to Phedi on day 12.
     Tsering Dolma takes it from Phedi on day 13 to Thang Gompa on day 15.
 
@@ -75,17 +75,17 @@ JOURNEYS
       3  Phedi to Dobhan     -        -    -        -         3         30  lodge
       4  Dobhan to Bensi     -        -    -        -         3         30  home
       5  Rest at Bensi       -        -    -        -         -          -  home
-      6  Bensi to Dobhan     4     17.5    -        -      20.5         30  lodge
-      7  Dobhan to Phedi     4     17.5    -        -      20.5         30  lodge
+      6  Bensi to Dobhan     4     16.5    -        -      19.5         30  lodge
+      7  Dobhan to Phedi     4     16.5    -        -      19.5         30  lodge
       8  Phedi to Dobhan     -        -    -        -         3         30  lodge
       9  Dobhan to Bensi     -        -    -        -         3         30  home
      10  Rest at Bensi       -        -    -        -         -          -  home
-     11  Bensi to Dobhan     6       10    -        -        13         30  lodge
-     12  Dobhan to Phedi     6       10    -        -        13         30  lodge
+     11  Bensi to Dobhan     6       16    -        -        19         30  lodge
+     12  Dobhan to Phedi     6       16    -        -        19         30  lodge
      13  Phedi to Dobhan     -        -    -        -         3         30  lodge
      14  Dobhan to Bensi     -        -    -        -         3         30  home
      15  Rest at Bensi       -        -    -        -         -          -  home
-    Pay: 29,961.00 for 15 days
+    Pay: 30,111.00 for 15 days
 
   Maya Tamang of Bensi, with 3 kg of gear
     Day  Journey          Load  Load kg  Buy  Rations  Total kg  Agreed kg  Night
@@ -94,24 +94,24 @@ JOURNEYS
       3  Phedi to Dobhan     -        -    -        -         3         26  lodge
       4  Dobhan to Bensi     -        -    -        -         3         26  home
       5  Rest at Bensi       -        -    -        -         -          -  home
-      6  Bensi to Dobhan     5       20    -        -        23         26  lodge
-      7  Dobhan to Phedi     5       20    -        -        23         26  lodge
+      6  Bensi to Dobhan     5     16.5    -        -      19.5         26  lodge
+      7  Dobhan to Phedi     5     16.5    -        -      19.5         26  lodge
       8  Phedi to Dobhan     -        -    -        -         3         26  lodge
       9  Dobhan to Bensi     -        -    -        -         3         26  home
      10  Rest at Bensi       -        -    -        -         -          -  home
-    Pay: 20,233.00 for 10 days
+    Pay: 20,128.00 for 10 days
 
   Kiran Magar of Salleri, with 3 kg of gear
     Day  Journey            Load  Load kg  Buy  Rations  Total kg  Agreed kg  Night
       1  Salleri to Dobhan     -        -    -        -         3         30  lodge
       2  Dobhan to Bensi       -        -    -        -         3         30  lodge
-      3  Bensi to Dobhan       3     21.4    -        -      24.4         30  lodge
-      4  Dobhan to Phedi       3     21.4    -        -      24.4         30  lodge
+      3  Bensi to Dobhan       3     19.9    -        -      22.9         30  lodge
+      4  Dobhan to Phedi       3     19.9    -        -      22.9         30  lodge
       5  Rest at Phedi         -        -    -        -         -          -  lodge
       6  Phedi to Dobhan       -        -    -        -         3         30  lodge
       7  Dobhan to Salleri     -        -    -        -         3         30  home
       8  Rest at Salleri       -        -    -        -         -          -  home
-    Pay: 16,642.00 for 8 days
+    Pay: 16,597.00 for 8 days
 
   Dawa Sherpa of Phedi, with 5 kg of gear
     Day  Journey                Load  Load kg  Buy  Rations  Total kg  Agreed kg  Night
@@ -123,15 +123,15 @@ JOURNEYS
       8  Kharka to High Camp       -        -    -        2       6.6         28  camp
       9  High Camp to Phedi        -        -    -        1       5.8         28  home
      10  Rest at Phedi             -        -    -        -         -          -  home
-     11  Phedi to High Camp        4     17.5    2        2      24.1         28  camp
-     12  High Camp to Kharka       4     17.5    -        1      23.3         28  lodge
-     13  Kharka to Thang Gompa     4     17.5    -        -      22.5         32  lodge
+     11  Phedi to High Camp        4     16.5    2        2      23.1         28  camp
+     12  High Camp to Kharka       4     16.5    -        1      22.3         28  lodge
+     13  Kharka to Thang Gompa     4     16.5    -        -      21.5         32  lodge
      14  Thang Gompa to Kharka     -        -    3        3       7.4         32  lodge
      15  Rest at Kharka            -        -    -        3         -          -  lodge
      16  Kharka to High Camp       -        -    -        2       6.6         28  camp
      17  High Camp to Phedi        -        -    -        1       5.8         28  home
      18  Rest at Phedi             -        -    -        -         -          -  home
-    Pay: 33,009.00 for 16 days
+    Pay: 32,939.00 for 16 days
 
   Pemba Lama of Phedi, with 5 kg of gear
     Day  Journey                Load  Load kg  Buy  Rations  Total kg  Agreed kg  Night
@@ -143,15 +143,15 @@ JOURNEYS
       8  Kharka to High Camp       -        -    -        2       6.6         28  camp
       9  High Camp to Phedi        -        -    -        1       5.8         28  home
      10  Rest at Phedi             -        -    -        -         -          -  home
-     11  Phedi to High Camp        5       20    2        2      26.6         28  camp
-     12  High Camp to Kharka       5       20    -        1      25.8         28  lodge
-     13  Kharka to Thang Gompa     5       20    -        -        25         30  lodge
+     11  Phedi to High Camp        5     16.5    2        2      23.1         28  camp
+     12  High Camp to Kharka       5     16.5    -        1      22.3         28  lodge
+     13  Kharka to Thang Gompa     5     16.5    -        -      21.5         30  lodge
      14  Thang Gompa to Kharka     -        -    3        3       7.4         30  lodge
      15  Rest at Kharka            -        -    -        3         -          -  lodge
      16  Kharka to High Camp       -        -    -        2       6.6         28  camp
      17  High Camp to Phedi        -        -    -        1       5.8         28  home
      18  Rest at Phedi             -        -    -        -         -          -  home
-    Pay: 33,177.00 for 16 days
+    Pay: 32,932.00 for 16 days
 
   Tsering Dolma of Thang Gompa, with 4 kg of gear
     Day  Journey                Load  Load kg  Buy  Rations  Total kg  Agreed kg  Night
@@ -159,28 +159,28 @@ JOURNEYS
       2  Kharka to High Camp       -        -    -        2       5.6         27  camp
       3  High Camp to Phedi        -        -    -        1       4.8         27  lodge
       4  Rest at Phedi             -        -    -        -         -          -  lodge
-      5  Phedi to High Camp        3     21.4    2        2        27         27  camp
-      6  High Camp to Kharka       3     21.4    -        1      26.2         27  lodge
-      7  Kharka to Thang Gompa     3     21.4    -        -      25.4         27  home
+      5  Phedi to High Camp        3     19.9    2        2      25.5         27  camp
+      6  High Camp to Kharka       3     19.9    -        1      24.7         27  lodge
+      7  Kharka to Thang Gompa     3     19.9    -        -      23.9         27  home
       8  Rest at Thang Gompa       -        -    -        -         -          -  home
       9  Thang Gompa to Kharka     -        -    2        2       5.6         27  lodge
      10  Kharka to High Camp       -        -    -        2       5.6         27  camp
      11  High Camp to Phedi        -        -    -        1       4.8         27  lodge
      12  Rest at Phedi             -        -    -        -         -          -  lodge
-     13  Phedi to High Camp        6       10    2        2      15.6         27  camp
-     14  High Camp to Kharka       6       10    -        1      14.8         27  lodge
-     15  Kharka to Thang Gompa     6       10    -        -        14         27  home
+     13  Phedi to High Camp        6       16    2        2      21.6         27  camp
+     14  High Camp to Kharka       6       16    -        1      20.8         27  lodge
+     15  Kharka to Thang Gompa     6       16    -        -        20         27  home
      16  Rest at Thang Gompa       -        -    -        -         -          -  home
-    Pay: 34,198.00 for 16 days
+    Pay: 34,513.00 for 16 days
 
 PAY
   Porter         Trips  Days       Wages   Carrying    Rations     Lodges       Total
-  Bishnu Rai         3    15   22,500.00   1,461.00       0.00   6,000.00   29,961.00
-  Maya Tamang        2    10   15,000.00   1,233.00       0.00   4,000.00   20,233.00
-  Kiran Magar        1     8   12,000.00     642.00       0.00   4,000.00   16,642.00
-  Dawa Sherpa        2    16   24,000.00   2,709.00   4,500.00   1,800.00   33,009.00
-  Pemba Lama         2    16   24,000.00   2,877.00   4,500.00   1,800.00   33,177.00
-  Tsering Dolma      2    16   24,000.00   2,198.00   3,600.00   4,400.00   34,198.00
+  Bishnu Rai         3    15   22,500.00   1,611.00       0.00   6,000.00   30,111.00
+  Maya Tamang        2    10   15,000.00   1,128.00       0.00   4,000.00   20,128.00
+  Kiran Magar        1     8   12,000.00     597.00       0.00   4,000.00   16,597.00
+  Dawa Sherpa        2    16   24,000.00   2,639.00   4,500.00   1,800.00   32,939.00
+  Pemba Lama         2    16   24,000.00   2,632.00   4,500.00   1,800.00   32,932.00
+  Tsering Dolma      2    16   24,000.00   2,513.00   3,600.00   4,400.00   34,513.00
   Everyone          12    81  121,500.00  11,120.00  12,600.00  22,000.00  167,220.00
 
 NIGHTS
@@ -191,42 +191,42 @@ NIGHTS
   Night 2: 24 at Bensi, 28 on the trail, 0 at Thang Gompa
     Load 1 (23 packages) is at Phedi with Bishnu Rai.
     Load 2 (5 packages) is at Phedi with Maya Tamang.
-  Night 3: 17 at Bensi, 35 on the trail, 0 at Thang Gompa
+  Night 3: 20 at Bensi, 32 on the trail, 0 at Thang Gompa
     Load 1 (23 packages) is at High Camp with Dawa Sherpa.
     Load 2 (5 packages) is at High Camp with Pemba Lama.
-    Load 3 (7 packages) is at Dobhan with Kiran Magar.
-  Night 4: 17 at Bensi, 35 on the trail, 0 at Thang Gompa
+    Load 3 (4 packages) is at Dobhan with Kiran Magar.
+  Night 4: 20 at Bensi, 32 on the trail, 0 at Thang Gompa
     Load 1 (23 packages) is at Kharka with Dawa Sherpa.
     Load 2 (5 packages) is at Kharka with Pemba Lama.
-    Load 3 (7 packages) is at Phedi with Kiran Magar.
-  Night 5: 17 at Bensi, 7 on the trail, 28 at Thang Gompa
-    Load 3 (7 packages) is at High Camp with Tsering Dolma.
-  Night 6: 4 at Bensi, 20 on the trail, 28 at Thang Gompa
-    Load 3 (7 packages) is at Kharka with Tsering Dolma.
-    Load 4 (11 packages) is at Dobhan with Bishnu Rai.
+    Load 3 (4 packages) is at Phedi with Kiran Magar.
+  Night 5: 20 at Bensi, 4 on the trail, 28 at Thang Gompa
+    Load 3 (4 packages) is at High Camp with Tsering Dolma.
+  Night 6: 16 at Bensi, 8 on the trail, 28 at Thang Gompa
+    Load 3 (4 packages) is at Kharka with Tsering Dolma.
+    Load 4 (2 packages) is at Dobhan with Bishnu Rai.
     Load 5 (2 packages) is at Dobhan with Maya Tamang.
-  Night 7: 4 at Bensi, 13 on the trail, 35 at Thang Gompa
-    Load 4 (11 packages) is at Phedi with Bishnu Rai.
+  Night 7: 16 at Bensi, 4 on the trail, 32 at Thang Gompa
+    Load 4 (2 packages) is at Phedi with Bishnu Rai.
     Load 5 (2 packages) is at Phedi with Maya Tamang.
-  Night 8: 4 at Bensi, 13 on the trail, 35 at Thang Gompa
-    Load 4 (11 packages) is at Phedi with the lodge keeper.
+  Night 8: 16 at Bensi, 4 on the trail, 32 at Thang Gompa
+    Load 4 (2 packages) is at Phedi with the lodge keeper.
     Load 5 (2 packages) is at Phedi with the lodge keeper.
-  Night 9: 4 at Bensi, 13 on the trail, 35 at Thang Gompa
-    Load 4 (11 packages) is at Phedi with the lodge keeper.
+  Night 9: 16 at Bensi, 4 on the trail, 32 at Thang Gompa
+    Load 4 (2 packages) is at Phedi with the lodge keeper.
     Load 5 (2 packages) is at Phedi with the lodge keeper.
-  Night 10: 4 at Bensi, 13 on the trail, 35 at Thang Gompa
-    Load 4 (11 packages) is at Phedi with the lodge keeper.
+  Night 10: 16 at Bensi, 4 on the trail, 32 at Thang Gompa
+    Load 4 (2 packages) is at Phedi with the lodge keeper.
     Load 5 (2 packages) is at Phedi with the lodge keeper.
-  Night 11: 3 at Bensi, 14 on the trail, 35 at Thang Gompa
-    Load 4 (11 packages) is at High Camp with Dawa Sherpa.
+  Night 11: 3 at Bensi, 17 on the trail, 32 at Thang Gompa
+    Load 4 (2 packages) is at High Camp with Dawa Sherpa.
     Load 5 (2 packages) is at High Camp with Pemba Lama.
-    Load 6 (1 package) is at Dobhan with Bishnu Rai.
-  Night 12: 3 at Bensi, 14 on the trail, 35 at Thang Gompa
-    Load 4 (11 packages) is at Kharka with Dawa Sherpa.
+    Load 6 (13 packages) is at Dobhan with Bishnu Rai.
+  Night 12: 3 at Bensi, 17 on the trail, 32 at Thang Gompa
+    Load 4 (2 packages) is at Kharka with Dawa Sherpa.
     Load 5 (2 packages) is at Kharka with Pemba Lama.
-    Load 6 (1 package) is at Phedi with Bishnu Rai.
-  Night 13: 3 at Bensi, 1 on the trail, 48 at Thang Gompa
-    Load 6 (1 package) is at High Camp with Tsering Dolma.
-  Night 14: 3 at Bensi, 1 on the trail, 48 at Thang Gompa
-    Load 6 (1 package) is at Kharka with Tsering Dolma.
+    Load 6 (13 packages) is at Phedi with Bishnu Rai.
+  Night 13: 3 at Bensi, 13 on the trail, 36 at Thang Gompa
+    Load 6 (13 packages) is at High Camp with Tsering Dolma.
+  Night 14: 3 at Bensi, 13 on the trail, 36 at Thang Gompa
+    Load 6 (13 packages) is at Kharka with Tsering Dolma.
   Night 15: 3 at Bensi, 0 on the trail, 49 at Thang Gompa

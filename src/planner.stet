@@ -1,6 +1,7 @@
 // Proposes a plan, one load at a time, starting with the most urgent goods. It looks for a good
 // plan, which may not be the best one. The audit decides whether it's safe.
 import ./cargo { Cargo, Stock, weight_of }
+import ./fairness
 import ./order { BoxId, Item, Order, Urgency }
 import ./plan { Load, Plan, Reason, Unsent }
 import ./relay { Dispatcher, Pace, Relay }
@@ -8,7 +9,12 @@ import ./units { Kg }
 
 const gram: Kg = 0.001
 
-type Draft { plan: Plan = Plan {}, stock: Stock, dispatcher: Dispatcher }
+type Draft {
+  plan: Plan = Plan {},
+  rooms: List<Kg> = [],  // the most that each load's porters can take
+  stock: Stock,
+  dispatcher: Dispatcher,
+}
 
 // One way to send the next load.
 type Choice { relay: Relay, cargo: Cargo }
@@ -17,11 +23,13 @@ pub fn propose(order: Order) -> Plan {
   var draft = Draft { stock: Stock.of(order), dispatcher: Dispatcher(order) }
   for urgency in Urgency.all {
     // Hurrying each load can tie up the porters that the next one needs, so every pace is tried.
-    attempts = Pace.all.map(pace => draft.after_sending(order, urgency, pace))
-    draft = attempts.min_by(attempt => attempt.shortcomings(draft.plan.loads.size))
+    var attempts = Pace.all.map(pace => draft.after_sending(order, urgency, pace))
+    best = attempts.find_min_by(attempt => attempt.shortcomings(draft.plan.loads.size))
       else panic("there's a pace")
+    draft = attempts.remove(best)
   }
 
+  fairness.even_out(order, edit draft.plan.loads, draft.rooms)
   draft.plan
 }
 
@@ -39,6 +47,7 @@ fn Draft.after_sending(take self, order: Order, urgency: Urgency, pace: Pace) ->
     item = order.items[lot.item]
     if best_choice(order, @choices(order, item, pace), pace) is some(choice) {
       @stock.remove(choice.cargo)
+      @rooms.push(choice.relay.room)
       trips = @dispatcher.book(order, choice.relay)
       @plan.loads.push(Load { cargo: choice.cargo, trips })
     } else {

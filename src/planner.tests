@@ -55,3 +55,27 @@ test "a second cold box can wait for its porter only in a fridge" {
   order.terms.has_fridge = true
   expect outcome(order) == ["day 4: 1 Blood", "day 14: 1 Blood"]
 }
+
+fn weights(order: Order) -> List<Kg> { propose(order).loads.map(load => load.cargo.weight(order)) }
+
+const equals = "{ang}; Bal | Road | 30 | 4"
+
+test "equal porters get equal loads" {
+  expect weights(valley_order(equals, "Soap | 30 | 1 | urgent | no")) == [15, 15]
+}
+
+test "a smaller porter gets a smaller load" {
+  // Bal has room for 11.5 kg, which is half of what Ang has.
+  order = valley_order("{ang}; Bal | Road | 17.5 | 4", "Soap | 27 | 1 | urgent | no")
+  expect weights(order) == [18, 9]
+}
+
+test "packages are swapped when moving one wouldn't help" {
+  goods = "Rice | 2 | 11 | routine | no; Salt | 2 | 7 | routine | no"
+  expect weights(valley_order(equals, goods)) == [18, 18]
+}
+
+test "only routine goods are delayed to even out the loads" {
+  expect weights(valley_order(ang, "Soap | 30 | 1 | routine | no")) == [15, 15]
+  expect weights(valley_order(ang, "Soap | 30 | 1 | {each("urgent", "soon")} | no")) == [23, 7]
+}

@@ -1,0 +1,88 @@
+// Evens out the loads once their porters and days are settled. Packing fills the first loads and
+// leaves the last ones light, so loose packages are traded until each load takes up about the same
+// share of its room.
+import ./cargo { Lot, add_lot, remove_lot, weight_of }
+import ./order { Order }
+import ./plan { Load }
+import ./units { Kg }
+
+// Loads whose shares are this close are left alone.
+const tolerance_percent = 2
+
+// A load's weight, and the most that all of its porters can take.
+data Share { weight: Kg, room: Kg }
+
+// The fuller load gives a lot, and may take a lighter package in return.
+data Trade { given: Lot, returned: Lot?, shifted: Kg }
+
+// Each trade leaves both loads with a smaller share than the fuller one had, so the trading ends.
+pub fn even_out(order: Order, edit loads: List<Load>, rooms: [Kg]) {
+  var shares = List.filled_by(loads.size, at => {
+    Share { weight: loads[at].cargo.weight(order), room: rooms[at] }
+  })
+
+  var has_traded = true
+  while has_traded {
+    has_traded = false
+    for from in 0..loads.size {
+      for to in 0..loads.size {
+        if not is_clearly_fuller(shares[from], shares[to]) { continue }
+        trade = best_trade(order, loads[from], shares[from], loads[to], shares[to]) else continue
+        move(edit loads, trade.given, from, to)
+        if trade.returned is some(lot) { move(edit loads, lot, to, from) }
+        shares[from].weight -= trade.shifted
+        shares[to].weight += trade.shifted
+        has_traded = true
+      }
+    }
+  }
+}
+
+fn move(edit loads: List<Load>, lot: Lot, from: Size, to: Size) {
+  remove_lot(edit loads[from].cargo.loose, lot)
+  add_lot(edit loads[to].cargo.loose, lot)
+}
+
+fn is_clearly_fuller(a: Share, b: Share) -> Bool {
+  gap = a.weight.units * b.room.units - b.weight.units * a.room.units
+  100 * gap > tolerance_percent * a.room.units * b.room.units
+}
+
+fn is_fairer(giver: Share, taker: Share, shifted: Kg) -> Bool {
+  // Evening out never overloads the one who takes more on, or leaves a load empty.
+  claim if result and 0 < giver.weight <= giver.room and taker.room > 0 {
+    taker.weight + shifted <= taker.room and giver.weight - shifted > 0
+  }
+
+  0 < shifted < giver.weight
+    and (taker.weight + shifted).units * giver.room.units < giver.weight.units * taker.room.units
+}
+
+fn may_move(order: Order, lot: Lot, from: Load, to: Load) -> Bool {
+  order.items[lot.item].urgency == :routine or to.arrival() <= from.arrival()
+}
+
+// Finds the trade that comes nearest to making two shares equal.
+fn best_trade(order: Order, from: Load, giver: Share, to: Load, taker: Share) -> Trade? {
+  gap = giver.weight.units * taker.room.units - taker.weight.units * giver.room.units
+  ideal = gap / (giver.room + taker.room).units
+  var trades = List<Trade>()
+  for lot in from.cargo.loose {
+    if not may_move(order, lot, from, to) { continue }
+    weight = order.items[lot.item].weight
+    given = Lot { ..lot, count: min(max(ideal / weight.units, 1), lot.count) }
+    trades.push(Trade { given, returned: none, shifted: weight_of(order, [given]) })
+    for other in to.cargo.loose {
+      shifted = weight - order.items[other.item].weight
+      if shifted <= 0 or not may_move(order, other, to, from) { continue }
+      trades.push(Trade {
+        given: Lot { ..lot, count: 1 },
+        returned: Lot { ..other, count: 1 },
+        shifted,
+      })
+    }
+  }
+
+  trades.retain(trade => is_fairer(giver, taker, trade.shifted))
+  trades.min_by(trade => (trade.shifted.units - ideal).abs())
+}
