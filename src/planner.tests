@@ -1,5 +1,6 @@
 import ./audit
 import ./valley { valley_order }
+import ./worlds { World }
 
 // Describes each load as its arrival day and contents, and then whatever isn't sent.
 fn outcome(order: Order) -> List<Text> {
@@ -78,4 +79,9 @@ test "packages are swapped when moving one wouldn't help" {
 test "only routine goods are delayed to even out the loads" {
   expect weights(valley_order(ang, "Soap | 30 | 1 | routine | no")) == [15, 15]
   expect weights(valley_order(ang, "Soap | 30 | 1 | {each("urgent", "soon")} | no")) == [23, 7]
+}
+
+test "the plan for any order passes the audit" (seed: u64) {
+  order = Order.read(World.of(seed).order_text())
+  _ = audit.approve(order, propose(order))
 }

@@ -1,0 +1,143 @@
+// Random orders for the replay test, as plain numbers that share nothing with the program. Weights
+// are in grams and prices are whole. Places are V0, V1…, porters P0…, boxes B0… and items I0….
+import random { Rng }
+
+// Place n has the stage that joins it to an earlier one, apart from V0, which is the road end.
+pub data Village { joins: Int, stage_has_food: Bool, stage_limit: Int?, per_kg: Int, inn: Inn? }
+pub data Inn { beds: Int, sells_food: Bool, price: Int }
+
+// `agreements` is keyed by the place that has the stage.
+pub data Walker { home: Int, gear: Int, usual: Int, agreements: Map<Int, Int> }
+pub data Cooler { count: Int, empty: Int, holds: Int, hours: Int }
+pub data Ware { count: Int, weight: Int, urgency: Text, is_chilled: Bool }
+
+pub data World {
+  hospital: Int,
+  wage: Int,
+  ration: Int,
+  ration_price: Int,
+  max_walking_days: Int,
+  has_fridge: Bool,
+  villages: List<Village>,
+  walkers: List<Walker>,
+  coolers: List<Cooler>,
+  wares: List<Ware>,
+}
+
+pub fn World.of(seed: u64) -> World {
+  var rng = random.new(seed)
+  hospital = rng.between(1, 6)
+  size = hospital + rng.between(1, 3)
+  World {
+    hospital,
+    wage: rng.between(0, 2000),
+    ration: rng.between(1, 1500),
+    ration_price: rng.between(0, 500),
+    max_walking_days: rng.between(1, 6),
+    has_fridge: rng.chance(0.5),
+    villages: List.filled_by(size, at => {
+      village(edit rng, if at <= hospital { at - 1 } else { rng.below(at) })
+    }),
+    walkers: List.filled_by(rng.between(1, 6), _ => walker(edit rng, size)),
+    coolers: List.filled_by(rng.below(4), _ => cooler(edit rng)),
+    wares: List.filled_by(rng.between(1, 7), _ => ware(edit rng)),
+  }
+}
+
+fn village(edit rng: Rng, joins: Int) -> Village {
+  inn = Inn { beds: rng.between(1, 3), sells_food: rng.chance(0.7), price: rng.below(900) }
+  Village {
+    joins,
+    stage_has_food: rng.chance(0.6),
+    stage_limit: if rng.chance(0.3) { rng.between(15, 30) * 1000 } else { none },
+    per_kg: rng.below(40),
+    inn: if rng.chance(0.7) { inn } else { none },
+  }
+}
+
+fn walker(edit rng: Rng, size: Int) -> Walker {
+  var agreements = Map<Int, Int>()
+  for stage in 1..size {
+    if rng.chance(0.2) { agreements[stage] = rng.below(5) * 9000 }
+  }
+
+  Walker {
+    home: rng.below(size),
+    gear: rng.below(12) * 500,
+    usual: rng.between(15, 40) * 1000,
+    agreements,
+  }
+}
+
+fn cooler(edit rng: Rng) -> Cooler {
+  Cooler {
+    count: rng.between(1, 3),
+    empty: rng.below(10) * 1000,
+    holds: rng.between(1, 8) * 1000,
+    hours: rng.between(2, 24) * 12,
+  }
+}
+
+fn ware(edit rng: Rng) -> Ware {
+  is_chilled = rng.chance(0.35)
+  Ware {
+    count: rng.between(1, 9),
+    weight: rng.between(1, if is_chilled or rng.chance(0.4) { 3000 } else { 24_000 }),
+    urgency: ["urgent", "soon", "routine"][rng.below(3)],
+    is_chilled,
+  }
+}
+
+fn kg(grams: Int) -> Text { "{grams / 1000}.{(grams % 1000).zero_pad(3)}" }
+
+fn yes_or_no(answer: Bool) -> Str {
+  if answer { "yes" } else { "no" }
+}
+
+pub fn World.order_text(self) -> Text {
+  var text = "[terms]\nroad end | V0\nhospital | V{@hospital}\ndaily wage | {@wage}\n"
+  text.add("ration kg | {kg(@ration)}\nration price | {@ration_price}\n")
+  text.add("walking days before rest | {@max_walking_days}\n")
+  text.add("fridge at road end | {yes_or_no(@has_fridge)}\n")
+
+  text.add("[stages]\nfrom | to | food | max kg | pay per kg\n")
+  for at in 1..@villages.size {
+    place = @villages[at]
+    limit = place.stage_limit.map(kg) else ""
+    text.add(
+      "V{place.joins} | V{at} | {yes_or_no(place.stage_has_food)} | {limit} | {place.per_kg}\n"
+    )
+  }
+
+  text.add("[lodges]\nplace | beds | food | price\n")
+  for at, place in @villages {
+    inn = place.inn else continue
+    text.add("V{at} | {inn.beds} | {yes_or_no(inn.sells_food)} | {inn.price}\n")
+  }
+
+  text.add("[porters]\nname | home | agreed kg | gear kg\n")
+  for at, porter in @walkers {
+    text.add("P{at} | V{porter.home} | {kg(porter.usual)} | {kg(porter.gear)}\n")
+  }
+
+  text.add("[agreements]\nporter | from | to | agreed kg\n")
+  for at, porter in @walkers {
+    for stage, grams in porter.agreements {
+      text.add("P{at} | V{stage} | V{@villages[stage].joins} | {kg(grams)}\n")
+    }
+  }
+
+  text.add("[boxes]\nname | count | empty kg | holds kg | cold hours\n")
+  for at, box in @coolers {
+    text.add("B{at} | {box.count} | {kg(box.empty)} | {kg(box.holds)} | {box.hours}\n")
+  }
+
+  text.add("[goods]\nitem | count | kg each | urgency | chilled\n")
+  for at, item in @wares {
+    text.add(
+      "I{at} | {item.count} | {kg(item.weight)} | {item.urgency} | {yes_or_no(item.is_chilled)}\n"
+    )
+  }
+
+  text
+}
