@@ -104,11 +104,14 @@ fn Draft.ever_stronger_relays(
 }
 
 // Chooses the lowest cost for each kilogram, where lateness is measured from the quickest choice.
+// Unless it's hurried, a fuller cold box comes before that, since there may be no box for the rest.
 fn best_choice(order: Order, choices: [Choice], pace: Pace) -> Choice? {
   soonest = try choices.map(choice => choice.relay.arrival).min()
   choices.min_by(choice => {
     cost = pace.cost(choice.relay.arrival - soonest, choice.relay.porter_days)
-    F64(cost) / F64(weight_of(order, choice.cargo.lots()))
+    in_first_box = choice.cargo.boxes.first().map(box => weight_of(order, box.lots)) else 0
+    cost_per_kg = F64(cost) / F64(weight_of(order, choice.cargo.lots()))
+    (if pace == :hurried { 0 } else { -in_first_box.units }, cost_per_kg)
   })
 }
 

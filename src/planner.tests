@@ -85,3 +85,10 @@ test "the plan for any order passes the audit" (seed: u64) {
   order = Order.read(World.of(seed).order_text())
   _ = audit.approve(order, propose(order))
 }
+
+test "a second porter is hired so that the only box can go full" {
+  // Bal alone would be cheaper for each kilogram, but has room for just 7 of the 8 packages.
+  porters = "Bal | Road | 17 | 4; Dawa | Farm | 18 | 4"
+  order = valley_order(porters, "Insulin | 8 | 1 | urgent | yes", "Blue | 1 | 4 | 8 | 200")
+  expect outcome(order) == ["day 4: 8 Insulin"]
+}
