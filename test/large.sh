@@ -1,0 +1,29 @@
+#!/bin/sh
+# Plans a year's supplies for a large hospital: 20 tonnes, 150 porters and 12 stages.
+set -eu
+
+awk -v stages=12 -v porters=150 -v items=300 -v count=10 'BEGIN {
+  print "[terms]\nroad end | V0\nhospital | V" stages "\ndaily wage | 1500\nration kg | 0.8"
+  print "walking days before rest | 5\nfridge at road end | yes"
+  print "[stages]\nfrom | to | food"
+  for (i = 1; i <= stages; i++) print "V" i - 1 " | V" i " | " (i % 4 ? "yes" : "no")
+  print "[lodges]\nplace | beds | food"
+  for (i = 0; i <= stages; i++) if (i % 5 != 4) print "V" i " | " 15 + i % 3 * 10 " | yes"
+  print "[porters]\nname | home | agreed kg | gear kg"
+  for (i = 0; i < porters; i++) print "P" i " | V" i % (stages + 1) " | " 24 + i % 11 " | " 2 + i % 7 / 2
+  print "[boxes]\nname | count | empty kg | holds kg | cold hours\nChest | 30 | 9 | 8 | 336\nFlask | 9 | 3 | 2 | 48"
+  print "[goods]\nitem | count | kg each | urgency | chilled"
+  split("urgent soon routine routine routine", urgency)
+  for (i = 0; i < items; i++) {
+    chilled = i % 21 == 0
+    print "I" i " | " count " | " (chilled ? 0.4 : 0.1 + i * 37 % 140 / 10) " | " urgency[i % 5 + 1] " | " (chilled ? "yes" : "no")
+  }
+}' > order
+
+"$PROGRAM" order > plan
+grep -q '^  Sent: 3,000 packages' plan
+tail -n 1 plan | grep -q ': 0 at V0, 0 on the trail, 3000 at V12$'
+
+# The plan took 208 days when this was written. A much longer one means that the search got worse.
+last_day=$(sed -n 's/^  The last load arrives on day \([0-9]*\)\..*/\1/p' plan)
+[ "$last_day" -le 220 ]
