@@ -21,3 +21,23 @@ SPEC.md is a short brief, so these were decided without the owner.
 5. Nobody goes hungry: food for a day without any is bought beforehand, where it's sold.
 6. No lodge is sent more porters than it has beds.
 7. Every day of a trip is paid, including rest and the walk home.
+
+## Other rules
+- All goods are at the road end on the morning of day 1, and all porters are at home.
+- The trail has no loops. Porters camp where there's no lodge, and a camp has room for everyone.
+- A load stays packed all the way, so it weighs no more than its weakest leg allows. The next porter
+  takes it on a later day than it came, and the lodge keeper holds it in between.
+- Porters go home after each load. Days at home between trips aren't paid, apart from the rest day.
+- A porter rests early if that avoids resting in a camp, or while holding a load.
+- Rations come from home or from a lodge that sells food, and are paid for either way. A rest day
+  anywhere else uses one. Other meals are covered by the wage or the lodge's price.
+- A porter needs no lodge bed in their own village.
+- An agreement can't lift a stage's `max kg`.
+- Pay per kilogram is on the load with its boxes, and is rounded up to 0.01 for each stage.
+- Urgent goods get porters first, then soon, then routine. Within each, chilled goods go first. So
+  without a fridge, routine chilled goods can be left behind because urgent goods took the porters.
+- A cold box is used once. Bringing it back isn't planned.
+- Between equally good relays, the work goes to the porters who've had fewer days of it.
+- Loads whose shares of their room are within 2 points count as even. Boxes are never traded.
+- Names match whatever their case. Two rows of goods may have the same name.
+- To catch slips, a weight is at most 10,000 kg, a price 10,000,000 and a count 1,000,000.
