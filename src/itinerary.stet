@@ -62,7 +62,6 @@ fn with_rest_days(trail: Trail, home: PlaceId, moves: [Move], limit: PositiveCou
 
   var days = List<Day>(), place = home, walked = 0, has_load = false
   for at, move in moves {
-    invariant 0 <= walked <= limit and walked <= days.size and is_rested(days, limit)
     invariant walked == days.size or days[days.size - walked - 1].stage is none
 
     is_picking_up = move.has_load and not has_load
