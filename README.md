@@ -14,7 +14,7 @@ night. Give `-` for the file to read standard input.
 |-|-|
 | 0 | Everything is sent. |
 | 1 | The plan is printed, but some goods aren't sent, as in the example. |
-| 2 | The order can't be read, or has a mistake. The message names its line. |
+| 2 | The order can't be read, or has a mistake. The message says where. |
 | 3 | The plan couldn't be written. |
 
 ## The order

@@ -156,7 +156,8 @@ pub fn own_weight(order: Order, porter: PorterId, day: Day) -> Kg {
 
 spec fn fits(order: Order, porter: PorterId, day: Day, load: Kg?) -> Bool {
   stage = day.stage else return true
-  spare = order.agreed_weight(porter, stage) - own_weight(order, porter, day)
+  food = order.terms.ration_weight * day.food.carried
+  spare = order.agreed_weight(porter, stage) - order.porters[porter].gear - food
   if day.has_load { load is some(kg) and kg <= spare } else { spare >= 0 }
 }
 
