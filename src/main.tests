@@ -6,6 +6,9 @@ import ./valley { valley_text }
 const spring: [u8] = embed "../examples/spring.txt"
 const spring_plan: [u8] = embed "../examples/spring-plan.txt"
 
+// Each order NAME.txt has its whole plan in NAME-plan.txt.
+const cases = embed "../test/cases/"
+
 fn with_tool(scene: fn()) {
   scenarios.run(main, autostart: false, files: [("order", rice_order())], scene)
 }
@@ -19,6 +22,30 @@ test "the example gives the plan that's kept beside it" with scenarios {
     expect run_command("-", input: spring.utf8_lossy())
       == CommandResult { exit_code: 1, stdout: spring_plan.utf8_lossy() }
   })
+}
+
+fn case_text(file: Str) -> Text {
+  (_, bytes) = cases.first_where(((name, _)) => name == file) else panic("there's no such case")
+  bytes.utf8_lossy()
+}
+
+fn expect_case(name: Str, exit_code: u8) {
+  with_tool(() => {
+    expect run_command("-", input: case_text("{name}.txt"))
+      == CommandResult { exit_code, stdout: case_text("{name}-plan.txt") }
+  })
+}
+
+test "a rest that gains nothing doesn't make the load late" with scenarios {
+  expect_case(each("insulin-just-in-time", "porter-from-the-hospital", "rest-between-camps"), 0)
+}
+
+test "a box that's an hour short of the quickest trip isn't sent" with scenarios {
+  expect_case("insulin-an-hour-late", 1)
+}
+
+test "an early rest stays if it spares one with the load or in a camp" with scenarios {
+  expect_case(each("rest-before-pick-up", "rest-before-camps"), 0)
 }
 
 test "a porter who isn't needed is still listed" with scenarios {
