@@ -1,3 +1,4 @@
+import ./rest_model { Entry, check_rests }
 import ./valley { place, valley_order }
 
 fn order_with(porter: Str, agreements: Str = "") -> Order {
@@ -36,6 +37,42 @@ test "a porter rests with the load, even in a camp, if there's no other way" {
   var order = order_with("Ang | Bridge | 30 | 4")
   order.terms.max_walking_days = 1
   expect diary(order, "Bridge", "Pass") == "Camp* rest* Pass* rest Camp rest Bridge rest"
+}
+
+// V0 to V6 in a row. Each bit of `lodges` says whether a place has one.
+fn straight_trail(lodges: Int) -> Order {
+  var text = "[terms]\nroad end | V0\nhospital | V6\ndaily wage | 1\nration kg | 0.1\n"
+  text.add("walking days before rest | 1\n[stages]\nfrom | to | food\n")
+  for at in 0..6 { text.add("V{at} | V{at + 1} | yes\n") }
+  text.add("[lodges]\nplace | beds | food\n")
+  for at in 0..=6 {
+    if (lodges >> at) % 2 == 1 { text.add("V{at} | 1 | yes\n") }
+  }
+
+  text.add("[porters]\nname | home | agreed kg | gear kg\n")
+  for at in 0..=6 { text.add("P{at} | V{at} | 30 | 3\n") }
+  text.add("[goods]\nitem | count | kg each | urgency | chilled\nRice | 1 | 1 | routine | no")
+  Order.read(text)
+}
+
+fn check_rests_of(order: Order, porter: PorterId, from: PlaceId, to: PlaceId) {
+  itinerary = Itinerary.of(order, porter, from, to) else panic("it can be walked")
+  entries = itinerary.days.map(day => {
+    in_camp = day.to != order.porters[porter].home and order.trail.places[day.to].lodge is none
+    Entry { is_rest: day.stage is none, has_load: day.has_load, in_camp }
+  })
+
+  check_rests(entries, order.terms.max_walking_days)
+}
+
+test "no trip loses a day, wherever the lodges, the home and the leg are" {
+  var order = straight_trail(lodges: each(0..128))
+  order.terms.max_walking_days = each(1..=6)
+  for porter: PorterId, _ in order.porters {
+    for to in 1..=6 {
+      for from in 0..to { check_rests_of(order, porter, PlaceId(from), PlaceId(to)) }
+    }
+  }
 }
 
 test "food for a rest day and for the way back is carried up, and leaves less room" {

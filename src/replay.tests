@@ -4,6 +4,7 @@ import ./audit
 import ./order { Order }
 import ./planner
 import ./report { report }
+import ./rest_model { Entry, check_rests }
 import ./worlds { World }
 
 const decoration = ascii_set("VPBI:,")
@@ -84,6 +85,7 @@ data Traveler {
   walked: Int = 0,
   rations: Int = 0,
   pay: Int = 0,
+  trip: List<Entry> = [],  // the days so far of the trip that they're on
 }
 
 fn Traveler.live_day(
@@ -133,6 +135,13 @@ fn Traveler.live_day(
     expect guests[(to, @day)] <= inn.beds
     @pay += inn.price * 1000
   }
+
+  in_camp = to != walker.home and world.villages[to].inn is none
+  @trip.push(Entry { is_rest, has_load: load != "-", in_camp })
+  if is_rest and to == walker.home and load == "-" and @trip.any(entry => entry.has_load) {
+    check_rests(@trip, world.max_walking_days)
+    @trip.clear()
+  }
 }
 
 fn walk_journeys(world: World, printed: Str, edit loads: List<Bundle>) {
@@ -146,6 +155,7 @@ fn walk_journeys(world: World, printed: Str, edit loads: List<Bundle>) {
       ["Pay:", pay, ..] => {
         expect traveler.place == world.walkers[traveler.porter].home and traveler.walked == 0
         expect traveler.rations == 0 and traveler.pay == thousandths(pay)
+        expect traveler.trip.is_empty()
       }
       else => traveler.live_day(world, row, edit loads, edit guests)
     }
