@@ -3,6 +3,10 @@
 ## Open questions
 SPEC.md is a short brief, so these were decided without the owner.
 
+- **May a trip lose a day so that a heavier package can go?** For now it may not. Rests are placed
+  without regard to food, and one that falls where nothing is sold takes a ration out of the load's
+  room. So a package within a ration or two of the limit can be listed as too heavy, though a slower
+  trip could take it.
 - **When does a cold box's life start?** On the morning of day 1, unless the order says that the
   road end has a fridge. Then it starts on the morning that the box leaves. The day of arrival
   counts as a whole 24 hours, since nobody knows at what hour the porter gets in.
@@ -21,6 +25,9 @@ SPEC.md is a short brief, so these were decided without the owner.
 5. Nobody goes hungry: food for a day without any is bought beforehand, where it's sold.
 6. No lodge is sent more porters than it has beds.
 7. Every day of a trip is paid, including rest and the walk home.
+8. No rest day holds up a load unless it's needed, or spares a rest in a camp or with the load. That
+   is, no other placing of a trip's rests puts the load down sooner, with no more rests in a camp
+   and no more with the load, both counted over the whole trip.
 
 ## Other rules
 - All goods are at the road end on the morning of day 1, and all porters are at home.
@@ -28,7 +35,10 @@ SPEC.md is a short brief, so these were decided without the owner.
 - A load stays packed all the way, so it weighs no more than its weakest leg allows. The next porter
   takes it on a later day than it came, and the lodge keeper holds it in between.
 - Porters go home after each load. Days at home between trips aren't paid, apart from the rest day.
-- A porter rests early if that avoids resting in a camp, or while holding a load.
+- A porter rests early if that spares a rest in a camp, or one with the load. Where several placings
+  serve equally well, each rest falls as late as it can.
+- Sparing a camp comes before sparing a rest with the load, with one exception: a porter who can't
+  carry the load in one go may rest in a camp at the road end, rather than rest once more with it.
 - Rations come from home or from a lodge that sells food, and are paid for either way. A rest day
   anywhere else uses one. Other meals are covered by the wage or the lodge's price.
 - A porter needs no lodge bed in their own village.

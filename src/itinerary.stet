@@ -1,5 +1,6 @@
 // One porter's days, from leaving home to resting there again, with a load for part of the way.
 import ./order { Order, PorterId, PositiveCount }
+import ./rests { Route }
 import ./trail { PlaceId, StageId, Step, Trail }
 import ./units { Kg }
 
@@ -60,47 +61,41 @@ fn with_rest_days(trail: Trail, home: PlaceId, moves: [Move], limit: PositiveCou
   claim is_rested(result, limit)
   claim result.last() is some(last) and last.stage is none
 
-  var days = List<Day>(), place = home, walked = 0, has_load = false
-  for at, move in moves {
-    invariant walked == days.size or days[days.size - walked - 1].stage is none
+  var days = List<Day>(), place = home, done = 0
+  for stint in route_of(trail, home, moves).stints(limit) {
+    invariant is_rested(days, limit)
+    invariant days.is_empty() or days[days.size - 1].stage is none
 
-    is_picking_up = move.has_load and not has_load
-    stretch = stretch_ahead(trail, home, place, moves[at..], is_picking_up)
-    if walked > 0 and (walked >= limit or walked + stretch > limit) {
-      days.push(Day { from: place, to: place, stage: none, has_load: has_load and move.has_load })
-      walked = 0
+    for walked, move in moves[done..done + stint] {
+      invariant is_rested(days, limit)
+      invariant walked == days.size or days[days.size - walked - 1].stage is none
+
+      days.push(Day {
+        from: place,
+        to: move.step.to,
+        stage: move.step.stage,
+        has_load: move.has_load,
+      })
+
+      place = move.step.to
     }
 
-    days.push(Day {
-      from: place,
-      to: move.step.to,
-      stage: move.step.stage,
-      has_load: move.has_load,
-    })
-
-    place = move.step.to
-    has_load = move.has_load
-    walked += 1
+    done += stint
+    has_load = moves[done - 1].has_load and moves.get(done)?.has_load == true
+    days.push(Day { from: place, to: place, stage: none, has_load })
   }
 
-  days.push(Day { from: place, to: place, stage: none, has_load: false })
   days
 }
 
-// How many days it's best to walk from here without a rest. A porter rests early, under a roof,
-// rather than in a camp, and before picking up a load rather than holding it up on the way.
-fn stretch_ahead(
-  trail: Trail,
-  home: PlaceId,
-  place: PlaceId,
-  ahead: [Move],
-  is_picking_up: Bool,
-) -> Int {
-  with_load = if is_picking_up { ahead.count(move => move.has_load) } else { 1 }
-  if not has_roof(trail, home, place) { return with_load }
-  next_roof = ahead.find_where(move => has_roof(trail, home, move.step.to))
-    else panic("the last move ends at home")
-  max(with_load, next_roof + 1)
+fn route_of(trail: Trail, home: PlaceId, moves: [Move]) -> Route {
+  Route {
+    starts_in_camp: List.filled_by(moves.size, at => {
+      at > 0 and not has_roof(trail, home, moves[at - 1].step.to)
+    }),
+    pick_up: moves.find_where(move => move.has_load) else panic("a leg has a stage"),
+    put_down: moves.find_last_where(move => move.has_load) else panic("a leg has a stage"),
+  }
 }
 
 fn has_roof(trail: Trail, home: PlaceId, place: PlaceId) -> Bool {

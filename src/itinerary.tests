@@ -1,4 +1,5 @@
 import ./rest_model { Entry, check_rests }
+import ./trail { Lodge }
 import ./valley { place, valley_order }
 
 fn order_with(porter: Str, agreements: Str = "") -> Order {
@@ -81,6 +82,14 @@ test "food for a rest day and for the way back is carried up, and leaves less ro
   expect itinerary.days.map(day => day.food.bought) == [0, 5, 0, 0, 0, 0, 0, 0]
   expect itinerary.pick_up == 0 and itinerary.put_down == 2
   expect itinerary.room == 20  // The pass allows 28 kg, less 4 of gear and 4 of food.
+}
+
+test "a rest isn't moved to save a ration, so that ration leaves less room" {
+  var order = straight_trail(lodges: 127)
+  order.terms.max_walking_days = 4
+  order.trail.places[place(order, "V4")].lodge = Lodge { beds: 1, sells_food: false, price: 0 }
+  expect diary(order, "V0", "V5").starts_with("V1* V2* V3* V4* rest* V5* V4")
+  expect leg(order, "V0", "V5")?.room == 26.9
 }
 
 test "a porter who lives where nothing is sold takes food from home" {

@@ -1,0 +1,113 @@
+// Chooses where a trip's rest days fall, by dividing its walking days into stints.
+import ./order { PositiveCount }
+
+// A trip's walking days. A rest "at" a position comes just before that day's walk.
+pub data Route {
+  starts_in_camp: List<Bool>,
+  pick_up: Size,  // the positions of the first and last days with the load
+  put_down: Size,
+}
+
+// What counts against some rests, gravest first.
+data Cost { in_camp: Int = 0, with_load: Int = 0, before_put_down: Int = 0 }
+
+Cost is Ordered
+
+// The best way to finish a trip after a rest, and the length of its first stint.
+data Finish { cost: Cost, stint: Int }
+
+spec fn is_within(finish: Finish?, limit: Int) -> Bool {
+  if finish is some(found) { found.stint <= limit } else { true }
+}
+
+fn Route.holds_load(self, at: Int) -> Bool { @pick_up < at <= @put_down }
+
+fn Route.plus_rest(self, cost: Cost, at: Int) -> Cost {
+  Cost {
+    in_camp: cost.in_camp + if @starts_in_camp[at] { 1 } else { 0 },
+    with_load: cost.with_load + if @holds_load(at) { 1 } else { 0 },
+    before_put_down: cost.before_put_down + if at <= @put_down { 1 } else { 0 },
+  }
+}
+
+// How many days the porter walks before each rest. It's the cheapest placing that stays within the
+// allowance of rests with the load, and among equals, the one whose rests fall latest.
+pub fn Route.stints(self, limit: PositiveCount) -> List<Int> {
+  claim every stint in result { stint <= limit }
+
+  size = @starts_in_camp.size
+  var allowance = @allowance(limit)
+
+  // finishes[from][n] sets out rested at `from`, and rests with the load at most n times.
+  var finishes = List.filled(size, List<Finish?>())
+  for from in reverse 0..size {
+    invariant every row in finishes {
+      every entry in row { is_within(entry, limit) }
+    }
+
+    finishes[from] = List.filled_by(allowance + 1, n => @best_finish(finishes, from, n, limit))
+  }
+
+  var stints = List<Int>(), at = 0
+  while at < size {
+    invariant every stint in stints { stint <= limit }
+
+    finish = finishes[at][allowance] else panic("the allowance is enough for some placing")
+    stints.push(finish.stint)
+    at += finish.stint
+    if @holds_load(at) { allowance -= 1 }
+  }
+
+  stints
+}
+
+fn Route.best_finish(
+  self,
+  finishes: [List<Finish?>],
+  from: Size,
+  allowance: Int,
+  limit: PositiveCount,
+) -> Finish? {
+  claim is_within(result, limit)
+
+  to_go = @starts_in_camp.size - from
+  if to_go <= limit { return Finish { cost: Cost {}, stint: to_go } }
+
+  var best: Finish? = none
+  for stint in reverse 1..=limit {
+    at = from + stint
+    left = if @holds_load(at) { allowance - 1 } else { allowance }
+    if left < 0 { continue }
+    later = finishes[at][left] else continue
+    cost = @plus_rest(later.cost, at)
+    if best is some(rival) and rival.cost <= cost { continue }
+    best = Finish { cost, stint }
+  }
+
+  best
+}
+
+// The most rests that a trip may take with the load, which uses up cold life. A cautious porter
+// takes this many: one who rests before a load that they can't carry in one go, and at the last
+// roof before a camp that they'd have to rest in. It only binds where the road end is a camp, since
+// the cheapest placing could otherwise trade the rest there for one more with the load.
+fn Route.allowance(self, limit: PositiveCount) -> Size {
+  var with_load = 0, walked = 0
+  for at, in_camp in @starts_in_camp {
+    to_put_down = if at == @pick_up { @put_down - at + 1 } else { 1 }
+    to_next_roof = if in_camp { 1 } else { @days_to_next_roof(at) }
+    if walked + max(to_put_down, to_next_roof) > limit {
+      if @holds_load(at) { with_load += 1 }
+      walked = 0
+    }
+
+    walked += 1
+  }
+
+  with_load
+}
+
+// The last day ends at home, which has a roof.
+fn Route.days_to_next_roof(self, at: Size) -> Int {
+  (@starts_in_camp[at + 1..].find(false) else @starts_in_camp.size - at - 1) + 1
+}
