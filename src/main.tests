@@ -48,6 +48,11 @@ test "an early rest stays if it spares one with the load or in a camp" with scen
   expect_case(each("rest-before-pick-up", "rest-before-camps"), 0)
 }
 
+test "chilled goods go in a box that leaves with room, as far as they fit" with scenarios {
+  expect_case("room-for-both-reagents", 0)
+  expect_case("room-for-one-reagent", 1)
+}
+
 test "a porter who isn't needed is still listed" with scenarios {
   with_tool(() => {
     order = valley_text("Ang | Road | 30 | 4; Bal | Farm | 30 | 4", "Rice | 1 | 10 | soon | no")

@@ -1,0 +1,52 @@
+SUMMARY
+  From Road to Hospital is 1 stage.
+  Sent: 7 packages, 26.25 kg, in 2 loads.
+  The last load arrives on day 1. Everyone is home and rested after day 3.
+  Not sent: 1 package.
+
+NOT SENT
+  Item     Urgency  Packages  Why
+  Reagent  routine         1  every cold box that's big enough is in use
+
+ARRIVALS
+  Item     Urgency  Packages  Day  Loads
+  Vaccine  urgent     1 of 1    1  1
+  Saline   urgent     5 of 5    1  1, 2
+  Reagent  routine    1 of 2    1  1
+
+LOADS
+  Load 1: 15.25 kg, arrives on day 1
+    Chest, packed on day 1, uses 24 of 48 cold hours:
+      1 x Vaccine
+      1 x Reagent
+    2 x Saline
+    Ang takes it from Road on day 1 to Hospital on day 1.
+
+  Load 2: 15 kg, arrives on day 1
+    3 x Saline
+    Bina takes it from Road on day 1 to Hospital on day 1.
+
+JOURNEYS
+  Ang of Road, with 3 kg of gear
+    Day  Journey           Load  Load kg  Buy  Rations  Total kg  Agreed kg  Night
+      1  Road to Hospital     1    15.25    -        -     18.25         23  lodge
+      2  Hospital to Road     -        -    -        -         3         23  home
+      3  Rest at Road         -        -    -        -         -          -  home
+    Pay: 4,500.00 for 3 days
+
+  Bina of Road, with 3 kg of gear
+    Day  Journey           Load  Load kg  Buy  Rations  Total kg  Agreed kg  Night
+      1  Road to Hospital     2       15    -        -        18         23  lodge
+      2  Hospital to Road     -        -    -        -         3         23  home
+      3  Rest at Road         -        -    -        -         -          -  home
+    Pay: 4,500.00 for 3 days
+
+PAY
+  Porter    Trips  Days     Wages  Carrying  Rations  Lodges     Total
+  Ang           1     3  4,500.00      0.00     0.00    0.00  4,500.00
+  Bina          1     3  4,500.00      0.00     0.00    0.00  4,500.00
+  Everyone      2     6  9,000.00      0.00     0.00    0.00  9,000.00
+
+NIGHTS
+  Each night accounts for all 8 packages. The count at the road end includes 1 not sent.
+  Night 1: 1 at Road, 0 on the trail, 7 at Hospital
