@@ -17,6 +17,7 @@ pub table Rule | description: Str {
   relay        | "every load is passed from hand to hand until it reaches the hospital"
   cold         | "chilled goods stay cold"
   packages     | "every package is sent once or listed as not sent"
+  spare_room   | "no chilled package stays behind while a box and its load have room for it"
 }
 
 // A plan that keeps every rule. Only these are printed.
@@ -31,6 +32,7 @@ pub type Approved { pub readonly order: Order, pub readonly plan: Plan }
   }
   claim is_in_one_place(@plan) and has_beds(@order, @plan)
   claim has_boxes(@order, @plan) and accounts_for_packages(@order, @plan)
+  claim uses_spare_room(@order, @plan)
 
 // Fails with the first rule that the plan breaks.
 pub fn approve(take order: Order, take plan: Plan) -> Approved {
@@ -44,6 +46,7 @@ pub fn approve(take order: Order, take plan: Plan) -> Approved {
   if not plan.loads.all(load => stays_cold(order, load)) { fail Rule.cold }
   if not has_boxes(order, plan) { fail Rule.cold }
   if not accounts_for_packages(order, plan) { fail Rule.packages }
+  if not uses_spare_room(order, plan) { fail Rule.spare_room }
   Approved { order, plan }
 }
 
@@ -120,8 +123,11 @@ fn has_beds(order: Order, plan: Plan) -> Bool {
   })
 }
 
-fn is_within_weights(order: Order, load: Load) -> Bool {
-  weight = load.cargo.weight(order)
+fn is_within_weights(order: Order, load: Load) -> Bool { could_take(order, load, extra: 0) }
+
+// Whether every porter of a load could carry it with this much more in it.
+fn could_take(order: Order, load: Load, extra: Kg) -> Bool {
+  weight = load.cargo.weight(order) + extra
   load.trips.all(trip => {
     trip.days.all(day => may_carry(order, trip.porter, day, weight))
   })
@@ -172,4 +178,16 @@ fn accounts_for_packages(order: Order, plan: Plan) -> Bool {
 
 fn count_of(lots: [Lot], item: ItemId) -> Int {
   lots.sum(lot => if lot.item == item { lot.count } else { 0 })
+}
+
+// If there's room for any chilled package that stays behind, there's room for the lightest.
+fn uses_spare_room(order: Order, plan: Plan) -> Bool {
+  left_behind = plan.unsent.map(unsent => order.items[unsent.lot.item])
+  lightest =
+    left_behind.filter(item => item.is_chilled).map(item => item.weight).min() else return true
+  not plan.loads.any(load => {
+    load.cargo.boxes.any(
+      box => weight_of(order, box.lots) + lightest <= order.boxes[box.kind].holds
+    ) and could_take(order, load, lightest)
+  })
 }

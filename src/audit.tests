@@ -120,3 +120,16 @@ test "a package can't vanish or be counted twice" {
   expect broken_by((_, plan) => plan.unsent.clear()) == :packages
   expect broken_by((_, plan) => plan.unsent[0].lot.count = 2) == :packages
 }
+
+test "a chilled package can't stay behind if the box and every porter have room for it" {
+  (holds, usual_weight, expected) =
+    each<(Kg, Kg, Rule?)>((3, 27, :spare_room), (2.999, 27, none), (3, 26.999, none))
+  broken = broken_by((order, plan) => {
+    plan.loads[0].cargo.boxes[0].lots[0].count = 2
+    plan.unsent.push(Unsent { lot: Lot { item: ItemId(1), count: 1 }, reason: :boxes_used_up })
+    order.boxes[0].holds = holds
+    order.porters[0].usual_weight = usual_weight
+  })
+
+  expect broken == expected
+}

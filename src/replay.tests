@@ -39,6 +39,7 @@ fn section(printed: Str, heading: Str) -> List<List<Str>> {
 
 data Bundle {
   grams: Int = 0,
+  spare: Int? = none,                         // how many more grams all of its porters could take
   wares: List<(Int, Int)> = [],               // each item and its count
   boxes: List<(Int, Int)> = [],               // each kind of box and the grams in it
   nights: Map<Int, (Int, Int, Int)> = Map(),  // for each day that it's carried: porter, from and to
@@ -118,6 +119,12 @@ fn Traveler.live_day(
     carried = walker.gear + @rations * world.ration + grams
     expect carried <= agreed(world, @porter, stage) and agreed(world, @porter, stage) > 0
     expect carried == thousandths(total)
+    if load != "-" {
+      edit bundle = loads[number(load) - 1]
+      spare = agreed(world, @porter, stage) - carried
+      bundle.spare = min(bundle.spare else spare, spare)
+    }
+
     @pay += (grams * world.villages[stage].per_kg).round_up(10)
   }
 
@@ -235,6 +242,11 @@ fn is_easy(world: World, grams: Int) -> Bool {
   false
 }
 
+fn Bundle.has_room_for(self, world: World, grams: Int) -> Bool {
+  spare = @spare else panic("a load is carried")
+  grams <= spare and @boxes.any(((kind, packed)) => packed + grams <= world.coolers[kind].holds)
+}
+
 fn check_packages(world: World, printed: Str, loads: [Bundle]) {
   var counts = List.filled(world.wares.size, 0), arrivals = Map<(Int, Int), Int>()
   for load in loads {
@@ -251,6 +263,7 @@ fn check_packages(world: World, printed: Str, loads: [Bundle]) {
   for row in section(printed, "NOT SENT").filter(row => row[0] != "Item") {
     ware = world.wares[number(row[0])]
     expect ware.is_chilled or not is_easy(world, ware.weight)
+    expect not (ware.is_chilled and loads.any(load => load.has_room_for(world, ware.weight)))
     counts[number(row[0])] += number(row[2])
   }
 
