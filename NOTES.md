@@ -28,6 +28,7 @@ SPEC.md is a short brief, so these were decided without the owner.
 8. No rest day holds up a load unless it's needed, or spares a rest in a camp or with the load. That
    is, no other placing of a trip's rests puts the load down sooner, with no more rests in a camp
    and no more with the load, both counted over the whole trip.
+9. No chilled package stays behind while a box and its load both leave with room for it.
 
 ## Other rules
 - All goods are at the road end on the morning of day 1, and all porters are at home.
@@ -46,6 +47,9 @@ SPEC.md is a short brief, so these were decided without the owner.
 - Pay per kilogram is on the load with its boxes, and is rounded up to 0.01 for each stage.
 - Urgent goods get porters first, then soon, then routine. Within each, chilled goods go first. So
   without a fridge, routine chilled goods can be left behind because urgent goods took the porters.
+- Chilled goods that would stay behind take any room that's left in the boxes once the loads are
+  evened out: the more urgent first, in the box that arrives soonest. Nothing is unpacked or delayed
+  for them, and those that don't fit keep their reason.
 - A cold box is used once. Bringing it back isn't planned.
 - Between equally good relays, the work goes to the porters who've had fewer days of it.
 - Loads whose shares of their room are within 2 points count as even. Boxes are never traded.

@@ -40,7 +40,8 @@ pack. [NOTES.md](NOTES.md) has the finer rules.
 that breaks a rule. It's proved that the report can only be given a plan that passed.
 
 - Nobody carries more than their agreed weight for the stage, counting food and gear.
-- Chilled goods travel in a box, and arrive within its cold life.
+- Chilled goods travel in a box, and arrive within its cold life. None stays behind while a box and
+  its load both leave with room for it.
 - Every trip runs from home to home with its rest days, and nobody has two trips at once.
 - Nobody goes hungry, and no lodge has more porters than beds.
 - Every package is in one load or listed as not sent, and each load passes from hand to hand, or

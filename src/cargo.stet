@@ -21,6 +21,27 @@ pub fn Cargo.lots(self) -> List<Lot> { @boxes.flat_map(box => box.lots) + @loose
 
 pub fn Cargo.package_count(self) -> Int { @lots().sum(lot => lot.count) }
 
+// Adds what fits of a chilled lot to the boxes, keeping the whole cargo within `max_weight`.
+// Returns how many packages went in.
+pub fn Cargo.add_to_boxes(edit self, order: Order, lot: Lot, max_weight: Kg) -> Size {
+  var rest = lot, room = max_weight - @weight(order)
+  for edit box in @boxes {
+    part = box.add(order, rest, room)
+    rest.count -= part.count
+    room -= weight_of(order, [part])
+  }
+
+  lot.count - rest.count
+}
+
+// Adds the part of a lot that fits both in the box and in `room`, and returns that part.
+fn PackedBox.add(edit self, order: Order, lot: Lot, room: Kg) -> Lot {
+  space = order.boxes[@kind].holds - weight_of(order, @lots)
+  part = part_that_fits(order, lot, min(space, room))
+  add_lot(edit @lots, part)
+  part
+}
+
 pub type Stock {
   // The most urgent come first. Among those, chilled goods can't wait, and heavy packages are the
   // hardest to fit.
@@ -113,10 +134,7 @@ fn Packer.add_chilled(edit self, order: Order, lot: Lot, may_open_boxes: Bool) -
 }
 
 fn Packer.add_to_box(edit self, order: Order, at: Size, lot: Lot) -> Size {
-  edit box = @cargo.boxes[at]
-  space = order.boxes[box.kind].holds - weight_of(order, box.lots)
-  part = part_that_fits(order, lot, min(space, @room))
-  add_lot(edit box.lots, part)
+  part = @cargo.boxes[at].add(order, lot, @room)
   @room -= weight_of(order, [part])
   @chilled_left -= weight_of(order, [part])
   part.count

@@ -5,6 +5,7 @@ import ./fairness
 import ./order { BoxId, Item, Order, Urgency }
 import ./plan { Load, Plan, Reason, Unsent }
 import ./relay { Dispatcher, Pace, Relay }
+import ./top_up
 import ./units { Kg }
 
 const gram: Kg = 0.001
@@ -30,6 +31,7 @@ pub fn propose(order: Order) -> Plan {
   }
 
   fairness.even_out(order, edit draft.plan.loads, draft.rooms)
+  top_up.fill_boxes(order, edit draft.plan, draft.rooms)
   draft.plan
 }
 

@@ -92,3 +92,25 @@ test "a second porter is hired so that the only box can go full" {
   order = valley_order(porters, "Insulin | 8 | 1 | urgent | yes", "Blue | 1 | 4 | 8 | 200")
   expect outcome(order) == ["day 4: 8 Insulin"]
 }
+
+// The first load is packed with the vaccine in the only box, and with saline up to its 23 kg.
+// Evening out then takes it down to 17 kg.
+fn with_left_over(chilled: Str, box_holds: Str) -> Order {
+  goods = "Vaccine | 1 | 1 | urgent | yes; Saline | 5 | 6 | urgent | no; {chilled}"
+  valley_order(equals, goods, "Blue | 1 | 4 | {box_holds} | 96")
+}
+
+test "the room in a box goes to the more urgent goods, and then to whatever still fits" {
+  chilled = "Drops | 3 | 0.5 | routine | yes; Serum | 2 | 2 | soon | yes"
+  expect outcome(with_left_over(chilled, box_holds: "4")) == [
+    "day 4: 1 Vaccine, 1 Serum, 2 Drops, 2 Saline",
+    "day 4: 3 Saline",
+    "1 Serum: boxes_used_up",
+    "1 Drops: boxes_used_up",
+  ]
+}
+
+test "a box is filled only as far as its porter can carry it" {
+  expect outcome(with_left_over("Drops | 9 | 1 | routine | yes", box_holds: "10"))
+    == ["day 4: 1 Vaccine, 6 Drops, 2 Saline", "day 4: 3 Saline", "3 Drops: boxes_used_up"]
+}
