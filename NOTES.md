@@ -49,7 +49,8 @@ SPEC.md is a short brief, so these were decided without the owner.
   without a fridge, routine chilled goods can be left behind because urgent goods took the porters.
 - Chilled goods that would stay behind take any room that's left in the boxes once the loads are
   evened out: the more urgent first, in the box that arrives soonest. Nothing is unpacked or delayed
-  for them, and those that don't fit keep their reason.
+  for them, and those that don't fit keep their reason. The loads are then evened out again, but only
+  by trades that delay nothing, not even routine goods.
 - A cold box is used once. Bringing it back isn't planned.
 - Between equally good relays, the work goes to the porters who've had fewer days of it.
 - Loads whose shares of their room are within 2 points count as even. Boxes are never traded.

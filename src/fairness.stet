@@ -9,6 +9,9 @@ import ./units { Kg }
 // Loads whose shares are this close are left alone.
 const tolerance_percent = 2
 
+// Which goods may be traded into a load that arrives later.
+pub type Delays = routine_goods | nothing
+
 // A load's weight, and the most that all of its porters can take.
 data Share { weight: Kg, room: Kg }
 
@@ -16,7 +19,7 @@ data Share { weight: Kg, room: Kg }
 data Trade { given: Lot, returned: Lot?, shifted: Kg }
 
 // Each trade leaves both loads with a smaller share than the fuller one had, so the trading ends.
-pub fn even_out(order: Order, edit loads: List<Load>, rooms: [Kg]) {
+pub fn even_out(order: Order, edit loads: List<Load>, rooms: [Kg], delays: Delays) {
   var shares = List.filled_by(loads.size, at => {
     Share { weight: loads[at].cargo.weight(order), room: rooms[at] }
   })
@@ -27,7 +30,8 @@ pub fn even_out(order: Order, edit loads: List<Load>, rooms: [Kg]) {
     for from in 0..loads.size {
       for to in 0..loads.size {
         if not is_clearly_fuller(shares[from], shares[to]) { continue }
-        trade = best_trade(order, loads[from], shares[from], loads[to], shares[to]) else continue
+        trade =
+          best_trade(order, loads[from], shares[from], loads[to], shares[to], delays) else continue
         move(edit loads, trade.given, from, to)
         if trade.returned is some(lot) { move(edit loads, lot, to, from) }
         shares[from].weight -= trade.shifted
@@ -58,23 +62,31 @@ fn is_fairer(giver: Share, taker: Share, shifted: Kg) -> Bool {
     and (taker.weight + shifted).units * giver.room.units < giver.weight.units * taker.room.units
 }
 
-fn may_move(order: Order, lot: Lot, from: Load, to: Load) -> Bool {
-  order.items[lot.item].urgency == :routine or to.arrival() <= from.arrival()
+fn may_move(order: Order, lot: Lot, from: Load, to: Load, delays: Delays) -> Bool {
+  may_wait = delays == :routine_goods and order.items[lot.item].urgency == :routine
+  may_wait or to.arrival() <= from.arrival()
 }
 
 // Finds the trade that comes nearest to making two shares equal.
-fn best_trade(order: Order, from: Load, giver: Share, to: Load, taker: Share) -> Trade? {
+fn best_trade(
+  order: Order,
+  from: Load,
+  giver: Share,
+  to: Load,
+  taker: Share,
+  delays: Delays,
+) -> Trade? {
   gap = giver.weight.units * taker.room.units - taker.weight.units * giver.room.units
   ideal = gap / (giver.room + taker.room).units
   var trades = List<Trade>()
   for lot in from.cargo.loose {
-    if not may_move(order, lot, from, to) { continue }
+    if not may_move(order, lot, from, to, delays) { continue }
     weight = order.items[lot.item].weight
     given = Lot { ..lot, count: min(max(ideal / weight.units, 1), lot.count) }
     trades.push(Trade { given, returned: none, shifted: weight_of(order, [given]) })
     for other in to.cargo.loose {
       shifted = weight - order.items[other.item].weight
-      if shifted <= 0 or not may_move(order, other, to, from) { continue }
+      if shifted <= 0 or not may_move(order, other, to, from, delays) { continue }
       trades.push(Trade {
         given: Lot { ..lot, count: 1 },
         returned: Lot { ..other, count: 1 },

@@ -5,7 +5,7 @@ import ./fairness
 import ./order { BoxId, Item, Order, Urgency }
 import ./plan { Load, Plan, Reason, Unsent }
 import ./relay { Dispatcher, Pace, Relay }
-import ./top_up
+import ./top_up { topped_up }
 import ./units { Kg }
 
 const gram: Kg = 0.001
@@ -30,9 +30,8 @@ pub fn propose(order: Order) -> Plan {
     draft = attempts.remove(best)
   }
 
-  fairness.even_out(order, edit draft.plan.loads, draft.rooms)
-  top_up.fill_boxes(order, edit draft.plan, draft.rooms)
-  draft.plan
+  fairness.even_out(order, edit draft.plan.loads, draft.rooms, delays: :routine_goods)
+  topped_up(order, draft.plan, draft.rooms)
 }
 
 // What counts against a draft, gravest first: packages left behind, the day that its new loads are

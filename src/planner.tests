@@ -114,3 +114,55 @@ test "a box is filled only as far as its porter can carry it" {
   expect outcome(with_left_over("Drops | 9 | 1 | routine | yes", box_holds: "10"))
     == ["day 4: 1 Vaccine, 6 Drops, 2 Saline", "day 4: 3 Saline", "3 Drops: boxes_used_up"]
 }
+
+// The first load has the vaccine in the only box, and is evened out to 15 kg, like the second.
+fn with_soap(porters: Str, chilled: Str, box_holds: Str) -> Order {
+  goods = "Vaccine | 1 | 1 | urgent | yes; Soap | 25 | 1 | urgent | no; {chilled}"
+  valley_order(porters, goods, "Blue | 1 | 4 | {box_holds} | 96")
+}
+
+test "the loads are evened out again once the box is filled" {
+  expect weights(with_soap(equals, "Drops | 4 | 1 | routine | yes", box_holds: "5")) == [17, 17]
+}
+
+test "room that appears in that way is used too, by the more urgent goods first" {
+  // The 9 kg of serum only fits once the drops have pushed some soap into the other load.
+  chilled = "Drops | 4 | 1 | routine | yes; Serum | 1 | 9 | soon | yes"
+  expect outcome(with_soap(equals, chilled, box_holds: "11"))
+    == ["day 4: 1 Vaccine, 1 Serum, 1 Drops, 5 Soap", "day 4: 20 Soap", "3 Drops: boxes_used_up"]
+}
+
+// How many packages of an item have arrived by a day.
+fn arrived(plan: Plan, item: Int, day: Int) -> Int {
+  lots = plan.loads.filter(load => load.arrival() <= day).flat_map(load => load.cargo.lots())
+  lots.sum(lot => if Int(lot.item) == item { lot.count } else { 0 })
+}
+
+test "filling the boxes delays nothing, and changes no trip" (seed: u64) {
+  order = Order.read(World.of(seed).order_text())
+  var draft = Draft { stock: Stock.of(order), dispatcher: Dispatcher(order) }
+  for urgency in Urgency.all { draft = draft.after_sending(order, urgency, :steady) }
+  fairness.even_out(order, edit draft.plan.loads, draft.rooms, delays: :routine_goods)
+
+  before = draft.plan
+  after = topped_up(order, before, draft.rooms)
+  expect after.loads.map(load => load.trips) == before.loads.map(load => load.trips)
+  for load in before.loads {
+    for item in 0..order.items.size {
+      expect arrived(after, item, load.arrival()) >= arrived(before, item, load.arrival())
+    }
+  }
+
+  expect after.unsent.all(left => {
+    before.unsent.any(was => was.lot.item == left.lot.item and was.reason == left.reason)
+  })
+}
+
+test "not even routine goods are delayed to make up for a fuller box" {
+  // The soap would even the loads out further if it went with the rice.
+  routine =
+    "Soap | 1 | 1 | routine | no; Rice | 1 | 15 | routine | no; Drops | 1 | 6 | routine | yes"
+  goods = "Vaccine | 1 | 1 | urgent | yes; Saline | 5 | 5 | urgent | no; {routine}"
+  expect outcome(valley_order(equals, goods, "Blue | 1 | 4 | 9 | 96"))
+    == ["day 4: 1 Vaccine, 1 Drops, 1 Saline, 1 Soap", "day 4: 4 Saline", "day 14: 1 Rice"]
+}
