@@ -1,21 +1,10 @@
 # Notes
 
 ## Open questions
-SPEC.md is a short brief, so these were decided without the owner.
-
 - **May a trip lose a day so that a heavier package can go?** For now it may not. Rests are placed
   without regard to food, and one that falls where nothing is sold takes a ration out of the load's
   room. So a package within a ration or two of the limit can be listed as too heavy, though a slower
   trip could take it.
-- **When does a cold box's life start?** On the morning of day 1, unless the order says that the
-  road end has a fridge. Then it starts on the morning that the box leaves. The day of arrival
-  counts as a whole 24 hours, since nobody knows at what hour the porter gets in.
-- **How much rest is enough?** The order says how many days anyone may walk in a row. Every trip
-  also ends with a paid rest day at home.
-- **What is a fair load?** One that fills the same share of what its porters agreed to carry as the
-  other loads do, as nearly as whole packages allow. Only routine goods are delayed to get there.
-- **How are porters paid?** By the day, including rest and walking unloaded, plus a rate for each
-  kilogram on each stage. Rations and lodges are paid for on top of that.
 
 ## Rules that must always hold
 1. Nobody carries more than their agreed weight for that stage, counting food and personal gear.
@@ -29,6 +18,15 @@ SPEC.md is a short brief, so these were decided without the owner.
    is, no other placing of a trip's rests puts the load down sooner, with no more rests in a camp
    and no more with the load, both counted over the whole trip.
 9. No chilled package stays behind while a box and its load both leave with room for it.
+10. A cold box's life starts on the morning of day 1, unless the order says that the road end has a
+    fridge. Then it starts on the morning that the box leaves. The day of arrival counts as a whole
+    24 hours, since nobody knows at what hour the porter gets in.
+11. Nobody walks more days in a row than the order allows, and every trip ends with a paid rest day
+    at home.
+12. A fair load fills the same share of what its porters agreed to carry as the other loads do, as
+    nearly as whole packages allow. Only routine goods are delayed to get there.
+13. Porters are paid by the day, including rest and walking unloaded, plus a rate for each kilogram
+    on each stage. Rations and lodges are paid for on top of that.
 
 ## Other rules
 - All goods are at the road end on the morning of day 1, and all porters are at home.
@@ -49,8 +47,8 @@ SPEC.md is a short brief, so these were decided without the owner.
   without a fridge, routine chilled goods can be left behind because urgent goods took the porters.
 - Chilled goods that would stay behind take any room that's left in the boxes once the loads are
   evened out: the more urgent first, in the box that arrives soonest. Nothing is unpacked or delayed
-  for them, and those that don't fit keep their reason. The loads are then evened out again, but only
-  by trades that delay nothing, not even routine goods.
+  for them, and those that don't fit keep their reason. The loads are then evened out again, but
+  only by trades that delay nothing, not even routine goods.
 - A cold box is used once. Bringing it back isn't planned.
 - Between equally good relays, the work goes to the porters who've had fewer days of it.
 - Loads whose shares of their room are within 2 points count as even. Boxes are never traded.

@@ -57,10 +57,10 @@ that breaks a rule. It's proved that the report can only be given a plan that pa
 - Every day of a trip earns the wage, every ration is paid for, and nothing is taken off the wage.
 
 **Only tested:** reading the order, the audit's own checks, the printed text, the rest of the pay,
-that loads are even, that urgent goods go first, and that goods which can be sent are. One test
-plays out the printed plan for random valleys against a separate model. That no trip loses a day to
-its rests is tested too, by trying the other placings for every trip on a six-stage trail, and for
-random longer ones.
+that loads are even, that urgent goods go first, that filling the boxes delays nothing, that no trip
+loses a day to its rests, and that other goods which can be sent are. One test plays out the printed
+plan for random valleys against a separate model. Another tries the other ways to place the rests,
+for every trip on a six-stage trail and for random longer ones.
 
 The planner looks for a good plan, and doesn't promise the quickest or the cheapest. Four tonnes and
 40 porters take a tenth of a second, 20 tonnes and 150 porters 5 seconds, and 67 tonnes and 400
