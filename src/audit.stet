@@ -4,6 +4,7 @@ import ./cargo { Lot, weight_of }
 import ./itinerary { Day }
 import ./order { BoxId, ItemId, Order, PorterId }
 import ./plan { Load, Plan, Trip, cold_hours_used, lodge_for_night }
+import ./rules
 import ./trail { PlaceId }
 import ./units { Kg }
 
@@ -22,12 +23,13 @@ pub table Rule | description: Str {
 
 // A plan that keeps every rule. Only these are printed.
 pub type Approved { pub readonly order: Order, pub readonly plan: Plan }
-  claim every load in @plan.loads {
-    is_within_weights(@order, load) and is_relayed(@order, load) and stays_cold(@order, load)
-  }
+  claim every load in @plan.loads { is_relayed(@order, load) and stays_cold(@order, load) }
+  claim every load in @plan.loads { rules.overloads_nobody(@order, load, extra: 0) }
   claim every load in @plan.loads {
     every trip in load.trips {
-      walks_home(@order, trip) and is_rested(@order, trip) and is_fed(@order, trip)
+      rules.goes_home_to_home(@order, trip)
+        and rules.has_rests(@order, trip)
+        and rules.never_hungers(@order, trip)
     }
   }
   claim is_in_one_place(@plan) and has_beds(@order, @plan)
@@ -55,6 +57,8 @@ fn every_trip(plan: Plan, holds: fn(Trip) -> Bool) -> Bool {
 }
 
 fn walks_home(order: Order, trip: Trip) -> Bool {
+  claim result == rules.goes_home_to_home(order, trip)
+
   home = order.porters[trip.porter].home
   trip.first_day >= 1 and leads(order, trip.days, home, home)
 }
@@ -74,6 +78,8 @@ fn follows_trail(order: Order, day: Day) -> Bool {
 
 // A trip ends with a rest day, so no run of walking days carries over to the next trip.
 fn is_rested(order: Order, trip: Trip) -> Bool {
+  claim result == rules.has_rests(order, trip)
+
   limit = order.terms.max_walking_days
   days = trip.days
   ends_with_rest = days.last() is some(day) and day.stage is none
@@ -93,6 +99,8 @@ fn is_in_one_place(plan: Plan) -> Bool {
 }
 
 fn is_fed(order: Order, trip: Trip) -> Bool {
+  claim result == rules.never_hungers(order, trip)
+
   var rations = 0
   for day in trip.days {
     can_buy = day.from == order.porters[trip.porter].home or order.trail.sells_food(day.from)
@@ -127,6 +135,8 @@ fn is_within_weights(order: Order, load: Load) -> Bool { could_take(order, load,
 
 // Whether every porter of a load could carry it with this much more in it.
 fn could_take(order: Order, load: Load, extra: Kg) -> Bool {
+  claim result == rules.overloads_nobody(order, load, extra.units)
+
   weight = load.cargo.weight(order) + extra
   load.trips.all(trip => {
     trip.days.all(day => may_carry(order, trip.porter, day, weight))
@@ -134,6 +144,8 @@ fn could_take(order: Order, load: Load, extra: Kg) -> Bool {
 }
 
 fn may_carry(order: Order, porter: PorterId, day: Day, load: Kg) -> Bool {
+  claim result == rules.is_bearable(order, porter, day, load.units)
+
   stage = day.stage else return true
   agreed = order.agreed_weight(porter, stage)
   food = order.terms.ration_weight * day.food.carried

@@ -1,5 +1,6 @@
 // What goes into one load, and the stock at the road end that it's packed from.
 import ./order { BoxId, ItemId, Order }
+import ./rules
 import ./units { Kg }
 
 // Some packages of one item.
@@ -8,11 +9,15 @@ pub data PackedBox { kind: BoxId, lots: List<Lot> }
 pub data Cargo { boxes: List<PackedBox> = [], loose: List<Lot> = [] }
 
 pub fn weight_of(order: Order, lots: [Lot]) -> Kg {
+  claim result.units == rules.grams_of(order, lots)
+
   lots.sum(lot => order.items[lot.item].weight * lot.count)
 }
 
 // This includes the boxes themselves.
 pub fn Cargo.weight(self, order: Order) -> Kg {
+  claim result.units == rules.cargo_grams(order, self)
+
   boxed = @boxes.sum(box => order.boxes[box.kind].empty_weight + weight_of(order, box.lots))
   boxed + weight_of(order, @loose)
 }
