@@ -23,7 +23,9 @@ pub table Rule | description: Str {
 
 // A plan that keeps every rule. Only these are printed.
 pub type Approved { pub readonly order: Order, pub readonly plan: Plan }
-  claim every load in @plan.loads { is_relayed(@order, load) and stays_cold(@order, load) }
+  claim every load in @plan.loads {
+    rules.reaches_hospital(@order, load) and rules.arrives_cold(@order, load)
+  }
   claim every load in @plan.loads { rules.overloads_nobody(@order, load, extra: 0) }
   claim every load in @plan.loads {
     every trip in load.trips {
@@ -60,12 +62,9 @@ fn walks_home(order: Order, trip: Trip) -> Bool {
   claim result == rules.goes_home_to_home(order, trip)
 
   home = order.porters[trip.porter].home
-  trip.first_day >= 1 and leads(order, trip.days, home, home)
-}
-
-// Whether these days go from one place to another, a stage at a time, with no gaps.
-fn leads(order: Order, days: [Day], from: PlaceId, to: PlaceId) -> Bool {
-  if days.is_empty() or days[0].from != from or days[days.size - 1].to != to { return false }
+  days = trip.days
+  if trip.first_day < 1 or days.is_empty() { return false }
+  if days[0].from != home or days[days.size - 1].to != home { return false }
   every at, day in days {
     (at == 0 or day.from == days[at - 1].to) and follows_trail(order, day)
   }
@@ -156,20 +155,37 @@ fn may_carry(order: Order, porter: PorterId, day: Day, load: Kg) -> Bool {
 // Each porter keeps the load from picking it up to putting it down, and the next one takes it from
 // the same lodge on a later day.
 fn is_relayed(order: Order, load: Load) -> Bool {
+  claim result == rules.reaches_hospital(order, load)
+
   trips = load.trips
-  if not trips.all(trip => trip.days.any(day => day.has_load)) { return false }
-  carrying_days = trips.flat_map(trip => trip.days.filter(day => day.has_load))
-  leads(order, carrying_days, order.trail.road_end, order.trail.hospital)
-    and trips.all(trip => {
-      trip.days.count(day => day.has_load) == trip.put_down_day() - trip.pick_up_day() + 1
-    })
-    and every at in 1..trips.size {
-      trips[at - 1].put_down_day() < trips[at].pick_up_day()
-        and order.trail.has_lodge(trips[at].pick_up_place())
-    }
+  not trips.is_empty()
+    and trips.all(keeps_hold)
+    and trips[0].pick_up_place() == order.trail.road_end
+    and trips[trips.size - 1].put_down_place() == order.trail.hospital
+    and every at in 1..trips.size { hands_over(order, trips[at - 1], trips[at]) }
+}
+
+fn keeps_hold(trip: Trip) -> Bool {
+  claim result == rules.keeps_hold(trip)
+
+  first = trip.days.find_where(day => day.has_load) else return false
+  last = trip.days.find_last_where(day => day.has_load) else return false
+  every at in first..=last { trip.days[at].has_load }
+}
+
+fn hands_over(order: Order, giver: Trip, taker: Trip) -> Bool {
+  claim result == rules.hands_over(order, giver, taker)
+
+  place = giver.put_down_place()
+  place == taker.pick_up_place()
+    and order.trail.has_lodge(place)
+    and giver.put_down_day() < taker.pick_up_day()
 }
 
 fn stays_cold(order: Order, load: Load) -> Bool {
+  claim if rules.reaches_hospital(order, load) { result == rules.arrives_cold(order, load) }
+
+  proof if rules.reaches_hospital(order, load) { rules.trips_are_in_order(order, load) }
   hours = cold_hours_used(order, load.departure(), load.arrival())
   not load.cargo.loose.any(lot => order.items[lot.item].is_chilled)
     and load.cargo.boxes.all(box => {

@@ -104,3 +104,100 @@ pub spec fn rations_left(days: [Day], at: Int) -> Int {
 pub spec fn never_hungers(order: Order, trip: Trip) -> Bool {
   every at, day in trip.days { eats(order, trip.porter, day, rations_left(trip.days, at)) }
 }
+
+// The positions in a trip's days of the first and last ones with the load, or -1 if it has none.
+pub spec fn first_loaded(trip: Trip) -> Int { trip.days.find_where(day => day.has_load) else -1 }
+
+pub spec fn last_loaded(trip: Trip) -> Int {
+  trip.days.find_last_where(day => day.has_load) else -1
+}
+
+pub spec fn pick_up_date(trip: Trip) -> Int { trip.first_day + first_loaded(trip) }
+pub spec fn put_down_date(trip: Trip) -> Int { trip.first_day + last_loaded(trip) }
+
+pub spec fn picks_up_at(trip: Trip, place: PlaceId) -> Bool {
+  trip.days.get(first_loaded(trip)) is some(day) and day.from == place
+}
+
+pub spec fn puts_down_at(trip: Trip, place: PlaceId) -> Bool {
+  trip.days.get(last_loaded(trip)) is some(day) and day.to == place
+}
+
+// The porter has the load on some day, and never lets go of it before the last such day.
+pub spec fn keeps_hold(trip: Trip) -> Bool {
+  first_loaded(trip) >= 0 and every at, day in trip.days {
+    day.has_load == (first_loaded(trip) <= at <= last_loaded(trip))
+  }
+}
+
+// The next porter takes the load from the lodge where it was put down, on a later day.
+pub spec fn hands_over(order: Order, giver: Trip, taker: Trip) -> Bool {
+  day = giver.days.get(last_loaded(giver)) else return false
+  picks_up_at(taker, day.to)
+    and lodge_at(order, day.to) is not none
+    and put_down_date(giver) < pick_up_date(taker)
+}
+
+// Rule 4: a load goes from hand to hand, from the road end to the hospital.
+pub spec fn reaches_hospital(order: Order, load: Load) -> Bool {
+  trips = load.trips
+  trips.size > 0
+    and picks_up_at(trips[0], order.trail.road_end)
+    and puts_down_at(trips[trips.size - 1], order.trail.hospital)
+    and (every trip in trips { keeps_hold(trip) })
+    and every at in 1..trips.size { hands_over(order, trips[at - 1], trips[at]) }
+}
+
+pub spec fn is_chilled(order: Order, item: ItemId) -> Bool {
+  order.items.get(Int(item)) is some(found) and found.is_chilled
+}
+
+// Rule 10: the box lasts from its first morning to the end of day `last`, if it leaves on `first`.
+pub spec fn lasts(order: Order, box: PackedBox, first: Int, last: Int) -> Bool {
+  kind = order.boxes.get(Int(box.kind)) else return false
+  24 * (if order.terms.has_fridge { last - first + 1 } else { last }) <= kind.cold_hours
+}
+
+pub spec fn has_space(order: Order, box: PackedBox, extra: Int) -> Bool {
+  kind = order.boxes.get(Int(box.kind)) else return false
+  grams_of(order, box.lots) + extra <= kind.holds.units
+}
+
+// Rule 2: nothing chilled is loose, no box is overfull, and each box lasts from whenever any porter
+// picks the load up until any porter puts it down.
+pub spec fn arrives_cold(order: Order, load: Load) -> Bool {
+  (every lot in load.cargo.loose { not is_chilled(order, lot.item) })
+    and every box in load.cargo.boxes {
+      has_space(order, box, extra: 0) and every early in load.trips {
+        every late in load.trips { lasts(order, box, pick_up_date(early), put_down_date(late)) }
+      }
+    }
+}
+
+// No porter of a relay picks the load up before all of the earlier ones have put it down.
+pub proof fn trips_are_in_order(order: Order, load: Load) {
+  require reaches_hospital(order, load)
+  claim every trip in load.trips { pick_up_date(trip) <= put_down_date(trip) }
+  claim every late in 0..load.trips.size {
+    every early in 0..late {
+      put_down_date(load.trips[early]) < pick_up_date(load.trips[late])
+    }
+  }
+
+  prove every late in 0..load.trips.size {
+    every early in 0..late {
+      put_down_date(load.trips[early]) < pick_up_date(load.trips[late])
+    }
+  } by {
+    follows_earlier_trips(order, load, late)
+  }
+}
+
+proof fn follows_earlier_trips(order: Order, load: Load, late: Int) {
+  require reaches_hospital(order, load), 0 <= late < load.trips.size
+  claim every early in 0..late {
+    put_down_date(load.trips[early]) < pick_up_date(load.trips[late])
+  }
+
+  if late > 0 { follows_earlier_trips(order, load, late - 1) }
+}
