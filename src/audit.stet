@@ -2,7 +2,7 @@
 // day of the finished plan, and they rely on none of the planner's own sums.
 import ./cargo { Lot, weight_of }
 import ./itinerary { Day }
-import ./order { BoxId, ItemId, Order, PorterId }
+import ./order { Order, PorterId }
 import ./plan { Load, Plan, Trip, cold_hours_used, lodge_for_night }
 import ./rules
 import ./trail { PlaceId }
@@ -23,23 +23,16 @@ pub table Rule | description: Str {
 
 // A plan that keeps every rule. Only these are printed.
 pub type Approved { pub readonly order: Order, pub readonly plan: Plan }
-  claim every load in @plan.loads {
-    rules.reaches_hospital(@order, load) and rules.arrives_cold(@order, load)
-  }
-  claim every load in @plan.loads { rules.overloads_nobody(@order, load, extra: 0) }
-  claim every load in @plan.loads {
-    every trip in load.trips {
-      rules.goes_home_to_home(@order, trip)
-        and rules.has_rests(@order, trip)
-        and rules.never_hungers(@order, trip)
-    }
-  }
-  claim is_in_one_place(@plan) and has_beds(@order, @plan)
-  claim has_boxes(@order, @plan) and accounts_for_packages(@order, @plan)
-  claim uses_spare_room(@order, @plan)
+  claim rules.are_all_kept(@order, @plan)
 
 // Fails with the first rule that the plan breaks.
 pub fn approve(take order: Order, take plan: Plan) -> Approved {
+  // A good plan is never refused, and it's approved just as it is.
+  claim succeeds == rules.are_all_kept(old order, old plan)
+  claim if succeeds {
+    identical(result.order, old order) and identical(result.plan, old plan)
+  }
+
   if not every_trip(plan, trip => walks_home(order, trip)) { fail Rule.walk_home }
   if not every_trip(plan, trip => is_rested(order, trip)) { fail Rule.rest }
   if not is_in_one_place(plan) { fail Rule.one_place }
@@ -87,14 +80,43 @@ fn is_rested(order: Order, trip: Trip) -> Bool {
 }
 
 fn is_in_one_place(plan: Plan) -> Bool {
+  claim result == rules.needs_nobody_twice(plan)
+
   var uses = Map<(PorterId, Int), Int>()
-  for load in plan.loads {
-    for trip in load.trips {
-      for at in 0..trip.days.size { uses.increment((trip.porter, trip.first_day + at)) }
+  for done, load in plan.loads {
+    invariant every key: (PorterId, Int) {
+      (uses.get(key) else 0) == rules.trips_on(plan.loads[..done], key.0, key.1)
+    }
+
+    for leg, trip in load.trips {
+      invariant every key: (PorterId, Int) {
+        (uses.get(key) else 0)
+          == rules.trips_on(plan.loads[..done], key.0, key.1)
+            + load.trips[..leg].count(earlier => rules.is_out(earlier, key.0, key.1))
+      }
+
+      count_days(edit uses, trip)
     }
   }
 
-  uses.all((_, count) => count == 1)
+  uses.all((_, count) => count <= 1)
+}
+
+fn count_days(edit uses: Map<(PorterId, Int), Int>, trip: Trip) {
+  claim every key: (PorterId, Int) {
+    (uses.get(key) else 0)
+      == ((old uses).get(key) else 0) + if rules.is_out(trip, key.0, key.1) { 1 } else { 0 }
+  }
+
+  for at in 0..trip.days.size {
+    invariant every key: (PorterId, Int) {
+      (uses.get(key) else 0)
+        == ((old uses).get(key) else 0)
+          + if rules.is_out(trip, key.0, key.1) and key.1 < trip.first_day + at { 1 } else { 0 }
+    }
+
+    uses.get_or_insert((trip.porter, trip.first_day + at), 0) += 1
+  }
 }
 
 fn is_fed(order: Order, trip: Trip) -> Bool {
@@ -115,19 +137,49 @@ fn is_fed(order: Order, trip: Trip) -> Bool {
 }
 
 fn has_beds(order: Order, plan: Plan) -> Bool {
+  claim result == rules.overfills_no_lodge(order, plan)
+
   var guests = Map<(PlaceId, Int), Int>()
-  for load in plan.loads {
-    for trip in load.trips {
-      for at, day in trip.days {
-        place = lodge_for_night(order, trip.porter, day) else continue
-        guests.increment((place, trip.first_day + at))
+  for done, load in plan.loads {
+    invariant every key: (PlaceId, Int) {
+      (guests.get(key) else 0) == rules.guests(order, plan.loads[..done], key.0, key.1)
+    }
+
+    for leg, trip in load.trips {
+      invariant every key: (PlaceId, Int) {
+        (guests.get(key) else 0)
+          == rules.guests(order, plan.loads[..done], key.0, key.1)
+            + load.trips[..leg].count(earlier => rules.needs_bed(order, earlier, key.0, key.1))
       }
+
+      count_nights(order, edit guests, trip)
     }
   }
 
-  guests.all(((place, _), count) => {
-    order.trail.places[place].lodge is some(lodge) and count <= lodge.beds
-  })
+  guests.all(((place, _), count) => count <= (order.trail.places[place].lodge?.beds else 0))
+}
+
+fn count_nights(order: Order, edit guests: Map<(PlaceId, Int), Int>, trip: Trip) {
+  claim every key: (PlaceId, Int) {
+    (guests.get(key) else 0)
+      == ((old guests).get(key) else 0)
+        + if rules.needs_bed(order, trip, key.0, key.1) { 1 } else { 0 }
+  }
+
+  for at, day in trip.days {
+    invariant every key: (PlaceId, Int) {
+      (guests.get(key) else 0)
+        == ((old guests).get(key) else 0)
+          + if rules.needs_bed(order, trip, key.0, key.1) and key.1 < trip.first_day + at {
+            1
+          } else {
+            0
+          }
+    }
+
+    place = lodge_for_night(order, trip.porter, day) else continue
+    guests.get_or_insert((place, trip.first_day + at), 0) += 1
+  }
 }
 
 fn is_within_weights(order: Order, load: Load) -> Bool { could_take(order, load, extra: 0) }
@@ -195,21 +247,43 @@ fn stays_cold(order: Order, load: Load) -> Bool {
 }
 
 fn has_boxes(order: Order, plan: Plan) -> Bool {
-  used = plan.loads.flat_map(load => load.cargo.boxes.map(box => box.kind))
-  every at, box in order.boxes { used.count(kind => kind == BoxId(at)) <= box.count }
+  claim result == rules.has_enough_boxes(order, plan)
+
+  every at, kind in order.boxes {
+    plan.loads.sum(load => load.cargo.boxes.count(box => Int(box.kind) == at)) <= kind.count
+  }
 }
 
 fn accounts_for_packages(order: Order, plan: Plan) -> Bool {
-  lots = plan.loads.flat_map(load => load.cargo.lots()) + plan.unsent.map(unsent => unsent.lot)
-  every at, item in order.items { count_of(lots, ItemId(at)) == item.count }
+  claim result == rules.loses_no_package(order, plan)
+
+  in_loads = plan.loads.sum(load => load.cargo.package_count())
+  in_loads + plan.unsent_count() == order.items.sum(item => item.count)
+    and every at, item in order.items { packages_of(plan, at) == item.count }
 }
 
-fn count_of(lots: [Lot], item: ItemId) -> Int {
-  lots.sum(lot => if lot.item == item { lot.count } else { 0 })
+fn packages_of(plan: Plan, item: Int) -> Int {
+  claim result
+    == plan.loads.sum(load => rules.packages_packed(load.cargo, item))
+      + rules.packages_unsent(plan, item)
+
+  sent = plan.loads.sum(load => {
+    load.cargo.boxes.sum(box => count_of(box.lots, item)) + count_of(load.cargo.loose, item)
+  })
+
+  sent + plan.unsent.sum(left => if Int(left.lot.item) == item { left.lot.count } else { 0 })
+}
+
+fn count_of(lots: [Lot], item: Int) -> Int {
+  claim result == rules.packages_in(lots, item)
+
+  lots.sum(lot => if Int(lot.item) == item { lot.count } else { 0 })
 }
 
 // If there's room for any chilled package that stays behind, there's room for the lightest.
 fn uses_spare_room(order: Order, plan: Plan) -> Bool {
+  claim result == rules.wastes_no_room(order, plan)
+
   left_behind = plan.unsent.map(unsent => order.items[unsent.lot.item])
   lightest =
     left_behind.filter(item => item.is_chilled).map(item => item.weight).min() else return true

@@ -1,6 +1,7 @@
 // A plan that's made by hand and only just keeps the rules, and then ways to break each of them.
 import ./cargo { Cargo, PackedBox }
 import ./itinerary { Food, Itinerary }
+import ./order { BoxId, ItemId }
 import ./plan { Unsent }
 import ./valley { place, valley_order }
 
@@ -119,6 +120,10 @@ test "a load can't skip a stage, be taken on before it comes, or be left without
 test "a package can't vanish or be counted twice" {
   expect broken_by((_, plan) => plan.unsent.clear()) == :packages
   expect broken_by((_, plan) => plan.unsent[0].lot.count = 2) == :packages
+  expect broken_by((_, plan) => plan.unsent[0].lot.item = ItemId(1)) == :packages
+  expect broken_by((_, plan) => {
+    plan.unsent.push(Unsent { lot: Lot { item: ItemId(2), count: 1 }, reason: :no_relay })
+  }) == :packages
 }
 
 test "a chilled package can't stay behind if the box and every porter have room for it" {

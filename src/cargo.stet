@@ -24,7 +24,11 @@ pub fn Cargo.weight(self, order: Order) -> Kg {
 
 pub fn Cargo.lots(self) -> List<Lot> { @boxes.flat_map(box => box.lots) + @loose }
 
-pub fn Cargo.package_count(self) -> Int { @lots().sum(lot => lot.count) }
+pub fn Cargo.package_count(self) -> Int {
+  claim result == rules.package_count(self)
+
+  @boxes.sum(box => box.lots.sum(lot => lot.count)) + @loose.sum(lot => lot.count)
+}
 
 // Adds what fits of a chilled lot to the boxes, keeping the whole cargo within `max_weight`.
 // Returns how many packages went in.

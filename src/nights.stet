@@ -4,7 +4,7 @@ part of report
 fn nights(order: Order, plan: Plan) -> Text {
   last_night = plan.loads.map(load => load.arrival()).max() else return ""
   counts = plan.loads.map(load => load.cargo.package_count())
-  unsent = plan.unsent.sum(left => left.lot.count)
+  unsent = plan.unsent_count()
   total = packages(order.items.sum(item => item.count))
   var text = "  Each night accounts for all {total}."
   if unsent > 0 {

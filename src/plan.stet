@@ -20,6 +20,8 @@ pub type Reason =
 pub data Unsent { lot: Lot, reason: Reason }
 pub data Plan { loads: List<Load> = [], unsent: List<Unsent> = [] }
 
+pub fn Plan.unsent_count(self) -> Int { @unsent.sum(left => left.lot.count) }
+
 pub fn Trip.last_day(self) -> Int { @first_day + @days.size - 1 }
 
 // The positions in `days` of the first and last days with the load.

@@ -38,9 +38,8 @@ pub fn propose(order: Order) -> Plan {
 // all in, and the days of work that they take.
 fn Draft.shortcomings(self, first_new_load: Size) -> (Int, Int, Int) {
   loads = @plan.loads[first_new_load..]
-  left_behind = @plan.unsent.sum(unsent => unsent.lot.count)
   last_arrival = loads.map(load => load.arrival()).max() else 0
-  (left_behind, last_arrival, loads.sum(load => load.trips.sum(trip => trip.days.size)))
+  (@plan.unsent_count(), last_arrival, loads.sum(load => load.trips.sum(trip => trip.days.size)))
 }
 
 fn Draft.after_sending(take self, order: Order, urgency: Urgency, pace: Pace) -> Draft {

@@ -63,9 +63,7 @@ fn summary(order: Order, plan: Plan) -> Text {
     text.add("Nothing can be sent.\n")
   }
 
-  if not plan.unsent.is_empty() {
-    text.add("Not sent: {packages(plan.unsent.sum(unsent => unsent.lot.count))}.\n")
-  }
+  if not plan.unsent.is_empty() { text.add("Not sent: {packages(plan.unsent_count())}.\n") }
 
   indented(text)
 }

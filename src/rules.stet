@@ -5,7 +5,7 @@
 import ./cargo { Cargo, Lot, PackedBox }
 import ./itinerary { Day }
 import ./order { ItemId, Order, PorterId }
-import ./plan { Load, Trip }
+import ./plan { Load, Plan, Trip }
 import ./trail { Lodge, PlaceId }
 
 pub spec fn package_grams(order: Order, item: ItemId) -> Int {
@@ -200,4 +200,105 @@ proof fn follows_earlier_trips(order: Order, load: Load, late: Int) {
   }
 
   if late > 0 { follows_earlier_trips(order, load, late - 1) }
+}
+
+pub spec fn is_out(trip: Trip, porter: PorterId, date: Int) -> Bool {
+  trip.porter == porter and trip.first_day <= date < trip.first_day + trip.days.size
+}
+
+pub spec fn trips_on(loads: [Load], porter: PorterId, date: Int) -> Int {
+  loads.sum(load => load.trips.count(trip => is_out(trip, porter, date)))
+}
+
+// Rule 3: nobody has two trips on one day.
+pub spec fn needs_nobody_twice(plan: Plan) -> Bool {
+  every porter: PorterId {
+    every date: Int { trips_on(plan.loads, porter, date) <= 1 }
+  }
+}
+
+pub spec fn needs_bed(order: Order, trip: Trip, place: PlaceId, night: Int) -> Bool {
+  day = trip.days.get(night - trip.first_day) else return false
+  day.to == place and lodge_at(order, place) is not none and not is_home(order, trip.porter, place)
+}
+
+pub spec fn guests(order: Order, loads: [Load], place: PlaceId, night: Int) -> Int {
+  loads.sum(load => load.trips.count(trip => needs_bed(order, trip, place, night)))
+}
+
+pub spec fn beds_at(order: Order, place: PlaceId) -> Int { lodge_at(order, place)?.beds else 0 }
+
+// Rule 6.
+pub spec fn overfills_no_lodge(order: Order, plan: Plan) -> Bool {
+  every place: PlaceId {
+    every night: Int {
+      guests(order, plan.loads, place, night) <= beds_at(order, place)
+    }
+  }
+}
+
+// No box is used twice.
+pub spec fn has_enough_boxes(order: Order, plan: Plan) -> Bool {
+  every at, kind in order.boxes {
+    plan.loads.sum(load => load.cargo.boxes.count(box => Int(box.kind) == at)) <= kind.count
+  }
+}
+
+pub spec fn packages_in(lots: [Lot], item: Int) -> Int {
+  lots.sum(lot => if Int(lot.item) == item { lot.count } else { 0 })
+}
+
+pub spec fn packages_packed(cargo: Cargo, item: Int) -> Int {
+  cargo.boxes.sum(box => packages_in(box.lots, item)) + packages_in(cargo.loose, item)
+}
+
+pub spec fn packages_unsent(plan: Plan, item: Int) -> Int {
+  plan.unsent.sum(left => if Int(left.lot.item) == item { left.lot.count } else { 0 })
+}
+
+pub spec fn package_count(cargo: Cargo) -> Int {
+  cargo.boxes.sum(box => box.lots.sum(lot => lot.count)) + cargo.loose.sum(lot => lot.count)
+}
+
+// Rule 4: each package is in one load, or is listed as not sent, and there are no others.
+pub spec fn loses_no_package(order: Order, plan: Plan) -> Bool {
+  sent = plan.loads.sum(load => package_count(load.cargo))
+  sent + plan.unsent.sum(left => left.lot.count) == order.items.sum(item => item.count)
+    and every at, item in order.items {
+      plan.loads.sum(load => packages_packed(load.cargo, at)) + packages_unsent(plan, at)
+        == item.count
+    }
+}
+
+pub spec fn has_room(order: Order, load: Load, grams: Int) -> Bool {
+  (any box in load.cargo.boxes { has_space(order, box, grams) })
+    and overloads_nobody(order, load, grams)
+}
+
+// Rule 9.
+pub spec fn wastes_no_room(order: Order, plan: Plan) -> Bool {
+  every left in plan.unsent {
+    every load in plan.loads {
+      not (is_chilled(order, left.lot.item)
+        and has_room(order, load, package_grams(order, left.lot.item)))
+    }
+  }
+}
+
+pub spec fn are_all_kept(order: Order, plan: Plan) -> Bool {
+  (every load in plan.loads {
+    every trip in load.trips {
+      goes_home_to_home(order, trip) and has_rests(order, trip) and never_hungers(order, trip)
+    }
+  })
+    and (every load in plan.loads {
+      overloads_nobody(order, load, extra: 0)
+        and reaches_hospital(order, load)
+        and arrives_cold(order, load)
+    })
+    and needs_nobody_twice(plan)
+    and overfills_no_lodge(order, plan)
+    and has_enough_boxes(order, plan)
+    and loses_no_package(order, plan)
+    and wastes_no_room(order, plan)
 }
