@@ -4,6 +4,7 @@ import ./itinerary { Food, Itinerary }
 import ./order { BoxId, ItemId }
 import ./plan { Unsent }
 import ./valley { place, valley_order }
+import ./whereabouts { Night }
 
 data Case { order: Order, plan: Plan }
 
@@ -47,7 +48,11 @@ test "the plan as it stands is approved" {
 
 test "a load's whereabouts are known every night" {
   case = tight_case()
-  expect [0, 1, 2, 3, 4, 5, 6].map(night => case.plan.loads[0].whereabouts(night)) == [
+  approved = approve(case.order, case.plan)
+  nights = [0, 1, 2, 3, 4, 5, 6].map(night => Night.of(approved, night))
+  expect nights.map(night => (night.at_road_end, night.on_trail, night.delivered))
+    == [(6, 0, 0), (1, 5, 0), (1, 5, 0), (1, 5, 0), (1, 5, 0), (1, 0, 5), (1, 0, 5)]
+  expect nights.map(night => night.spots[0]) == [
     :at_road_end,
     :with_porter(PorterId(0), place(case.order, "Bridge")),
     :with_lodge_keeper(place(case.order, "Bridge")),

@@ -55,19 +55,6 @@ pub fn cold_hours_used(order: Order, departure: Int, arrival: Int) -> Int {
   24 * (arrival - packing_day(order, departure) + 1)
 }
 
-pub type Whereabouts =
-  | at_road_end
-  | with_porter(PorterId, PlaceId)
-  | with_lodge_keeper(PlaceId)
-  | delivered
-
-pub fn Load.whereabouts(self, night: Int) -> Whereabouts {
-  if night >= @arrival() { return :delivered }
-  trip = @trips.last_where(trip => trip.pick_up_day() <= night) else return :at_road_end
-  if night > trip.put_down_day() { return :with_lodge_keeper(trip.put_down_place()) }
-  :with_porter(trip.porter, trip.days[night - trip.first_day].to)
-}
-
 // The lodge where a porter needs a bed after this day, if any.
 pub fn lodge_for_night(order: Order, porter: PorterId, day: Day) -> PlaceId? {
   if day.to != order.porters[porter].home and order.trail.has_lodge(day.to) { day.to } else { none }

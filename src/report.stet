@@ -9,6 +9,7 @@ import ./order { ItemId, Order, PorterId }
 import ./pay { Pay, trip_pay }
 import ./plan { Load, Plan, Reason, Trip, cold_hours_used, lodge_for_night, packing_day }
 import ./units { Kg, Money }
+import ./whereabouts { Night }
 
 pub fn report(approved: Approved) -> Text {
   order = approved.order
@@ -21,7 +22,7 @@ pub fn report(approved: Approved) -> Text {
     ("LOADS", loads(order, plan)),
     ("JOURNEYS", rosters.map(roster => journey(order, roster)).join("\n")),
     ("PAY", payroll(order, rosters)),
-    ("NIGHTS", nights(order, plan)),
+    ("NIGHTS", nights(approved)),
   ]
   sections
     .filter(((_, body)) => not body.is_empty())

@@ -58,7 +58,7 @@ spec fn is_home(order: Order, who: PorterId, place: PlaceId) -> Bool {
   order.porters.get(Int(who)) is some(porter) and porter.home == place
 }
 
-spec fn lodge_at(order: Order, place: PlaceId) -> Lodge? {
+pub spec fn lodge_at(order: Order, place: PlaceId) -> Lodge? {
   (try order.trail.places.get(Int(place))).lodge
 }
 
