@@ -54,7 +54,7 @@ pub spec fn is_on_trail(order: Order, day: Day) -> Bool {
   (day.from, day.to) == (stage.from, stage.to) or (day.from, day.to) == (stage.to, stage.from)
 }
 
-spec fn is_home(order: Order, who: PorterId, place: PlaceId) -> Bool {
+pub spec fn is_home(order: Order, who: PorterId, place: PlaceId) -> Bool {
   order.porters.get(Int(who)) is some(porter) and porter.home == place
 }
 
