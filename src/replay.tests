@@ -5,7 +5,8 @@ import ./order { Order }
 import ./planner
 import ./report { report }
 import ./rest_model { Entry, check_rests }
-import ./worlds { World }
+import ./trip_model { ModelTrip, agreed, heaviest_load, model_trip }
+import ./worlds { Cooler, Ware, World }
 
 const decoration = ascii_set("VPBI:,")
 
@@ -20,6 +21,10 @@ fn number_or_zero(word: Str) -> Int {
 fn thousandths(word: Str) -> Int {
   (whole, fraction) = word.cut('.')
   number(whole.replace(",", "")) * 1000 + number((fraction else "").pad_end(3, '0'))
+}
+
+fn kg_text(grams: Int) -> Text {
+  "{grams / 1000}.{(grams % 1000).zero_pad(3)}".without_trailing_zeros()
 }
 
 // The words of each line under a heading.
@@ -73,10 +78,8 @@ fn read_loads(world: World, printed: Str) -> List<Bundle> {
   loads
 }
 
-fn agreed(world: World, porter: Int, stage: Int) -> Int {
-  own = world.walkers[porter].agreements.get(stage) else world.walkers[porter].usual
-  min(own, world.villages[stage].stage_limit else own)
-}
+// Who is on a trip on each day, and how many sleep at each lodge each night.
+data Bookings { busy: Set<(Int, Int)> = Set(), guests: Map<(Int, Int), Int> = Map() }
 
 // One porter, partway through their journey. Pay is in thousandths.
 data Traveler {
@@ -94,7 +97,7 @@ fn Traveler.live_day(
   world: World,
   row: [Str],
   edit loads: List<Bundle>,
-  edit guests: Map<(Int, Int), Int>,
+  edit bookings: Bookings,
 ) {
   [day, first, _, last, load, _, bought, rations, total, _, _] = row else panic("a day's row")
   walker = world.walkers[@porter]
@@ -103,6 +106,7 @@ fn Traveler.live_day(
   expect number(day) == @day + 1 or (number(day) > @day and @place == walker.home and @walked == 0)
   expect @place == if is_rest { to } else { number(first) }
   @day = number(day)
+  bookings.busy.add((@porter, @day))
   @walked = if is_rest { 0 } else { @walked + 1 }
   expect @walked <= world.max_walking_days
 
@@ -138,8 +142,8 @@ fn Traveler.live_day(
 
   @place = to
   if to != walker.home and world.villages[to].inn is some(inn) {
-    guests.increment((to, @day))
-    expect guests[(to, @day)] <= inn.beds
+    bookings.guests.increment((to, @day))
+    expect bookings.guests[(to, @day)] <= inn.beds
     @pay += inn.price * 1000
   }
 
@@ -151,8 +155,8 @@ fn Traveler.live_day(
   }
 }
 
-fn walk_journeys(world: World, printed: Str, edit loads: List<Bundle>) {
-  var guests = Map<(Int, Int), Int>(), traveler = Traveler { porter: 0, place: 0 }
+fn walk_journeys(world: World, printed: Str, edit loads: List<Bundle>) -> Bookings {
+  var bookings = Bookings {}, traveler = Traveler { porter: 0, place: 0 }
   for row in section(printed, "JOURNEYS") {
     match row {
       [name, "of", ..] => {
@@ -164,9 +168,11 @@ fn walk_journeys(world: World, printed: Str, edit loads: List<Bundle>) {
         expect traveler.rations == 0 and traveler.pay == thousandths(pay)
         expect traveler.trip.is_empty()
       }
-      else => traveler.live_day(world, row, edit loads, edit guests)
+      else => traveler.live_day(world, row, edit loads, edit bookings)
     }
   }
+
+  bookings
 }
 
 fn Bundle.arrival(self) -> Int { @nights.keys().max() else panic("a load is carried") }
@@ -227,21 +233,6 @@ fn check_nights(world: World, printed: Str, loads: [Bundle]) {
     == expected
 }
 
-// Whether some porter could plainly take this weight alone, with food for the longest possible
-// trip.
-fn is_easy(world: World, grams: Int) -> Bool {
-  food = world.ration * 4 * world.villages.size
-  for porter, walker in world.walkers {
-    if every stage in 1..world.villages.size {
-      walker.gear + food + grams <= agreed(world, porter, stage)
-    } {
-      return true
-    }
-  }
-
-  false
-}
-
 fn Bundle.has_room_for(self, world: World, grams: Int) -> Bool {
   spare = @spare else panic("a load is carried")
   grams <= spare and @boxes.any(((kind, packed)) => packed + grams <= world.coolers[kind].holds)
@@ -261,30 +252,110 @@ fn check_packages(world: World, printed: Str, loads: [Bundle]) {
   expect Map.of(rows, row => ((number(row[0]), number(row[5])), number(row[2]))) == arrivals
 
   for row in section(printed, "NOT SENT").filter(row => row[0] != "Item") {
-    ware = world.wares[number(row[0])]
-    expect ware.is_chilled or not is_easy(world, ware.weight)
-    expect not (ware.is_chilled and loads.any(load => load.has_room_for(world, ware.weight)))
     counts[number(row[0])] += number(row[2])
   }
 
   expect counts == world.wares.map(ware => ware.count)
-  for kind, box in world.coolers {
-    expect loads.sum(load => load.boxes.count(((used, _)) => used == kind)) <= box.count
+  for kind, box in world.coolers { expect boxes_used(loads, kind) <= box.count }
+}
+
+fn boxes_used(loads: [Bundle], kind: Int) -> Int {
+  loads.sum(load => load.boxes.count(((used, _)) => used == kind))
+}
+
+fn Bookings.leave_room_for(self, world: World, porter: Int, trip: ModelTrip, start: Int) -> Bool {
+  for at, day in trip.days {
+    if @busy.has((porter, start + at)) { return false }
+    inn = world.villages[day.to].inn else continue
+    guests = @guests.get((day.to, start + at)) else 0
+    if day.to != world.walkers[porter].home and guests == inn.beds { return false }
   }
+
+  true
+}
+
+// Whether one porter could take a package in this box the whole way, and change no other trip.
+fn could_go_alone(world: World, bookings: Bookings, ware: Ware, box: Cooler) -> Bool {
+  for porter in 0..world.walkers.size {
+    trip = model_trip(world, porter, 0, world.hospital) else continue
+    if trip.room < ware.weight + box.empty { continue }
+    first = trip.days.find_where(day => day.has_load) else panic("it has a load")
+    last = trip.days.find_last_where(day => day.has_load) else panic("it has a load")
+
+    // With a fridge, the box can wait until everyone else is home.
+    if world.has_fridge and (last - first + 1) * 24 <= box.hours { return true }
+    for start in 1..=box.hours / 24 - last {
+      if bookings.leave_room_for(world, porter, trip, start) { return true }
+    }
+  }
+
+  false
+}
+
+// Nothing stays behind that could plainly have gone, and the reason that's given is true.
+fn check_unsent(world: World, printed: Str, loads: [Bundle], bookings: Bookings) {
+  rows = section(printed, "NOT SENT").filter(row => row[0] != "Item")
+  if rows.is_empty() { return }
+  most = heaviest_load(world)
+  for row in rows {
+    ware = world.wares[number(row[0])]
+    var big_enough = List<Cooler>(), spare = List<Cooler>()
+    for kind, box in world.coolers {
+      if box.holds >= ware.weight { big_enough.push(box) }
+      if box.holds >= ware.weight and boxes_used(loads, kind) < box.count { spare.push(box) }
+    }
+
+    if ware.is_chilled {
+      expect not loads.any(load => load.has_room_for(world, ware.weight))
+      expect not spare.any(box => could_go_alone(world, bookings, ware, box))
+    } else {
+      expect ware.weight > most
+    }
+
+    // A box that was spare when the reason was given may have gone to other goods since.
+    is_light = big_enough.any(box => ware.weight + box.empty <= most)
+    is_heavy = ware.weight > most
+      or (big_enough.any(box => ware.weight + box.empty > most)
+        and spare.all(box => ware.weight + box.empty > most))
+    limit = "no load over {kg_text(most)} kg can go the whole way"
+    reasons: List<(Text, Bool)> = [
+      ("the porters can't cover every stage between them", most == 0),
+      ("too heavy: {limit}", not ware.is_chilled and most > 0),
+      ("too heavy with its box: {limit}", ware.is_chilled and most > 0 and is_heavy),
+      ("no cold box is big enough", ware.is_chilled and big_enough.is_empty()),
+      (
+        "every cold box that's big enough is in use",
+        ware.is_chilled and not big_enough.is_empty() and spare.is_empty(),
+      ),
+      ("no relay was found that's quick enough for a spare cold box", ware.is_chilled and is_light),
+    ]
+    expect reasons
+      .filter(((_, is_true)) => is_true)
+      .map(((reason, _)) => reason)
+      .has(row[3..].join(" "))
+  }
+}
+
+fn printed_plan(world: World) -> Text {
+  order = Order.read(world.order_text())
+  report(audit.approve(order, planner.propose(order)))
 }
 
 // Returns the number of loads.
 fn replay(world: World) -> Int {
-  order = Order.read(world.order_text())
-  printed = report(audit.approve(order, planner.propose(order)))
+  printed = printed_plan(world)
   var loads = read_loads(world, printed)
-  walk_journeys(world, printed, edit loads)
+  bookings = walk_journeys(world, printed, edit loads)
   check_nights(world, printed, loads)
   check_packages(world, printed, loads)
+  check_unsent(world, printed, loads, bookings)
   loads.size
 }
 
 test "the printed plan keeps every rule" (seed: u64) { _ = replay(World.of(seed)) }
+
+// These run every time, however few seeds the test above is given.
+test "the first 2,000 random orders keep every rule" { _ = replay(World.of(u64(each(0..2000)))) }
 
 test "most random orders have something to replay" {
   var busy = 0
@@ -293,4 +364,15 @@ test "most random orders have something to replay" {
   }
 
   expect busy > 100
+}
+
+test "random orders meet every reason for staying behind, and often send chilled goods" {
+  plans = List.filled_by(200, seed => printed_plan(World.of(u64(seed))))
+  for reason in [
+    "can't cover", "heavy:", "its box:", "is big enough", "is in use", "quick enough",
+  ] {
+    expect plans.any(printed => printed.contains(reason))
+  }
+
+  expect plans.count(printed => printed.contains("cold hours")) > 40
 }

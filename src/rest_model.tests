@@ -77,3 +77,13 @@ pub fn check_rests(days: [Entry], limit: Int) {
   expect taken.with_load <= benchmark.with_load and taken.in_camp <= benchmark.in_camp
   expect taken.put_down_day(walks) <= benchmark.put_down_day(walks)
 }
+
+// Where NOTES.md puts the rests of a trip with these walking days.
+pub fn best_rests(walks: [Entry], limit: Int) -> List<Int> {
+  best = rivals(walks, limit, cautious(walks, limit), Placing {}).min_by(placing => {
+    lateness = (placing.rests.size, -placing.rests.sum())
+    (placing.in_camp, placing.with_load, placing.put_down_day(walks), lateness)
+  })
+
+  (best else panic("the cautious placing is one of them")).rests
+}
