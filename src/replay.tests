@@ -42,12 +42,25 @@ fn section(printed: Str, heading: Str) -> List<List<Str>> {
   lines
 }
 
+data Case { kind: Int, grams: Int = 0, rank: Int = 2 }  // `rank` is that of its most urgent goods.
+data Shift { porter: Int, day: Int, to: Int }
+
 data Bundle {
   grams: Int = 0,
-  spare: Int? = none,                         // how many more grams all of its porters could take
-  wares: List<(Int, Int)> = [],               // each item and its count
-  boxes: List<(Int, Int)> = [],               // each kind of box and the grams in it
+  spare: Int? = none,            // how many more grams all of its porters could take
+  wares: List<(Int, Int)> = [],  // each item and its count
+  boxes: List<Case> = [],
   nights: Map<Int, (Int, Int, Int)> = Map(),  // for each day that it's carried: porter, from and to
+  shifts: List<Shift> = [],                   // every day of its porters' trips
+}
+
+fn Bundle.room(self) -> Int { @grams + (@spare else panic("a load is carried")) }
+
+// Each package that isn't in a box.
+fn Bundle.loose(self, world: World) -> List<Ware> {
+  @wares
+    .flat_map(((item, count)) => List.filled(count, world.wares[item]))
+    .filter(ware => not ware.is_chilled)
 }
 
 fn read_loads(world: World, printed: Str) -> List<Bundle> {
@@ -57,7 +70,7 @@ fn read_loads(world: World, printed: Str) -> List<Bundle> {
     edit load = loads.last() else continue
     match line.words().list() {
       [box, "packed", ..] => {
-        load.boxes.push((number(box), 0))
+        load.boxes.push(Case { kind: number(box) })
         load.grams += world.coolers[number(box)].empty
       }
       [count, "x", item] => {
@@ -65,7 +78,9 @@ fn read_loads(world: World, printed: Str) -> List<Bundle> {
         is_in_box = line.starts_with("      ")
         expect is_in_box == ware.is_chilled
         if is_in_box {
-          load.boxes[load.boxes.size - 1].1 += ware.weight * number(count)
+          edit box = load.boxes.last() else panic("a box comes before what's in it")
+          box.grams += ware.weight * number(count)
+          box.rank = min(box.rank, ware.rank())
         }
 
         load.wares.push((number(item), number(count)))
@@ -78,9 +93,6 @@ fn read_loads(world: World, printed: Str) -> List<Bundle> {
   loads
 }
 
-// Who is on a trip on each day, and how many sleep at each lodge each night.
-data Bookings { busy: Set<(Int, Int)> = Set(), guests: Map<(Int, Int), Int> = Map() }
-
 // One porter, partway through their journey. Pay is in thousandths.
 data Traveler {
   porter: Int,
@@ -90,6 +102,8 @@ data Traveler {
   rations: Int = 0,
   pay: Int = 0,
   trip: List<Entry> = [],  // the days so far of the trip that they're on
+  shifts: List<Shift> = [],
+  load: Int = 0,
 }
 
 fn Traveler.live_day(
@@ -97,7 +111,7 @@ fn Traveler.live_day(
   world: World,
   row: [Str],
   edit loads: List<Bundle>,
-  edit bookings: Bookings,
+  edit guests: Map<(Int, Int), Int>,
 ) {
   [day, first, _, last, load, _, bought, rations, total, _, _] = row else panic("a day's row")
   walker = world.walkers[@porter]
@@ -106,7 +120,6 @@ fn Traveler.live_day(
   expect number(day) == @day + 1 or (number(day) > @day and @place == walker.home and @walked == 0)
   expect @place == if is_rest { to } else { number(first) }
   @day = number(day)
-  bookings.busy.add((@porter, @day))
   @walked = if is_rest { 0 } else { @walked + 1 }
   expect @walked <= world.max_walking_days
 
@@ -138,25 +151,29 @@ fn Traveler.live_day(
   if load != "-" {
     expect not loads[number(load) - 1].nights.has(@day)
     loads[number(load) - 1].nights[@day] = (@porter, @place, to)
+    @load = number(load)
   }
 
   @place = to
   if to != walker.home and world.villages[to].inn is some(inn) {
-    bookings.guests.increment((to, @day))
-    expect bookings.guests[(to, @day)] <= inn.beds
+    guests.increment((to, @day))
+    expect guests[(to, @day)] <= inn.beds
     @pay += inn.price * 1000
   }
 
   in_camp = to != walker.home and world.villages[to].inn is none
   @trip.push(Entry { is_rest, has_load: load != "-", in_camp })
+  @shifts.push(Shift { porter: @porter, day: @day, to })
   if is_rest and to == walker.home and load == "-" and @trip.any(entry => entry.has_load) {
     check_rests(@trip, world.max_walking_days)
     @trip.clear()
+    loads[@load - 1].shifts.extend(@shifts)
+    @shifts.clear()
   }
 }
 
-fn walk_journeys(world: World, printed: Str, edit loads: List<Bundle>) -> Bookings {
-  var bookings = Bookings {}, traveler = Traveler { porter: 0, place: 0 }
+fn walk_journeys(world: World, printed: Str, edit loads: List<Bundle>) {
+  var guests = Map<(Int, Int), Int>(), traveler = Traveler { porter: 0, place: 0 }
   for row in section(printed, "JOURNEYS") {
     match row {
       [name, "of", ..] => {
@@ -168,11 +185,9 @@ fn walk_journeys(world: World, printed: Str, edit loads: List<Bundle>) -> Bookin
         expect traveler.rations == 0 and traveler.pay == thousandths(pay)
         expect traveler.trip.is_empty()
       }
-      else => traveler.live_day(world, row, edit loads, edit bookings)
+      else => traveler.live_day(world, row, edit loads, edit guests)
     }
   }
-
-  bookings
 }
 
 fn Bundle.arrival(self) -> Int { @nights.keys().max() else panic("a load is carried") }
@@ -199,8 +214,8 @@ fn follow(world: World, load: Bundle, load_number: Int) -> List<(Int, Text)> {
 
   expect place == world.hospital
   days = if world.has_fridge { load.arrival() - departure + 1 } else { load.arrival() }
-  for (kind, grams) in load.boxes {
-    expect days * 24 <= world.coolers[kind].hours and grams <= world.coolers[kind].holds
+  for box in load.boxes {
+    expect days * 24 <= world.coolers[box.kind].hours and box.grams <= world.coolers[box.kind].holds
   }
 
   lines
@@ -234,8 +249,8 @@ fn check_nights(world: World, printed: Str, loads: [Bundle]) {
 }
 
 fn Bundle.has_room_for(self, world: World, grams: Int) -> Bool {
-  spare = @spare else panic("a load is carried")
-  grams <= spare and @boxes.any(((kind, packed)) => packed + grams <= world.coolers[kind].holds)
+  @grams + grams <= @room()
+    and @boxes.any(box => box.grams + grams <= world.coolers[box.kind].holds)
 }
 
 fn check_packages(world: World, printed: Str, loads: [Bundle]) {
@@ -260,22 +275,48 @@ fn check_packages(world: World, printed: Str, loads: [Bundle]) {
 }
 
 fn boxes_used(loads: [Bundle], kind: Int) -> Int {
-  loads.sum(load => load.boxes.count(((used, _)) => used == kind))
+  loads.sum(load => load.boxes.count(box => box.kind == kind))
 }
 
-fn Bookings.leave_room_for(self, world: World, porter: Int, trip: ModelTrip, start: Int) -> Bool {
+fn fits_in(world: World, shifts: [Shift], porter: Int, trip: ModelTrip, start: Int) -> Bool {
   for at, day in trip.days {
-    if @busy.has((porter, start + at)) { return false }
+    others = shifts.filter(shift => shift.day == start + at)
+    if others.any(other => other.porter == porter) { return false }
     inn = world.villages[day.to].inn else continue
-    guests = @guests.get((day.to, start + at)) else 0
+    guests =
+      others.count(other => other.to == day.to and world.walkers[other.porter].home != day.to)
     if day.to != world.walkers[porter].home and guests == inn.beds { return false }
   }
 
   true
 }
 
-// Whether one porter could take a package in this box the whole way, and change no other trip.
-fn could_go_alone(world: World, bookings: Bookings, ware: Ware, box: Cooler) -> Bool {
+// The boxes that are big enough for a package, and that these loads leave over.
+fn spare_boxes(world: World, loads: [Bundle], ware: Ware) -> List<Cooler> {
+  var spare = List<Cooler>()
+  for kind, box in world.coolers {
+    if box.holds >= ware.weight and boxes_used(loads, kind) < box.count { spare.push(box) }
+  }
+
+  spare
+}
+
+// The loads that may have had porters and boxes before this chilled package had its turn. They're
+// listed in that order. Packages are traded afterward, so a load with no box may have been packed
+// for any loose goods that are more urgent.
+fn loads_ahead_of(world: World, loads: [Bundle], ware: Ware) -> [Bundle] {
+  has_more_urgent = loads.any(load => load.loose(world).any(other => other.rank() < ware.rank()))
+  first_behind = loads.find_where(load => {
+    load.boxes.any(box => box.rank > ware.rank()) or (load.boxes.is_empty() and not has_more_urgent)
+  })
+
+  loads[..first_behind else loads.size]
+}
+
+// Whether one porter could take a package in this box the whole way, and change no trip of these
+// loads.
+fn could_go_alone(world: World, loads: [Bundle], ware: Ware, box: Cooler) -> Bool {
+  shifts = loads.flat_map(load => load.shifts)
   for porter in 0..world.walkers.size {
     trip = model_trip(world, porter, 0, world.hospital) else continue
     if trip.room < ware.weight + box.empty { continue }
@@ -285,7 +326,7 @@ fn could_go_alone(world: World, bookings: Bookings, ware: Ware, box: Cooler) -> 
     // With a fridge, the box can wait until everyone else is home.
     if world.has_fridge and (last - first + 1) * 24 <= box.hours { return true }
     for start in 1..=box.hours / 24 - last {
-      if bookings.leave_room_for(world, porter, trip, start) { return true }
+      if fits_in(world, shifts, porter, trip, start) { return true }
     }
   }
 
@@ -293,21 +334,18 @@ fn could_go_alone(world: World, bookings: Bookings, ware: Ware, box: Cooler) -> 
 }
 
 // Nothing stays behind that could plainly have gone, and the reason that's given is true.
-fn check_unsent(world: World, printed: Str, loads: [Bundle], bookings: Bookings) {
+fn check_unsent(world: World, printed: Str, loads: [Bundle]) {
   rows = section(printed, "NOT SENT").filter(row => row[0] != "Item")
   if rows.is_empty() { return }
   most = heaviest_load(world)
   for row in rows {
     ware = world.wares[number(row[0])]
-    var big_enough = List<Cooler>(), spare = List<Cooler>()
-    for kind, box in world.coolers {
-      if box.holds >= ware.weight { big_enough.push(box) }
-      if box.holds >= ware.weight and boxes_used(loads, kind) < box.count { spare.push(box) }
-    }
-
+    big_enough = spare_boxes(world, [], ware)
+    spare = spare_boxes(world, loads, ware)
     if ware.is_chilled {
       expect not loads.any(load => load.has_room_for(world, ware.weight))
-      expect not spare.any(box => could_go_alone(world, bookings, ware, box))
+      ahead = loads_ahead_of(world, loads, ware)
+      expect not spare_boxes(world, ahead, ware).any(box => could_go_alone(world, ahead, ware, box))
     } else {
       expect ware.weight > most
     }
@@ -336,6 +374,24 @@ fn check_unsent(world: World, printed: Str, loads: [Bundle], bookings: Bookings)
   }
 }
 
+// An urgent or soon package only waits if the first loads had no room for it. So what arrives
+// before it, leaving out loose goods that are less urgent, is enough to fill each of those to
+// within its weight. That still holds after any trades, since they only bring such goods forward.
+fn check_urgency(world: World, loads: [Bundle]) {
+  for load in loads {
+    day = load.arrival()
+    first_loads = loads[..loads.find_where(other => other.arrival() >= day) else loads.size]
+    if first_loads.is_empty() { continue }
+    earlier = loads.filter(other => other.arrival() < day)
+    for ware in load.loose(world).filter(ware => ware.urgency != "routine") {
+      less_urgent =
+        earlier.flat_map(other => other.loose(world)).filter(other => other.rank() > ware.rank())
+      expect earlier.sum(other => other.grams) - less_urgent.sum(other => other.weight)
+        > first_loads.sum(other => other.room() - ware.weight)
+    }
+  }
+}
+
 fn printed_plan(world: World) -> Text {
   order = Order.read(world.order_text())
   report(audit.approve(order, planner.propose(order)))
@@ -345,10 +401,11 @@ fn printed_plan(world: World) -> Text {
 fn replay(world: World) -> Int {
   printed = printed_plan(world)
   var loads = read_loads(world, printed)
-  bookings = walk_journeys(world, printed, edit loads)
+  walk_journeys(world, printed, edit loads)
   check_nights(world, printed, loads)
   check_packages(world, printed, loads)
-  check_unsent(world, printed, loads, bookings)
+  check_unsent(world, printed, loads)
+  check_urgency(world, loads)
   loads.size
 }
 

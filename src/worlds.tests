@@ -11,6 +11,11 @@ pub data Walker { home: Int, gear: Int, usual: Int, agreements: Map<Int, Int> }
 pub data Cooler { count: Int, empty: Int, holds: Int, hours: Int }
 pub data Ware { count: Int, weight: Int, urgency: Text, is_chilled: Bool }
 
+// 0 is the most urgent.
+pub fn Ware.rank(self) -> Int {
+  ["urgent", "soon", "routine"].find(@urgency) else panic("an urgency")
+}
+
 pub data World {
   hospital: Int,
   wage: Int,
