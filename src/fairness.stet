@@ -18,7 +18,8 @@ data Share { weight: Kg, room: Kg }
 // The fuller load gives a lot, and may take a lighter package in return.
 data Trade { given: Lot, returned: Lot?, shifted: Kg }
 
-// Each trade leaves both loads with a smaller share than the fuller one had, so the trading ends.
+// Each trade brings two shares closer. That lowers the sum over all the loads of weight times
+// share, so the trading ends.
 pub fn even_out(order: Order, edit loads: List<Load>, rooms: [Kg], delays: Delays) {
   var shares = List.filled_by(loads.size, at => {
     Share { weight: loads[at].cargo.weight(order), room: rooms[at] }
@@ -47,19 +48,35 @@ fn move(edit loads: List<Load>, lot: Lot, from: Size, to: Size) {
   add_lot(edit loads[to].cargo.loose, lot)
 }
 
+// How much larger one share is than another, multiplied by both rooms to keep it whole.
+fn gap(a: Share, b: Share) -> Int {
+  a.weight.units * b.room.units - b.weight.units * a.room.units
+}
+
 fn is_clearly_fuller(a: Share, b: Share) -> Bool {
-  gap = a.weight.units * b.room.units - b.weight.units * a.room.units
-  100 * gap > tolerance_percent * a.room.units * b.room.units
+  100 * gap(a, b) > tolerance_percent * a.room.units * b.room.units
+}
+
+spec fn distance_after(giver: Share, taker: Share, shifted: Int) -> Int {
+  givers = (giver.weight.units - shifted) * taker.room.units
+  takers = (taker.weight.units + shifted) * giver.room.units
+  max(givers - takers, takers - givers)
 }
 
 fn is_fairer(giver: Share, taker: Share, shifted: Kg) -> Bool {
-  // Evening out never overloads the one who takes more on, or leaves a load empty.
-  claim if result and 0 < giver.weight <= giver.room and taker.room > 0 {
+  // Evening out never overloads the one who takes more on, leaves a load empty, or leaves two
+  // shares as far apart as they were.
+  claim if result {
     taker.weight + shifted <= taker.room and giver.weight - shifted > 0
   }
 
+  claim if result and giver.room > 0 and taker.room > 0 {
+    distance_after(giver, taker, shifted.units) < distance_after(giver, taker, 0)
+  }
+
   0 < shifted < giver.weight
-    and (taker.weight + shifted).units * giver.room.units < giver.weight.units * taker.room.units
+    and taker.weight + shifted <= taker.room
+    and shifted.units * (giver.room + taker.room).units < 2 * gap(giver, taker)
 }
 
 fn may_move(order: Order, lot: Lot, from: Load, to: Load, delays: Delays) -> Bool {
@@ -76,8 +93,7 @@ fn best_trade(
   taker: Share,
   delays: Delays,
 ) -> Trade? {
-  gap = giver.weight.units * taker.room.units - taker.weight.units * giver.room.units
-  ideal = gap / (giver.room + taker.room).units
+  ideal = gap(giver, taker) / (giver.room + taker.room).units
   var trades = List<Trade>()
   for lot in from.cargo.loose {
     if not may_move(order, lot, from, to, delays) { continue }

@@ -1,0 +1,38 @@
+import ./cargo { Cargo }
+import ./itinerary { Day }
+import ./order { ItemId, PorterId }
+import ./plan { Trip }
+import ./valley { valley_order }
+
+// Evens out loads that all arrive together, and returns their weights. Each is given as its room
+// and the weights of its packages.
+fn evened(packed: [(Kg, List<Kg>)]) -> List<Kg> {
+  weights = packed.flat_map(((_, packages)) => packages)
+  goods = weights.map(weight => "Rice | 1 | {weight} | routine | no").join(";")
+  order = valley_order("Ang | Road | 30 | 4", goods)
+  day = Day { from: order.trail.road_end, to: order.trail.hospital, stage: none, has_load: true }
+  var loads = List<Load>(), listed = 0
+  for (_, packages) in packed {
+    loose = List.filled_by(packages.size, at => Lot { item: ItemId(listed + at), count: 1 })
+    listed += packages.size
+    loads.push(Load {
+      cargo: Cargo { loose },
+      trips: [Trip { porter: PorterId(0), first_day: 1, days: [day] }],
+    })
+  }
+
+  even_out(order, edit loads, packed.map(((room, _)) => room), :routine_goods)
+  loads.map(load => load.cargo.weight(order))
+}
+
+test "no trade leaves two loads further apart than they were" {
+  // Moving 4 kg would take the shares from 80% and 68% to 40% and 78%.
+  expect evened([(10, [4, 4]), (40, [27])]) == [8, 27]
+}
+
+test "a trade may overshoot if that brings two loads closer, but never overloads anyone" {
+  // The shares go from 40% and 5% to 28% and 40%.
+  expect evened([(30, [4, 4, 4]), (10, [0.5])]) == [8.5, 4]
+  expect evened([(33, [11, 11, 11]), (11, [0.5])]) == [22.5, 11]
+  expect evened([(33, [11, 11, 11]), (10.999, [0.5])]) == [33, 0.5]
+}
