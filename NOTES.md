@@ -51,6 +51,8 @@
   only by trades that delay nothing, not even routine goods.
 - A cold box is used once. Bringing it back isn't planned.
 - Between equally good relays, the work goes to the porters who've had fewer days of it.
-- Loads whose shares of their room are within 2 points count as even. Boxes are never traded.
+- Loads whose shares of their room are within 2 points count as even. Any two that are further apart
+  trade loose packages, in any numbers, until no trade would bring them closer. Boxes are never
+  traded, and no load is emptied.
 - Names match whatever their case. Two rows of goods may have the same name.
 - To catch slips, a weight is at most 10,000 kg, a price 10,000,000 and a count 1,000,000.

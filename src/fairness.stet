@@ -4,6 +4,7 @@
 import ./cargo { Lot, add_lot, remove_lot, weight_of }
 import ./order { Order }
 import ./plan { Load }
+import ./selections { Selection, Selections }
 import ./units { Kg }
 
 // Loads whose shares are this close are left alone.
@@ -15,31 +16,73 @@ pub type Delays = routine_goods | nothing
 // A load's weight, and the most that all of its porters can take.
 data Share { weight: Kg, room: Kg }
 
-// The fuller load gives a lot, and may take a lighter package in return.
-data Trade { given: Lot, returned: Lot?, shifted: Kg }
+// What the fuller load gives, and the lighter goods that it takes in return.
+data Trade { given: List<Lot>, returned: List<Lot> }
+
+// What's known of one load, so that it isn't worked out again for every other one.
+type Trader {
+  share: Share,
+  arrival: Int,
+  last_round: Int = 0,  // the last round in which it traded
+  offers: Offers? = none,
+}
+
+// What a load could pass to one that arrives no later, and to one that arrives later.
+type Offers { in_time: Selections, delayed: Selections }
+
+// Simple trades go first, since they're quicker to find and mix the goods up less. In the end, no
+// way of sharing out the loose packages of two uneven loads would bring them closer.
+pub fn even_out(order: Order, edit loads: List<Load>, rooms: [Kg], delays: Delays) {
+  trade_until_settled(order, edit loads, rooms, delays, is_thorough: false)
+  trade_until_settled(order, edit loads, rooms, delays, is_thorough: true)
+}
 
 // Each trade brings two shares closer. That lowers the sum over all the loads of weight times
 // share, so the trading ends.
-pub fn even_out(order: Order, edit loads: List<Load>, rooms: [Kg], delays: Delays) {
-  var shares = List.filled_by(loads.size, at => {
-    Share { weight: loads[at].cargo.weight(order), room: rooms[at] }
+fn trade_until_settled(
+  order: Order,
+  edit loads: List<Load>,
+  rooms: [Kg],
+  delays: Delays,
+  is_thorough: Bool,
+) {
+  var traders = List.filled_by(loads.size, at => Trader {
+    share: Share { weight: loads[at].cargo.weight(order), room: rooms[at] },
+    arrival: loads[at].arrival(),
   })
 
-  var has_traded = true
-  while has_traded {
-    has_traded = false
-    for from in 0..loads.size {
-      for to in 0..loads.size {
-        if not is_clearly_fuller(shares[from], shares[to]) { continue }
-        trade =
-          best_trade(order, loads[from], shares[from], loads[to], shares[to], delays) else continue
-        move(edit loads, trade.given, from, to)
-        if trade.returned is some(lot) { move(edit loads, lot, to, from) }
-        shares[from].weight -= trade.shifted
-        shares[to].weight += trade.shifted
-        has_traded = true
+  everyone = List.filled_by(loads.size, at => at)
+  var round = 0, changed = everyone
+  while not changed.is_empty() {
+    round += 1
+    for from in everyone {
+      // Two loads that found no trade won't find one until one of them has changed.
+      for to in if traders[from].last_round >= round - 1 { everyone[..] } else { changed[..] } {
+        if not is_clearly_fuller(traders[from].share, traders[to].share) { continue }
+        found = if is_thorough {
+          for at in [from, to] {
+            if traders[at].offers is none {
+              traders[at].offers = offers_of(order, loads[at], delays)
+            }
+          }
+
+          best_trade(order, traders[from], traders[to])
+        } else {
+          best_simple_trade(order, loads[from], traders[from], loads[to], traders[to], delays)
+        }
+
+        trade = found else continue
+        for lot in trade.given { move(edit loads, lot, from, to) }
+        for lot in trade.returned { move(edit loads, lot, to, from) }
+        for at in [from, to] {
+          traders[at].share.weight = loads[at].cargo.weight(order)
+          traders[at].last_round = round
+          traders[at].offers = none
+        }
       }
     }
+
+    changed = everyone.filter(at => traders[at].last_round == round)
   }
 }
 
@@ -79,38 +122,78 @@ fn is_fairer(giver: Share, taker: Share, shifted: Kg) -> Bool {
     and shifted.units * (giver.room + taker.room).units < 2 * gap(giver, taker)
 }
 
-fn may_move(order: Order, lot: Lot, from: Load, to: Load, delays: Delays) -> Bool {
-  may_wait = delays == :routine_goods and order.items[lot.item].urgency == :routine
-  may_wait or to.arrival() <= from.arrival()
+// The weight that would make two shares equal, rounded down.
+fn ideal_shift(giver: Share, taker: Share) -> Kg {
+  Kg.units(gap(giver, taker) / (giver.room + taker.room).units)
 }
 
-// Finds the trade that comes nearest to making two shares equal.
-fn best_trade(
+fn may_wait(order: Order, lot: Lot, delays: Delays) -> Bool {
+  delays == :routine_goods and order.items[lot.item].urgency == :routine
+}
+
+fn may_move(order: Order, lot: Lot, from: Trader, to: Trader, delays: Delays) -> Bool {
+  to.arrival <= from.arrival or may_wait(order, lot, delays)
+}
+
+// Gives some of one item, or swaps one package for a lighter one, whichever comes nearest to making
+// two shares equal.
+fn best_simple_trade(
   order: Order,
   from: Load,
-  giver: Share,
+  giver: Trader,
   to: Load,
-  taker: Share,
+  taker: Trader,
   delays: Delays,
 ) -> Trade? {
-  ideal = gap(giver, taker) / (giver.room + taker.room).units
-  var trades = List<Trade>()
+  ideal = ideal_shift(giver.share, taker.share)
+  var trades = List<(Kg, Lot, Lot?)>()
   for lot in from.cargo.loose {
-    if not may_move(order, lot, from, to, delays) { continue }
+    if not may_move(order, lot, giver, taker, delays) { continue }
     weight = order.items[lot.item].weight
-    given = Lot { ..lot, count: min(max(ideal / weight.units, 1), lot.count) }
-    trades.push(Trade { given, returned: none, shifted: weight_of(order, [given]) })
+    given = Lot { ..lot, count: min(max(ideal.units / weight.units, 1), lot.count) }
+    trades.push((weight_of(order, [given]), given, none))
     for other in to.cargo.loose {
       shifted = weight - order.items[other.item].weight
-      if shifted <= 0 or not may_move(order, other, to, from, delays) { continue }
-      trades.push(Trade {
-        given: Lot { ..lot, count: 1 },
-        returned: Lot { ..other, count: 1 },
-        shifted,
-      })
+      if shifted <= 0 or not may_move(order, other, taker, giver, delays) { continue }
+      trades.push((shifted, Lot { ..lot, count: 1 }, Lot { ..other, count: 1 }))
     }
   }
 
-  trades.retain(trade => is_fairer(giver, taker, trade.shifted))
-  trades.min_by(trade => (trade.shifted.units - ideal).abs())
+  trades.retain(((shifted, _, _)) => is_fairer(giver.share, taker.share, shifted))
+  (_, given, returned) = try trades.min_by(((shifted, _, _)) => (shifted - ideal).units.abs())
+  Trade { given: [given], returned: if returned is some(lot) { [lot] } else { [] } }
+}
+
+fn offers_of(order: Order, load: Load, delays: Delays) -> Offers {
+  loose = load.cargo.loose
+  Offers {
+    in_time: Selections.of(order, loose),
+    delayed: Selections.of(order, loose.filter(lot => may_wait(order, lot, delays))),
+  }
+}
+
+fn Trader.offers_to(self, other: Trader) -> read Selections {
+  offers = @offers else panic("they're worked out before a thorough search")
+  if other.arrival <= @arrival { offers.in_time } else { offers.delayed }
+}
+
+// Finds the trade of any packages for any others that comes nearest to making two shares equal.
+fn best_trade(order: Order, giver: Trader, taker: Trader) -> Trade? {
+  ideal = ideal_shift(giver.share, taker.share)
+  gifts = giver.offers_to(taker)
+  returns = taker.offers_to(giver)
+  var best: (Int, Selection, Selection)? = none
+  for given in gifts.all[1..] {
+    // The nearest is one of the two on either side of the ideal.
+    at = returns.first_from(given.weight - ideal)
+    for returned in returns.all[max(at - 1, 0)..].first_items(2) {
+      shifted = given.weight - returned.weight
+      miss = (shifted - ideal).units.abs()
+      if best is some((least, _, _)) and least <= miss { continue }
+      if is_fairer(giver.share, taker.share, shifted) { best = (miss, given, returned) }
+    }
+  }
+
+  (_, given, returned) = try best
+  Trade { given: gifts.lots_of(order, given), returned: returns.lots_of(order, returned) }
 }

@@ -36,3 +36,9 @@ test "a trade may overshoot if that brings two loads closer, but never overloads
   expect evened([(33, [11, 11, 11]), (11, [0.5])]) == [22.5, 11]
   expect evened([(33, [11, 11, 11]), (10.999, [0.5])]) == [33, 0.5]
 }
+
+test "several packages are traded for several if no simpler trade helps" {
+  expect evened([(25, [10, 10]), (25, [4, 4, 4, 4])]) == [18, 18]
+  expect evened([(25, [5, 5, 5, 5]), (25, [9, 9])]) == [19, 19]
+  expect evened([(40, [9, 9, 9, 9]), (40, [5.5, 5.5, 5.5, 5.5, 5.5, 5.5])]) == [34.5, 34.5]
+}

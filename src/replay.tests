@@ -1,6 +1,7 @@
 // Plays out the printed plan for a random order, as its readers would, and holds it to SPEC.md.
 // It reads only the text, and uses none of the program's own rules or sums.
 import ./audit
+import ./fair_model { Pile, check_evenness }
 import ./order { Order }
 import ./planner
 import ./report { report }
@@ -392,6 +393,18 @@ fn check_urgency(world: World, loads: [Bundle]) {
   }
 }
 
+fn check_shares(world: World, loads: [Bundle]) {
+  // Nothing is delayed to make up for goods that fill a box afterward, and the plan doesn't show
+  // which those are.
+  may_delay = loads.all(load => load.boxes.is_empty())
+  check_evenness(loads.map(load => Pile {
+    grams: load.grams,
+    room: load.room(),
+    arrival: load.arrival(),
+    loose: load.loose(world).map(ware => (ware.weight, may_delay and ware.urgency == "routine")),
+  }))
+}
+
 fn printed_plan(world: World) -> Text {
   order = Order.read(world.order_text())
   report(audit.approve(order, planner.propose(order)))
@@ -406,6 +419,7 @@ fn replay(world: World) -> Int {
   check_packages(world, printed, loads)
   check_unsent(world, printed, loads)
   check_urgency(world, loads)
+  check_shares(world, loads)
   loads.size
 }
 
