@@ -1,4 +1,5 @@
 import ./audit
+import ./fair_model { Pile, check_evenness }
 import ./valley { valley_order }
 import ./worlds { World }
 
@@ -138,10 +139,47 @@ fn arrived(plan: Plan, item: Int, day: Int) -> Int {
   lots.sum(lot => if Int(lot.item) == item { lot.count } else { 0 })
 }
 
-test "filling the boxes delays nothing, and changes no trip" (seed: u64) {
-  order = Order.read(World.of(seed).order_text())
+// The loads as they're first packed.
+fn packed_draft(order: Order) -> Draft {
   var draft = Draft { stock: Stock.of(order), dispatcher: Dispatcher(order) }
   for urgency in Urgency.all { draft = draft.after_sending(order, urgency, :steady) }
+  draft
+}
+
+// The replay can't ask this much of a plan with boxes, since it only sees them after they're
+// filled.
+test "evening out delays only routine goods, and as many of them as it takes" (seed: u64) {
+  order = Order.read(World.of(seed).order_text())
+  draft = packed_draft(order)
+  var after = copy draft.plan
+  fairness.even_out(order, edit after.loads, draft.rooms, delays: :routine_goods)
+  for at, load in draft.plan.loads {
+    expect after.loads[at].trips == load.trips and after.loads[at].cargo.boxes == load.cargo.boxes
+    for id, item in order.items {
+      if item.urgency == :routine { continue }
+      expect arrived(after, id, load.arrival()) >= arrived(draft.plan, id, load.arrival())
+    }
+  }
+
+  check_evenness(List.filled_by(after.loads.size, at => {
+    load = after.loads[at]
+    loose = load.cargo.loose.flat_map(lot => {
+      item = order.items[lot.item]
+      List.filled(lot.count, (item.weight.units, item.urgency == :routine))
+    })
+
+    Pile {
+      grams: load.cargo.weight(order).units,
+      room: draft.rooms[at].units,
+      arrival: load.arrival(),
+      loose,
+    }
+  }))
+}
+
+test "filling the boxes delays nothing, and changes no trip" (seed: u64) {
+  order = Order.read(World.of(seed).order_text())
+  var draft = packed_draft(order)
   fairness.even_out(order, edit draft.plan.loads, draft.rooms, delays: :routine_goods)
 
   before = draft.plan
