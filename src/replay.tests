@@ -101,7 +101,11 @@ data Traveler {
   day: Int = 0,
   walked: Int = 0,
   rations: Int = 0,
-  pay: Int = 0,
+  trips: Int = 0,
+  days: Int = 0,
+  carrying: Int = 0,
+  food: Int = 0,
+  beds: Int = 0,
   trip: List<Entry> = [],  // the days so far of the trip that they're on
   shifts: List<Shift> = [],
   load: Int = 0,
@@ -114,7 +118,8 @@ fn Traveler.live_day(
   edit loads: List<Bundle>,
   edit guests: Map<(Int, Int), Int>,
 ) {
-  [day, first, _, last, load, _, bought, rations, total, _, _] = row else panic("a day's row")
+  [day, first, _, last, load, load_kg, bought, rations, total, limit, night] =
+    row else panic("a day's row")
   walker = world.walkers[@porter]
   is_rest = first == "Rest"
   to = number(last)
@@ -127,7 +132,8 @@ fn Traveler.live_day(
   has_shop = @place == walker.home or world.villages[@place].inn?.sells_food == true
   expect has_shop or bought == "-"
   @rations += number_or_zero(bought)
-  @pay += (world.wage + world.ration_price * number_or_zero(bought)) * 1000
+  @days += 1
+  @food += world.ration_price * number_or_zero(bought) * 1000
   expect @rations == number_or_zero(rations)
 
   stage = max(@place, to)
@@ -136,20 +142,21 @@ fn Traveler.live_day(
     grams = if load == "-" { 0 } else { loads[number(load) - 1].grams }
     carried = walker.gear + @rations * world.ration + grams
     expect carried <= agreed(world, @porter, stage) and agreed(world, @porter, stage) > 0
-    expect carried == thousandths(total)
+    expect carried == thousandths(total) and agreed(world, @porter, stage) == thousandths(limit)
     if load != "-" {
       edit bundle = loads[number(load) - 1]
       spare = agreed(world, @porter, stage) - carried
       bundle.spare = min(bundle.spare else spare, spare)
     }
 
-    @pay += (grams * world.villages[stage].per_kg).round_up(10)
+    @carrying += (grams * world.villages[stage].per_kg).round_up(10)
   }
 
   if not (if is_rest { has_shop } else { world.villages[stage].stage_has_food }) { @rations -= 1 }
   expect @rations >= 0
 
   if load != "-" {
+    expect thousandths(load_kg) == loads[number(load) - 1].grams
     expect not loads[number(load) - 1].nights.has(@day)
     loads[number(load) - 1].nights[@day] = (@porter, @place, to)
     @load = number(load)
@@ -159,43 +166,66 @@ fn Traveler.live_day(
   if to != walker.home and world.villages[to].inn is some(inn) {
     guests.increment((to, @day))
     expect guests[(to, @day)] <= inn.beds
-    @pay += inn.price * 1000
+    @beds += inn.price * 1000
   }
 
   in_camp = to != walker.home and world.villages[to].inn is none
+  expect night == if to == walker.home { "home" } else if in_camp { "camp" } else { "lodge" }
   @trip.push(Entry { is_rest, has_load: load != "-", in_camp })
   @shifts.push(Shift { porter: @porter, day: @day, to })
   if is_rest and to == walker.home and load == "-" and @trip.any(entry => entry.has_load) {
     check_rests(@trip, world.max_walking_days)
+    @trips += 1
     @trip.clear()
     loads[@load - 1].shifts.extend(@shifts)
     @shifts.clear()
   }
 }
 
-fn walk_journeys(world: World, printed: Str, edit loads: List<Bundle>) {
-  var guests = Map<(Int, Int), Int>(), traveler = Traveler { porter: 0, place: 0 }
+// The numbers in a row of the payroll, all in thousandths.
+fn Traveler.payroll(self, world: World) -> List<Int> {
+  pay: List<Int> = [world.wage * @days * 1000, @carrying, @food, @beds]
+  [@trips * 1000, @days * 1000] + pay + [pay.sum()]
+}
+
+fn walk_journeys(world: World, printed: Str, edit loads: List<Bundle>) -> List<Traveler> {
+  var guests = Map<(Int, Int), Int>(), travelers = List<Traveler>()
   for row in section(printed, "JOURNEYS") {
+    if row is [name, "of", ..] {
+      travelers.push(Traveler { porter: number(name), place: world.walkers[number(name)].home })
+      continue
+    }
+
+    edit traveler = travelers.last() else panic("a journey starts with its porter")
     match row {
-      [name, "of", ..] => {
-        traveler = Traveler { porter: number(name), place: world.walkers[number(name)].home }
-      }
       ["Day", ..] => {}
-      ["Pay:", pay, ..] => {
+      ["Pay:", pay, _, days, _] => {
         expect traveler.place == world.walkers[traveler.porter].home and traveler.walked == 0
-        expect traveler.rations == 0 and traveler.pay == thousandths(pay)
-        expect traveler.trip.is_empty()
+        expect traveler.rations == 0 and traveler.payroll(world).last() == thousandths(pay)
+        expect traveler.trip.is_empty() and traveler.days == number(days)
       }
       else => traveler.live_day(world, row, edit loads, edit guests)
     }
   }
+
+  travelers
 }
 
+fn check_payroll(world: World, printed: Str, travelers: [Traveler]) {
+  expect travelers.map(traveler => traveler.porter) == List.filled_by(world.walkers.size, at => at)
+  due = travelers.map(traveler => traveler.payroll(world))
+  everyone = List.filled_by(7, column => due.sum(row => row[column]))
+  rows = section(printed, "PAY")[1..]
+  expect rows.map(row => Text(row[0])) == travelers.map(each => "P{each.porter}") + ["Everyone"]
+  expect rows.map(row => row[1..].map(thousandths)) == due + [everyone]
+}
+
+fn Bundle.departure(self) -> Int { @nights.keys().min() else panic("a load is carried") }
 fn Bundle.arrival(self) -> Int { @nights.keys().max() else panic("a load is carried") }
 
 // Follows a load from the road end, and returns its line for each night on the trail.
 fn follow(world: World, load: Bundle, load_number: Int) -> List<(Int, Text)> {
-  departure = load.nights.keys().min() else panic("a load is carried")
+  departure = load.departure()
   count = load.wares.sum(((_, count)) => count).with_noun("package")
   var lines = List<(Int, Text)>(), place = 0, holder = "the road end"
   for day in departure..=load.arrival() {
@@ -247,6 +277,54 @@ fn check_nights(world: World, printed: Str, loads: [Bundle]) {
       .map(row => row.join(" "))
       .filter(line => not line.starts_with("Each"))
     == expected
+}
+
+// What's said of a load beside its goods: its weight and arrival, its boxes and its legs.
+fn describe(world: World, load: Bundle, load_number: Int) -> List<Text> {
+  var lines: List<Text> = [
+    "Load {load_number}: {kg_text(load.grams)} kg, arrives on day {load.arrival()}",
+  ]
+  packed = if world.has_fridge { load.departure() } else { 1 }
+  for box in load.boxes {
+    hours = "{(load.arrival() - packed + 1) * 24} of {world.coolers[box.kind].hours} cold hours"
+    lines.push("B{box.kind}, packed on day {packed}, uses {hours}:")
+  }
+
+  // A porter rests at home between two legs, so a leg is a run of days with one porter.
+  var first = load.departure()
+  for day in load.nights.keys().sorted() {
+    (porter, _, to) = load.nights[day]
+    if load.nights.get(day - 1)?.0 != porter { first = day }
+    if load.nights.get(day + 1)?.0 == porter { continue }
+    lines.push(
+      "P{porter} takes it from V{load.nights[first].1} on day {first} to V{to} on day {day}."
+    )
+  }
+
+  lines
+}
+
+fn check_overview(world: World, printed: Str, loads: [Bundle]) {
+  expect section(printed, "LOADS").filter(row => row[1] != "x").map(row => row.join(" "))
+    == List.filled_by(loads.size, at => describe(world, loads[at], at + 1)).flat_map(lines => lines)
+
+  wares = loads.flat_map(load => load.wares)
+  sent = wares.sum(((_, count)) => count)
+  unsent = world.wares.sum(ware => ware.count) - sent
+  var summary: List<Text> = ["From V0 to V{world.hospital} is {world.hospital.with_noun("stage")}."]
+  if loads.map(load => load.arrival()).max() is some(arrival)
+      and loads.flat_map(load => load.shifts).map(shift => shift.day).max() is some(last_day) {
+    kg = kg_text(wares.sum(((item, count)) => world.wares[item].weight * count))
+    summary.push("Sent: {sent.with_noun("package")}, {kg} kg, in {loads.size.with_noun("load")}.")
+    summary.push(
+      "The last load arrives on day {arrival}. Everyone is home and rested after day {last_day}."
+    )
+  } else {
+    summary.push("Nothing can be sent.")
+  }
+
+  if unsent > 0 { summary.push("Not sent: {unsent.with_noun("package")}.") }
+  expect section(printed, "SUMMARY").map(row => row.join(" ")) == summary
 }
 
 fn Bundle.has_room_for(self, world: World, grams: Int) -> Bool {
@@ -414,7 +492,9 @@ fn printed_plan(world: World) -> Text {
 fn replay(world: World) -> Int {
   printed = printed_plan(world)
   var loads = read_loads(world, printed)
-  walk_journeys(world, printed, edit loads)
+  travelers = walk_journeys(world, printed, edit loads)
+  check_payroll(world, printed, travelers)
+  check_overview(world, printed, loads)
   check_nights(world, printed, loads)
   check_packages(world, printed, loads)
   check_unsent(world, printed, loads)
