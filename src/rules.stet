@@ -183,23 +183,6 @@ pub proof fn trips_are_in_order(order: Order, load: Load) {
       put_down_date(load.trips[early]) < pick_up_date(load.trips[late])
     }
   }
-
-  prove every late in 0..load.trips.size {
-    every early in 0..late {
-      put_down_date(load.trips[early]) < pick_up_date(load.trips[late])
-    }
-  } by {
-    follows_earlier_trips(order, load, late)
-  }
-}
-
-proof fn follows_earlier_trips(order: Order, load: Load, late: Int) {
-  require reaches_hospital(order, load), 0 <= late < load.trips.size
-  claim every early in 0..late {
-    put_down_date(load.trips[early]) < pick_up_date(load.trips[late])
-  }
-
-  if late > 0 { follows_earlier_trips(order, load, late - 1) }
 }
 
 pub spec fn is_out(trip: Trip, porter: PorterId, date: Int) -> Bool {

@@ -68,11 +68,7 @@ proof fn is_somewhere(order: Order, load: Load, night: Int) {
           :with_porter(trip.porter, trip.days[night - trip.first_day].to),
         )
     } else if at + 1 < load.trips.size {
-      prove night < pick_up_date(load.trips[at + 1])
-      prove rules.hands_over(order, trip, load.trips[at + 1])
       prove is_at(order, load, night, :with_lodge_keeper(trip.days[rules.last_loaded(trip)].to))
-    } else {
-      prove is_at(order, load, night, :delivered)
     }
   }
 }
@@ -87,7 +83,6 @@ pub fn whereabouts(order: Order, load: Load, night: Int) -> Whereabouts {
   trip = load.trips[at]
   if night > trip.put_down_day() {
     prove at + 1 < load.trips.size and night < pick_up_date(load.trips[at + 1])
-    prove rules.hands_over(order, trip, load.trips[at + 1])
     return :with_lodge_keeper(trip.put_down_place())
   }
 
