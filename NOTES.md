@@ -5,6 +5,14 @@
   without regard to food, and one that falls where nothing is sold takes a ration out of the load's
   room. So a package within a ration or two of the limit can be listed as too heavy, though a slower
   trip could take it.
+- **Should urgent goods also arrive first?** For now they get porters first, and aren't repacked
+  afterward. So a load that's packed later can come in sooner with less urgent goods, where a more
+  urgent package would have fitted in their place. That happens in about one ordinary order in
+  eight. Swapping them would delay those goods, and could leave the loads less even.
+- **Does rule 12 ask for trades among three or more loads at once?** For now loads trade in pairs,
+  since trying every packing would take too long on a large order. In about 1 in 50 small plans, a
+  wider reshuffle would bring the fullest and lightest loads more than 2 points closer. Most of the
+  gap that's left comes from heavy packages, and from goods that may not be delayed.
 
 ## Rules that must always hold
 1. Nobody carries more than their agreed weight for that stage, counting food and personal gear.

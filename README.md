@@ -36,31 +36,58 @@ In a journey, `Buy` is the rations to get that morning, and `Rations` is how man
 pack. [NOTES.md](NOTES.md) has the finer rules.
 
 ## How far to trust it
-**Checked on every run.** A plan is audited day by day, and the program stops rather than print one
-that breaks a rule. It's proved that the report can only be given a plan that passed.
+**Checked on every run, by an audit that's proved right.** The program stops rather than print a
+plan that breaks one of the rules below. [src/rules.stet](src/rules.stet) states them without using
+any of the program's code. It's proved that the audit passes a plan only if it keeps them all, that
+it refuses none that does, and that the report can only be given a plan that passed.
 
-- Nobody carries more than their agreed weight for the stage, counting food and gear.
-- Chilled goods travel in a box, and arrive within its cold life. None stays behind while a box and
-  its load both leave with room for it.
-- Every trip runs from home to home with its rest days, and nobody has two trips at once.
+- Nobody carries more than their agreed weight or the stage's limit, counting food, gear and boxes.
+- Chilled goods travel in a box that holds them, and arrive within its cold life. No box is used
+  twice. None stays behind while a box and its load both leave with room for it.
+- Every trip follows the trail from home to home, has no more walking days in a row than the terms
+  allow, and ends with a rest day. Nobody has two trips at once.
 - Nobody goes hungry, and no lodge has more porters than beds.
 - Every package is in one load or listed as not sent, and each load passes from hand to hand, or
   through a lodge keeper, all the way to the hospital.
 
-**Proved for every input.** These cover the sums, and not the printing of them.
+That the planner always comes up with such a plan is only tested. The rules alone would let it send
+nothing.
 
-- A trip never has more walking days in a row than the terms allow, and ends with a rest day.
+**Proved for every input.** The proofs start from the order once it's been read, and stop at the
+numbers that are handed over for printing. They don't rule out a crash.
+
+- On any night of a plan that passed, each load is in exactly one place: at the road end, with one
+  porter, with one lodge keeper or delivered. That's the place that the report is given. Its counts
+  at the two ends are right, and with those on the trail they add up to the whole order.
+- A trip as it's first worked out never has more walking days in a row than the terms allow, and
+  ends with a rest day.
 - The rations that are bought cover every day that needs one, and none is carried past a place that
-  sells food. Which days and places those are is only tested.
+  sells food. Which days and places the planner takes those to be is left to the audit and the
+  tests.
 - The room that's worked out for a load keeps the porter within the agreed weight on every day of
   the trip. That weight is the lower of the porter's and the stage's.
-- Every day of a trip earns the wage, every ration is paid for, and nothing is taken off the wage.
+- A trip's pay is the wage for every day, each stage's rate on the load, rounded up, and the price
+  of every ration and lodge bed. Giving each porter the pay for their own trips is only tested.
+- A shift of weight only counts as fairer if it brings two loads' shares closer, overloads neither
+  and empties neither. Finding those trades and making them is only tested.
 
-**Only tested:** reading the order, the audit's own checks, the printed text, the rest of the pay,
-that loads are even, that urgent goods go first, that filling the boxes delays nothing, that no trip
-loses a day to its rests, and that other goods which can be sent are. One test plays out the printed
-plan for random valleys against a separate model. Another tries the other ways to place the rests,
-for every trip on a six-stage trail and for random longer ones.
+**Only tested.** Reading the order has its own examples. For the rest, the printed plans for over
+2,000 random valleys are played out against separate models, which check these as well as the rules:
+
+- The days, weights, counts and pay that are printed are right.
+- Goods that aren't chilled are sent if any relay could lift them. A chilled package is sent if a
+  spare box and one porter could take it. One that needs several porters has only fixed examples.
+- Each reason for staying behind is true, with its weight limit. Where it says that no relay was
+  quick enough, only single porters are tried.
+- Urgent and soon goods only wait if the first loads had no room for them, and no chilled package
+  stays behind for want of a box or a porter that plainly went to goods which come after it.
+- Any two loads are within 2 points, or else no other way to share their loose packages is closer,
+  short of delaying goods that may not wait. In a plan with boxes, only trades that delay nothing
+  are tried at this point, and trades among three or more loads never are.
+- No trip loses a day to its rests. That's also tried for every trip on a six-stage trail.
+
+Other random tests check that evening out delays only routine goods, and as many as it takes, and
+that filling the boxes delays nothing.
 
 The planner looks for a good plan, and doesn't promise the quickest or the cheapest. Four tonnes and
 40 porters take a tenth of a second, 20 tonnes and 150 porters 5 seconds, and 67 tonnes and 400
