@@ -204,3 +204,16 @@ test "not even routine goods are delayed to make up for a fuller box" {
   expect outcome(valley_order(equals, goods, "Blue | 1 | 4 | 9 | 96"))
     == ["day 4: 1 Vaccine, 1 Drops, 1 Saline, 1 Soap", "day 4: 4 Saline", "day 14: 1 Rice"]
 }
+
+test "chilled goods go even if the first porter to hand is needed further up" {
+  // Only Dawa crosses the pass. If he also fetches the box, it waits a day while he rests.
+  var order = valley_order(
+    "Dawa | Bridge | 30 | 4; Bal | Farm | 30 | 4",
+    "Insulin | 4 | 1 | urgent | yes",
+    boxes: "Blue | 1 | 4 | 4 | 96",
+    agreements: "Bal | Camp | Pass | 0",
+  )
+  order.terms.max_walking_days = 3
+  order.terms.has_fridge = true
+  expect outcome(order) == ["day 6: 4 Insulin"]
+}
