@@ -1,4 +1,6 @@
+import ./relay_model { Shift, has_cold_relay }
 import ./valley { valley_order }
+import ./worlds { World }
 
 fn crew(porters: Str, agreements: Str = "") -> Order {
   valley_order(porters, "Rice | 1 | 10 | routine | no", agreements: agreements)
@@ -75,3 +77,30 @@ test "a cold box waits in the fridge until it can go straight through" {
   found = dispatcher.find_cold(order, 10, hours)
   expect dispatcher.hire(order, found) == expected
 }
+
+// Sends boxes one after another, each with the shortest cold life that any relay could meet.
+fn check_cold_relays(world: World) {
+  order = Order.read(world.order_text())
+  var dispatcher = Dispatcher(order), shifts = List<Shift>()
+  for grams in [20_000, 15_000, 5000] {
+    for hours in 24..=288 by 24 {
+      found = dispatcher.find_cold(order, Kg.units(grams), hours)
+      expect (found is not none) == has_cold_relay(world, shifts, grams, hours)
+      relay = found else continue
+      expect relay.room.units >= grams and relay.cold_hours(order) <= hours
+      for trip in dispatcher.book(order, relay) {
+        for at, day in trip.days {
+          shifts.push(Shift { porter: Int(trip.porter), day: trip.first_day + at, to: Int(day.to) })
+        }
+      }
+
+      break
+    }
+  }
+}
+
+test "a cold box gets a relay exactly if some chain of porters is quick enough" (seed: u64) {
+  check_cold_relays(World.of(seed))
+}
+
+test "that holds in the first 500 random valleys" { check_cold_relays(World.of(u64(each(0..500)))) }

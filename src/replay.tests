@@ -4,9 +4,10 @@ import ./audit
 import ./fair_model { Pile, check_evenness }
 import ./order { Order }
 import ./planner
+import ./relay_model { Shift, has_cold_relay }
 import ./report { report }
 import ./rest_model { Entry, check_rests }
-import ./trip_model { ModelTrip, agreed, heaviest_load, model_trip }
+import ./trip_model { agreed, heaviest_load }
 import ./worlds { Cooler, Ware, World }
 
 const decoration = ascii_set("VPBI:,")
@@ -44,7 +45,6 @@ fn section(printed: Str, heading: Str) -> List<List<Str>> {
 }
 
 data Case { kind: Int, grams: Int = 0, rank: Int = 2 }  // `rank` is that of its most urgent goods.
-data Shift { porter: Int, day: Int, to: Int }
 
 data Bundle {
   grams: Int = 0,
@@ -357,19 +357,6 @@ fn boxes_used(loads: [Bundle], kind: Int) -> Int {
   loads.sum(load => load.boxes.count(box => box.kind == kind))
 }
 
-fn fits_in(world: World, shifts: [Shift], porter: Int, trip: ModelTrip, start: Int) -> Bool {
-  for at, day in trip.days {
-    others = shifts.filter(shift => shift.day == start + at)
-    if others.any(other => other.porter == porter) { return false }
-    inn = world.villages[day.to].inn else continue
-    guests =
-      others.count(other => other.to == day.to and world.walkers[other.porter].home != day.to)
-    if day.to != world.walkers[porter].home and guests == inn.beds { return false }
-  }
-
-  true
-}
-
 // The boxes that are big enough for a package, and that these loads leave over.
 fn spare_boxes(world: World, loads: [Bundle], ware: Ware) -> List<Cooler> {
   var spare = List<Cooler>()
@@ -392,24 +379,9 @@ fn loads_ahead_of(world: World, loads: [Bundle], ware: Ware) -> [Bundle] {
   loads[..first_behind else loads.size]
 }
 
-// Whether one porter could take a package in this box the whole way, and change no trip of these
-// loads.
-fn could_go_alone(world: World, loads: [Bundle], ware: Ware, box: Cooler) -> Bool {
-  shifts = loads.flat_map(load => load.shifts)
-  for porter in 0..world.walkers.size {
-    trip = model_trip(world, porter, 0, world.hospital) else continue
-    if trip.room < ware.weight + box.empty { continue }
-    first = trip.days.find_where(day => day.has_load) else panic("it has a load")
-    last = trip.days.find_last_where(day => day.has_load) else panic("it has a load")
-
-    // With a fridge, the box can wait until everyone else is home.
-    if world.has_fridge and (last - first + 1) * 24 <= box.hours { return true }
-    for start in 1..=box.hours / 24 - last {
-      if fits_in(world, shifts, porter, trip, start) { return true }
-    }
-  }
-
-  false
+// Whether some relay could take a package in this box, and change no trip of these loads.
+fn could_go(world: World, loads: [Bundle], ware: Ware, box: Cooler) -> Bool {
+  has_cold_relay(world, loads.flat_map(load => load.shifts), ware.weight + box.empty, box.hours)
 }
 
 // Nothing stays behind that could plainly have gone, and the reason that's given is true.
@@ -424,7 +396,7 @@ fn check_unsent(world: World, printed: Str, loads: [Bundle]) {
     if ware.is_chilled {
       expect not loads.any(load => load.has_room_for(world, ware.weight))
       ahead = loads_ahead_of(world, loads, ware)
-      expect not spare_boxes(world, ahead, ware).any(box => could_go_alone(world, ahead, ware, box))
+      expect not spare_boxes(world, ahead, ware).any(box => could_go(world, ahead, ware, box))
     } else {
       expect ware.weight > most
     }
