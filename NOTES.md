@@ -57,6 +57,8 @@
   evened out: the more urgent first, in the box that arrives soonest. Nothing is unpacked or delayed
   for them, and those that don't fit keep their reason. The loads are then evened out again, but
   only by trades that delay nothing, not even routine goods.
+- The search for a relay that's quick enough for a box gives up after trying 2,000 legs. That takes
+  a large crew and few beds, and the reason given is then that none was found.
 - A cold box is used once. Bringing it back isn't planned.
 - Between equally good relays, the work goes to the porters who've had fewer days of it.
 - Loads whose shares of their room are within 2 points count as even. Any two that are further apart

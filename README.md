@@ -76,9 +76,8 @@ numbers that are handed over for printing. They don't rule out a crash.
 
 - The days, weights, counts and pay that are printed are right.
 - Goods that aren't chilled are sent if any relay could lift them. A chilled package is sent if a
-  spare box and one porter could take it. One that needs several porters has only fixed examples.
-- Each reason for staying behind is true, with its weight limit. Where it says that no relay was
-  quick enough, only single porters are tried.
+  spare box and any chain of porters could take it, with no other trip changed.
+- Each reason for staying behind is true, with its weight limit.
 - Urgent and soon goods only wait if the first loads had no room for them, and no chilled package
   stays behind for want of a box or a porter that plainly went to goods which come after it.
 - Any two loads are within 2 points, or else no other way to share their loose packages is closer,

@@ -39,6 +39,11 @@ pub fn Calendar.first_start(self, order: Order, itinerary: Itinerary, not_before
   }
 }
 
+// Whether the porter can set out on this day, and has a bed each night.
+pub fn Calendar.is_free(self, order: Order, itinerary: Itinerary, start: Int) -> Bool {
+  @last_busy_day(itinerary, start) is none and @has_beds(order, itinerary, start)
+}
+
 fn Calendar.last_busy_day(self, itinerary: Itinerary, start: Int) -> Int? {
   trips = @trips[itinerary.porter]
   for day in reverse start..min(start + itinerary.days.size, trips.size) {

@@ -1,4 +1,6 @@
 // Finds a chain of porters to take one load from the road end to the hospital.
+part relay_search
+
 import ./calendar { Calendar }
 import ./itinerary { Itinerary }
 import ./order { Order, PorterId }
@@ -21,6 +23,11 @@ type Offer {
   not_before: Int = 1,  // It can't start sooner. This saves searching the calendar from day 1.
 }
 
+// The porter takes the load on a later day than it came.
+fn Offer.soonest_start(self, so_far: Relay) -> Int {
+  max(@not_before, so_far.arrival + 1 - @itinerary.pick_up)
+}
+
 type Booking { from_stop: Size, offer: Size, first_day: Int }
 
 pub type Relay {
@@ -30,6 +37,18 @@ pub type Relay {
   pub readonly room: Kg,
   pub readonly porter_days: Int,
   days_worked_before: Int,
+}
+
+// A load that nobody has carried yet, and that may leave on this day.
+fn Relay.ready_on(day: Int) -> Relay {
+  Relay {
+    bookings: [],
+    departure: day,
+    arrival: day - 1,
+    room: Kg.units(Int.max_value()),
+    porter_days: 0,
+    days_worked_before: 0,
+  }
 }
 
 // The offers from each stop but the hospital, and the calendar that they have to fit into.
@@ -86,15 +105,7 @@ pub fn Dispatcher.find(
   not_before: Int = 1,
 ) -> Relay? {
   var best = List<Relay?>.filled(@offers.size + 1, none)
-  best[0] = Relay {
-    bookings: [],
-    departure: not_before,
-    arrival: not_before - 1,
-    room: Kg.units(Int.max_value()),
-    porter_days: 0,
-    days_worked_before: 0,
-  }
-
+  best[0] = Relay.ready_on(not_before)
   for stop in 0..@offers.size {
     so_far = best[stop].take() else continue
 
@@ -102,7 +113,7 @@ pub fn Dispatcher.find(
     for booking in so_far.bookings { @hold(order, booking) }
     for at, offer in @offers[stop] {
       if offer.itinerary.room < weight { continue }
-      soonest = max(offer.not_before, so_far.arrival + 1 - offer.itinerary.pick_up)
+      soonest = offer.soonest_start(so_far)
       if not @improves(best[offer.to_stop], so_far, offer, soonest, pace) { continue }
       first_day = @calendar.first_start(order, offer.itinerary, soonest)
       if not @improves(best[offer.to_stop], so_far, offer, first_day, pace) { continue }
@@ -152,24 +163,40 @@ fn Dispatcher.extended(self, so_far: Relay, booking: Booking) -> Relay {
 // Finds a relay that a box with this cold life would survive. If there's a fridge, the box waits
 // in it until its porters are free one after another.
 pub fn Dispatcher.find_cold(edit self, order: Order, weight: Kg, cold_hours: Int) -> Relay? {
-  var relay = try @find(order, weight, :hurried)
+  if weight > try @heaviest_load() { return none }
+  var relay = @hurry(order, weight, cold_hours, not_before: 1)
   if relay.cold_hours(order) <= cold_hours { return relay }
   if not order.terms.has_fridge { return none }
 
   // By this day, any porter could have walked to the load with nothing else in the way.
   longest_approach = @offers.flat_map(offers => offers.map(offer => offer.itinerary.pick_up)).max()
-  clear_day = @calendar.first_quiet_day() + try longest_approach
-  unhindered = try @find(order, weight, :hurried, clear_day)
+    else panic("a relay has an offer")
+  clear_day = @calendar.first_quiet_day() + longest_approach
+  unhindered = @hurry(order, weight, cold_hours, clear_day)
   if unhindered.cold_hours(order) > cold_hours { return none }
 
   while relay.cold_hours(order) > cold_hours {
-    // Nothing arrives sooner than this relay, so leaving before this day is no use.
+    // This is the first day that the box could leave, and still last until that relay's arrival.
     departure = relay.arrival - cold_hours / 24 + 1
     if departure >= clear_day { return unhindered }
-    relay = try @find(order, weight, :hurried, departure)
+    relay = @hurry(order, weight, cold_hours, departure)
   }
 
   relay
+}
+
+// Finds a quick relay, and looks harder if that's too slow for a box packed on `not_before`. What
+// it returns may still be too slow.
+fn Dispatcher.hurry(
+  edit self,
+  order: Order,
+  weight: Kg,
+  cold_hours: Int,
+  not_before: Int,
+) -> Relay {
+  relay = @find(order, weight, :hurried, not_before) else panic("some relay can lift it")
+  if relay.cold_hours(order) <= cold_hours { return relay }
+  @search(order, weight, not_before, last_day: not_before + cold_hours / 24 - 1) else relay
 }
 
 pub fn Relay.cold_hours(self, order: Order) -> Int { cold_hours_used(order, @departure, @arrival) }
