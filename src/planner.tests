@@ -217,3 +217,12 @@ test "chilled goods go even if the first porter to hand is needed further up" {
   order.terms.has_fridge = true
   expect outcome(order) == ["day 6: 4 Insulin"]
 }
+
+// A full box is 14 kg, and Ang isn't back in time for a second trip.
+const insulin = "Insulin | 20 | 1 | urgent | yes"
+const two_boxes = "Blue | 2 | 4 | 10 | 96"
+
+test "a spare box goes part full in a load that leaves with room for it" {
+  expect outcome(valley_order(ang, insulin, two_boxes))
+    == ["day 4: 10 Insulin, 5 Insulin", "5 Insulin: too_slow"]
+}
