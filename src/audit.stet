@@ -2,7 +2,7 @@
 // day of the finished plan, and they rely on none of the planner's own sums.
 import ./cargo { Lot, weight_of }
 import ./itinerary { Day }
-import ./order { Order, PorterId }
+import ./order { ColdBox, Order, PorterId }
 import ./plan { Load, Plan, Trip, cold_hours_used, lodge_for_night }
 import ./rules
 import ./trail { PlaceId }
@@ -18,7 +18,7 @@ pub table Rule | description: Str {
   relay        | "every load is passed from hand to hand until it reaches the hospital"
   cold         | "chilled goods stay cold"
   packages     | "every package is sent once or listed as not sent"
-  spare_room   | "no chilled package stays behind while a box and its load have room for it"
+  spare_room   | "no chilled package stays behind while a load has room for it in a box"
 }
 
 // A plan that keeps every rule. Only these are printed.
@@ -237,21 +237,24 @@ fn hands_over(order: Order, giver: Trip, taker: Trip) -> Bool {
 fn stays_cold(order: Order, load: Load) -> Bool {
   claim if rules.reaches_hospital(order, load) { result == rules.arrives_cold(order, load) }
 
-  proof if rules.reaches_hospital(order, load) { rules.trips_are_in_order(order, load) }
-  hours = cold_hours_used(order, load.departure(), load.arrival())
   not load.cargo.loose.any(lot => order.items[lot.item].is_chilled)
     and load.cargo.boxes.all(box => {
-      hours <= order.boxes[box.kind].cold_hours
+      outlasts(order, order.boxes[box.kind], load)
         and weight_of(order, box.lots) <= order.boxes[box.kind].holds
     })
+}
+
+fn outlasts(order: Order, kind: ColdBox, load: Load) -> Bool {
+  claim if rules.reaches_hospital(order, load) { result == rules.outlasts(order, kind, load) }
+
+  proof if rules.reaches_hospital(order, load) { rules.trips_are_in_order(order, load) }
+  cold_hours_used(order, load.departure(), load.arrival()) <= kind.cold_hours
 }
 
 fn has_boxes(order: Order, plan: Plan) -> Bool {
   claim result == rules.has_enough_boxes(order, plan)
 
-  every at, kind in order.boxes {
-    plan.loads.sum(load => load.cargo.boxes.count(box => Int(box.kind) == at)) <= kind.count
-  }
+  every at, kind in order.boxes { plan.boxes_used(at) <= kind.count }
 }
 
 fn accounts_for_packages(order: Order, plan: Plan) -> Bool {
@@ -282,14 +285,31 @@ fn count_of(lots: [Lot], item: Int) -> Int {
 
 // If there's room for any chilled package that stays behind, there's room for the lightest.
 fn uses_spare_room(order: Order, plan: Plan) -> Bool {
-  claim result == rules.wastes_no_room(order, plan)
+  claim if every load in plan.loads { rules.reaches_hospital(order, load) } {
+    result == rules.wastes_no_room(order, plan)
+  }
 
   left_behind = plan.unsent.map(unsent => order.items[unsent.lot.item])
   lightest =
     left_behind.filter(item => item.is_chilled).map(item => item.weight).min() else return true
-  not plan.loads.any(load => {
-    load.cargo.boxes.any(
-      box => weight_of(order, box.lots) + lightest <= order.boxes[box.kind].holds
-    ) and could_take(order, load, lightest)
-  })
+  not plan.loads.any(load => has_room_in_box(order, load, lightest))
+    and every at, kind in order.boxes {
+      plan.boxes_used(at) >= kind.count
+        or not plan.loads.any(load => could_add_box(order, load, kind, lightest))
+    }
+}
+
+fn has_room_in_box(order: Order, load: Load, weight: Kg) -> Bool {
+  load.cargo.boxes.any(box => weight_of(order, box.lots) + weight <= order.boxes[box.kind].holds)
+    and could_take(order, load, weight)
+}
+
+fn could_add_box(order: Order, load: Load, kind: ColdBox, weight: Kg) -> Bool {
+  claim if rules.reaches_hospital(order, load) {
+    result == rules.could_add_box(order, load, kind, weight.units)
+  }
+
+  weight <= kind.holds
+    and outlasts(order, kind, load)
+    and could_take(order, load, kind.empty_weight + weight)
 }

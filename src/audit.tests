@@ -3,6 +3,7 @@ import ./cargo { Cargo, PackedBox }
 import ./itinerary { Food, Itinerary }
 import ./order { BoxId, ItemId }
 import ./plan { Unsent }
+import ./units { Count }
 import ./valley { place, valley_order }
 import ./whereabouts { Night }
 
@@ -139,6 +140,26 @@ test "a chilled package can't stay behind if the box and every porter have room 
     plan.unsent.push(Unsent { lot: Lot { item: ItemId(1), count: 1 }, reason: :boxes_used_up })
     order.boxes[0].holds = holds
     order.porters[0].usual_weight = usual_weight
+  })
+
+  expect broken == expected
+}
+
+test "nor if a spare box would hold it and last, and every porter has room for both" {
+  (count, empty_weight, holds, cold_hours, expected) = each<(Count, Kg, Kg, Count, Rule?)>(
+    (1, 7, 1, 120, :spare_room),
+    (0, 7, 1, 120, none),
+    (1, 7.001, 1, 120, none),
+    (1, 7, 0.999, 120, none),
+    (1, 7, 1, 119, none),
+  )
+  broken = broken_by((order, plan) => {
+    // This leaves 8 kg of room, and the first box is still full.
+    plan.loads[0].cargo.loose[0].count = 1
+    plan.unsent[0].lot.count = 2
+    order.items[1].count = 4
+    plan.unsent.push(Unsent { lot: Lot { item: ItemId(1), count: 1 }, reason: :too_slow })
+    order.boxes.push(ColdBox { name: "Red", count, empty_weight, holds, cold_hours })
   })
 
   expect broken == expected

@@ -244,9 +244,10 @@ fn follow(world: World, load: Bundle, load_number: Int) -> List<(Int, Text)> {
   }
 
   expect place == world.hospital
-  days = if world.has_fridge { load.arrival() - departure + 1 } else { load.arrival() }
+  expect load.grams > 0
   for box in load.boxes {
-    expect days * 24 <= world.coolers[box.kind].hours and box.grams <= world.coolers[box.kind].holds
+    expect load.keeps_cold(world, world.coolers[box.kind])
+    expect 0 < box.grams <= world.coolers[box.kind].holds
   }
 
   lines
@@ -332,6 +333,11 @@ fn Bundle.has_room_for(self, world: World, grams: Int) -> Bool {
     and @boxes.any(box => box.grams + grams <= world.coolers[box.kind].holds)
 }
 
+fn Bundle.keeps_cold(self, world: World, box: Cooler) -> Bool {
+  days = if world.has_fridge { @arrival() - @departure() + 1 } else { @arrival() }
+  days * 24 <= box.hours
+}
+
 fn check_packages(world: World, printed: Str, loads: [Bundle]) {
   var counts = List.filled(world.wares.size, 0), arrivals = Map<(Int, Int), Int>()
   for load in loads {
@@ -395,6 +401,12 @@ fn check_unsent(world: World, printed: Str, loads: [Bundle]) {
     spare = spare_boxes(world, loads, ware)
     if ware.is_chilled {
       expect not loads.any(load => load.has_room_for(world, ware.weight))
+      expect every box in spare {
+        every load in loads {
+          not load.keeps_cold(world, box) or load.grams + box.empty + ware.weight > load.room()
+        }
+      }
+
       ahead = loads_ahead_of(world, loads, ware)
       expect not spare_boxes(world, ahead, ware).any(box => could_go(world, ahead, ware, box))
     } else {

@@ -4,7 +4,7 @@
 // however alike the two look. Weights are in grams.
 import ./cargo { Cargo, Lot, PackedBox }
 import ./itinerary { Day }
-import ./order { ItemId, Order, PorterId }
+import ./order { ColdBox, ItemId, Order, PorterId }
 import ./plan { Load, Plan, Trip }
 import ./trail { Lodge, PlaceId }
 
@@ -153,9 +153,15 @@ pub spec fn is_chilled(order: Order, item: ItemId) -> Bool {
 }
 
 // Rule 10: the box lasts from its first morning to the end of day `last`, if it leaves on `first`.
-pub spec fn lasts(order: Order, box: PackedBox, first: Int, last: Int) -> Bool {
-  kind = order.boxes.get(Int(box.kind)) else return false
+pub spec fn lasts(order: Order, kind: ColdBox, first: Int, last: Int) -> Bool {
   24 * (if order.terms.has_fridge { last - first + 1 } else { last }) <= kind.cold_hours
+}
+
+// The box lasts from whenever any porter picks the load up until any porter puts it down.
+pub spec fn outlasts(order: Order, kind: ColdBox, load: Load) -> Bool {
+  every early in load.trips {
+    every late in load.trips { lasts(order, kind, pick_up_date(early), put_down_date(late)) }
+  }
 }
 
 pub spec fn has_space(order: Order, box: PackedBox, extra: Int) -> Bool {
@@ -163,14 +169,13 @@ pub spec fn has_space(order: Order, box: PackedBox, extra: Int) -> Bool {
   grams_of(order, box.lots) + extra <= kind.holds.units
 }
 
-// Rule 2: nothing chilled is loose, no box is overfull, and each box lasts from whenever any porter
-// picks the load up until any porter puts it down.
+// Rule 2: nothing chilled is loose, no box is overfull, and each box lasts the whole way.
 pub spec fn arrives_cold(order: Order, load: Load) -> Bool {
   (every lot in load.cargo.loose { not is_chilled(order, lot.item) })
     and every box in load.cargo.boxes {
-      has_space(order, box, extra: 0) and every early in load.trips {
-        every late in load.trips { lasts(order, box, pick_up_date(early), put_down_date(late)) }
-      }
+      has_space(order, box, extra: 0)
+        and order.boxes.get(Int(box.kind)) is some(kind)
+        and outlasts(order, kind, load)
     }
 }
 
@@ -220,11 +225,13 @@ pub spec fn overfills_no_lodge(order: Order, plan: Plan) -> Bool {
   }
 }
 
+pub spec fn boxes_used(plan: Plan, kind: Int) -> Int {
+  plan.loads.sum(load => load.cargo.boxes.count(box => Int(box.kind) == kind))
+}
+
 // No box is used twice.
 pub spec fn has_enough_boxes(order: Order, plan: Plan) -> Bool {
-  every at, kind in order.boxes {
-    plan.loads.sum(load => load.cargo.boxes.count(box => Int(box.kind) == at)) <= kind.count
-  }
+  every at, kind in order.boxes { boxes_used(plan, at) <= kind.count }
 }
 
 pub spec fn packages_in(lots: [Lot], item: Int) -> Int {
@@ -253,9 +260,19 @@ pub spec fn loses_no_package(order: Order, plan: Plan) -> Bool {
     }
 }
 
-pub spec fn has_room(order: Order, load: Load, grams: Int) -> Bool {
-  (any box in load.cargo.boxes { has_space(order, box, grams) })
-    and overloads_nobody(order, load, grams)
+// The load could take this much more, in one of its own boxes or in one that no load uses.
+pub spec fn has_room(order: Order, plan: Plan, load: Load, grams: Int) -> Bool {
+  ((any box in load.cargo.boxes { has_space(order, box, grams) })
+      and overloads_nobody(order, load, grams))
+    or any at, kind in order.boxes {
+      boxes_used(plan, at) < kind.count and could_add_box(order, load, kind, grams)
+    }
+}
+
+pub spec fn could_add_box(order: Order, load: Load, kind: ColdBox, grams: Int) -> Bool {
+  grams <= kind.holds.units
+    and outlasts(order, kind, load)
+    and overloads_nobody(order, load, kind.empty_weight.units + grams)
 }
 
 // Rule 9.
@@ -263,7 +280,7 @@ pub spec fn wastes_no_room(order: Order, plan: Plan) -> Bool {
   every left in plan.unsent {
     every load in plan.loads {
       not (is_chilled(order, left.lot.item)
-        and has_room(order, load, package_grams(order, left.lot.item)))
+        and has_room(order, plan, load, package_grams(order, left.lot.item)))
     }
   }
 }
