@@ -25,7 +25,8 @@
 8. No rest day holds up a load unless it's needed, or spares a rest in a camp or with the load. That
    is, no other placing of a trip's rests puts the load down sooner, with no more rests in a camp
    and no more with the load, both counted over the whole trip.
-9. No chilled package stays behind while a box and its load both leave with room for it.
+9. No chilled package stays behind while a box and its load both leave with room for it, or while a
+   load leaves with room for it and for a spare box that would hold it and last.
 10. A cold box's life starts on the morning of day 1, unless the order says that the road end has a
     fridge. Then it starts on the morning that the box leaves. The day of arrival counts as a whole
     24 hours, since nobody knows at what hour the porter gets in.
@@ -54,9 +55,10 @@
 - Urgent goods get porters first, then soon, then routine. Within each, chilled goods go first. So
   without a fridge, routine chilled goods can be left behind because urgent goods took the porters.
 - Chilled goods that would stay behind take any room that's left in the boxes once the loads are
-  evened out: the more urgent first, in the box that arrives soonest. Nothing is unpacked or delayed
-  for them, and those that don't fit keep their reason. The loads are then evened out again, but
-  only by trades that delay nothing, not even routine goods.
+  evened out: the more urgent first, in the box that arrives soonest. Then spare boxes are added,
+  wherever they take the most. Nothing is unpacked or delayed for that, and those that don't fit
+  keep their reason. The loads are then evened out again, but only by trades that delay nothing, not
+  even routine goods.
 - The search for a relay that's quick enough for a box gives up after trying 2,000 legs. That takes
   a large crew and few beds, and the reason given is then that none was found.
 - A cold box is used once. Bringing it back isn't planned.

@@ -43,7 +43,8 @@ it refuses none that does, and that the report can only be given a plan that pas
 
 - Nobody carries more than their agreed weight or the stage's limit, counting food, gear and boxes.
 - Chilled goods travel in a box that holds them, and arrive within its cold life. No box is used
-  twice. None stays behind while a box and its load both leave with room for it.
+  twice. None stays behind while a load leaves with room for it, in one of its own boxes or in a
+  spare one that would last.
 - Every trip follows the trail from home to home, has no more walking days in a row than the terms
   allow, and ends with a rest day. Nobody has two trips at once.
 - Nobody goes hungry, and no lodge has more porters than beds.

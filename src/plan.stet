@@ -60,6 +60,10 @@ pub fn cold_hours_used(order: Order, departure: Int, arrival: Int) -> Int {
   24 * (arrival - packing_day(order, departure) + 1)
 }
 
+pub fn Load.cold_hours(self, order: Order) -> Int {
+  cold_hours_used(order, @departure(), @arrival())
+}
+
 // The lodge where a porter needs a bed after this day, if any.
 pub fn lodge_for_night(order: Order, porter: PorterId, day: Day) -> PlaceId? {
   if day.to != order.porters[porter].home and order.trail.has_lodge(day.to) { day.to } else { none }

@@ -1,5 +1,7 @@
 import ./audit
 import ./fair_model { Pile, check_evenness }
+import ./cargo { Lot }
+import ./relay_model { Shift, has_cold_relay }
 import ./valley { valley_order }
 import ./worlds { World }
 
@@ -226,3 +228,46 @@ test "a spare box goes part full in a load that leaves with room for it" {
   expect outcome(valley_order(ang, insulin, two_boxes))
     == ["day 4: 10 Insulin, 5 Insulin", "5 Insulin: too_slow"]
 }
+
+// Goods with a lower number get porters first.
+fn turn(order: Order, lot: Lot) -> Int {
+  2 * Int(order.items[lot.item].urgency) + if order.items[lot.item].is_chilled { 0 } else { 1 }
+}
+
+fn has_goods_up_to(order: Order, lots: [Lot], last_turn: Int) -> Bool {
+  lots.any(lot => turn(order, lot) <= last_turn)
+}
+
+// This looks at the loads as they're first packed, since the replay can't tell which goods each one
+// was packed for.
+fn check_turns(world: World) {
+  order = Order.read(world.order_text())
+  draft = packed_draft(order)
+  for left in draft.plan.unsent {
+    item = order.items[left.lot.item]
+    if not item.is_chilled { continue }
+    own_turn = turn(order, left.lot)
+    ahead = draft.plan.loads.filter(load => has_goods_up_to(order, load.cargo.lots(), own_turn))
+    shifts = ahead.flat_map(load => load.trips).flat_map(trip => {
+      List.filled_by(trip.days.size, at => {
+        Shift { porter: Int(trip.porter), day: trip.first_day + at, to: Int(trip.days[at].to) }
+      })
+    })
+
+    for kind: BoxId, box in order.boxes {
+      taken = ahead.flat_map(load => load.cargo.boxes).count(packed => {
+        packed.kind == kind and has_goods_up_to(order, packed.lots, own_turn)
+      })
+
+      if taken == box.count or box.holds < item.weight { continue }
+      grams = (item.weight + box.empty_weight).units
+      expect not has_cold_relay(world, shifts, grams, box.cold_hours)
+    }
+  }
+}
+
+test "no chilled package stays behind for goods that come after it" (seed: u64) {
+  check_turns(World.of(seed))
+}
+
+test "nor does one in the first 2,000 random orders" { check_turns(World.of(u64(each(0..2000)))) }

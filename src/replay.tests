@@ -374,12 +374,12 @@ fn spare_boxes(world: World, loads: [Bundle], ware: Ware) -> List<Cooler> {
 }
 
 // The loads that may have had porters and boxes before this chilled package had its turn. They're
-// listed in that order. Packages are traded afterward, so a load with no box may have been packed
-// for any loose goods that are more urgent.
+// listed in that order. Packages are traded and spare boxes added afterward, so any load may have
+// been packed for loose goods that are more urgent.
 fn loads_ahead_of(world: World, loads: [Bundle], ware: Ware) -> [Bundle] {
   has_more_urgent = loads.any(load => load.loose(world).any(other => other.rank() < ware.rank()))
   first_behind = loads.find_where(load => {
-    load.boxes.any(box => box.rank > ware.rank()) or (load.boxes.is_empty() and not has_more_urgent)
+    not has_more_urgent and load.boxes.all(box => box.rank > ware.rank())
   })
 
   loads[..first_behind else loads.size]

@@ -7,7 +7,7 @@ import ./cargo { Lot, weight_of }
 import ./itinerary { Day, own_weight }
 import ./order { ItemId, Order, PorterId }
 import ./pay { Pay, trip_pay }
-import ./plan { Load, Plan, Reason, Trip, cold_hours_used, lodge_for_night, packing_day }
+import ./plan { Load, Plan, Reason, Trip, lodge_for_night, packing_day }
 import ./units { Kg, Money }
 import ./whereabouts { Night }
 
@@ -133,7 +133,7 @@ fn loads(order: Order, plan: Plan) -> Text {
 
 fn contents(order: Order, load: Load) -> Text {
   var text = ""
-  hours = cold_hours_used(order, load.departure(), load.arrival())
+  hours = load.cold_hours(order)
   day = packing_day(order, load.departure())
   for packed in load.cargo.boxes {
     box = order.boxes[packed.kind]

@@ -1,7 +1,8 @@
-// Finds places for chilled goods that were left behind, in the boxes that are going anyway. A load
+// Finds places for chilled goods that were left behind, in the loads that are going anyway. A load
 // that was full when it was packed often has room once the loads are evened out.
+import ./cargo { Cargo, Lot, PackedBox }
 import ./fairness
-import ./order { Order, Urgency }
+import ./order { BoxId, Order, Urgency }
 import ./plan { Plan }
 import ./units { Kg }
 
@@ -25,24 +26,61 @@ fn filled_in_turn(order: Order, take plan: Plan, rooms: [Kg], urgencies: [Urgenc
     finished = filled_in_turn(order, copy plan, rooms, urgencies[1..])
     for at, load in finished.loads { plan.loads[at].cargo.loose = load.cargo.loose }
     if fill_boxes(order, edit plan, rooms, urgency) == 0 { return finished }
+
+    // A load that has traded everything else away keeps the box that it was given.
+    if plan.loads.any(load => load.cargo == Cargo {}) { plan = finished }
   }
 }
 
-// Fills the boxes that arrive soonest first. Returns how many packages went in.
+// Returns how many packages went in.
 fn fill_boxes(order: Order, edit plan: Plan, rooms: [Kg], urgency: Urgency) -> Size {
-  var with_boxes = List.filled_by(plan.loads.size, at => at), total = 0
-  with_boxes.retain(at => not plan.loads[at].cargo.boxes.is_empty())
-  with_boxes.sort_by(at => plan.loads[at].arrival())
-  for edit unsent in plan.unsent {
-    item = order.items[unsent.lot.item]
+  var total = 0
+  for at in 0..plan.unsent.size {
+    lot = plan.unsent[at].lot
+    item = order.items[lot.item]
     if not item.is_chilled or item.urgency != urgency { continue }
-    for at in with_boxes {
-      added = plan.loads[at].cargo.add_to_boxes(order, unsent.lot, rooms[at])
-      unsent.lot.count -= added
-      total += added
-    }
+    added = stow(order, edit plan, rooms, lot)
+    plan.unsent[at].lot.count -= added
+    total += added
   }
 
   plan.unsent.retain(unsent => unsent.lot.count > 0)
   total
+}
+
+// Puts what fits of a chilled lot in the loads' own boxes, starting with the one that arrives
+// soonest, and then in spare ones. Returns how many packages went in.
+fn stow(order: Order, edit plan: Plan, rooms: [Kg], lot: Lot) -> Size {
+  var with_boxes = List.filled_by(plan.loads.size, at => at), rest = lot
+  with_boxes.retain(at => not plan.loads[at].cargo.boxes.is_empty())
+  with_boxes.sort_by(at => plan.loads[at].arrival())
+  for at in with_boxes {
+    rest.count -= plan.loads[at].cargo.add_to_boxes(order, rest, rooms[at])
+  }
+
+  while place_for_spare_box(order, plan, rooms, rest) is some((at, kind)) {
+    plan.loads[at].cargo.boxes.push(PackedBox { kind, lots: [] })
+    rest.count -= plan.loads[at].cargo.add_to_boxes(order, rest, rooms[at])
+  }
+
+  lot.count - rest.count
+}
+
+// Chooses the load and the box that take the most of a lot, then the soonest, then the lightest.
+fn place_for_spare_box(order: Order, plan: Plan, rooms: [Kg], lot: Lot) -> (Size, BoxId)? {
+  var choices = List<(Int, Int, Kg, Size, BoxId)>()
+  for kind: BoxId, box in order.boxes {
+    if plan.boxes_used(Int(kind)) == box.count { continue }
+    for at, load in plan.loads {
+      if load.cold_hours(order) > box.cold_hours { continue }
+      space = min(box.holds, rooms[at] - load.cargo.weight(order) - box.empty_weight)
+      taken = min(lot.count, space.units / order.items[lot.item].weight.units)
+      if taken > 0 {
+        choices.push((-taken, load.arrival(), box.empty_weight, at, kind))
+      }
+    }
+  }
+
+  (_, _, _, at, kind) = try choices.min()
+  (at, kind)
 }

@@ -1,0 +1,39 @@
+import ./itinerary { Day }
+import ./order { ItemId, PorterId }
+import ./plan { Load, Trip, Unsent }
+import ./valley { valley_order }
+
+fn lot(item: Size, count: Size) -> Lot { Lot { item: ItemId(item), count } }
+
+fn load_on(order: Order, arrival: Int, cargo: Cargo) -> Load {
+  day = Day { from: order.trail.road_end, to: order.trail.hospital, stage: none, has_load: true }
+  Load { cargo, trips: [Trip { porter: PorterId(0), first_day: arrival, days: [day] }] }
+}
+
+test "no load is left empty when the less urgent goods are placed afresh" {
+  // The drops go in the flask in the late load, which then trades its soap away. Evening out also
+  // makes room in the chest, for the serum and the drops alike.
+  order = valley_order(
+    "Ang | Road | 30 | 4",
+    "Soap | 24 | 1 | routine | no; Vaccine | 1 | 1 | urgent | yes; "
+      + "Serum | 1 | 6 | soon | yes; Drops | 1 | 5 | routine | yes",
+    boxes: "Chest | 1 | 5 | 20 | 96; Flask | 1 | 4 | 5 | 96",
+  )
+  chest = PackedBox { kind: BoxId(0), lots: [lot(1, 1)] }
+  plan = Plan {
+    loads: [
+      load_on(order, 2, Cargo { loose: [lot(0, 1)] }),
+      load_on(order, 1, Cargo { boxes: [chest], loose: [lot(0, 20)] }),
+      load_on(order, 1, Cargo { loose: [lot(0, 1)] }),
+      load_on(order, 1, Cargo { loose: [lot(0, 1)] }),
+      load_on(order, 1, Cargo { loose: [lot(0, 1)] }),
+    ],
+    unsent: [
+      Unsent { lot: lot(2, 1), reason: :too_slow },
+      Unsent { lot: lot(3, 1), reason: :too_slow },
+    ],
+  }
+
+  after = topped_up(order, plan, [10, 30, 8, 8, 8])
+  expect after.unsent.is_empty() and after.loads.all(load => load.cargo.package_count() > 0)
+}
