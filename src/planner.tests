@@ -271,3 +271,15 @@ test "no chilled package stays behind for goods that come after it" (seed: u64) 
 }
 
 test "nor does one in the first 2,000 random orders" { check_turns(World.of(u64(each(0..2000)))) }
+
+test "less urgent goods give up their room to chilled goods that have no other way to go" {
+  expect outcome(valley_order(ang, "{insulin}; Soap | 9 | 1 | routine | no", two_boxes))
+    == ["day 4: 10 Insulin, 5 Insulin", "day 14: 9 Soap", "5 Insulin: boxes_used_up"]
+}
+
+test "even if they're chilled too" {
+  // Two boxes with a package of blood in each weigh 22 kg.
+  goods = "Blood | 2 | 7 | urgent | yes; Drops | 3 | 1 | routine | yes"
+  expect outcome(valley_order(ang, goods, two_boxes))
+    == ["day 4: 1 Blood, 1 Drops, 1 Blood", "2 Drops: boxes_used_up"]
+}
