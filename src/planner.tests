@@ -238,6 +238,13 @@ fn has_goods_up_to(order: Order, lots: [Lot], last_turn: Int) -> Bool {
   lots.any(lot => turn(order, lot) <= last_turn)
 }
 
+// What a load would weigh without the goods that come later, or the boxes that only they are in.
+fn weight_up_to(order: Order, cargo: Cargo, last_turn: Int) -> Kg {
+  boxes = cargo.boxes.filter(box => has_goods_up_to(order, box.lots, last_turn))
+  boxes.sum(box => order.boxes[box.kind].empty_weight)
+    + weight_of(order, cargo.lots().filter(lot => turn(order, lot) <= last_turn))
+}
+
 // This looks at the loads as they're first packed, since the replay can't tell which goods each one
 // was packed for.
 fn check_turns(world: World) {
@@ -260,8 +267,12 @@ fn check_turns(world: World) {
       })
 
       if taken == box.count or box.holds < item.weight { continue }
-      grams = (item.weight + box.empty_weight).units
-      expect not has_cold_relay(world, shifts, grams, box.cold_hours)
+      weight = item.weight + box.empty_weight
+      expect not has_cold_relay(world, shifts, weight.units, box.cold_hours)
+      for at, load in draft.plan.loads {
+        if load.cold_hours(order) > box.cold_hours { continue }
+        expect weight_up_to(order, load.cargo, own_turn) + weight > draft.rooms[at]
+      }
     }
   }
 }

@@ -333,6 +333,14 @@ fn Bundle.has_room_for(self, world: World, grams: Int) -> Bool {
     and @boxes.any(box => box.grams + grams <= world.coolers[box.kind].holds)
 }
 
+// The room that a chilled package could have had. Loose goods come after it unless they're more
+// urgent. Trades can change those goods' places, so only a load's spare room counts if there are
+// any.
+fn Bundle.room_for(self, world: World, ware: Ware) -> Int {
+  is_first = world.wares.all(other => other.is_chilled or other.rank() >= ware.rank())
+  @room() - @grams + if is_first { @loose(world).sum(other => other.weight) } else { 0 }
+}
+
 fn Bundle.keeps_cold(self, world: World, box: Cooler) -> Bool {
   days = if world.has_fridge { @arrival() - @departure() + 1 } else { @arrival() }
   days * 24 <= box.hours
@@ -401,10 +409,9 @@ fn check_unsent(world: World, printed: Str, loads: [Bundle]) {
     spare = spare_boxes(world, loads, ware)
     if ware.is_chilled {
       expect not loads.any(load => load.has_room_for(world, ware.weight))
-      expect every box in spare {
-        every load in loads {
-          not load.keeps_cold(world, box) or load.grams + box.empty + ware.weight > load.room()
-        }
+      for load in loads {
+        room = load.room_for(world, ware)
+        expect not spare.any(box => load.keeps_cold(world, box) and box.empty + ware.weight <= room)
       }
 
       ahead = loads_ahead_of(world, loads, ware)
