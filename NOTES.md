@@ -54,8 +54,11 @@
 - Pay per kilogram is on the load with its boxes, and is rounded up to 0.01 for each stage.
 - Urgent goods get porters first, then soon, then routine. Within each, chilled goods go first. So
   without a fridge, routine chilled goods can be left behind because urgent goods took the porters.
-- Chilled goods that would stay behind take any room that's left in the boxes once the loads are
-  evened out: the more urgent first, in the box that arrives soonest. Then spare boxes are added,
+- Chilled goods that have no relay of their own take the place of goods that come after them, in
+  loads that are already booked, with a part-full box if need be. Those goods go later, or may stay
+  behind if they're chilled too.
+- Chilled goods that would still stay behind take any room that's left in the boxes once the loads
+  are evened out: the more urgent first, in the box that arrives soonest. Then spare boxes are added,
   wherever they take the most. Nothing is unpacked or delayed for that, and those that don't fit
   keep their reason. The loads are then evened out again, but only by trades that delay nothing, not
   even routine goods.

@@ -1,5 +1,5 @@
 // What goes into one load, and the stock at the road end that it's packed from.
-import ./order { BoxId, ItemId, Order }
+import ./order { BoxId, Item, ItemId, Order }
 import ./rules
 import ./units { Kg }
 
@@ -30,6 +30,19 @@ pub fn Cargo.package_count(self) -> Int {
   @boxes.sum(box => box.lots.sum(lot => lot.count)) + @loose.sum(lot => lot.count)
 }
 
+// What's left once the goods whose turn comes after this item's are taken out.
+pub fn Cargo.up_to(self, order: Order, item: Item) -> Cargo {
+  boxes = @boxes.map(box => PackedBox { ..box, lots: lots_up_to(order, box.lots, item) })
+  Cargo {
+    boxes: boxes.filter(box => not box.lots.is_empty()),
+    loose: lots_up_to(order, @loose, item),
+  }
+}
+
+fn lots_up_to(order: Order, lots: [Lot], item: Item) -> List<Lot> {
+  lots.filter(lot => order.items[lot.item].turn() <= item.turn())
+}
+
 // Adds what fits of a chilled lot to the boxes, keeping the whole cargo within `max_weight`.
 // Returns how many packages went in.
 pub fn Cargo.add_to_boxes(edit self, order: Order, lot: Lot, max_weight: Kg) -> Size {
@@ -52,8 +65,7 @@ fn PackedBox.add(edit self, order: Order, lot: Lot, room: Kg) -> Lot {
 }
 
 pub type Stock {
-  // The most urgent come first. Among those, chilled goods can't wait, and heavy packages are the
-  // hardest to fit.
+  // These are in turn. Within a turn, heavy packages come first, since they're the hardest to fit.
   pub readonly waiting: List<Lot>,
   pub readonly boxes: SideTable<BoxId, Size>,
 }
@@ -63,7 +75,7 @@ pub fn Stock.of(order: Order) -> Stock {
   for id: ItemId, item in order.items { waiting.push(Lot { item: id, count: item.count }) }
   waiting.sort_by(lot => {
     item = order.items[lot.item]
-    (Int(item.urgency), not item.is_chilled, -item.weight)
+    (item.turn(), -item.weight)
   })
 
   Stock { waiting, boxes: SideTable.filled_by(order.boxes, box => box.count) }
@@ -74,8 +86,8 @@ pub fn Stock.remove(edit self, cargo: Cargo) {
   for lot in cargo.lots() { remove_lot(edit @waiting, lot) }
 }
 
-// Takes the first lot out of the queue, when there's no way to send it.
-pub fn Stock.set_aside_first(edit self) -> Lot { @waiting.remove(0) }
+// Takes a lot out of the queue, when there's no way to send it.
+pub fn Stock.set_aside(edit self, lot: Lot) { remove_lot(edit @waiting, lot) }
 
 pub fn add_lot(edit lots: List<Lot>, added: Lot) {
   if added.count == 0 { return }
@@ -90,10 +102,18 @@ pub fn remove_lot(edit lots: List<Lot>, removed: Lot) {
 }
 
 // Packs as much as fits in `room`, in the order of the queue, for a journey on which a box would
-// have to stay cold for `hours`. The stock isn't changed, so that several loads can be compared.
-pub fn Stock.pack(self, order: Order, room: Kg, hours: Int) -> Cargo {
+// have to stay cold for `hours`. It adds to `begun`, which is no longer in the stock. The stock
+// isn't changed, so that several loads can be compared.
+pub fn Stock.pack(self, order: Order, room: Kg, hours: Int, begun: Cargo = Cargo {}) -> Cargo {
   chilled = @waiting.filter(lot => order.items[lot.item].is_chilled)
-  var packer = Packer { room, hours, spare_boxes: @boxes, chilled_left: weight_of(order, chilled) }
+  var packer = Packer {
+    cargo: begun,
+    room: room - begun.weight(order),
+    hours,
+    spare_boxes: @boxes,
+    chilled_left: weight_of(order, chilled),
+  }
+
   var may_open_boxes = true
   for lot in @waiting {
     if not order.items[lot.item].is_chilled {
@@ -108,8 +128,19 @@ pub fn Stock.pack(self, order: Order, room: Kg, hours: Int) -> Cargo {
   packer.cargo
 }
 
+// Packs more into a cargo, and takes that out of the stock.
+pub fn Stock.fill_up(edit self, order: Order, edit cargo: Cargo, room: Kg, hours: Int) {
+  filled = @pack(order, room, hours, begun: cargo)
+  var added = List<Lot>()
+  for lot in filled.lots() { add_lot(edit added, lot) }
+  for lot in cargo.lots() { remove_lot(edit added, lot) }
+  for lot in added { remove_lot(edit @waiting, lot) }
+  for box in filled.boxes[cargo.boxes.size..] { @boxes[box.kind] -= 1 }
+  cargo = filled
+}
+
 type Packer {
-  cargo: Cargo = Cargo {},
+  cargo: Cargo,
   room: Kg,
   hours: Int,
   spare_boxes: SideTable<BoxId, Size>,
@@ -123,7 +154,7 @@ fn part_that_fits(order: Order, lot: Lot, room: Kg) -> Lot {
 
 fn Packer.add_loose(edit self, order: Order, lot: Lot) {
   part = part_that_fits(order, lot, @room)
-  if part.count > 0 { @cargo.loose.push(part) }
+  add_lot(edit @cargo.loose, part)
   @room -= weight_of(order, [part])
 }
 

@@ -48,6 +48,9 @@ pub data Item {
   is_chilled: Bool,
 }
 
+// Goods with a lower turn get porters first: the most urgent, and among those, the chilled ones.
+pub fn Item.turn(self) -> (Int, Bool) { (Int(@urgency), not @is_chilled) }
+
 pub data Order {
   terms: Terms,
   trail: Trail,

@@ -1,11 +1,11 @@
 // Proposes a plan, one load at a time, starting with the most urgent goods. It looks for a good
 // plan, which may not be the best one. The audit decides whether it's safe.
-import ./cargo { Cargo, Stock, weight_of }
+import ./cargo { Cargo, Lot, Stock, weight_of }
 import ./fairness
 import ./order { BoxId, Item, Order, Urgency }
 import ./plan { Load, Plan, Reason, Unsent }
 import ./relay { Dispatcher, Pace, Relay }
-import ./top_up { topped_up }
+import ./top_up { stow, topped_up }
 import ./units { Kg }
 
 const gram: Kg = 0.001
@@ -50,13 +50,32 @@ fn Draft.after_sending(take self, order: Order, urgency: Urgency, pace: Pace) ->
       @rooms.push(choice.relay.room)
       trips = @dispatcher.book(order, choice.relay)
       @plan.loads.push(Load { cargo: choice.cargo, trips })
-    } else {
-      reason = @why_unsent(order, item)
-      @plan.unsent.push(Unsent { lot: @stock.set_aside_first(), reason })
+    } else if not item.is_chilled or not @make_room_for(order, lot) {
+      @plan.unsent.push(Unsent { lot, reason: @why_unsent(order, item) })
+      @stock.set_aside(lot)
     }
   }
 
   self
+}
+
+// Chilled goods that have no relay of their own take the place of goods that come after them, in
+// the loads that are already booked. Those goods are packed again around them, and what no longer
+// fits goes back in the queue. Returns whether any went in.
+fn Draft.make_room_for(edit self, order: Order, lot: Lot) -> Bool {
+  var plan = copy @plan
+  for edit load in plan.loads { load.cargo = load.cargo.up_to(order, order.items[lot.item]) }
+  if stow(order, edit plan, @rooms, lot) == 0 { return false }
+
+  @stock = Stock.of(order)
+  for load in plan.loads { @stock.remove(load.cargo) }
+  for unsent in plan.unsent { @stock.set_aside(unsent.lot) }
+  for at, edit load in plan.loads {
+    @stock.fill_up(order, edit load.cargo, @rooms[at], load.cold_hours(order))
+  }
+
+  @plan = plan
+  true
 }
 
 // Ways to send a load that has a package of this item, which is first in the queue.

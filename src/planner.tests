@@ -1,6 +1,5 @@
 import ./audit
 import ./fair_model { Pile, check_evenness }
-import ./cargo { Lot }
 import ./relay_model { Shift, has_cold_relay }
 import ./valley { valley_order }
 import ./worlds { World }
@@ -226,7 +225,7 @@ const two_boxes = "Blue | 2 | 4 | 10 | 96"
 
 test "a spare box goes part full in a load that leaves with room for it" {
   expect outcome(valley_order(ang, insulin, two_boxes))
-    == ["day 4: 10 Insulin, 5 Insulin", "5 Insulin: too_slow"]
+    == ["day 4: 10 Insulin, 5 Insulin", "5 Insulin: boxes_used_up"]
 }
 
 // Goods with a lower number get porters first.

@@ -50,7 +50,7 @@ fn fill_boxes(order: Order, edit plan: Plan, rooms: [Kg], urgency: Urgency) -> S
 
 // Puts what fits of a chilled lot in the loads' own boxes, starting with the one that arrives
 // soonest, and then in spare ones. Returns how many packages went in.
-fn stow(order: Order, edit plan: Plan, rooms: [Kg], lot: Lot) -> Size {
+pub fn stow(order: Order, edit plan: Plan, rooms: [Kg], lot: Lot) -> Size {
   var with_boxes = List.filled_by(plan.loads.size, at => at), rest = lot
   with_boxes.retain(at => not plan.loads[at].cargo.boxes.is_empty())
   with_boxes.sort_by(at => plan.loads[at].arrival())
