@@ -118,3 +118,16 @@ test "a reader that goes away ends the tool with 141" with scenarios {
     expect process.wait_for_exit(1m) == 141
   })
 }
+
+test "a load says which packages and box it means, when rows share a name" with scenarios {
+  with_tool(() => {
+    order = valley_text(
+      "Ang | Road | 30 | 4; Bal | Road | 16 | 4",
+      "Rice | 1 | 20 | soon | no; Rice | 1 | 5 | soon | no; Serum | 1 | 1 | urgent | yes",
+      boxes: "Blue | 1 | 4 | 3 | 96; Blue | 1 | 12 | 9 | 96",
+    )
+    printed = run_command("-", input: order).stdout
+    expect printed.contains("1 x Rice (20 kg)\n") and printed.contains("1 x Rice (5 kg)\n")
+    expect printed.contains("Blue (4 kg, holds 3 kg, 96 hours), packed on day 1")
+  })
+}
