@@ -52,3 +52,30 @@ test "goods need a weight and an urgency, and have to say whether they're chille
   expect complaint(valley_text(ang, "Insulin | 1 | 5 | soon |")) == "chilled: this is missing"
   expect complaint(valley_text(ang, "")) == "no [goods] are listed"
 }
+
+// With so few values, rows often share a name, and are often alike in other ways.
+type Name = rice | shouted | salt
+type Small = Int where 1 <= it <= 2
+
+fn Name.written(self) -> Str {
+  if self == :shouted { "RICE" } else { @name }
+}
+
+test "goods that are given one name in the plan weigh the same" (rows: List<(Name, Small)>) {
+  goods = rows.map(((name, kg)) => "{name.written()} | 1 | {kg} | soon | no")
+  items = valley_order(ang, "{rice}; {goods.join(";")}").items
+  for a in items {
+    expect items.all(b => not is_same_name(a.name, b.name) or a.weight == b.weight)
+  }
+}
+
+test "boxes that are given one name in the plan are alike" (
+  rows: List<(Name, Small, Small, Small)>,
+) {
+  lines =
+    rows.map(((name, empty, holds, hours)) => "{name.written()} | 1 | {empty} | {holds} | {hours}")
+  boxes = valley_order(ang, rice, boxes: lines.join(";")).boxes
+  for a in boxes {
+    expect boxes.all(b => not is_same_name(a.name, b.name) or ColdBox { ..b, name: a.name } == a)
+  }
+}
