@@ -69,5 +69,6 @@
 - Loads whose shares of their room are within 2 points count as even. Any two that are further apart
   trade loose packages, in any numbers, until no trade would bring them closer. Boxes are never
   traded, and no load is emptied.
-- Names match whatever their case. Two rows of goods may have the same name.
+- Names match whatever their case. Two rows of goods or of boxes may have the same name. If they
+  differ in weight, size or cold life, the plan says which it means, as in `Rice (20 kg)`.
 - To catch slips, a weight is at most 10,000 kg, a price 10,000,000 and a count 1,000,000.

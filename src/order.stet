@@ -1,8 +1,9 @@
 // All that the storekeeper lists: the terms of hire, the trail, the porters, the cold boxes and the
 // goods.
+import unicode
 import ./sheet { Mistake, Row, Sheet }
 import ./trail { PlaceId, StageId, Trail, is_same_name }
-import ./units { Count, Kg, Price, Weight }
+import ./units { Count, Kg, Price, Weight, kg }
 
 pub type PorterId = index of Order.porters
 pub type BoxId = index of Order.boxes
@@ -88,8 +89,8 @@ pub fn Order.read(text: Str) -> Order {
   terms = read_terms(term_row)
   trail = Trail.read(sheet, term_row)
   porters = read_porters(sheet, trail)
-  boxes = sheet.rows("boxes", ["name", "count", "empty kg", "holds kg", "cold hours"]).map(read_box)
-  items = sheet.rows("goods", ["item", "count", "kg each", "urgency", "chilled"]).map(read_item)
+  boxes = read_boxes(sheet)
+  items = read_items(sheet)
   if porters.is_empty() {
     fail Mistake { line: none, message: "no [porters] are listed" }
   }
@@ -154,6 +155,30 @@ fn read_stage(row: Row, trail: Trail) -> StageId {
   StageId(at)
 }
 
+// The plan only shows names. So where rows share one but differ in their details, each row's name
+// gets its details added.
+fn told_apart(rows: [(Text, Text)]) -> List<Text> {
+  var meanings = Map<Text, Set<Text>>()
+  for (name, details) in rows {
+    meanings.get_or_insert(unicode.name_key(name), Set()).add(details)
+  }
+
+  rows.map(((name, details)) => {
+    if meanings[unicode.name_key(name)].size > 1 { "{name} ({details})" } else { name }
+  })
+}
+
+fn read_boxes(sheet: Sheet) -> List<ColdBox> {
+  var boxes =
+    sheet.rows("boxes", ["name", "count", "empty kg", "holds kg", "cold hours"]).map(read_box)
+  names = told_apart(boxes.map(box => {
+    (box.name, "{kg(box.empty_weight)} kg, holds {kg(box.holds)} kg, {box.cold_hours} hours")
+  }))
+
+  for at, name in names { boxes[at].name = name }
+  boxes
+}
+
 fn read_box(row: Row) -> ColdBox {
   ColdBox {
     name: row.text("name"),
@@ -162,6 +187,13 @@ fn read_box(row: Row) -> ColdBox {
     holds: positive_weight(row, "holds kg"),
     cold_hours: row.count("cold hours", at_least: 1),
   }
+}
+
+fn read_items(sheet: Sheet) -> List<Item> {
+  var items = sheet.rows("goods", ["item", "count", "kg each", "urgency", "chilled"]).map(read_item)
+  names = told_apart(items.map(item => (item.name, "{kg(item.weight)} kg")))
+  for at, name in names { items[at].name = name }
+  items
 }
 
 fn read_item(row: Row) -> Item {

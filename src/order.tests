@@ -79,3 +79,8 @@ test "boxes that are given one name in the plan are alike" (
     expect boxes.all(b => not is_same_name(a.name, b.name) or ColdBox { ..b, name: a.name } == a)
   }
 }
+
+test "rows that share a name and a weight keep that name" {
+  order = valley_order(ang, "{rice}; Rice | 1 | 10.0 | urgent | no")
+  expect order.items.map(item => item.name) == ["Rice", "Rice"]
+}

@@ -8,7 +8,7 @@ import ./itinerary { Day, own_weight }
 import ./order { ItemId, Order, PorterId }
 import ./pay { Pay, trip_pay }
 import ./plan { Load, Plan, Reason, Trip, lodge_for_night, packing_day }
-import ./units { Kg, Money }
+import ./units { Kg, Money, kg }
 import ./whereabouts { Night }
 
 pub fn report(approved: Approved) -> Text {
@@ -29,8 +29,6 @@ pub fn report(approved: Approved) -> Text {
     .map(((title, body)) => "{title}\n{body}")
     .join("\n")
 }
-
-fn kg(weight: Kg) -> Text { weight.text().without_trailing_zeros() }
 
 fn packages(count: Int) -> Text { count.with_noun("package") }
 

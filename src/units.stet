@@ -11,3 +11,5 @@ pub const max_count = 1_000_000
 pub type Weight = Kg where 0 <= it <= 10_000
 pub type Price = Money where 0 <= it <= 10_000_000
 pub type Count = Int where 0 <= it <= max_count
+
+pub fn kg(weight: Kg) -> Text { weight.text().without_trailing_zeros() }
