@@ -1,14 +1,26 @@
 # Notes
 
 ## Open questions
-- **May a trip lose a day so that a heavier package can go?** For now it may not. Rests are placed
+- **May a rest that only spares a camp keep chilled goods from going?** For now it may, by rule 8.
+  Take three stages, three walking days before a rest, and no lodge at the hospital. The porter
+  rests with the load at the last lodge, so a 72-hour box isn't sent. It would arrive in time if
+  they walked on, and rested in a camp at the hospital.
+- **Should long-lived boxes be kept for the later trips?** For now each load takes the box that
+  holds the most, and no box is swapped afterward. Without a fridge, that can strand urgent goods.
+  One porter takes 10 of 15 kg in a 120-hour chest on day 1, and a 48-hour carrier is no use by day
+  4. Sending the carrier first would bring in all 15, but half of those first 10 would come three
+  days later.
+- **May a rest be moved so that a heavier package can go?** For now it may not. Rests are placed
   without regard to food, and one that falls where nothing is sold takes a ration out of the load's
-  room. So a package within a ration or two of the limit can be listed as too heavy, though a slower
-  trip could take it.
+  room. So a package within a ration or two of the limit can be listed as too heavy, or go by a
+  slower relay. Moving the rest sometimes loses a day, and sometimes costs nothing but the rule that
+  each rest falls as late as it can.
 - **Should urgent goods also arrive first?** For now they get porters first, and aren't repacked
   afterward. So a load that's packed later can come in sooner with less urgent goods, where a more
   urgent package would have fitted in their place. That happens in about one ordinary order in
-  eight. Swapping them would delay those goods, and could leave the loads less even.
+  eight, and to an urgent package in one in 25. It's typically 2 days later than it could be, and 23
+  was the worst in 4,000 orders. Swapping them would delay those goods, and could leave the loads
+  less even.
 - **Does rule 12 ask for trades among three or more loads at once?** For now loads trade in pairs,
   since trying every packing would take too long on a large order. In about 1 in 50 small plans, a
   wider reshuffle would bring the fullest and lightest loads more than 2 points closer. Most of the
@@ -58,10 +70,10 @@
   loads that are already booked, with a part-full box if need be. Those goods go later, or may stay
   behind if they're chilled too.
 - Chilled goods that would still stay behind take any room that's left in the boxes once the loads
-  are evened out: the more urgent first, in the box that arrives soonest. Then spare boxes are added,
-  wherever they take the most. Nothing is unpacked or delayed for that, and those that don't fit
-  keep their reason. The loads are then evened out again, but only by trades that delay nothing, not
-  even routine goods.
+  are evened out: the more urgent first, in the box that arrives soonest. Then spare boxes are
+  added, wherever they take the most. Nothing is unpacked or delayed for that, and those that don't
+  fit keep their reason. The loads are then evened out again, but only by trades that delay nothing,
+  not even routine goods.
 - The search for a relay that's quick enough for a box gives up after trying 2,000 legs. That takes
   a large crew and few beds, and the reason given is then that none was found.
 - A cold box is used once. Bringing it back isn't planned.

@@ -77,18 +77,22 @@ numbers that are handed over for printing. They don't rule out a crash.
 
 - The days, weights, counts and pay that are printed are right.
 - Goods that aren't chilled are sent if any relay could lift them. A chilled package is sent if a
-  spare box and any chain of porters could take it, with no other trip changed.
+  spare box and any chain of porters could take it, with no other trip changed. Both take each
+  trip's rests as NOTES.md places them, and the second holds only up to the search's limit there.
 - Each reason for staying behind is true, with its weight limit.
-- Urgent and soon goods only wait if the first loads had no room for them, and no chilled package
-  stays behind for want of a box or a porter that plainly went to goods which come after it.
+- Urgent and soon goods only wait if the loads that were packed first had no room for them. A load
+  that's packed later may still arrive sooner.
 - Any two loads are within 2 points, or else no other way to share their loose packages is closer,
   short of delaying goods that may not wait. In a plan with boxes, only trades that delay nothing
   are tried at this point, and trades among three or more loads never are.
 - No trip loses a day to its rests. That's also tried for every trip on a six-stage trail.
 
-Other random tests check that evening out delays only routine goods, and as many as it takes, and
-that filling the boxes delays nothing.
+Other random tests check that, as the loads are first packed, no chilled package stays behind for
+want of a box, a porter or room in a load that went to goods which come after it. They also
+check that evening out delays only routine goods, and as many as it takes, that filling the boxes
+delays nothing, and that goods with one name in the plan have one weight.
 
-The planner looks for a good plan, and doesn't promise the quickest or the cheapest. Four tonnes and
-40 porters take a tenth of a second, 20 tonnes and 150 porters 5 seconds, and 67 tonnes and 400
-porters 45 seconds.
+The planner looks for a good plan. It doesn't promise the quickest, the cheapest or the one that
+sends the most chilled goods. Four tonnes and 40 porters take a tenth of a second, 20 tonnes and 150
+porters 5 seconds, and 67 tonnes and 400 porters 45 seconds. The time grows with the square of the
+number of loads, so a count that's far too large can look like a hang.
