@@ -53,6 +53,14 @@ test "chilled goods go in a box that leaves with room, as far as they fit" with 
   expect_case("room-for-one-reagent", 1)
 }
 
+test "urgent and soon goods take the place of rice in an earlier load" with scenarios {
+  expect_case(each("oxygen-before-rice", "two-saline-for-one-rice"), 0)
+}
+
+test "they don't if the rice would overload the later porter" with scenarios {
+  expect_case("rice-too-heavy-to-trade", 0)
+}
+
 test "a porter who isn't needed is still listed" with scenarios {
   with_tool(() => {
     order = valley_text("Ang | Road | 30 | 4; Bal | Farm | 30 | 4", "Rice | 1 | 10 | soon | no")

@@ -1,0 +1,21 @@
+[terms]
+road end | Road
+hospital | Hospital
+daily wage | 1500
+ration kg | 0.8
+walking days before rest | 4
+[stages]
+from | to | food
+Road | Hospital | yes
+[lodges]
+place | beds | food
+Road | 4 | yes
+Hospital | 4 | yes
+[porters]
+name | home | agreed kg | gear kg
+Ang | Hospital | 29.9 | 3
+Bina | Road | 23 | 3
+[goods]
+item | count | kg each | urgency | chilled
+Oxygen | 2 | 12 | urgent | no
+Rice | 1 | 15 | routine | no

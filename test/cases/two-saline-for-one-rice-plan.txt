@@ -1,0 +1,46 @@
+SUMMARY
+  From Road to Hospital is 1 stage.
+  Sent: 4 packages, 30 kg, in 2 loads.
+  The last load arrives on day 2. Everyone is home and rested after day 3.
+
+ARRIVALS
+  Item    Urgency  Packages  Day  Loads
+  Saline  soon       2 of 3    1  2
+  Saline  soon       1 of 3    2  1
+  Rice    routine    1 of 1    2  1
+
+LOADS
+  Load 1: 18 kg, arrives on day 2
+    1 x Saline
+    1 x Rice
+    Ang takes it from Road on day 2 to Hospital on day 2.
+
+  Load 2: 12 kg, arrives on day 1
+    2 x Saline
+    Bina takes it from Road on day 1 to Hospital on day 1.
+
+JOURNEYS
+  Ang of Hospital, with 3 kg of gear
+    Day  Journey           Load  Load kg  Buy  Rations  Total kg  Agreed kg  Night
+      1  Hospital to Road     -        -    -        -         3         24  lodge
+      2  Road to Hospital     1       18    -        -        21         24  home
+      3  Rest at Hospital     -        -    -        -         -          -  home
+    Pay: 4,500.00 for 3 days
+
+  Bina of Road, with 3 kg of gear
+    Day  Journey           Load  Load kg  Buy  Rations  Total kg  Agreed kg  Night
+      1  Road to Hospital     2       12    -        -        15         15  lodge
+      2  Hospital to Road     -        -    -        -         3         15  home
+      3  Rest at Road         -        -    -        -         -          -  home
+    Pay: 4,500.00 for 3 days
+
+PAY
+  Porter    Trips  Days     Wages  Carrying  Rations  Lodges     Total
+  Ang           1     3  4,500.00      0.00     0.00    0.00  4,500.00
+  Bina          1     3  4,500.00      0.00     0.00    0.00  4,500.00
+  Everyone      2     6  9,000.00      0.00     0.00    0.00  9,000.00
+
+NIGHTS
+  Each night accounts for all 4 packages.
+  Night 1: 2 at Road, 0 on the trail, 2 at Hospital
+  Night 2: 0 at Road, 0 on the trail, 4 at Hospital
