@@ -462,6 +462,31 @@ fn check_urgency(world: World, loads: [Bundle]) {
   }
 }
 
+// The weight of every set of these packages, including the empty one.
+fn subset_weights(wares: [Ware]) -> Set<Int> {
+  var weights = Set.of([0])
+  for ware in wares { weights.extend(weights.map(weight => weight + ware.weight)) }
+  weights
+}
+
+// However loose urgent or soon packages moved to an earlier load, for nothing or for less urgent
+// ones, someone would be overloaded or a load would be empty.
+fn check_nothing_waits(world: World, loads: [Bundle]) {
+  for late in loads {
+    for early in loads.filter(other => other.arrival() < late.arrival()) {
+      for rank in [0, 1] {
+        returnable = subset_weights(early.loose(world).filter(ware => ware.rank() > rank))
+        for given in subset_weights(late.loose(world).filter(ware => ware.rank() <= rank)) {
+          expect given == 0 or not returnable.any(returned => {
+            moved = given - returned
+            early.grams + moved <= early.room() and 0 < late.grams - moved <= late.room()
+          })
+        }
+      }
+    }
+  }
+}
+
 fn check_shares(world: World, loads: [Bundle]) {
   // Nothing is delayed to make up for goods that fill a box afterward, and the plan doesn't show
   // which those are.
@@ -490,6 +515,7 @@ fn replay(world: World) -> Int {
   check_packages(world, printed, loads)
   check_unsent(world, printed, loads)
   check_urgency(world, loads)
+  check_nothing_waits(world, loads)
   check_shares(world, loads)
   loads.size
 }
