@@ -15,12 +15,6 @@
   room. So a package within a ration or two of the limit can be listed as too heavy, or go by a
   slower relay. Moving the rest sometimes loses a day, and sometimes costs nothing but the rule that
   each rest falls as late as it can.
-- **Should urgent goods also arrive first?** For now they get porters first, and aren't repacked
-  afterward. So a load that's packed later can come in sooner with less urgent goods, where a more
-  urgent package would have fitted in their place. That happens in about one ordinary order in
-  eight, and to an urgent package in one in 25. It's typically 2 days later than it could be, and 23
-  was the worst in 4,000 orders. Swapping them would delay those goods, and could leave the loads
-  less even.
 - **Does rule 12 ask for trades among three or more loads at once?** For now loads trade in pairs,
   since trying every packing would take too long on a large order. In about 1 in 50 small plans, a
   wider reshuffle would bring the fullest and lightest loads more than 2 points closer. Most of the
@@ -48,6 +42,10 @@
     nearly as whole packages allow. Only routine goods are delayed to get there.
 13. Porters are paid by the day, including rest and walking unloaded, plus a rate for each kilogram
     on each stage. Rations and lodges are paid for on top of that.
+14. No loose urgent or soon packages could move to a load that arrives earlier, into its spare room
+    or in exchange for loose packages that are less urgent than all of them, in any numbers. A trade
+    that would overload anyone or empty a load doesn't count. This comes ahead of rule 12, and may
+    delay soon goods for urgent ones.
 
 ## Other rules
 - All goods are at the road end on the morning of day 1, and all porters are at home.
@@ -74,6 +72,12 @@
   added, wherever they take the most. Nothing is unpacked or delayed for that, and those that don't
   fit keep their reason. The loads are then evened out again, but only by trades that delay nothing,
   not even routine goods.
+- Urgent and soon goods are brought forward after that, so no chilled package loses its room to
+  them. Those trades change no porter's days and no load's number, and move no box. If any are made,
+  the loads are evened out and the boxes filled again from the start, until there are no more.
+- Where those trades compete, urgent goods have first call, and then the earliest load is filled
+  first, from the latest. A trade brings forward as much weight as it can and sends back as little,
+  and routine goods give way before soon ones.
 - The search for a relay that's quick enough for a box gives up after trying 2,000 legs. That takes
   a large crew and few beds, and the reason given is then that none was found.
 - A cold box is used once. Bringing it back isn't planned.

@@ -71,6 +71,8 @@ numbers that are handed over for printing. They don't rule out a crash.
   of every ration and lodge bed. Giving each porter the pay for their own trips is only tested.
 - A shift of weight only counts as fairer if it brings two loads' shares closer, overloads neither
   and empties neither. Finding those trades and making them is only tested.
+- A shift of weight to an earlier load is allowed exactly if it overloads neither and leaves
+  something in the later one. Here too, finding the trades and making them is only tested.
 
 **Only tested.** Reading the order has its own examples. For the rest, the printed plans for over
 2,000 random valleys are played out against separate models, which check these as well as the rules:
@@ -80,8 +82,9 @@ numbers that are handed over for printing. They don't rule out a crash.
   spare box and any chain of porters could take it, with no other trip changed. Both take each
   trip's rests as NOTES.md places them, and the second holds only up to the search's limit there.
 - Each reason for staying behind is true, with its weight limit.
-- Urgent and soon goods only wait if the loads that were packed first had no room for them. A load
-  that's packed later may still arrive sooner.
+- No loose urgent or soon packages could move to a load that arrives earlier, into its spare room or
+  in exchange for less urgent loose ones, without overloading a porter or emptying a load. Goods in
+  a box stay in it, and may arrive after less urgent ones.
 - Any two loads are within 2 points, or else no other way to share their loose packages is closer,
   short of delaying goods that may not wait. In a plan with boxes, only trades that delay nothing
   are tried at this point, and trades among three or more loads never are.
@@ -90,7 +93,8 @@ numbers that are handed over for printing. They don't rule out a crash.
 Other random tests check that, as the loads are first packed, no chilled package stays behind for
 want of a box, a porter or room in a load that went to goods which come after it. They also
 check that evening out delays only routine goods, and as many as it takes, that filling the boxes
-delays nothing, and that goods with one name in the plan have one weight.
+delays nothing, that bringing goods forward changes no trip, moves no box and leaves nothing more
+behind, and that goods with one name in the plan have one weight.
 
 The planner looks for a good plan. It doesn't promise the quickest, the cheapest or the one that
 sends the most chilled goods. Four tonnes and 40 porters take a tenth of a second, 20 tonnes and 150

@@ -14,10 +14,10 @@ const tolerance_percent = 2
 pub type Delays = routine_goods | nothing
 
 // A load's weight, and the most that all of its porters can take.
-data Share { weight: Kg, room: Kg }
+pub data Share { weight: Kg, room: Kg }
 
-// What the fuller load gives, and the lighter goods that it takes in return.
-data Trade { given: List<Lot>, returned: List<Lot> }
+// The loose goods that one load gives another, and those that it takes in return.
+pub data Trade { given: List<Lot>, returned: List<Lot> }
 
 // What's known of one load, so that it isn't worked out again for every other one.
 type Trader {
@@ -72,8 +72,7 @@ fn trade_until_settled(
         }
 
         trade = found else continue
-        for lot in trade.given { move(edit loads, lot, from, to) }
-        for lot in trade.returned { move(edit loads, lot, to, from) }
+        trade.make(edit loads, from, to)
         for at in [from, to] {
           traders[at].share.weight = loads[at].cargo.weight(order)
           traders[at].last_round = round
@@ -84,6 +83,11 @@ fn trade_until_settled(
 
     changed = everyone.filter(at => traders[at].last_round == round)
   }
+}
+
+pub fn Trade.make(self, edit loads: List<Load>, from: Size, to: Size) {
+  for lot in @given { move(edit loads, lot, from, to) }
+  for lot in @returned { move(edit loads, lot, to, from) }
 }
 
 fn move(edit loads: List<Load>, lot: Lot, from: Size, to: Size) {

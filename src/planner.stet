@@ -1,14 +1,13 @@
 // Proposes a plan, one load at a time, starting with the most urgent goods. It looks for a good
 // plan, which may not be the best one. The audit decides whether it's safe.
 import ./cargo { Cargo, Lot, Stock, weight_of }
+import ./expedite { bring_forward }
 import ./fairness
 import ./order { BoxId, Item, Order, Urgency }
 import ./plan { Load, Plan, Reason, Unsent }
 import ./relay { Dispatcher, Pace, Relay }
 import ./top_up { stow, topped_up }
-import ./units { Kg }
-
-const gram: Kg = 0.001
+import ./units { Kg, gram }
 
 type Draft {
   plan: Plan = Plan {},
@@ -30,8 +29,18 @@ pub fn propose(order: Order) -> Plan {
     draft = attempts.remove(best)
   }
 
-  fairness.even_out(order, edit draft.plan.loads, draft.rooms, delays: :routine_goods)
-  topped_up(order, draft.plan, draft.rooms)
+  repacked(order, draft.plan, draft.rooms)
+}
+
+// The boxes are filled before any goods are brought forward, so that those can't take the room of a
+// package that would then stay behind. Each step can make room for the others, but neither evening
+// out nor filling the boxes delays urgent or soon goods, so this ends.
+fn repacked(order: Order, take plan: Plan, rooms: [Kg]) -> Plan {
+  loop {
+    fairness.even_out(order, edit plan.loads, rooms, delays: :routine_goods)
+    plan = topped_up(order, plan, rooms)
+    if not bring_forward(order, edit plan.loads, rooms) { return plan }
+  }
 }
 
 // What counts against a draft, gravest first: packages left behind, the day that its new loads are

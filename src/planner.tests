@@ -197,6 +197,44 @@ test "filling the boxes delays nothing, and changes no trip" (seed: u64) {
   })
 }
 
+fn check_repacking(world: World) {
+  order = Order.read(world.order_text())
+  draft = packed_draft(order)
+  var before = copy draft.plan
+  fairness.even_out(order, edit before.loads, draft.rooms, delays: :routine_goods)
+  before = topped_up(order, before, draft.rooms)
+
+  after = repacked(order, draft.plan, draft.rooms)
+  expect after.loads.map(load => load.trips) == before.loads.map(load => load.trips)
+  for at, load in before.loads {
+    for place, box in load.cargo.boxes {
+      kept = after.loads[at].cargo.boxes[place]
+      expect kept.kind == box.kind and box.lots.all(lot => {
+        kept.lots.any(now => now.item == lot.item and now.count >= lot.count)
+      })
+    }
+
+    for id, item in order.items {
+      if item.urgency != :urgent { continue }
+      expect arrived(after, id, load.arrival()) >= arrived(before, id, load.arrival())
+    }
+  }
+
+  expect after.unsent.all(left => {
+    before.unsent.any(was => was.lot.item == left.lot.item and was.lot.count >= left.lot.count)
+  })
+}
+
+test "bringing goods forward moves no trip or box, strands nothing and delays nothing urgent" (
+  seed: u64,
+) {
+  check_repacking(World.of(seed))
+}
+
+test "nor does it in the first 2,000 random orders" {
+  check_repacking(World.of(u64(each(0..2000))))
+}
+
 test "not even routine goods are delayed to make up for a fuller box" {
   // The soap would even the loads out further if it went with the rice.
   routine =

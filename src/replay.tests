@@ -446,7 +446,7 @@ fn check_unsent(world: World, printed: Str, loads: [Bundle]) {
 
 // An urgent or soon package only waits if the first loads had no room for it. So what arrives
 // before it, leaving out loose goods that are less urgent, is enough to fill each of those to
-// within its weight. That still holds after any trades, since they only bring such goods forward.
+// within its weight. Trades bring such goods forward, or put more urgent ones in their place.
 fn check_urgency(world: World, loads: [Bundle]) {
   for load in loads {
     day = load.arrival()

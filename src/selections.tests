@@ -21,3 +21,13 @@ test "every weight is there once, and is made of packages that the load has" (ki
     expect chosen.all(lot => lot.count <= lots[Int(lot.item)].count)
   }
 }
+
+test "packages that go along with others are never offered alone" {
+  order =
+    valley_order("Ang | Road | 30 | 4", "Oxygen | 1 | 4 | urgent | no; Gauze | 2 | 3 | soon | no")
+  oxygen = Selections.of(order, [Lot { item: ItemId(0), count: 1 }])
+  both = oxygen.along_with(order, [Lot { item: ItemId(1), count: 2 }])
+  expect both.all.map(selection => selection.weight) == [0, 4, 7, 10]
+  expect both.all.map(selection => weight_of(order, both.lots_of(order, selection)))
+    == [0, 4, 7, 10]
+}

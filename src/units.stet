@@ -4,6 +4,7 @@
 pub type Kg = Decimal(3)
 pub type Money = Decimal(2)
 
+pub const gram: Kg = 0.001
 pub const max_kg = 10_000
 pub const max_price = 10_000_000
 pub const max_count = 1_000_000

@@ -1,0 +1,70 @@
+import ./cargo { Cargo }
+import ./itinerary { Day }
+import ./order { ItemId, PorterId }
+import ./plan { Trip }
+import ./valley { valley_order }
+
+// Brings goods forward among loads that arrive a day apart, and returns what each then has. Each is
+// given as its room and its packages, as in "urgent 5, routine 2".
+fn expedited(packed: [(Kg, Str)]) -> List<Text> {
+  packages = packed.flat_map(((_, goods)) => goods.split_text(", ").map(name => Text(name)))
+  rows = packages.map(name => {
+    [urgency, weight] = name.words().list() else panic("an urgency and a weight")
+    "{name} | 1 | {weight} | {urgency} | no"
+  })
+
+  order = valley_order("Ang | Road | 30 | 4", rows.join(";"))
+  day = Day { from: order.trail.road_end, to: order.trail.hospital, stage: none, has_load: true }
+  var loads = List<Load>(), listed = 0
+  for at, (_, goods) in packed {
+    count = goods.count(",") + 1
+    loose = List.filled_by(count, next => Lot { item: ItemId(listed + next), count: 1 })
+    listed += count
+    loads.push(Load {
+      cargo: Cargo { loose },
+      trips: [Trip { porter: PorterId(0), first_day: at + 1, days: [day] }],
+    })
+  }
+
+  _ = bring_forward(order, edit loads, packed.map(((room, _)) => room))
+  loads.map(load => load.cargo.loose.map(lot => order.items[lot.item].name).sorted().join(", "))
+}
+
+test "spare room is used before anything is delayed, to the last gram" {
+  expect expedited([(9, "routine 4"), (9, "soon 5, routine 1")])
+    == ["routine 4, soon 5", "routine 1"]
+  expect expedited([(8.999, "routine 4"), (9, "soon 5, routine 1")])
+    == ["soon 5", "routine 1, routine 4"]
+}
+
+test "one package goes for several, even if they're of two urgencies" {
+  expect expedited([(9, "soon 4, routine 5"), (9, "urgent 9")]) == ["urgent 9", "routine 5, soon 4"]
+}
+
+test "nothing is delayed for goods that are no more urgent" {
+  expect expedited([(9, "soon 4"), (9, "soon 9")]) == ["soon 4", "soon 9"]
+  expect expedited([(9, "urgent 4"), (9, "soon 9")]) == ["urgent 4", "soon 9"]
+}
+
+test "routine goods give way before soon ones" {
+  expect expedited([(9, "soon 4, routine 5"), (5, "urgent 4")]) == ["soon 4, urgent 4", "routine 5"]
+}
+
+test "no load is emptied, so its last package goes only for another" {
+  expect expedited([(20, "urgent 4"), (9, "urgent 5")]) == ["urgent 4", "urgent 5"]
+  expect expedited([(20, "urgent 4, routine 1"), (9, "urgent 5")])
+    == ["urgent 4, urgent 5", "routine 1"]
+}
+
+test "urgent goods have first call, though the soon ones would gain more days" {
+  // If the soon package went first, the urgent one's porter couldn't take it in exchange.
+  expect expedited([(9, "routine 5"), (5, "urgent 5"), (9, "soon 9")])
+    == ["urgent 5", "routine 5", "soon 9"]
+}
+
+test "that holds where an urgent package can only go along with a soon one" {
+  expect expedited([(9, "routine 8"), (8, "urgent 4, soon 4"), (9, "soon 9")])
+    == ["soon 4, urgent 4", "routine 8", "soon 9"]
+  expect expedited([(9, "routine 9"), (18, "urgent 4, soon 4, soon 9")])
+    == ["soon 4, urgent 4", "routine 9, soon 9"]
+}
