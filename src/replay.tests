@@ -12,8 +12,12 @@ import ./worlds { Cooler, Ware, World }
 
 const decoration = ascii_set("VPBI:,")
 
-// Reads a number, or the one in a name such as "V3,".
-fn number(word: Str) -> Int { word.trim_chars(decoration).to_int() else panic("a number") }
+// Reads a number such as "1,050", or the one in a name such as "V3,".
+fn number(word: Str) -> Int {
+  word.trim_chars(decoration).replace(",", "").to_int() else panic("a number")
+}
+
+expect number("1,050") == 1050 and number("V3,") == 3
 
 fn number_or_zero(word: Str) -> Int {
   if word == "-" { 0 } else { number(word) }
@@ -22,7 +26,7 @@ fn number_or_zero(word: Str) -> Int {
 // Reads kilograms as grams, or money as thousandths.
 fn thousandths(word: Str) -> Int {
   (whole, fraction) = word.cut('.')
-  number(whole.replace(",", "")) * 1000 + number((fraction else "").pad_end(3, '0'))
+  number(whole) * 1000 + number((fraction else "").pad_end(3, '0'))
 }
 
 fn kg_text(grams: Int) -> Text {
