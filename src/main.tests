@@ -61,6 +61,18 @@ test "they don't if the rice would overload the later porter" with scenarios {
   expect_case("rice-too-heavy-to-trade", 0)
 }
 
+test "a rest is moved so that a heavy package can go" with scenarios {
+  expect_case(each("rest-moved-to-the-road-end", "rest-moved-with-the-load"), 0)
+}
+
+test "the weight limit counts such moves, and lighter goods travel without them" with scenarios {
+  expect_case("too-heavy-wherever-the-rest", 1)
+}
+
+test "a rest isn't moved to a camp for a heavy package" with scenarios {
+  expect_case("no-camp-for-a-generator", 1)
+}
+
 test "a porter who isn't needed is still listed" with scenarios {
   with_tool(() => {
     order = valley_text("Ang | Road | 30 | 4; Bal | Farm | 30 | 4", "Rice | 1 | 10 | soon | no")

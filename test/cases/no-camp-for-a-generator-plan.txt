@@ -1,0 +1,16 @@
+SUMMARY
+  From Road to Hospital is 1 stage.
+  Nothing can be sent.
+  Not sent: 1 package.
+
+NOT SENT
+  Item       Urgency  Packages  Why
+  Generator  routine         1  too heavy: no load over 26.2 kg can go the whole way
+
+JOURNEYS
+  Ang of Farm has no trips.
+
+PAY
+  Porter    Trips  Days  Wages  Carrying  Rations  Lodges  Total
+  Ang           0     0   0.00      0.00     0.00    0.00   0.00
+  Everyone      0     0   0.00      0.00     0.00    0.00   0.00
