@@ -10,15 +10,16 @@ pub data Shift { porter: Int, day: Int, to: Int }
 data Leg { porter: Int, from: Int, to: Int, trip: ModelTrip, pick_up: Int, put_down: Int }
 
 fn legs_for(world: World, grams: Int) -> List<Leg> {
+  may_move_rests = grams > heaviest_load(world, may_move_rests: false)
   var legs = List<Leg>()
   for to in 1..=world.hospital {
     if to < world.hospital and world.villages[to].inn is none { continue }
     for from in 0..to {
       for porter in 0..world.walkers.size {
-        trip = model_trip(world, porter, from, to) else continue
+        trip = model_trip(world, porter, from, to, grams, may_move_rests) else continue
         pick_up = trip.days.find_where(day => day.has_load) else panic("it has a load")
         put_down = trip.days.find_last_where(day => day.has_load) else panic("it has a load")
-        if trip.room >= grams { legs.push(Leg { porter, from, to, trip, pick_up, put_down }) }
+        legs.push(Leg { porter, from, to, trip, pick_up, put_down })
       }
     }
   }
@@ -66,7 +67,7 @@ fn can_finish(
 
 // Whether some relay could take this weight within a box's cold life, and change none of `shifts`.
 pub fn has_cold_relay(world: World, shifts: [Shift], grams: Int, hours: Int) -> Bool {
-  if grams > heaviest_load(world) { return false }
+  if grams > heaviest_load(world, may_move_rests: true) { return false }
   legs = legs_for(world, grams)
   days = hours / 24
   if not world.has_fridge {

@@ -6,8 +6,8 @@ import ./order { Order }
 import ./planner
 import ./relay_model { Shift, has_cold_relay }
 import ./report { report }
-import ./rest_model { Entry, check_rests }
-import ./trip_model { agreed, heaviest_load }
+import ./rest_model { Entry, best_rests, check_rests, rests_of }
+import ./trip_model { agreed, heaviest_load, heavy_world, model_trip }
 import ./worlds { Cooler, Ware, World }
 
 const decoration = ascii_set("VPBI:,")
@@ -48,7 +48,11 @@ fn section(printed: Str, heading: Str) -> List<List<Str>> {
   lines
 }
 
-data Case { kind: Int, grams: Int = 0, rank: Int = 2 }  // `rank` is that of its most urgent goods.
+// `rank` is that of its most urgent goods, and `packages` has the grams of each of its items.
+data Case { kind: Int, grams: Int = 0, rank: Int = 2, packages: List<Int> = [] }
+
+// One porter's trip with a load.
+data Leg { porter: Int, from: Int, to: Int, days: List<Entry> }
 
 data Bundle {
   grams: Int = 0,
@@ -57,6 +61,7 @@ data Bundle {
   boxes: List<Case> = [],
   nights: Map<Int, (Int, Int, Int)> = Map(),  // for each day that it's carried: porter, from and to
   shifts: List<Shift> = [],                   // every day of its porters' trips
+  legs: List<Leg> = [],
 }
 
 fn Bundle.room(self) -> Int { @grams + (@spare else panic("a load is carried")) }
@@ -85,6 +90,7 @@ fn read_loads(world: World, printed: Str) -> List<Bundle> {
         if is_in_box {
           edit box = load.boxes.last() else panic("a box comes before what's in it")
           box.grams += ware.weight * number(count)
+          box.packages.push(ware.weight)
           box.rank = min(box.rank, ware.rank())
         }
 
@@ -178,12 +184,18 @@ fn Traveler.live_day(
   @trip.push(Entry { is_rest, has_load: load != "-", in_camp })
   @shifts.push(Shift { porter: @porter, day: @day, to })
   if is_rest and to == walker.home and load == "-" and @trip.any(entry => entry.has_load) {
-    check_rests(@trip, world.max_walking_days)
+    loads[@load - 1].legs.push(@leg(loads[@load - 1]))
     @trips += 1
     @trip.clear()
     loads[@load - 1].shifts.extend(@shifts)
     @shifts.clear()
   }
+}
+
+// The trip that the porter has just finished.
+fn Traveler.leg(self, load: Bundle) -> Leg {
+  carried = @shifts.filter_map(shift => load.nights.get(shift.day)).filter(day => day.0 == @porter)
+  Leg { porter: @porter, from: carried[0].1, to: carried[carried.size - 1].2, days: @trip }
 }
 
 // The numbers in a row of the payroll, all in thousandths.
@@ -406,7 +418,7 @@ fn could_go(world: World, loads: [Bundle], ware: Ware, box: Cooler) -> Bool {
 fn check_unsent(world: World, printed: Str, loads: [Bundle]) {
   rows = section(printed, "NOT SENT").filter(row => row[0] != "Item")
   if rows.is_empty() { return }
-  most = heaviest_load(world)
+  most = heaviest_load(world, may_move_rests: true)
   for row in rows {
     ware = world.wares[number(row[0])]
     big_enough = spare_boxes(world, [], ware)
@@ -445,6 +457,33 @@ fn check_unsent(world: World, printed: Str, loads: [Bundle]) {
       .filter(((_, is_true)) => is_true)
       .map(((reason, _)) => reason)
       .has(row[3..].join(" "))
+  }
+}
+
+fn Leg.has_usual_rests(self, world: World) -> Bool {
+  rests_of(@days) == best_rests(@days.filter(day => not day.is_rest), world.max_walking_days)
+}
+
+// Rests are moved only for a package that no relay could lift otherwise, and then each of its trips
+// has just the rests that it needs. A loose one may since have been traded to another such load.
+fn check_rest_days(world: World, loads: [Bundle]) {
+  for load in loads {
+    usual = load.legs.filter(leg => leg.has_usual_rests(world))
+    for leg in usual { check_rests(leg.days, world.max_walking_days) }
+    if usual.size == load.legs.size { continue }
+
+    limit = heaviest_load(world, may_move_rests: false)
+    loose = loads.flat_map(other => other.loose(world)).map(ware => ware.weight)
+    boxed = load.boxes.flat_map(box => {
+      box.packages.map(grams => grams + world.coolers[box.kind].empty)
+    })
+
+    expect (loose + boxed).any(grams => {
+      limit < grams <= load.room() and load.legs.all(leg => {
+        trip = model_trip(world, leg.porter, leg.from, leg.to, grams, may_move_rests: true)
+        trip?.rests == rests_of(leg.days)
+      })
+    })
   }
 }
 
@@ -518,6 +557,7 @@ fn replay(world: World) -> Int {
   check_nights(world, printed, loads)
   check_packages(world, printed, loads)
   check_unsent(world, printed, loads)
+  check_rest_days(world, loads)
   check_urgency(world, loads)
   check_nothing_waits(world, loads)
   check_shares(world, loads)
@@ -528,6 +568,12 @@ test "the printed plan keeps every rule" (seed: u64) { _ = replay(World.of(seed)
 
 // These run every time, however few seeds the test above is given.
 test "the first 2,000 random orders keep every rule" { _ = replay(World.of(u64(each(0..2000)))) }
+
+test "so does the plan for packages that only go if rests are moved" (seed: u64) {
+  _ = replay(heavy_world(seed))
+}
+
+test "the first 500 such orders keep every rule" { _ = replay(heavy_world(u64(each(0..500)))) }
 
 test "most random orders have something to replay" {
   var busy = 0

@@ -52,14 +52,22 @@ fn cautious(walks: [Entry], limit: Int) -> Placing {
   placing
 }
 
-// `days` runs from leaving home to the rest day there.
-pub fn check_rests(days: [Entry], limit: Int) {
+fn placing_of(days: [Entry]) -> Placing {
   walks = days.filter(day => not day.is_rest)
   var taken = Placing {}
   for at, day in days[..days.size - 1] {
     if day.is_rest { taken = taken.with_rest(walks, at - taken.rests.size) }
   }
 
+  taken
+}
+
+// Here and below, `days` runs from leaving home to the rest day there.
+pub fn rests_of(days: [Entry]) -> List<Int> { placing_of(days).rests }
+
+pub fn check_rests(days: [Entry], limit: Int) {
+  walks = days.filter(day => not day.is_rest)
+  taken = placing_of(days)
   for rival in rivals(walks, limit, taken, Placing {}) {
     // The trip doesn't lose a day.
     expect taken.put_down_day(walks) <= rival.put_down_day(walks)
@@ -78,12 +86,23 @@ pub fn check_rests(days: [Entry], limit: Int) {
   expect taken.put_down_day(walks) <= benchmark.put_down_day(walks)
 }
 
-// Where NOTES.md puts the rests of a trip with these walking days.
-pub fn best_rests(walks: [Entry], limit: Int) -> List<Int> {
-  best = rivals(walks, limit, cautious(walks, limit), Placing {}).min_by(placing => {
-    lateness = (placing.rests.size, -placing.rests.sum())
-    (placing.in_camp, placing.with_load, placing.put_down_day(walks), lateness)
-  })
+// The lowest is the one to choose.
+fn Placing.rank(self, walks: [Entry]) -> (Int, Int, Int, Int, Int) {
+  (@in_camp, @with_load, @put_down_day(walks), @rests.size, -@rests.sum())
+}
 
-  (best else panic("the cautious placing is one of them")).rests
+fn usual(walks: [Entry], limit: Int) -> Placing {
+  rivals(walks, limit, cautious(walks, limit), Placing {}).min_by(placing => placing.rank(walks))
+    else panic("the cautious placing is one of them")
+}
+
+// Where NOTES.md puts the rests of a trip with these walking days.
+pub fn best_rests(walks: [Entry], limit: Int) -> List<Int> { usual(walks, limit).rests }
+
+// Every placing that they may be moved to for a heavy package, with the best first.
+pub fn allowed_rests(walks: [Entry], limit: Int) -> List<List<Int>> {
+  most = Placing { in_camp: usual(walks, limit).in_camp, with_load: walks.size }
+  rivals(walks, limit, most, Placing {})
+    .sorted_by(placing => placing.rank(walks))
+    .map(placing => placing.rests)
 }

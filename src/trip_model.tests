@@ -1,13 +1,14 @@
 // Works out what the porters of a random valley could do, from SPEC.md and NOTES.md alone. It
 // shares nothing with the program.
-import ./rest_model { Entry, best_rests }
+import random
+import ./rest_model { Entry, allowed_rests, best_rests }
 import ./worlds { World }
 
 // A rest day goes from a place to itself.
 pub data ModelDay { from: Int, to: Int, has_load: Bool }
 
 // `room` is the heaviest load that the porter could take, in grams.
-pub data ModelTrip { days: List<ModelDay>, room: Int }
+pub data ModelTrip { days: List<ModelDay>, rests: List<Int>, room: Int }
 
 pub fn agreed(world: World, porter: Int, stage: Int) -> Int {
   own = world.walkers[porter].agreements.get(stage) else world.walkers[porter].usual
@@ -25,15 +26,21 @@ fn walk(world: World, from: Int, to: Int, has_load: Bool) -> List<ModelDay> {
   }
 }
 
-fn days_of(world: World, home: Int, from: Int, to: Int) -> List<ModelDay> {
-  walks =
-    walk(world, home, from, false) + walk(world, from, to, true) + walk(world, to, home, false)
-  entries = walks.map(day => {
-    in_camp = day.to != home and world.villages[day.to].inn is none
+fn walks_of(world: World, porter: Int, from: Int, to: Int) -> List<ModelDay> {
+  home = world.walkers[porter].home
+  walk(world, home, from, false) + walk(world, from, to, true) + walk(world, to, home, false)
+}
+
+fn entries_of(world: World, porter: Int, walks: [ModelDay]) -> List<Entry> {
+  walks.map(day => {
+    in_camp = day.to != world.walkers[porter].home and world.villages[day.to].inn is none
     Entry { is_rest: false, has_load: day.has_load, in_camp }
   })
+}
 
-  rests = best_rests(entries, world.max_walking_days)
+// Returns none if the porter couldn't make the trip even with nothing in the load.
+fn trip_with(world: World, porter: Int, walks: [ModelDay], rests: [Int]) -> ModelTrip? {
+  walker = world.walkers[porter]
   var days = List<ModelDay>()
   for done, day in walks {
     if rests.has(done) {
@@ -43,13 +50,7 @@ fn days_of(world: World, home: Int, from: Int, to: Int) -> List<ModelDay> {
     days.push(day)
   }
 
-  days + [ModelDay { from: home, to: home, has_load: false }]
-}
-
-// The trip that takes a load from one place to another, if the porter can make it.
-pub fn model_trip(world: World, porter: Int, from: Int, to: Int) -> ModelTrip? {
-  walker = world.walkers[porter]
-  days = days_of(world, walker.home, from, to)
+  days.push(ModelDay { from: walker.home, to: walker.home, has_load: false })
   var rations = 0, room = Int.max_value()
   for day in reverse days {
     has_shop = day.from == walker.home or world.villages[day.from].inn?.sells_food == true
@@ -67,23 +68,78 @@ pub fn model_trip(world: World, porter: Int, from: Int, to: Int) -> ModelTrip? {
     if has_shop { rations = 0 }
   }
 
-  ModelTrip { days, room }
+  ModelTrip { days, rests, room }
+}
+
+// The trip that takes this many grams from one place to another, if the porter can make it. Its
+// rests are moved only if they may be, and it needs the room.
+pub fn model_trip(
+  world: World,
+  porter: Int,
+  from: Int,
+  to: Int,
+  grams: Int,
+  may_move_rests: Bool,
+) -> ModelTrip? {
+  walks = walks_of(world, porter, from, to)
+
+  // A rest never makes the pack lighter, so there's no need to try them all.
+  if (try trip_with(world, porter, walks, rests: [])).room < grams { return none }
+
+  entries = entries_of(world, porter, walks)
+  usual = trip_with(world, porter, walks, best_rests(entries, world.max_walking_days))
+  if usual is some(trip) and trip.room >= grams { return trip }
+  if not may_move_rests { return none }
+  for rests in allowed_rests(entries, world.max_walking_days) {
+    if trip_with(world, porter, walks, rests) is some(trip) and trip.room >= grams { return trip }
+  }
+
+  none
 }
 
 // The heaviest load that any relay could take to the hospital, or 0 if there's no relay.
-pub fn heaviest_load(world: World) -> Int {
+pub fn heaviest_load(world: World, may_move_rests: Bool) -> Int {
   var heaviest = List.filled(world.hospital + 1, 0)
   heaviest[0] = Int.max_value()
   for to in 1..=world.hospital {
     if to < world.hospital and world.villages[to].inn is none { continue }
-    for from in 0..to {
-      if heaviest[from] == 0 { continue }
+    for from in reverse 0..to {
       for porter in 0..world.walkers.size {
-        trip = model_trip(world, porter, from, to) else continue
-        heaviest[to] = max(heaviest[to], min(heaviest[from], trip.room))
+        while heaviest[to] < heaviest[from]
+            and model_trip(world, porter, from, to, heaviest[to] + 1, may_move_rests)
+              is some(trip) {
+          heaviest[to] = min(heaviest[from], trip.room)
+        }
       }
     }
   }
 
   heaviest[world.hospital]
+}
+
+// A random world's packages seldom come within a ration of the limit. So this draws a valley where
+// moving rests raises it, and gives it some packages that only that lets go, or that just fail to.
+pub fn heavy_world(seed: u64) -> World {
+  var rng = random.new(seed)
+  loop {
+    var world = World.of(u64(rng.below(1 << 60)))
+    for edit village in world.villages {
+      if edit village.inn is some(inn) and rng.chance(0.4) { inn.sells_food = false }
+    }
+
+    usual = heaviest_load(world, may_move_rests: false)
+    most = heaviest_load(world, may_move_rests: true)
+    if most == usual { continue }
+    for at, edit ware in world.wares {
+      if at > 0 and rng.chance(0.7) { continue }
+      ware.count = rng.between(1, 3)
+      ware.weight = [usual + 1, most, most + 1, rng.between(usual + 1, most)][rng.below(4)]
+      if not ware.is_chilled or world.coolers.is_empty() { continue }
+      edit box = world.coolers[rng.below(world.coolers.size)]
+      ware.weight = max(ware.weight - box.empty, 1)
+      box.holds = max(box.holds, ware.weight)
+    }
+
+    return world
+  }
 }
