@@ -1,6 +1,6 @@
 // One porter's days, from leaving home to resting there again, with a load for part of the way.
 import ./order { Order, PorterId, PositiveCount }
-import ./rests { Route }
+import ./rests { Pack, Route }
 import ./trail { PlaceId, StageId, Step, Trail }
 import ./units { Kg }
 
@@ -29,24 +29,66 @@ pub fn Itinerary.of(order: Order, porter: PorterId, from: PlaceId, to: PlaceId) 
   require from != to
 
   home = order.porters[porter].home
-  moves = moves_between(order.trail, home, from, has_load: false)
-    + moves_between(order.trail, from, to, has_load: true)
-    + moves_between(order.trail, to, home, has_load: false)
-  var days = with_rest_days(order.trail, home, moves, order.terms.max_walking_days)
-  for at, food in provisions(days.map(day => larder(order.trail, home, day))) {
-    days[at].food = food
+  moves = moves_of(order.trail, home, from, to)
+  stints = route_of(order.trail, home, moves).stints(order.terms.max_walking_days)
+  Itinerary.walking(order, porter, moves, stints)
+}
+
+// The same trip with its rests moved or added to, so that their rations leave room for `weight`.
+// Returns none if no placing that's allowed does.
+pub fn Itinerary.with_room_for(
+  order: Order,
+  porter: PorterId,
+  from: PlaceId,
+  to: PlaceId,
+  weight: Kg,
+) -> Itinerary? {
+  require from != to
+
+  home = order.porters[porter].home
+  moves = moves_of(order.trail, home, from, to)
+  var packs = List<Pack>()
+  for day in with_food(order.trail, home, moves.map(move => move.day())) {
+    agreed = order.agreed_weight(porter, day.stage else panic("it's a walking day"))
+    spare = agreed - own_weight(order, porter, day) - if day.has_load { weight } else { 0 }
+    if spare < 0 { return none }
+    packs.push(Pack {
+      can_buy: larder(order.trail, home, day).can_buy,
+      spare_rations: spare.units / order.terms.ration_weight.units,
+    })
   }
 
+  stints = try route_of(order.trail, home, moves).stints_within(order.terms.max_walking_days, packs)
+  Itinerary.walking(order, porter, moves, stints)
+}
+
+fn Itinerary.walking(order: Order, porter: PorterId, moves: [Move], stints: [Int]) -> Itinerary? {
+  proved require every stint in stints { stint <= order.terms.max_walking_days }
+
+  home = order.porters[porter].home
+  days = with_food(order.trail, home, with_rest_days(moves, stints, order.terms.max_walking_days))
   room = try room_for_load(order, porter, days)
   pick_up = days.find_where(day => day.has_load) else panic("a leg has a stage")
   put_down = days.find_last_where(day => day.has_load) else panic("a leg has a stage")
   Itinerary { porter, days, pick_up, put_down, room }
 }
 
-data Move { step: Step, has_load: Bool }
+data Move { from: PlaceId, step: Step, has_load: Bool }
 
-fn moves_between(trail: Trail, from: PlaceId, to: PlaceId, has_load: Bool) -> List<Move> {
-  trail.path(from, to).map(step => Move { step, has_load })
+fn Move.day(self) -> Day {
+  Day { from: @from, to: @step.to, stage: @step.stage, has_load: @has_load }
+}
+
+fn moves_of(trail: Trail, home: PlaceId, from: PlaceId, to: PlaceId) -> List<Move> {
+  var moves = List<Move>(), place = home
+  for (goal, has_load) in [(from, false), (to, true), (home, false)] {
+    for step in trail.path(place, goal) {
+      moves.push(Move { from: place, step, has_load })
+      place = step.to
+    }
+  }
+
+  moves
 }
 
 // Any run of days that's longer than the limit has a rest day in it.
@@ -57,12 +99,13 @@ pub spec fn is_rested(days: [Day], limit: Int) -> Bool {
 }
 
 // Gives each move a day, and adds rest days on the way and one at the end.
-fn with_rest_days(trail: Trail, home: PlaceId, moves: [Move], limit: PositiveCount) -> List<Day> {
+fn with_rest_days(moves: [Move], stints: [Int], limit: PositiveCount) -> List<Day> {
+  proved require every stint in stints { stint <= limit }
   claim is_rested(result, limit)
   claim result.last() is some(last) and last.stage is none
 
-  var days = List<Day>(), place = home, done = 0
-  for stint in route_of(trail, home, moves).stints(limit) {
+  var days = List<Day>(), done = 0
+  for stint in stints {
     invariant is_rested(days, limit)
     invariant days.is_empty() or days[days.size - 1].stage is none
 
@@ -70,17 +113,11 @@ fn with_rest_days(trail: Trail, home: PlaceId, moves: [Move], limit: PositiveCou
       invariant is_rested(days, limit)
       invariant walked == days.size or days[days.size - walked - 1].stage is none
 
-      days.push(Day {
-        from: place,
-        to: move.step.to,
-        stage: move.step.stage,
-        has_load: move.has_load,
-      })
-
-      place = move.step.to
+      days.push(move.day())
     }
 
     done += stint
+    place = moves[done - 1].step.to
     has_load = moves[done - 1].has_load and moves.get(done)?.has_load == true
     days.push(Day { from: place, to: place, stage: none, has_load })
   }
@@ -109,6 +146,11 @@ fn larder(trail: Trail, home: PlaceId, day: Day) -> Larder {
   can_buy = day.from == home or trail.sells_food(day.from)
   has_meals = if day.stage is some(stage) { trail.stages[stage].has_food } else { can_buy }
   Larder { can_buy, needs_ration: not has_meals }
+}
+
+fn with_food(trail: Trail, home: PlaceId, take days: List<Day>) -> List<Day> {
+  for at, food in provisions(days.map(day => larder(trail, home, day))) { days[at].food = food }
+  days
 }
 
 // Buys each ration at the last chance before it's eaten, so that it's carried no farther than it

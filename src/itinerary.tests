@@ -1,6 +1,8 @@
 import ./rest_model { Entry, check_rests }
 import ./trail { Lodge }
+import ./trip_model { model_trip }
 import ./valley { place, valley_order }
+import ./worlds { World }
 
 fn order_with(porter: Str, agreements: Str = "") -> Order {
   valley_order(porter, "Rice | 1 | 10 | routine | no", agreements: agreements)
@@ -84,13 +86,44 @@ test "food for a rest day and for the way back is carried up, and leaves less ro
   expect itinerary.room == 20  // The pass allows 28 kg, less 4 of gear and 4 of food.
 }
 
-test "a rest isn't moved to save a ration, so that ration leaves less room" {
+test "a rest isn't moved to save a ration unless the room is asked for" {
   var order = straight_trail(lodges: 127)
   order.terms.max_walking_days = 4
   order.trail.places[place(order, "V4")].lodge = Lodge { beds: 1, sells_food: false, price: 0 }
   expect diary(order, "V0", "V5").starts_with("V1* V2* V3* V4* rest* V5* V4")
   expect leg(order, "V0", "V5")?.room == 26.9
+
+  (from, to) = (place(order, "V0"), place(order, "V5"))
+  moved = Itinerary.with_room_for(order, PorterId(0), from, to, 27) else panic("it can be moved")
+  expect moved.room == 27 and moved.days.find_where(day => day.stage is none) == 3
+  expect Itinerary.with_room_for(order, PorterId(0), from, to, 27.001) is none
 }
+
+// Asks each trip for a gram more than it has, for as long as moving its rests gives that.
+fn check_moved_rests(world: World) {
+  order = Order.read(world.order_text())
+  for porter: PorterId, _ in order.porters {
+    for to in 1..=world.hospital {
+      for from in 0..to {
+        (start, end) = (place(order, "V{from}"), place(order, "V{to}"))
+        var grams = (Itinerary.of(order, porter, start, end)?.room else 0).units + 1
+        loop {
+          found = Itinerary.with_room_for(order, porter, start, end, Kg.units(grams))
+          model = model_trip(world, Int(porter), from, to, grams, may_move_rests: true)
+          expect found.map(trip => (trip.room.units, trip.days.map(day => day.stage is none)))
+            == model.map(trip => (trip.room, trip.days.map(day => day.from == day.to)))
+          grams = (model else break).room + 1
+        }
+      }
+    }
+  }
+}
+
+test "moved rests are the best of all the placings that give the room" (seed: u64) {
+  check_moved_rests(World.of(seed))
+}
+
+test "they are in the first 500 random valleys" { check_moved_rests(World.of(u64(each(0..500)))) }
 
 test "a porter who lives where nothing is sold takes food from home" {
   itinerary =

@@ -8,6 +8,10 @@ pub data Route {
   put_down: Size,
 }
 
+// Whether food is sold on a walking day's morning, and how many rations the porter could carry that
+// day on top of those for walking.
+pub data Pack { can_buy: Bool, spare_rations: Size }
+
 // What counts against some rests, gravest first.
 data Cost { in_camp: Int = 0, with_load: Int = 0, before_put_down: Int = 0 }
 
@@ -31,31 +35,85 @@ fn Route.plus_rest(self, cost: Cost, at: Int) -> Cost {
 }
 
 // How many days the porter walks before each rest. It's the cheapest placing that stays within the
-// allowance of rests with the load, and among equals, the one whose rests fall latest.
+// allowance of rests with the load.
 pub fn Route.stints(self, limit: PositiveCount) -> List<Int> {
   claim every stint in result { stint <= limit }
 
-  size = @starts_in_camp.size
-  var allowance = @allowance(limit)
+  @cheapest(limit, @allowance(limit), (_, at, left) => if @holds_load(at) {
+    left - 1
+  } else {
+    left
+  }) else panic("the allowance is enough for some placing")
+}
 
-  // finishes[from][n] sets out rested at `from`, and rests with the load at most n times.
+// The cheapest placing whose rests need no more rations than there's room for, with a pack for each
+// walking day. Returns none if there's no such placing, or it has more rests in a camp than usual.
+pub fn Route.stints_within(self, limit: PositiveCount, packs: [Pack]) -> List<Int>? {
+  claim if result is some(stints) {
+    every stint in stints { stint <= limit }
+  }
+
+  // Nobody rests twice on one morning.
+  most = packs.split_where(pack => pack.can_buy).map(bare => bare.size).max() else 0
+  stints = try @cheapest(limit, most, (from, at, left) => rations_left(packs, from, at, left, most))
+  if @rests_in_camp(stints) <= @rests_in_camp(@stints(limit)) { stints } else { none }
+}
+
+// How many more rests could have a ration before the next shop, after walking from `from` and
+// resting at `at`. Each of those rations is carried on every day since the last shop.
+fn rations_left(packs: [Pack], from: Size, at: Size, before: Int, most: Int) -> Int {
+  var left = before
+  for pack in packs[from..at] {
+    left = min(if pack.can_buy { most } else { left }, pack.spare_rations)
+  }
+
+  if packs[at].can_buy { left } else { left - 1 }
+}
+
+fn Route.rests_in_camp(self, stints: [Int]) -> Int {
+  var at = 0, count = 0
+  for stint in stints {
+    if @starts_in_camp[at] { count += 1 }
+    at += stint
+  }
+
+  count
+}
+
+// The cheapest placing that stays within a budget, and among equals, the one whose rests fall
+// latest. `spend(from, at, left)` is what's left after a stint and its rest, and is at most
+// `budget`.
+fn Route.cheapest(
+  self,
+  limit: PositiveCount,
+  budget: Size,
+  spend: fn(Size, Size, Int) -> Int,
+) -> List<Int>? {
+  claim if result is some(stints) {
+    every stint in stints { stint <= limit }
+  }
+
+  // finishes[from][n] sets out rested at `from`, with n of the budget left.
+  size = @starts_in_camp.size
   var finishes = List.filled(size, List<Finish?>())
   for from in reverse 0..size {
     invariant every row in finishes {
       every entry in row { is_within(entry, limit) }
     }
 
-    finishes[from] = List.filled_by(allowance + 1, n => @best_finish(finishes, from, n, limit))
+    finishes[from] = List.filled_by(budget + 1, n => {
+      @best_finish(finishes, from, limit, at => spend(from, at, n))
+    })
   }
 
-  var stints = List<Int>(), at = 0
-  while at < size {
+  var stints = List<Int>(), from = 0, left: Int = budget
+  while from < size {
     invariant every stint in stints { stint <= limit }
 
-    finish = finishes[at][allowance] else panic("the allowance is enough for some placing")
-    stints.push(finish.stint)
-    at += finish.stint
-    if @holds_load(at) { allowance -= 1 }
+    stint = (try finishes[from][left]).stint
+    stints.push(stint)
+    if from + stint < size { left = spend(from, from + stint, left) }
+    from += stint
   }
 
   stints
@@ -65,8 +123,8 @@ fn Route.best_finish(
   self,
   finishes: [List<Finish?>],
   from: Size,
-  allowance: Int,
   limit: PositiveCount,
+  left_after_rest: fn(Size) -> Int,
 ) -> Finish? {
   claim is_within(result, limit)
 
@@ -76,7 +134,7 @@ fn Route.best_finish(
   var best: Finish? = none
   for stint in reverse 1..=limit {
     at = from + stint
-    left = if @holds_load(at) { allowance - 1 } else { allowance }
+    left = left_after_rest(at)
     if left < 0 { continue }
     later = finishes[at][left] else continue
     cost = @plus_rest(later.cost, at)
