@@ -10,11 +10,6 @@
   One porter takes 10 of 15 kg in a 120-hour chest on day 1, and a 48-hour carrier is no use by day
   4. Sending the carrier first would bring in all 15, but half of those first 10 would come three
   days later.
-- **May a rest be moved so that a heavier package can go?** For now it may not. Rests are placed
-  without regard to food, and one that falls where nothing is sold takes a ration out of the load's
-  room. So a package within a ration or two of the limit can be listed as too heavy, or go by a
-  slower relay. Moving the rest sometimes loses a day, and sometimes costs nothing but the rule that
-  each rest falls as late as it can.
 - **Does rule 12 ask for trades among three or more loads at once?** For now loads trade in pairs,
   since trying every packing would take too long on a large order. In about 1 in 50 small plans, a
   wider reshuffle would bring the fullest and lightest loads more than 2 points closer. Most of the
@@ -30,7 +25,10 @@
 7. Every day of a trip is paid, including rest and the walk home.
 8. No rest day holds up a load unless it's needed, or spares a rest in a camp or with the load. That
    is, no other placing of a trip's rests puts the load down sooner, with no more rests in a camp
-   and no more with the load, both counted over the whole trip.
+   and no more with the load, both counted over the whole trip. There's one exception. Where no
+   relay can lift a package (with its box, if chilled) with the rests placed as usual, they may be
+   moved or added to so that one can. Only a trip that needs the room changes, and it never gets
+   more rest days in a camp.
 9. No chilled package stays behind while a box and its load both leave with room for it, or while a
    load leaves with room for it and for a spare box that would hold it and last.
 10. A cold box's life starts on the morning of day 1, unless the order says that the road end has a
@@ -46,6 +44,8 @@
     or in exchange for loose packages that are less urgent than all of them, in any numbers. A trade
     that would overload anyone or empty a load doesn't count. This comes ahead of rule 12, and may
     delay soon goods for urgent ones.
+15. A package is only called too heavy if no placing of rests that rule 8 allows would let it go. The
+    weight in that reason is the most that could go with rests moved.
 
 ## Other rules
 - All goods are at the road end on the morning of day 1, and all porters are at home.
@@ -57,6 +57,12 @@
   serve equally well, each rest falls as late as it can.
 - Sparing a camp comes before sparing a rest with the load, with one exception: a porter who can't
   carry the load in one go may rest in a camp at the road end, rather than rest once more with it.
+- Rests that are moved for a heavy package go where they give it room with the fewest in a camp, then
+  the fewest with the load, then the load put down soonest, and then each as late as it can fall.
+  The package takes its usual turn for porters, and other goods may fill the rest of its load.
+- Rests are moved for a chilled package only if it can't go in a lighter spare box or in a load
+  that's already booked. Its load then takes no box so light that the moves would be needless.
+- A heavy loose package is traded like any other, and the trips that it leaves keep their rests.
 - Rations come from home or from a lodge that sells food, and are paid for either way. A rest day
   anywhere else uses one. Other meals are covered by the wage or the lodge's price.
 - A porter needs no lodge bed in their own village.

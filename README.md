@@ -75,20 +75,23 @@ numbers that are handed over for printing. They don't rule out a crash.
   something in the later one. Here too, finding the trades and making them is only tested.
 
 **Only tested.** Reading the order has its own examples. For the rest, the printed plans for over
-2,000 random valleys are played out against separate models, which check these as well as the rules:
+2,500 random valleys are played out against separate models, which check these as well as the rules:
 
 - The days, weights, counts and pay that are printed are right.
 - Goods that aren't chilled are sent if any relay could lift them. A chilled package is sent if a
-  spare box and any chain of porters could take it, with no other trip changed. Both take each
-  trip's rests as NOTES.md places them, and the second holds only up to the search's limit there.
-- Each reason for staying behind is true, with its weight limit.
+  spare box and any chain of porters could take it, with no other trip changed. Both count the
+  moves of rests that NOTES.md allows, and the second holds only up to the search's limit there.
+- Each reason for staying behind is true, with its weight limit. Nothing is called too heavy if an
+  allowed placing of rests would let it go.
 - No loose urgent or soon packages could move to a load that arrives earlier, into its spare room or
   in exchange for less urgent loose ones, without overloading a porter or emptying a load. Goods in
   a box stay in it, and may arrive after less urgent ones.
 - Any two loads are within 2 points, or else no other way to share their loose packages is closer,
   short of delaying goods that may not wait. In a plan with boxes, only trades that delay nothing
   are tried at this point, and trades among three or more loads never are.
-- No trip loses a day to its rests. That's also tried for every trip on a six-stage trail.
+- No trip loses a day to its rests, unless a heavy package needs them moved. That's also tried for
+  every trip on a six-stage trail. Moved rests are the best placing that gives the room, and add no
+  rest in a camp.
 
 Other random tests check that, as the loads are first packed, no chilled package stays behind for
 want of a box, a porter or room in a load that went to goods which come after it. They also

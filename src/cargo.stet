@@ -103,13 +103,21 @@ pub fn remove_lot(edit lots: List<Lot>, removed: Lot) {
 
 // Packs as much as fits in `room`, in the order of the queue, for a journey on which a box would
 // have to stay cold for `hours`. It adds to `begun`, which is no longer in the stock. The stock
-// isn't changed, so that several loads can be compared.
-pub fn Stock.pack(self, order: Order, room: Kg, hours: Int, begun: Cargo = Cargo {}) -> Cargo {
+// isn't changed, so that several loads can be compared. No box under `lightest_box` is opened.
+pub fn Stock.pack(
+  self,
+  order: Order,
+  room: Kg,
+  hours: Int,
+  begun: Cargo = Cargo {},
+  lightest_box: Kg = 0,
+) -> Cargo {
   chilled = @waiting.filter(lot => order.items[lot.item].is_chilled)
   var packer = Packer {
     cargo: begun,
     room: room - begun.weight(order),
     hours,
+    lightest_box,
     spare_boxes: @boxes,
     chilled_left: weight_of(order, chilled),
   }
@@ -143,6 +151,7 @@ type Packer {
   cargo: Cargo,
   room: Kg,
   hours: Int,
+  lightest_box: Kg,
   spare_boxes: SideTable<BoxId, Size>,
   chilled_left: Kg,
 }
@@ -187,6 +196,7 @@ fn Packer.box_to_open(self, order: Order, item: ItemId) -> BoxId? {
   var choices = List<(Kg, Kg, Int, BoxId)>()
   for kind: BoxId, box in order.boxes {
     if @spare_boxes[kind] == 0 or box.cold_hours < @hours { continue }
+    if box.empty_weight < @lightest_box { continue }
     wanted = min(box.holds, @chilled_left)
     taken = min(wanted, @room - box.empty_weight)
     if taken >= order.items[item].weight and (is_first or taken == wanted) {

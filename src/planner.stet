@@ -5,7 +5,7 @@ import ./expedite { bring_forward }
 import ./fairness
 import ./order { BoxId, Item, Order, Urgency }
 import ./plan { Load, Plan, Reason, Unsent }
-import ./relay { Dispatcher, Pace, Relay }
+import ./relay { Dispatcher, Need, Pace, Relay }
 import ./top_up { stow, topped_up }
 import ./units { Kg, gram }
 
@@ -15,6 +15,9 @@ type Draft {
   stock: Stock,
   dispatcher: Dispatcher,
 }
+
+// Whether a relay's rests all fall as usual, or some are moved to make room for a package.
+type Rests = usual | moved
 
 // One way to send the next load.
 type Choice { relay: Relay, cargo: Cargo }
@@ -54,18 +57,26 @@ fn Draft.shortcomings(self, first_new_load: Size) -> (Int, Int, Int) {
 fn Draft.after_sending(take self, order: Order, urgency: Urgency, pace: Pace) -> Draft {
   while @stock.waiting.first() is some(lot) and order.items[lot.item].urgency == urgency {
     item = order.items[lot.item]
-    if best_choice(order, @choices(order, item, pace), pace) is some(choice) {
-      @stock.remove(choice.cargo)
-      @rooms.push(choice.relay.room)
-      trips = @dispatcher.book(order, choice.relay)
-      @plan.loads.push(Load { cargo: choice.cargo, trips })
-    } else if not item.is_chilled or not @make_room_for(order, lot) {
-      @plan.unsent.push(Unsent { lot, reason: @why_unsent(order, item) })
-      @stock.set_aside(lot)
-    }
+
+    // Rests are moved only for a package that has no other way to go.
+    if @send(order, item, pace, :usual) { continue }
+    if item.is_chilled and @make_room_for(order, lot) { continue }
+    if @send(order, item, pace, :moved) { continue }
+    @plan.unsent.push(Unsent { lot, reason: @why_unsent(order, item) })
+    @stock.set_aside(lot)
   }
 
   self
+}
+
+// Books a load that has a package of this item, and returns whether there was a relay for it.
+fn Draft.send(edit self, order: Order, item: Item, pace: Pace, rests: Rests) -> Bool {
+  choice = best_choice(order, @choices(order, item, pace, rests), pace) else return false
+  @stock.remove(choice.cargo)
+  @rooms.push(choice.relay.room)
+  trips = @dispatcher.book(order, choice.relay)
+  @plan.loads.push(Load { cargo: choice.cargo, trips })
+  true
 }
 
 // Chilled goods that have no relay of their own take the place of goods that come after them, in
@@ -88,16 +99,30 @@ fn Draft.make_room_for(edit self, order: Order, lot: Lot) -> Bool {
 }
 
 // Ways to send a load that has a package of this item, which is first in the queue.
-fn Draft.choices(edit self, order: Order, item: Item, pace: Pace) -> List<Choice> {
-  if not item.is_chilled { return @ever_stronger_relays(order, item.weight, pace, none) }
-  var choices = List<Choice>()
-  for kind in @spare_boxes_for(order, item) {
+fn Draft.choices(edit self, order: Order, item: Item, pace: Pace, rests: Rests) -> List<Choice> {
+  if not item.is_chilled {
+    if @rests_for(item.weight) != rests { return [] }
+    return @ever_stronger_relays(order, item.weight, pace, none)
+  }
+
+  var kinds = @spare_boxes_for(order, item), choices = List<Choice>()
+  kinds.retain(kind => @rests_for(item.weight + order.boxes[kind].empty_weight) == rests)
+
+  // A load keeps to boxes that need the rests that were moved for it, so it takes none lighter. The
+  // lightest leaves the widest choice, and comes first so that it wins a tie.
+  if rests == :moved { kinds.sort_by(kind => order.boxes[kind].empty_weight) }
+  for kind in kinds {
     box = order.boxes[kind]
     weight = item.weight + box.empty_weight
-    choices.append(@ever_stronger_relays(order, weight, pace, box.cold_hours))
+    lightest_box = if rests == :moved { box.empty_weight } else { 0 }
+    choices.append(@ever_stronger_relays(order, weight, pace, box.cold_hours, lightest_box))
   }
 
   choices
+}
+
+fn Draft.rests_for(self, package: Kg) -> Rests {
+  if package > @dispatcher.usual_limit { :moved } else { :usual }
 }
 
 fn Draft.spare_boxes_for(self, order: Order, item: Item) -> List<BoxId> {
@@ -113,20 +138,21 @@ fn Draft.spare_boxes_for(self, order: Order, item: Item) -> List<BoxId> {
 fn Draft.ever_stronger_relays(
   edit self,
   order: Order,
-  least_weight: Kg,
+  package: Kg,
   pace: Pace,
   cold_hours: Int?,
+  lightest_box: Kg = 0,
 ) -> List<Choice> {
-  var choices = List<Choice>(), weight = least_weight
+  var choices = List<Choice>(), need = Need.of(package)
   loop {
     found = match cold_hours {
-      some(hours) => @dispatcher.find_cold(order, weight, hours)
-      none => @dispatcher.find(order, weight, pace)
+      some(hours) => @dispatcher.find_cold(order, need, hours)
+      none => @dispatcher.find(order, need, pace)
     }
 
     relay = found else return choices
-    weight = relay.room + gram
-    cargo = @stock.pack(order, relay.room, relay.cold_hours(order))
+    need.room = relay.room + gram
+    cargo = @stock.pack(order, relay.room, relay.cold_hours(order), lightest_box: lightest_box)
     choices.push(Choice { relay, cargo })
   }
 }

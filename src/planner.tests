@@ -1,6 +1,7 @@
 import ./audit
 import ./fair_model { Pile, check_evenness }
 import ./relay_model { Shift, has_cold_relay }
+import ./trip_model { heavy_world }
 import ./valley { valley_order }
 import ./worlds { World }
 
@@ -330,4 +331,61 @@ test "even if they're chilled too" {
   goods = "Blood | 2 | 7 | urgent | yes; Drops | 3 | 1 | routine | yes"
   expect outcome(valley_order(ang, goods, two_boxes))
     == ["day 4: 1 Blood, 1 Drops, 1 Blood", "2 Drops: boxes_used_up"]
+}
+
+test "packages that need a rest moved keep their turn too" (seed: u64) {
+  check_turns(heavy_world(seed))
+}
+
+// The hospital sells no food. Ang would rest there, and has room for 26.2 kg on day 3. If he rests
+// at the road end instead, he has room for 27 kg on day 4.
+fn with_bare_hospital(goods: Str, boxes: Str = "", porters: Str = "Ang | A | 30 | 3") -> Order {
+  text = """
+    [terms]; road end | Road; hospital | Hospital; daily wage | 1500; ration kg | 0.8
+    walking days before rest | 3
+    [stages]; from | to | food; Road | A | yes; A | Hospital | yes
+    [lodges]; place | beds | food; Road | 4 | yes; Hospital | 4 | no
+    [porters]; name | home | agreed kg | gear kg; {porters}
+    [boxes]; name | count | empty kg | holds kg | cold hours; {boxes}
+    [goods]; item | count | kg each | urgency | chilled; {goods}
+    """
+  Order.read(text.replace(";", "\n"))
+}
+
+test "a package that needs a rest moved takes its usual turn" {
+  goods = "Rice | 1 | 20 | routine | no; Pump | 1 | 27 | soon | no; Oxygen | 1 | 20 | urgent | no"
+  expect outcome(with_bare_hospital(goods))
+    == ["day 3: 1 Oxygen", "day 10: 1 Pump", "day 15: 1 Rice"]
+}
+
+test "no rest is moved for a fuller load, even if that would save a trip" {
+  expect outcome(with_bare_hospital("Rice | 2 | 13.5 | routine | no"))
+    == ["day 3: 1 Rice", "day 9: 1 Rice"]
+}
+
+test "a rest is moved for a porter who would otherwise have no room at all" {
+  goods = "Pills | 1 | 0.5 | urgent | no; Rice | 1 | 0.6 | routine | no"
+  expect outcome(with_bare_hospital(goods, porters: "Ang | A | 30 | 29.5"))
+    == ["day 4: 1 Pills", "1 Rice: too_heavy(0.500)"]
+}
+
+test "a rest is moved for a chilled package only if no lighter box will do" {
+  (boxes, expected) = each(
+    ("Chest | 1 | 17 | 20 | 96", "day 4: 1 Blood"),
+    ("Chest | 1 | 17 | 20 | 95", "1 Blood: too_slow"),
+    ("Chest | 1 | 17.001 | 20 | 96", "1 Blood: too_heavy(27.000)"),
+    ("Chest | 1 | 17 | 20 | 96; Blue | 1 | 4 | 10 | 72", "day 3: 1 Blood"),
+    ("Chest | 1 | 17 | 20 | 96; Blue | 1 | 4 | 10 | 71", "day 4: 1 Blood"),
+  )
+  expect outcome(with_bare_hospital("Blood | 1 | 10 | urgent | yes", boxes)).join("; ") == expected
+}
+
+test "a load whose rests are moved takes a box that needs that" {
+  // Bal could lift the blood in the blue box with no rest moved, though only by day 5.
+  order = with_bare_hospital(
+    "Blood | 1 | 10 | urgent | yes",
+    boxes: "Blue | 1 | 16.5 | 10 | 96; Chest | 1 | 17 | 10 | 96",
+    porters: "Ang | A | 30 | 3; Bal | Hospital | 29.5 | 3",
+  )
+  expect outcome(order) == ["day 4: 1 Blood"] and weights(order) == [27]
 }

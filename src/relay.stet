@@ -6,7 +6,7 @@ import ./itinerary { Itinerary }
 import ./order { Order, PorterId }
 import ./plan { Trip, cold_hours_used }
 import ./trail { PlaceId }
-import ./units { Kg }
+import ./units { Kg, gram }
 
 // How many days of porters' time it's worth spending to bring a load in one day sooner.
 pub table Pace | days_per_day_saved: Int {
@@ -15,12 +15,28 @@ pub table Pace | days_per_day_saved: Int {
   hurried      | 10_000
 }
 
+// What a relay is wanted for: the package whose turn it is, with its box if it's chilled, and the
+// room to look for, which may be more. Only the package is a reason to move a rest.
+pub data Need { package: Kg, room: Kg }
+
+pub fn Need.of(package: Kg) -> Need { Need { package, room: package } }
+
 // A leg that a porter could carry. Stops are the places where a load can change hands, and count
 // from 0 at the road end.
 type Offer {
   to_stop: Size,
   itinerary: Itinerary,
+  only_over: Kg = 0,  // If its rests are moved, a package has to weigh more than this to need that.
   not_before: Int = 1,  // It can't start sooner. This saves searching the calendar from day 1.
+}
+
+fn Offer.is_for(self, package: Kg) -> Bool { package > @only_over }
+
+fn Offer.meets(self, need: Need) -> Bool { @itinerary.room >= need.room and @is_for(need.package) }
+
+// How many days the porter takes to reach the load, if the offer is for this package.
+fn Offer.approach(self, need: Need) -> Size? {
+  if @is_for(need.package) { @itinerary.pick_up } else { none }
 }
 
 // The porter takes the load on a later day than it came.
@@ -52,7 +68,11 @@ fn Relay.ready_on(day: Int) -> Relay {
 }
 
 // The offers from each stop but the hospital, and the calendar that they have to fit into.
-pub type Dispatcher { offers: List<List<Offer>>, calendar: Calendar }
+pub type Dispatcher {
+  offers: List<List<Offer>>,
+  calendar: Calendar,
+  pub readonly usual_limit: Kg,  // the heaviest load that can go with no rest moved, or else 0
+}
 
 pub fn Dispatcher.new(order: Order) -> Dispatcher {
   trail = order.trail
@@ -61,8 +81,16 @@ pub fn Dispatcher.new(order: Order) -> Dispatcher {
     if trail.has_lodge(step.to) or step.to == trail.hospital { stops.push(step.to) }
   }
 
-  offers = List.filled_by(stops.size - 1, from_stop => offers_from(order, stops, from_stop))
-  Dispatcher { offers, calendar: Calendar(order) }
+  var offers = List.filled_by(stops.size - 1, from_stop => offers_from(order, stops, from_stop))
+  usual_limit = heaviest_load(offers, _ => true)
+  for from_stop, edit from_here in offers {
+    from_here.append(moved_offers(order, stops, from_stop, from_here, usual_limit))
+  }
+
+  // Offers for packages that couldn't go the whole way would only slow down every search.
+  limit = heaviest_load(offers, _ => true)
+  for edit from_here in offers { from_here.retain(offer => offer.is_for(limit)) }
+  Dispatcher { offers, calendar: Calendar(order), usual_limit }
 }
 
 fn offers_from(order: Order, stops: [PlaceId], from_stop: Size) -> List<Offer> {
@@ -77,11 +105,43 @@ fn offers_from(order: Order, stops: [PlaceId], from_stop: Size) -> List<Offer> {
   offers
 }
 
-// The heaviest load that can go the whole way, however long it takes.
+// Offers with their rests moved, for packages over `usual_limit`. Each takes over where the room of
+// the last ends, so a porter has at most one offer of a leg for any package.
+fn moved_offers(
+  order: Order,
+  stops: [PlaceId],
+  from_stop: Size,
+  usual: [Offer],
+  usual_limit: Kg,
+) -> List<Offer> {
+  rooms = Map.of(usual, offer => ((offer.to_stop, offer.itinerary.porter), offer.itinerary.room))
+  var offers = List<Offer>()
+  for to_stop in from_stop + 1..stops.size {
+    (from, to) = (stops[from_stop], stops[to_stop])
+    for porter: PorterId, _ in order.porters {
+      var only_over = max(usual_limit, rooms.get((to_stop, porter)) else 0)
+      while Itinerary.with_room_for(order, porter, from, to, only_over + gram) is some(itinerary) {
+        offers.push(Offer { to_stop, itinerary, only_over })
+        only_over = itinerary.room
+      }
+    }
+  }
+
+  offers
+}
+
+// The heaviest load that can go the whole way, however long it takes and wherever the rests fall.
 pub fn Dispatcher.heaviest_load(self) -> Kg? {
-  var heaviest = List.filled(@offers.size + 1, Kg(0))
-  for stop, offers in @offers {
-    for offer in offers {
+  heaviest = heaviest_load(@offers, _ => true)
+  if heaviest > 0 { heaviest } else { none }
+}
+
+// Returns 0 if the offers that may be used don't cover the whole way.
+fn heaviest_load(offers: [List<Offer>], may_use: fn(Offer) -> Bool) -> Kg {
+  var heaviest = List.filled(offers.size + 1, Kg(0))
+  for stop, from_here in offers {
+    for offer in from_here {
+      if not may_use(offer) { continue }
       room = if stop == 0 {
         offer.itinerary.room
       } else {
@@ -92,15 +152,15 @@ pub fn Dispatcher.heaviest_load(self) -> Kg? {
     }
   }
 
-  if heaviest[@offers.size] > 0 { heaviest[@offers.size] } else { none }
+  heaviest[offers.size]
 }
 
-// Finds a cheap relay with room for `weight`, which leaves on `not_before` or later. It keeps the
+// Finds a cheap relay that meets a need, and leaves on `not_before` or later. It keeps the
 // best way to each stop, and extends that by every offer from there. The calendar ends as it began.
 pub fn Dispatcher.find(
   edit self,
   order: Order,
-  weight: Kg,
+  need: Need,
   pace: Pace,
   not_before: Int = 1,
 ) -> Relay? {
@@ -112,7 +172,7 @@ pub fn Dispatcher.find(
     // The relay's own legs are penciled in, since a later one may want the same porter or bed.
     for booking in so_far.bookings { @hold(order, booking) }
     for at, offer in @offers[stop] {
-      if offer.itinerary.room < weight { continue }
+      if not offer.meets(need) { continue }
       soonest = offer.soonest_start(so_far)
       if not @improves(best[offer.to_stop], so_far, offer, soonest, pace) { continue }
       first_day = @calendar.first_start(order, offer.itinerary, soonest)
@@ -162,24 +222,26 @@ fn Dispatcher.extended(self, so_far: Relay, booking: Booking) -> Relay {
 
 // Finds a relay that a box with this cold life would survive. If there's a fridge, the box waits
 // in it until its porters are free one after another.
-pub fn Dispatcher.find_cold(edit self, order: Order, weight: Kg, cold_hours: Int) -> Relay? {
-  if weight > try @heaviest_load() { return none }
-  var relay = @hurry(order, weight, cold_hours, not_before: 1)
+pub fn Dispatcher.find_cold(edit self, order: Order, need: Need, cold_hours: Int) -> Relay? {
+  if need.room > heaviest_load(@offers, offer => offer.meets(need)) { return none }
+  var relay = @hurry(order, need, cold_hours, not_before: 1)
   if relay.cold_hours(order) <= cold_hours { return relay }
   if not order.terms.has_fridge { return none }
 
   // By this day, any porter could have walked to the load with nothing else in the way.
-  longest_approach = @offers.flat_map(offers => offers.map(offer => offer.itinerary.pick_up)).max()
+  longest_approach = @offers
+      .flat_map(offers => offers.filter_map(offer => offer.approach(need)))
+      .max()
     else panic("a relay has an offer")
   clear_day = @calendar.first_quiet_day() + longest_approach
-  unhindered = @hurry(order, weight, cold_hours, clear_day)
+  unhindered = @hurry(order, need, cold_hours, clear_day)
   if unhindered.cold_hours(order) > cold_hours { return none }
 
   while relay.cold_hours(order) > cold_hours {
     // This is the first day that the box could leave, and still last until that relay's arrival.
     departure = relay.arrival - cold_hours / 24 + 1
     if departure >= clear_day { return unhindered }
-    relay = @hurry(order, weight, cold_hours, departure)
+    relay = @hurry(order, need, cold_hours, departure)
   }
 
   relay
@@ -190,13 +252,13 @@ pub fn Dispatcher.find_cold(edit self, order: Order, weight: Kg, cold_hours: Int
 fn Dispatcher.hurry(
   edit self,
   order: Order,
-  weight: Kg,
+  need: Need,
   cold_hours: Int,
   not_before: Int,
 ) -> Relay {
-  relay = @find(order, weight, :hurried, not_before) else panic("some relay can lift it")
+  relay = @find(order, need, :hurried, not_before) else panic("some relay can lift it")
   if relay.cold_hours(order) <= cold_hours { return relay }
-  @search(order, weight, not_before, last_day: not_before + cold_hours / 24 - 1) else relay
+  @search(order, need, not_before, last_day: not_before + cold_hours / 24 - 1) else relay
 }
 
 pub fn Relay.cold_hours(self, order: Order) -> Int { cold_hours_used(order, @departure, @arrival) }

@@ -1,4 +1,5 @@
 import ./relay_model { Shift, has_cold_relay }
+import ./trip_model { heavy_world }
 import ./valley { valley_order }
 import ./worlds { World }
 
@@ -20,7 +21,7 @@ fn Dispatcher.hire(edit self, order: Order, found: Relay?) -> Text {
 fn relays(order: Order, weights: [Kg], pace: Pace) -> List<Text> {
   var dispatcher = Dispatcher(order)
   weights.map(weight => {
-    found = dispatcher.find(order, weight, pace)
+    found = dispatcher.find(order, Need.of(weight), pace)
     dispatcher.hire(order, found)
   })
 }
@@ -49,7 +50,7 @@ test "the work goes round" {
 
   var dispatcher = Dispatcher(order)
   for not_before in [1, 50] {
-    found = dispatcher.find(order, 10, :thrifty, not_before)
+    found = dispatcher.find(order, Need.of(10), :thrifty, not_before)
     expect dispatcher.hire(order, found).starts_with(if not_before == 1 { "Ang" } else { "Bal" })
   }
 }
@@ -74,17 +75,17 @@ test "a cold box waits in the fridge until it can go straight through" {
   )
   order.terms.has_fridge = has_fridge
   var dispatcher = Dispatcher(order)
-  found = dispatcher.find_cold(order, 10, hours)
+  found = dispatcher.find_cold(order, Need.of(10), hours)
   expect dispatcher.hire(order, found) == expected
 }
 
 // Sends boxes one after another, each with the shortest cold life that any relay could meet.
-fn check_cold_relays(world: World) {
+fn check_cold_relays(world: World, weights: [Int] = [20_000, 15_000, 5000]) {
   order = Order.read(world.order_text())
   var dispatcher = Dispatcher(order), shifts = List<Shift>()
-  for grams in [20_000, 15_000, 5000] {
+  for grams in weights {
     for hours in 24..=288 by 24 {
-      found = dispatcher.find_cold(order, Kg.units(grams), hours)
+      found = dispatcher.find_cold(order, Need.of(Kg.units(grams)), hours)
       expect (found is not none) == has_cold_relay(world, shifts, grams, hours)
       relay = found else continue
       expect relay.room.units >= grams and relay.cold_hours(order) <= hours
@@ -104,3 +105,8 @@ test "a cold box gets a relay exactly if some chain of porters is quick enough" 
 }
 
 test "that holds in the first 500 random valleys" { check_cold_relays(World.of(u64(each(0..500)))) }
+
+test "it holds for a box that only goes if rests are moved" (seed: u64) {
+  world = heavy_world(seed)
+  check_cold_relays(world, world.wares.first_items(3).map(ware => ware.weight))
+}

@@ -11,11 +11,11 @@ type Search {
   legs_tried: Int = 0,
 }
 
-// Finds a relay with room for `weight`, which leaves on `first_day` or later and is in by
-// `last_day`. The calendar ends as it began.
-fn Dispatcher.search(edit self, order: Order, weight: Kg, first_day: Int, last_day: Int) -> Relay? {
+// Finds a relay that meets a need, leaves on `first_day` or later and is in by `last_day`.
+// The calendar ends as it began.
+fn Dispatcher.search(edit self, order: Order, need: Need, first_day: Int, last_day: Int) -> Relay? {
   var search = Search {
-    candidates: @offers.map(offers => @candidates(offers, weight)),
+    candidates: @offers.map(offers => @candidates(offers, need)),
     last_ready: List.filled(@offers.size, first_day - 1) + [last_day + 1],
   }
 
@@ -32,10 +32,10 @@ fn Dispatcher.search(edit self, order: Order, weight: Kg, first_day: Int, last_d
 }
 
 // Long legs come first, then short trips, and then the porters who've had less work.
-fn Dispatcher.candidates(self, offers: [Offer], weight: Kg) -> List<Size> {
+fn Dispatcher.candidates(self, offers: [Offer], need: Need) -> List<Size> {
   var with_room = List<Size>()
   for at, offer in offers {
-    if offer.itinerary.room >= weight { with_room.push(at) }
+    if offer.meets(need) { with_room.push(at) }
   }
 
   with_room.sorted_by(at => {

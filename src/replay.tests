@@ -584,6 +584,19 @@ test "most random orders have something to replay" {
   expect busy > 100
 }
 
+test "most of the heavy orders have a rest moved" {
+  var moved = 0
+  for seed in 0..100 {
+    world = heavy_world(u64(seed))
+    printed = printed_plan(world)
+    var loads = read_loads(world, printed)
+    _ = walk_journeys(world, printed, edit loads)
+    if loads.any(load => load.legs.any(leg => not leg.has_usual_rests(world))) { moved += 1 }
+  }
+
+  expect moved > 50
+}
+
 test "random orders meet every reason for staying behind, and often send chilled goods" {
   plans = List.filled_by(200, seed => printed_plan(World.of(u64(seed))))
   for reason in [
