@@ -100,6 +100,7 @@ pub spec fn is_rested(days: [Day], limit: Int) -> Bool {
 
 // Gives each move a day, and adds rest days on the way and one at the end.
 fn with_rest_days(moves: [Move], stints: [Int], limit: PositiveCount) -> List<Day> {
+  require not stints.is_empty()
   proved require every stint in stints { stint <= limit }
   claim is_rested(result, limit)
   claim result.last() is some(last) and last.stage is none
