@@ -62,6 +62,8 @@
   The package takes its usual turn for porters, and other goods may fill the rest of its load.
 - Rests are moved for a chilled package only if it can't go in a lighter spare box or in a load
   that's already booked. Its load then takes no box so light that the moves would be needless.
+- No rest is moved just so that a box is in time. If a later, heavy package's moved rests make its
+  load quick enough, chilled goods that were left behind get only the room that's spare in it.
 - A heavy loose package is traded like any other, and the trips that it leaves keep their rests.
 - Rations come from home or from a lodge that sells food, and are paid for either way. A rest day
   anywhere else uses one. Other meals are covered by the wage or the lodge's price.

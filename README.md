@@ -94,8 +94,8 @@ numbers that are handed over for printing. They don't rule out a crash.
   rest in a camp.
 
 Other random tests check that, as the loads are first packed, no chilled package stays behind for
-want of a box, a porter or room in a load that went to goods which come after it. They also
-check that evening out delays only routine goods, and as many as it takes, that filling the boxes
+want of a box, a porter or room in a load that went to goods which come after it, apart from a
+load whose rests were moved for those goods. They also check that evening out delays only routine goods, and as many as it takes, that filling the boxes
 delays nothing, that bringing goods forward changes no trip, moves no box and leaves nothing more
 behind, and that goods with one name in the plan have one weight.
 

@@ -1,7 +1,7 @@
 import ./audit
 import ./fair_model { Pile, check_evenness }
 import ./relay_model { Shift, has_cold_relay }
-import ./trip_model { heavy_world }
+import ./trip_model { heaviest_load, heavy_world }
 import ./valley { valley_order }
 import ./worlds { World }
 
@@ -288,6 +288,7 @@ fn weight_up_to(order: Order, cargo: Cargo, last_turn: Int) -> Kg {
 fn check_turns(world: World) {
   order = Order.read(world.order_text())
   draft = packed_draft(order)
+  usual_limit = Kg.units(heaviest_load(world, may_move_rests: false))
   for left in draft.plan.unsent {
     item = order.items[left.lot.item]
     if not item.is_chilled { continue }
@@ -309,6 +310,10 @@ fn check_turns(world: World) {
       expect not has_cold_relay(world, shifts, weight.units, box.cold_hours)
       for at, load in draft.plan.loads {
         if load.cold_hours(order) > box.cold_hours { continue }
+
+        // A later load can be the quicker for its moved rests, which this package had no claim to.
+        is_later = not has_goods_up_to(order, load.cargo.lots(), own_turn)
+        if is_later and draft.rooms[at] > usual_limit { continue }
         expect weight_up_to(order, load.cargo, own_turn) + weight > draft.rooms[at]
       }
     }
@@ -335,6 +340,16 @@ test "even if they're chilled too" {
 
 test "packages that need a rest moved keep their turn too" (seed: u64) {
   check_turns(heavy_world(seed))
+}
+
+test "no rest is moved just so that a box is in time, though a heavy package's then is" {
+  world = heavy_world(46_517)
+  check_turns(world)
+  order = Order.read(world.order_text())
+  plan = propose(order)
+  expect plan.loads[0].cold_hours(order) <= order.boxes[0].cold_hours
+  expect plan.unsent[0].reason == :too_slow
+    and order.items[plan.unsent[0].lot.item].urgency == :urgent
 }
 
 // The hospital sells no food. Ang would rest there, and has room for 26.2 kg on day 3. If he rests

@@ -351,9 +351,10 @@ fn Bundle.has_room_for(self, world: World, grams: Int) -> Bool {
 
 // The room that a chilled package could have had. Loose goods come after it unless they're more
 // urgent. Trades can change those goods' places, so only a load's spare room counts if there are
-// any.
+// any. It's the same where rests were moved, since that may have been for the loose goods alone.
 fn Bundle.room_for(self, world: World, ware: Ware) -> Int {
   is_first = world.wares.all(other => other.is_chilled or other.rank() >= ware.rank())
+    and @legs.all(leg => leg.has_usual_rests(world))
   @room() - @grams + if is_first { @loose(world).sum(other => other.weight) } else { 0 }
 }
 
@@ -574,6 +575,10 @@ test "so does the plan for packages that only go if rests are moved" (seed: u64)
 }
 
 test "the first 500 such orders keep every rule" { _ = replay(heavy_world(u64(each(0..500)))) }
+
+test "so does one where moved rests make a later load quick enough for a box" {
+  _ = replay(heavy_world(46_517))
+}
 
 test "most random orders have something to replay" {
   var busy = 0
