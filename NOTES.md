@@ -1,19 +1,9 @@
 # Notes
 
 ## Open questions
-- **May a rest that only spares a camp keep chilled goods from going?** For now it may, by rule 8.
-  Take three stages, three walking days before a rest, and no lodge at the hospital. The porter
-  rests with the load at the last lodge, so a 72-hour box isn't sent. It would arrive in time if
-  they walked on, and rested in a camp at the hospital.
-- **Should long-lived boxes be kept for the later trips?** For now each load takes the box that
-  holds the most, and no box is swapped afterward. Without a fridge, that can strand urgent goods.
-  One porter takes 10 of 15 kg in a 120-hour chest on day 1, and a 48-hour carrier is no use by day
-  4. Sending the carrier first would bring in all 15, but half of those first 10 would come three
-  days later.
-- **Does rule 12 ask for trades among three or more loads at once?** For now loads trade in pairs,
-  since trying every packing would take too long on a large order. In about 1 in 50 small plans, a
-  wider reshuffle would bring the fullest and lightest loads more than 2 points closer. Most of the
-  gap that's left comes from heavy packages, and from goods that may not be delayed.
+- **Once urgent goods have been brought forward, may routine goods wait to make up for a fuller
+  box?** For now they may, since the loads are then evened out afresh by rule 12, with every box as
+  it stands. In a plan with no such trade, nothing is delayed for a box that's filled late.
 
 ## Rules that must always hold
 1. Nobody carries more than their agreed weight for that stage, counting food and personal gear.
@@ -37,15 +27,16 @@
 11. Nobody walks more days in a row than the order allows, and every trip ends with a paid rest day
     at home.
 12. A fair load fills the same share of what its porters agreed to carry as the other loads do, as
-    nearly as whole packages allow. Only routine goods are delayed to get there.
+    nearly as whole packages allow. Only routine goods are delayed to get there. Loads trade in
+    pairs, never three or more at once.
 13. Porters are paid by the day, including rest and walking unloaded, plus a rate for each kilogram
     on each stage. Rations and lodges are paid for on top of that.
 14. No loose urgent or soon packages could move to a load that arrives earlier, into its spare room
     or in exchange for loose packages that are less urgent than all of them, in any numbers. A trade
     that would overload anyone or empty a load doesn't count. This comes ahead of rule 12, and may
     delay soon goods for urgent ones.
-15. A package is only called too heavy if no placing of rests that rule 8 allows would let it go. The
-    weight in that reason is the most that could go with rests moved.
+15. A package is only called too heavy if no placing of rests that rule 8 allows would let it go.
+    The weight in that reason is the most that could go with rests moved.
 
 ## Other rules
 - All goods are at the road end on the morning of day 1, and all porters are at home.
@@ -57,9 +48,10 @@
   serve equally well, each rest falls as late as it can.
 - Sparing a camp comes before sparing a rest with the load, with one exception: a porter who can't
   carry the load in one go may rest in a camp at the road end, rather than rest once more with it.
-- Rests that are moved for a heavy package go where they give it room with the fewest in a camp, then
-  the fewest with the load, then the load put down soonest, and then each as late as it can fall.
-  The package takes its usual turn for porters, and other goods may fill the rest of its load.
+- A rest under a roof comes before cold life. Nobody rests in a camp so that a box can go.
+- Rests that are moved for a heavy package go where they give it room with the fewest in a camp,
+  then the fewest with the load, then the load put down soonest, and then each as late as it can
+  fall. The package takes its usual turn for porters, and other goods may fill the rest of its load.
 - Rests are moved for a chilled package only if it can't go in a lighter spare box or in a load
   that's already booked. Its load then takes no box so light that the moves would be needless.
 - No rest is moved just so that a box is in time. If a later, heavy package's moved rests make its
@@ -88,6 +80,7 @@
   and routine goods give way before soon ones.
 - The search for a relay that's quick enough for a box gives up after trying 2,000 legs. That takes
   a large crew and few beds, and the reason given is then that none was found.
+- Each load takes the box that holds the most. Long-lived boxes aren't kept back for later trips.
 - A cold box is used once. Bringing it back isn't planned.
 - Between equally good relays, the work goes to the porters who've had fewer days of it.
 - Loads whose shares of their room are within 2 points count as even. Any two that are further apart

@@ -94,12 +94,23 @@ numbers that are handed over for printing. They don't rule out a crash.
   rest in a camp.
 
 Other random tests check that, as the loads are first packed, no chilled package stays behind for
-want of a box, a porter or room in a load that went to goods which come after it, apart from a
-load whose rests were moved for those goods. They also check that evening out delays only routine goods, and as many as it takes, that filling the boxes
-delays nothing, that bringing goods forward changes no trip, moves no box and leaves nothing more
-behind, and that goods with one name in the plan have one weight.
+want of a box, a porter or room in a load that went to goods which come after it, apart from a load
+whose rests were moved for those goods. They also check that evening out delays only routine goods,
+and as many as it takes, that filling the boxes delays nothing, that bringing goods forward changes
+no trip, moves no box and leaves nothing more behind, and that goods with one name in the plan have
+one weight.
 
 The planner looks for a good plan. It doesn't promise the quickest, the cheapest or the one that
-sends the most chilled goods. Four tonnes and 40 porters take a tenth of a second, 20 tonnes and 150
-porters 5 seconds, and 67 tonnes and 400 porters 45 seconds. The time grows with the square of the
-number of loads, so a count that's far too large can look like a hang.
+sends the most chilled goods. In particular:
+
+- A rest under a roof comes before cold life. So chilled goods can stay behind that would have been
+  in time if the porter had walked on, and rested in a camp.
+- Each load takes the box that holds the most, and long-lived boxes aren't kept back for later
+  trips. Without a fridge, that can leave even urgent goods behind, where sending a smaller,
+  short-lived box first would have brought them all in.
+- Loads trade in pairs, never three or more at once. So a wider reshuffle could sometimes make them
+  more even, or bring an urgent package in sooner.
+
+Four tonnes and 40 porters take a tenth of a second, 20 tonnes and 150 porters 5 seconds, and 67
+tonnes and 400 porters 45 seconds. The time grows with the square of the number of loads, so a count
+that's far too large can look like a hang.

@@ -73,6 +73,10 @@ test "a rest isn't moved to a camp for a heavy package" with scenarios {
   expect_case("no-camp-for-a-generator", 1)
 }
 
+test "nobody rests in a camp so that a box can go" with scenarios {
+  expect_case("no-camp-for-a-box", 1)
+}
+
 test "a porter who isn't needed is still listed" with scenarios {
   with_tool(() => {
     order = valley_text("Ang | Road | 30 | 4; Bal | Farm | 30 | 4", "Rice | 1 | 10 | soon | no")

@@ -60,6 +60,13 @@ test "a second cold box can wait for its porter only in a fridge" {
   expect outcome(order) == ["day 4: 1 Blood", "day 14: 1 Blood"]
 }
 
+test "a long-lived box isn't kept back for a later trip" {
+  // The carrier could go on the first trip, and the chest on the second.
+  boxes = "Chest | 1 | 12 | 10 | 336; Carrier | 1 | 12 | 5 | 96"
+  expect outcome(valley_order(ang, "Insulin | 15 | 1 | urgent | yes", boxes))
+    == ["day 4: 10 Insulin", "5 Insulin: too_slow"]
+}
+
 fn weights(order: Order) -> List<Kg> { propose(order).loads.map(load => load.cargo.weight(order)) }
 
 const equals = "{ang}; Bal | Road | 30 | 4"
