@@ -100,6 +100,9 @@ fn best_trade(order: Order, late: Trader, early: Trader, urgency: Urgency) -> Tr
   })
 
   if trades.max_by(trade => weight_of(order, trade.given)) is some(trade) { return trade }
+
+  // Soon goods could only help by making room for routine ones, and are slow to try.
+  if early.lots(:routine).is_empty() { return none }
   heaviest_trade(order, late.share, gifts.along_with(order, late.lots(:soon)), early.share, routine)
 }
 
