@@ -89,9 +89,9 @@ numbers that are handed over for printing. They don't rule out a crash.
 - Any two loads are within 2 points, or else no other way to share their loose packages is closer,
   short of delaying goods that may not wait. In a plan with boxes, only trades that delay nothing
   are tried at this point, and trades among three or more loads never are.
-- No trip loses a day to its rests, unless a heavy package needs them moved. That's also tried for
-  every trip on a six-stage trail. Moved rests are the best placing that gives the room, and add no
-  rest in a camp.
+- No trip loses a day to its rests, unless they were moved for a heavy package. That's also tried
+  for every trip on a six-stage trail. Moved rests are the best placing that gives the room, and add
+  no rest in a camp.
 
 Other random tests check that, as the loads are first packed, no chilled package stays behind for
 want of a box, a porter or room in a load that went to goods which come after it, apart from a load

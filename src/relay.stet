@@ -34,11 +34,6 @@ fn Offer.is_for(self, package: Kg) -> Bool { package > @only_over }
 
 fn Offer.meets(self, need: Need) -> Bool { @itinerary.room >= need.room and @is_for(need.package) }
 
-// How many days the porter takes to reach the load, if the offer is for this package.
-fn Offer.approach(self, need: Need) -> Size? {
-  if @is_for(need.package) { @itinerary.pick_up } else { none }
-}
-
 // The porter takes the load on a later day than it came.
 fn Offer.soonest_start(self, so_far: Relay) -> Int {
   max(@not_before, so_far.arrival + 1 - @itinerary.pick_up)
@@ -155,8 +150,8 @@ fn heaviest_load(offers: [List<Offer>], may_use: fn(Offer) -> Bool) -> Kg {
   heaviest[offers.size]
 }
 
-// Finds a cheap relay that meets a need, and leaves on `not_before` or later. It keeps the
-// best way to each stop, and extends that by every offer from there. The calendar ends as it began.
+// Finds a cheap relay that meets a need, and leaves on `not_before` or later. It keeps the best way
+// to each stop, and extends that by every offer from there. The calendar ends as it began.
 pub fn Dispatcher.find(
   edit self,
   order: Order,
@@ -229,11 +224,7 @@ pub fn Dispatcher.find_cold(edit self, order: Order, need: Need, cold_hours: Int
   if not order.terms.has_fridge { return none }
 
   // By this day, any porter could have walked to the load with nothing else in the way.
-  longest_approach = @offers
-      .flat_map(offers => offers.filter_map(offer => offer.approach(need)))
-      .max()
-    else panic("a relay has an offer")
-  clear_day = @calendar.first_quiet_day() + longest_approach
+  clear_day = @calendar.first_quiet_day() + @longest_approach(need.package)
   unhindered = @hurry(order, need, cold_hours, clear_day)
   if unhindered.cold_hours(order) > cold_hours { return none }
 
@@ -245,6 +236,17 @@ pub fn Dispatcher.find_cold(edit self, order: Order, need: Need, cold_hours: Int
   }
 
   relay
+}
+
+fn Dispatcher.longest_approach(self, package: Kg) -> Size {
+  var longest = 0
+  for offers in @offers {
+    for offer in offers {
+      if offer.is_for(package) { longest = max(longest, offer.itinerary.pick_up) }
+    }
+  }
+
+  longest
 }
 
 // Finds a quick relay, and looks harder if that's too slow for a box packed on `not_before`. What

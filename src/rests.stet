@@ -24,12 +24,15 @@ spec fn is_within(finish: Finish?, limit: Int) -> Bool {
   if finish is some(found) { found.stint <= limit } else { true }
 }
 
-fn Route.holds_load(self, at: Int) -> Bool { @pick_up < at <= @put_down }
+// 1 if a rest at this position is one with the load, and otherwise 0.
+fn Route.rests_with_load(self, at: Int) -> Int {
+  if @pick_up < at <= @put_down { 1 } else { 0 }
+}
 
 fn Route.plus_rest(self, cost: Cost, at: Int) -> Cost {
   Cost {
     in_camp: cost.in_camp + if @starts_in_camp[at] { 1 } else { 0 },
-    with_load: cost.with_load + if @holds_load(at) { 1 } else { 0 },
+    with_load: cost.with_load + @rests_with_load(at),
     before_put_down: cost.before_put_down + if at <= @put_down { 1 } else { 0 },
   }
 }
@@ -39,11 +42,8 @@ fn Route.plus_rest(self, cost: Cost, at: Int) -> Cost {
 pub fn Route.stints(self, limit: PositiveCount) -> List<Int> {
   claim every stint in result { stint <= limit }
 
-  @cheapest(limit, @allowance(limit), (_, at, left) => if @holds_load(at) {
-    left - 1
-  } else {
-    left
-  }) else panic("the allowance is enough for some placing")
+  @cheapest(limit, @allowance(limit), (_, at, left) => left - @rests_with_load(at))
+    else panic("the allowance is enough for some placing")
 }
 
 // The cheapest placing whose rests need no more rations than there's room for, with a pack for each
@@ -155,7 +155,7 @@ fn Route.allowance(self, limit: PositiveCount) -> Size {
     to_put_down = if at == @pick_up { @put_down - at + 1 } else { 1 }
     to_next_roof = if in_camp { 1 } else { @days_to_next_roof(at) }
     if walked + max(to_put_down, to_next_roof) > limit {
-      if @holds_load(at) { with_load += 1 }
+      with_load += @rests_with_load(at)
       walked = 0
     }
 
