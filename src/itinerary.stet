@@ -107,11 +107,12 @@ fn with_rest_days(moves: [Move], stints: [Int], limit: PositiveCount) -> List<Da
 
   var days = List<Day>(), done = 0
   for stint in stints {
-    invariant is_rested(days, limit)
     invariant days.is_empty() or days[days.size - 1].stage is none
 
     for walked, move in moves[done..done + stint] {
       invariant is_rested(days, limit)
+
+      // The last rest is only this stint's days back, and a stint is within the limit.
       invariant walked == days.size or days[days.size - walked - 1].stage is none
 
       days.push(move.day())

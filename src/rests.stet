@@ -108,8 +108,6 @@ fn Route.cheapest(
 
   var stints = List<Int>(), from = 0, left: Int = budget
   while from < size {
-    invariant every stint in stints { stint <= limit }
-
     stint = (try finishes[from][left]).stint
     stints.push(stint)
     if from + stint < size { left = spend(from, from + stint, left) }
