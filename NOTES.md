@@ -1,9 +1,9 @@
 # Notes
 
 ## Open questions
-- **Once urgent goods have been brought forward, may routine goods wait to make up for a fuller
-  box?** For now they may, since the loads are then evened out afresh by rule 12, with every box as
-  it stands. In a plan with no such trade, nothing is delayed for a box that's filled late.
+- **May a package that the calendar leaves behind take the place of the one that a load's rests were
+  moved for?** For now it may not, even if it's more urgent, unless it needs the same rests. They'd
+  otherwise be moved for the calendar's sake, against rule 8. It's the one exception to rule 18.
 
 ## Rules that must always hold
 1. Nobody carries more than their agreed weight for that stage, counting food and personal gear.
@@ -11,7 +11,7 @@
 3. Every porter gets their rest and walks home, and is never needed in two places at once.
 4. Every package is accounted for each night, and either arrives or is listed as not sent.
 5. Nobody goes hungry: food for a day without any is bought beforehand, where it's sold.
-6. No lodge is sent more porters than it has beds.
+6. No lodge is sent more porters than it has beds, less those that others have booked that night.
 7. Every day of a trip is paid, including rest and the walk home.
 8. No rest day holds up a load unless it's needed, or spares a rest in a camp or with the load. That
    is, no other placing of a trip's rests puts the load down sooner, with no more rests in a camp
@@ -36,13 +36,25 @@
     that would overload anyone or empty a load doesn't count. This comes ahead of rule 12, and may
     delay soon goods for urgent ones.
 15. A package is only called too heavy if no placing of rests that rule 8 allows would let it go.
-    The weight in that reason is the most that could go with rests moved.
+    The weight in that reason is the most that could go with rests moved. Both are judged as if
+    there were no calendar, and so is whether the porters can cover every stage.
+16. No day of a trip falls while its porter is away, not even the closing rest. Nobody walks a shut
+    stage, in either direction, loaded or empty.
+17. Whatever shuts, no load sets out unless it arrives and all its porters get home and rested.
+    Nobody waits on the trail, and no rest is moved or added for the calendar's sake.
+18. An unchilled package only stays behind for the calendar if, in the plan as printed, no relay
+    could take it with no other trip changed, up to the search's limit, and no load has room for it,
+    even in place of less urgent loose goods. A load does keep one package that needs its moved
+    rests.
 
 ## Other rules
 - All goods are at the road end on the morning of day 1, and all porters are at home.
 - The trail has no loops. Porters camp where there's no lodge, and a camp has room for everyone.
 - A load stays packed all the way, so it weighs no more than its weakest leg allows. The next porter
   takes it on a later day than it came, and the lodge keeper holds it in between.
+- Each trip starts on the first day that all of it fits, though the load may then wait with a lodge
+  keeper, while any box's cold life runs on. With a fridge, a box leaves later if that gets it in
+  cold.
 - Porters go home after each load. Days at home between trips aren't paid, apart from the rest day.
 - A porter rests early if that spares a rest in a camp, or one with the load. Where several placings
   serve equally well, each rest falls as late as it can.
@@ -74,12 +86,19 @@
   not even routine goods.
 - Urgent and soon goods are brought forward after that, so no chilled package loses its room to
   them. Those trades change no porter's days and no load's number, and move no box. If any are made,
-  the loads are evened out and the boxes filled again from the start, until there are no more.
+  the loads are evened out and the boxes filled again from the start, until there are no more. So
+  routine goods may then wait to make up for a fuller box. With no such trade, nothing does.
 - Where those trades compete, urgent goods have first call, and then the earliest load is filled
   first, from the latest. A trade brings forward as much weight as it can and sends back as little,
   and routine goods give way before soon ones.
-- The search for a relay that's quick enough for a box gives up after trying 2,000 legs. That takes
-  a large crew and few beds, and the reason given is then that none was found.
+- An unchilled package that has no relay takes spare room if any load has it, then the place of
+  routine goods, and then of soon ones, each in the load that arrives first. Goods that give way
+  have their own turn again. All that's left behind has another turn whenever trades make room.
+- A chilled package stays behind for the calendar, and not for want of a quick relay, if at its turn
+  no relay was left that could lift it in a spare box, however slowly. The other reasons come first.
+- The search for a relay that's quick enough for a box, or that gets through before something shuts
+  for good, gives up after trying 2,000 legs. That takes a large crew and few beds, and the reason
+  given is then the same as if there were none.
 - Each load takes the box that holds the most. Long-lived boxes aren't kept back for later trips.
 - A cold box is used once. Bringing it back isn't planned.
 - Between equally good relays, the work goes to the porters who've had fewer days of it.
