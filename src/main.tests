@@ -6,7 +6,7 @@ import ./valley { valley_text }
 const spring: [u8] = embed "../examples/spring.txt"
 const spring_plan: [u8] = embed "../examples/spring-plan.txt"
 
-// Each order NAME.txt has its whole plan in NAME-plan.txt.
+// Each order NAME.txt with no mistake has its whole plan in NAME-plan.txt.
 const cases = embed "../test/cases/"
 
 fn with_tool(scene: fn()) {
@@ -117,6 +117,15 @@ test "a mistake prints no plan, and exits with 2" with scenarios {
       == CommandResult { exit_code: 2, stderr: "porters: the order isn't UTF-8 text\n" }
     expect run_command("").exit_code == 2
     expect run_command("--help").stdout.contains("usage")
+  })
+}
+
+test "a mistake in the calendar names its line" with scenarios {
+  with_tool(() => {
+    expect run_command("-", input: case_text("last-day-before-first.txt")) == CommandResult {
+      exit_code: 2,
+      stderr: "porters: line 22: last day \"6\": that's before the first day\n",
+    }
   })
 }
 

@@ -1,5 +1,5 @@
-// All that the storekeeper lists: the terms of hire, the trail, the porters, the cold boxes and the
-// goods.
+// All that the storekeeper lists: the terms of hire, the trail, the porters, the cold boxes, the
+// goods and the calendar.
 import unicode
 import ./sheet { Mistake, Row, Sheet }
 import ./trail { PlaceId, StageId, Trail, is_same_name }
@@ -52,12 +52,27 @@ pub data Item {
 // Goods with a lower turn get porters first: the most urgent, and among those, the chilled ones.
 pub fn Item.turn(self) -> (Int, Bool) { (Int(@urgency), not @is_chilled) }
 
+const max_day = 10_000
+
+pub type Date = Int where 1 <= it <= max_day
+
+// Both days are included. A period with no last day goes on for good.
+pub data Period { first: Date, last: Date? }
+
+// The calendar's rows, which may overlap.
+pub data Away { porter: PorterId?, period: Period }  // With no porter, it's for everyone.
+pub data Shut { stage: StageId, period: Period }
+pub data Booked { place: PlaceId, beds: PositiveCount, period: Period }
+
 pub data Order {
   terms: Terms,
   trail: Trail,
   porters: List<Porter>,
   boxes: List<ColdBox>,
   items: List<Item>,
+  away: List<Away>,
+  shut: List<Shut>,
+  booked: List<Booked>,
 }
 
 // The most that a porter carries on a stage, all told. Zero means that they don't walk it at all.
@@ -71,7 +86,9 @@ pub fn Order.agreed_weight(self, porter: PorterId, stage: StageId) -> Kg {
   if @trail.stages[stage].max_weight is some(limit) { min(agreed, limit) } else { agreed }
 }
 
-const headings: List<Str> = ["terms", "stages", "lodges", "porters", "agreements", "boxes", "goods"]
+const headings: List<Str> = [
+  "terms", "stages", "lodges", "porters", "agreements", "boxes", "goods", "away", "shut", "booked",
+]
 
 const term_names: List<Str> = [
   "road end",
@@ -99,7 +116,12 @@ pub fn Order.read(text: Str) -> Order {
     fail Mistake { line: none, message: "no [goods] are listed" }
   }
 
-  Order { terms, trail, porters, boxes, items }
+  away = sheet.rows("away", ["porter", "first day", "last day"]).map(row => read_away(row, porters))
+  shut =
+    sheet.rows("shut", ["from", "to", "first day", "last day"]).map(row => read_shut(row, trail))
+  booked = sheet.rows("booked", ["place", "beds", "first day", "last day"])
+    .map(row => read_booked(row, trail))
+  Order { terms, trail, porters, boxes, items, away, shut, booked }
 }
 
 fn positive_weight(row: Row, column: Str) -> PositiveWeight {
@@ -207,3 +229,36 @@ fn read_item(row: Row) -> Item {
     is_chilled: row.yes_or_no("chilled"),
   }
 }
+
+fn read_away(row: Row, porters: [Porter]) -> Away {
+  name = row.text("porter")
+  at = porters.find_where(porter => is_same_name(porter.name, name))
+  if at is none and not is_same_name(name, "everyone") {
+    fail row.mistake("porter", "no porter has that name")
+  }
+
+  Away { porter: at.map(found => PorterId(found)), period: read_period(row) }
+}
+
+fn read_shut(row: Row, trail: Trail) -> Shut {
+  Shut { stage: read_stage(row, trail), period: read_period(row) }
+}
+
+fn read_booked(row: Row, trail: Trail) -> Booked {
+  place = trail.read_place(row, "place")
+  if not trail.has_lodge(place) { fail row.mistake("place", "there's no lodge there") }
+  Booked { place, beds: row.count("beds", at_least: 1), period: read_period(row) }
+}
+
+fn read_period(row: Row) -> Period {
+  first = parse_date(row.text("first day"))
+    else fail row.mistake("first day", "expected a day from 1 to {max_day}")
+  if row.text("last day").lower_ascii() == "onward" { return Period { first, last: none } }
+
+  last = parse_date(row.text("last day"))
+    else fail row.mistake("last day", "expected a day from 1 to {max_day}, or onward")
+  if last < first { fail row.mistake("last day", "that's before the first day") }
+  Period { first, last }
+}
+
+fn parse_date(text: Str) -> Date? { Date.of(try text.to_int()) }

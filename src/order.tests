@@ -1,4 +1,4 @@
-import ./valley { place, valley_order, valley_text }
+import ./valley { calendar_text, place, valley_order, valley_text }
 
 const ang = "Ang | Farm | 30 | 4"
 const rice = "Rice | 3 | 10 | routine | no"
@@ -83,4 +83,57 @@ test "boxes that are given one name in the plan are alike" (
 test "rows that share a name and a weight keep that name" {
   order = valley_order(ang, "{rice}; Rice | 1 | 10.0 | urgent | no")
   expect order.items.map(item => item.name) == ["Rice", "Rice"]
+}
+
+test "a calendar is read with its days away, shut stages and booked beds" {
+  calendar = calendar_text(
+    away: "ANG | 3 | 3; Everyone | 10000 | Onward",
+    shut: "Camp | Bridge | 1 | 10000",
+    booked: "Pass | 99 | 2 | onward",
+  )
+  order = Order.read(valley_text(ang, rice) + calendar)
+  expect order.away == [
+    Away { porter: PorterId(0), period: Period { first: 3, last: 3 } },
+    Away { porter: none, period: Period { first: 10_000, last: none } },
+  ]
+  expect order.shut == [Shut { stage: StageId(1), period: Period { first: 1, last: 10_000 } }]
+  expect order.booked
+    == [Booked { place: place(order, "Pass"), beds: 99, period: Period { first: 2, last: none } }]
+}
+
+test "a porter who's called Everyone is away alone" {
+  porters = "{ang}; Everyone | Road | 30 | 4"
+  order = Order.read(valley_text(porters, rice) + calendar_text(away: "everyone | 1 | 2"))
+  expect order.away[0].porter == PorterId(1)
+}
+
+fn calendar_complaint(away: Str = "", shut: Str = "", booked: Str = "") -> Text {
+  complaint(valley_text(ang, rice) + calendar_text(away, shut, booked))
+}
+
+test "a calendar names porters, stages and lodges that there are" {
+  expect calendar_complaint(away: "Dawa | 1 | 2") == `porter "Dawa": no porter has that name`
+  expect calendar_complaint(shut: "Mill | Road | 1 | 2") == `from "Mill": no stage leads there`
+  expect calendar_complaint(shut: "Road | Camp | 1 | 2")
+    == `to "Camp": that isn't one stage from Road`
+  expect calendar_complaint(shut: "Road | Road | 1 | 2")
+    == `to "Road": that isn't one stage from Road`
+  expect calendar_complaint(booked: "Mill | 1 | 1 | 2") == `place "Mill": no stage leads there`
+  expect calendar_complaint(booked: "Camp | 1 | 1 | 2") == `place "Camp": there's no lodge there`
+  expect calendar_complaint(booked: "Pass | 0 | 1 | 2")
+    == `beds "0": expected a whole number from 1 to 1000000`
+}
+
+test "a row needs both of its days, in order" {
+  expect calendar_complaint(away: "Ang | | 2") == "first day: this is missing"
+  expect calendar_complaint(away: "Ang | 1 |") == "last day: this is missing"
+  expect calendar_complaint(away: "Ang | 7 | 6") == `last day "6": that's before the first day`
+
+  bad = each("0", "-1", "10001", "1.5", "Monday")
+  expect calendar_complaint(away: "Ang | {bad} | onward")
+    == "first day \"{bad}\": expected a day from 1 to 10000"
+  expect calendar_complaint(away: "Ang | 1 | {bad}")
+    == "last day \"{bad}\": expected a day from 1 to 10000, or onward"
+  expect calendar_complaint(away: "Ang | onward | onward")
+    == `first day "onward": expected a day from 1 to 10000`
 }

@@ -48,6 +48,16 @@ pub fn valley_order(porters: Str, goods: Str, boxes: Str = "", agreements: Str =
   Order.read(valley_text(porters, goods, boxes, agreements))
 }
 
+// The calendar's three tables, to add to an order. Rows are written as for `valley_text`.
+pub fn calendar_text(away: Str = "", shut: Str = "", booked: Str = "") -> Text {
+  tables = """
+    ; [away]; porter | first day | last day; {away}
+    [shut]; from | to | first day | last day; {shut}
+    [booked]; place | beds | first day | last day; {booked}
+    """
+  tables.replace(";", "\n")
+}
+
 pub fn place(order: Order, name: Str) -> PlaceId {
   PlaceId(order.trail.places.find_where(each => each.name == name) else panic("no such place"))
 }
