@@ -1,4 +1,5 @@
-// Who is busy on each day, and how many beds are taken each night.
+// Who is busy on each day, and how many beds are taken each night, on top of what's closed anyway.
+import ./closures { Closures }
 import ./itinerary { Itinerary }
 import ./order { Order, PorterId }
 import ./plan { lodge_for_night }
@@ -9,6 +10,7 @@ pub type Calendar {
   trips: SideTable<PorterId, List<Int>>,
   guests: SideTable<PlaceId, List<Int>>,
   pub readonly days_worked: SideTable<PorterId, Int>,
+  pub readonly closures: Frozen<Closures>,
 }
 
 pub fn Calendar.new(order: Order) -> Calendar {
@@ -16,6 +18,7 @@ pub fn Calendar.new(order: Order) -> Calendar {
     trips: SideTable.filled(order.porters, List<Int>()),
     guests: SideTable.filled(order.trail.places, List<Int>()),
     days_worked: SideTable.filled(order.porters, 0),
+    closures: Frozen.of(Closures.of(order)),
   }
 }
 
@@ -24,24 +27,27 @@ pub fn Calendar.first_quiet_day(self) -> Int {
   max(@trips.items.map(days => days.size).max() else 1, 1)
 }
 
-// Finds the first day, from `not_before` on, when the porter can set out and has a bed each night.
-// There always is one, since every lodge has a bed.
-pub fn Calendar.first_start(self, order: Order, itinerary: Itinerary, not_before: Int) -> Int {
+// Finds the first day, from `not_before` on, when the whole trip fits. There's always one, unless
+// something that it needs closes for good.
+pub fn Calendar.first_start(self, order: Order, itinerary: Itinerary, not_before: Int) -> Int? {
   var start = not_before
   loop {
     if @last_busy_day(itinerary, start) is some(day) {
       start = day + 1
-    } else if @has_beds(order, itinerary, start) {
-      return start
-    } else {
-      start += 1
+      continue
     }
+
+    wait = try @closures.wait(order, itinerary, start)
+    if wait == 0 and @has_beds(order, itinerary, start) { return start }
+    start += max(wait, 1)
   }
 }
 
-// Whether the porter can set out on this day, and has a bed each night.
+// Whether the whole trip fits, if it starts on this day.
 pub fn Calendar.is_free(self, order: Order, itinerary: Itinerary, start: Int) -> Bool {
-  @last_busy_day(itinerary, start) is none and @has_beds(order, itinerary, start)
+  @last_busy_day(itinerary, start) is none
+    and @closures.wait(order, itinerary, start) == 0
+    and @has_beds(order, itinerary, start)
 }
 
 fn Calendar.last_busy_day(self, itinerary: Itinerary, start: Int) -> Int? {
@@ -56,7 +62,7 @@ fn Calendar.last_busy_day(self, itinerary: Itinerary, start: Int) -> Int? {
 fn Calendar.has_beds(self, order: Order, itinerary: Itinerary, start: Int) -> Bool {
   for at, day in itinerary.days {
     place = lodge_for_night(order, itinerary.porter, day) else continue
-    guests = @guests[place].get(start + at) else 0
+    guests = (@guests[place].get(start + at) else 0) + @closures.beds_booked(place, start + at)
     if order.trail.places[place].lodge is some(lodge) and guests >= lodge.beds { return false }
   }
 

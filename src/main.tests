@@ -77,6 +77,19 @@ test "nobody rests in a camp so that a box can go" with scenarios {
   expect_case("no-camp-for-a-box", 1)
 }
 
+test "a trip is put off until all of it fits the calendar" with scenarios {
+  expect_case(each("away-for-the-closing-rest", "shut-on-the-way-home", "beds-booked-by-others"), 0)
+}
+
+test "a load may wait with a lodge keeper, but a box waits in the fridge" with scenarios {
+  expect_case("box-waits-too-long", 1)
+  expect_case("box-leaves-later", 0)
+}
+
+test "no load sets out unless its porters can get home and rested" with scenarios {
+  expect_case(each("shut-for-good", "everyone-away-for-good"), 1)
+}
+
 test "a porter who isn't needed is still listed" with scenarios {
   with_tool(() => {
     order = valley_text("Ang | Road | 30 | 4; Bal | Farm | 30 | 4", "Rice | 1 | 10 | soon | no")

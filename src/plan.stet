@@ -16,6 +16,7 @@ pub type Reason =
   | no_box
   | boxes_used_up
   | too_slow
+  | out_of_time  // A relay could take it, if it weren't for the calendar.
 
 pub data Unsent { lot: Lot, reason: Reason }
 pub data Plan { loads: List<Load> = [], unsent: List<Unsent> = [] }

@@ -62,7 +62,8 @@ fn Draft.after_sending(take self, order: Order, urgency: Urgency, pace: Pace) ->
     if @send(order, item, pace, :usual) { continue }
     if item.is_chilled and @make_room_for(order, lot) { continue }
     if @send(order, item, pace, :moved) { continue }
-    @plan.unsent.push(Unsent { lot, reason: @why_unsent(order, item) })
+    reason = @why_unsent(order, item)
+    @plan.unsent.push(Unsent { lot, reason })
     @stock.set_aside(lot)
   }
 
@@ -169,12 +170,16 @@ fn best_choice(order: Order, choices: [Choice], pace: Pace) -> Choice? {
   })
 }
 
-fn Draft.why_unsent(self, order: Order, item: Item) -> Reason {
+fn Draft.why_unsent(edit self, order: Order, item: Item) -> Reason {
   most = @dispatcher.heaviest_load() else return :no_relay
   if item.weight > most { return :too_heavy(most) }
-  if not item.is_chilled { panic("a package that isn't too heavy always has a relay") }
+  if not item.is_chilled { return :out_of_time }
   if not order.boxes.any(box => box.holds >= item.weight) { return :no_box }
-  lightest_box = @spare_boxes_for(order, item).map(kind => order.boxes[kind].empty_weight).min()
-    else return :boxes_used_up
-  if item.weight + lightest_box > most { :too_heavy(most) } else { :too_slow }
+  with_box = @spare_boxes_for(order, item).map(kind => item.weight + order.boxes[kind].empty_weight)
+  lightest = with_box.min() else return :boxes_used_up
+  if lightest > most { return :too_heavy(most) }
+
+  // A heavier box may have a relay where a lighter one has none, since rests can be moved for it.
+  has_relay = with_box.any(weight => @dispatcher.has_relay_for(order, weight))
+  if has_relay { :too_slow } else { :out_of_time }
 }

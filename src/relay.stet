@@ -62,11 +62,13 @@ fn Relay.ready_on(day: Int) -> Relay {
   }
 }
 
-// The offers from each stop but the hospital, and the calendar that they have to fit into.
+// The offers from each stop but the hospital, and the calendar that they have to fit into. An offer
+// is dropped once it can never fit, but the two limits are as if there were no calendar.
 pub type Dispatcher {
   offers: List<List<Offer>>,
   calendar: Calendar,
   pub readonly usual_limit: Kg,  // the heaviest load that can go with no rest moved, or else 0
+  limit: Kg,                     // the same, wherever the rests fall
 }
 
 pub fn Dispatcher.new(order: Order) -> Dispatcher {
@@ -85,7 +87,20 @@ pub fn Dispatcher.new(order: Order) -> Dispatcher {
   // Offers for packages that couldn't go the whole way would only slow down every search.
   limit = heaviest_load(offers, _ => true)
   for edit from_here in offers { from_here.retain(offer => offer.is_for(limit)) }
-  Dispatcher { offers, calendar: Calendar(order), usual_limit }
+  var dispatcher = Dispatcher { offers, calendar: Calendar(order), usual_limit, limit }
+  dispatcher.update_offers(order)
+  dispatcher
+}
+
+fn Dispatcher.update_offers(edit self, order: Order) {
+  for edit offers in @offers {
+    for at in reverse 0..offers.size {
+      match @calendar.first_start(order, offers[at].itinerary, offers[at].not_before) {
+        some(day) => offers[at].not_before = day
+        none => _ = offers.remove(at)
+      }
+    }
+  }
 }
 
 fn offers_from(order: Order, stops: [PlaceId], from_stop: Size) -> List<Offer> {
@@ -127,8 +142,13 @@ fn moved_offers(
 
 // The heaviest load that can go the whole way, however long it takes and wherever the rests fall.
 pub fn Dispatcher.heaviest_load(self) -> Kg? {
-  heaviest = heaviest_load(@offers, _ => true)
-  if heaviest > 0 { heaviest } else { none }
+  if @limit > 0 { @limit } else { none }
+}
+
+// Whether any relay is left for a package, however slow.
+pub fn Dispatcher.has_relay_for(edit self, order: Order, package: Kg) -> Bool {
+  if not @calendar.closures.has_onward { return package <= @limit }
+  @find(order, Need.of(package), :hurried) is not none
 }
 
 // Returns 0 if the offers that may be used don't cover the whole way.
@@ -170,7 +190,7 @@ pub fn Dispatcher.find(
       if not offer.meets(need) { continue }
       soonest = offer.soonest_start(so_far)
       if not @improves(best[offer.to_stop], so_far, offer, soonest, pace) { continue }
-      first_day = @calendar.first_start(order, offer.itinerary, soonest)
+      first_day = @calendar.first_start(order, offer.itinerary, soonest) else continue
       if not @improves(best[offer.to_stop], so_far, offer, first_day, pace) { continue }
       best[offer.to_stop] = @extended(so_far, Booking { from_stop: stop, offer: at, first_day })
     }
@@ -219,20 +239,20 @@ fn Dispatcher.extended(self, so_far: Relay, booking: Booking) -> Relay {
 // in it until its porters are free one after another.
 pub fn Dispatcher.find_cold(edit self, order: Order, need: Need, cold_hours: Int) -> Relay? {
   if need.room > heaviest_load(@offers, offer => offer.meets(need)) { return none }
-  var relay = @hurry(order, need, cold_hours, not_before: 1)
+  var relay = try @hurry(order, need, cold_hours, not_before: 1)
   if relay.cold_hours(order) <= cold_hours { return relay }
   if not order.terms.has_fridge { return none }
 
   // By this day, any porter could have walked to the load with nothing else in the way.
   clear_day = @calendar.first_quiet_day() + @longest_approach(need.package)
-  unhindered = @hurry(order, need, cold_hours, clear_day)
+  unhindered = try @hurry(order, need, cold_hours, clear_day)
   if unhindered.cold_hours(order) > cold_hours { return none }
 
   while relay.cold_hours(order) > cold_hours {
     // This is the first day that the box could leave, and still last until that relay's arrival.
     departure = relay.arrival - cold_hours / 24 + 1
     if departure >= clear_day { return unhindered }
-    relay = @hurry(order, need, cold_hours, departure)
+    relay = @hurry(order, need, cold_hours, departure) else return unhindered
   }
 
   relay
@@ -257,8 +277,8 @@ fn Dispatcher.hurry(
   need: Need,
   cold_hours: Int,
   not_before: Int,
-) -> Relay {
-  relay = @find(order, need, :hurried, not_before) else panic("some relay can lift it")
+) -> Relay? {
+  relay = try @find(order, need, :hurried, not_before)
   if relay.cold_hours(order) <= cold_hours { return relay }
   @search(order, need, not_before, last_day: not_before + cold_hours / 24 - 1) else relay
 }
@@ -268,16 +288,13 @@ pub fn Relay.cold_hours(self, order: Order) -> Int { cold_hours_used(order, @dep
 // The relay has to have been found since the last one was booked.
 pub fn Dispatcher.book(edit self, order: Order, relay: Relay) -> List<Trip> {
   for booking in relay.bookings { @hold(order, booking) }
-  for edit offers in @offers {
-    for edit offer in offers {
-      offer.not_before = @calendar.first_start(order, offer.itinerary, offer.not_before)
-    }
-  }
-
-  relay.bookings.map(booking => {
+  trips = relay.bookings.map(booking => {
     itinerary = @offers[booking.from_stop][booking.offer].itinerary
     Trip { porter: itinerary.porter, first_day: booking.first_day, days: itinerary.days }
   })
+
+  @update_offers(order)
+  trips
 }
 
 fn Dispatcher.hold(edit self, order: Order, booking: Booking) {

@@ -1,0 +1,26 @@
+[terms]
+road end | Road
+hospital | Hospital
+daily wage | 1500
+ration kg | 0.8
+walking days before rest | 4
+[stages]
+from | to | food
+Road | A | yes
+A | Hospital | yes
+[lodges]
+place | beds | food
+Road | 4 | yes
+A | 4 | yes
+Hospital | 4 | yes
+[porters]
+name | home | agreed kg | gear kg
+Ang | Road | 30 | 3
+[goods]
+item | count | kg each | urgency | chilled
+Rice | 1 | 20 | routine | no
+[booked]
+place | beds | first day | last day
+A | 3 | 1 | 3
+A | 1 | 3 | 3
+Road | 9 | 1 | onward
