@@ -12,8 +12,10 @@ pub table Rule | description: Str {
   walk_home    | "every trip follows the trail from home to home"
   rest         | "every porter gets their rest"
   one_place    | "nobody is needed in two places at once"
+  away         | "nobody works on a day that they're away"
+  shut         | "nobody walks a stage that's shut"
   food         | "nobody goes hungry"
-  beds         | "no lodge is overfilled"
+  beds         | "no lodge is overfilled, and nobody is given a booked bed"
   weight       | "nobody carries more than they agreed"
   relay        | "every load is passed from hand to hand until it reaches the hospital"
   cold         | "chilled goods stay cold"
@@ -36,6 +38,8 @@ pub fn approve(take order: Order, take plan: Plan) -> Approved {
   if not every_trip(plan, trip => walks_home(order, trip)) { fail Rule.walk_home }
   if not every_trip(plan, trip => is_rested(order, trip)) { fail Rule.rest }
   if not is_in_one_place(plan) { fail Rule.one_place }
+  if not every_trip(plan, trip => is_available(order, trip)) { fail Rule.away }
+  if not every_trip(plan, trip => has_open_stages(order, trip)) { fail Rule.shut }
   if not every_trip(plan, trip => is_fed(order, trip)) { fail Rule.food }
   if not has_beds(order, plan) { fail Rule.beds }
   if not plan.loads.all(load => is_within_weights(order, load)) { fail Rule.weight }
@@ -119,6 +123,26 @@ fn count_days(edit uses: Map<(PorterId, Int), Int>, trip: Trip) {
   }
 }
 
+fn is_available(order: Order, trip: Trip) -> Bool {
+  claim result == rules.spares_days_away(order, trip)
+
+  every at in 0..trip.days.size { not is_away(order, trip.porter, trip.first_day + at) }
+}
+
+fn is_away(order: Order, porter: PorterId, date: Int) -> Bool {
+  claim result == rules.is_away(order, porter, date)
+
+  order.away.any(row => (row.porter else porter) == porter and row.period.has(date))
+}
+
+fn has_open_stages(order: Order, trip: Trip) -> Bool {
+  claim result == rules.avoids_shut_stages(order, trip)
+
+  every at, day in trip.days {
+    not order.shut.any(row => day.stage == row.stage and row.period.has(trip.first_day + at))
+  }
+}
+
 fn is_fed(order: Order, trip: Trip) -> Bool {
   claim result == rules.never_hungers(order, trip)
 
@@ -156,7 +180,17 @@ fn has_beds(order: Order, plan: Plan) -> Bool {
     }
   }
 
-  guests.all(((place, _), count) => count <= (order.trail.places[place].lodge?.beds else 0))
+  guests.all(((place, night), count) => count <= beds_left(order, place, night))
+}
+
+fn beds_left(order: Order, place: PlaceId, night: Int) -> Int {
+  claim result == max(rules.beds_at(order, place) - rules.beds_booked(order, place, night), 0)
+
+  booked = order.booked.sum(row => {
+    if row.place == place and row.period.has(night) { row.beds } else { 0 }
+  })
+
+  max((order.trail.places[place].lodge?.beds else 0) - booked, 0)
 }
 
 fn count_nights(order: Order, edit guests: Map<(PlaceId, Int), Int>, trip: Trip) {

@@ -1,8 +1,9 @@
 // A plan that's made by hand and only just keeps the rules, and then ways to break each of them.
 import ./cargo { Cargo, PackedBox }
 import ./itinerary { Food, Itinerary }
-import ./order { BoxId, ItemId }
+import ./order { Away, Booked, BoxId, Date, ItemId, Period, PositiveCount, Shut }
 import ./plan { Unsent }
+import ./trail { StageId }
 import ./units { Count }
 import ./valley { place, valley_order }
 import ./whereabouts { Night }
@@ -104,6 +105,45 @@ test "trips can't overlap, or share a bed" {
   expect broken_by((order, _) => {
     if edit order.trail.places[place(order, "Pass")].lodge is some(lodge) { lodge.beds = 0 }
   }) == :beds
+}
+
+// Ang is out on days 1 to 3. Dawa is out on days 3 to 10, and walks the last stage on days 5 and 6.
+test "a day away is refused, even if it's only the closing rest" {
+  (porter, first, last, expected) = each<(PorterId?, Date, Date?, Rule?)>(
+    (PorterId(0), 3, 3, :away),
+    (PorterId(0), 4, none, none),
+    (PorterId(1), 1, 2, none),
+    (PorterId(1), 1, 3, :away),
+    (none, 10, none, :away),
+    (none, 11, none, none),
+  )
+  expect broken_by((order, _) => order.away.push(Away { porter, period: Period { first, last } }))
+    == expected
+}
+
+test "a shut stage is refused, whether it's walked with the load or on the way home" {
+  (first, last, expected) =
+    each<(Date, Date?, Rule?)>((5, 5, :shut), (1, 4, none), (6, none, :shut), (7, none, none))
+  row = Shut { stage: StageId(3), period: Period { first, last } }
+  expect broken_by((order, _) => order.shut.push(row)) == expected
+}
+
+test "a booked bed is refused, but a lodge may be overbooked if no porter needs it" {
+  (name, beds, night, expected) = each<(Str, PositiveCount, Date, Rule?)>(
+    ("Pass", 9, 4, none),
+    ("Pass", 10, 4, :beds),
+    ("Pass", 99, 5, none),
+    ("Road", 99, 2, none),
+  )
+  broken = broken_by((order, _) => {
+    lodge = place(order, name)
+    order.booked = [
+      Booked { place: lodge, beds: 10, period: Period { first: 1, last: none } },
+      Booked { place: lodge, beds, period: Period { first: night, last: night } },
+    ]
+  })
+
+  expect broken == expected
 }
 
 test "a missed meal, or food from nowhere, is refused" {

@@ -59,6 +59,8 @@ pub type Date = Int where 1 <= it <= max_day
 // Both days are included. A period with no last day goes on for good.
 pub data Period { first: Date, last: Date? }
 
+pub fn Period.has(self, day: Int) -> Bool { @first <= day <= (@last else day) }
+
 // The calendar's rows, which may overlap.
 pub data Away { porter: PorterId?, period: Period }  // With no porter, it's for everyone.
 pub data Shut { stage: StageId, period: Period }

@@ -4,7 +4,7 @@
 // however alike the two look. Weights are in grams.
 import ./cargo { Cargo, Lot, PackedBox }
 import ./itinerary { Day }
-import ./order { ColdBox, ItemId, Order, PorterId }
+import ./order { ColdBox, ItemId, Order, Period, PorterId }
 import ./plan { Load, Plan, Trip }
 import ./trail { Lodge, PlaceId }
 
@@ -216,11 +216,44 @@ pub spec fn guests(order: Order, loads: [Load], place: PlaceId, night: Int) -> I
 
 pub spec fn beds_at(order: Order, place: PlaceId) -> Int { lodge_at(order, place)?.beds else 0 }
 
-// Rule 6.
+pub spec fn covers(period: Period, date: Int) -> Bool {
+  period.first <= date and not (period.last is some(last) and last < date)
+}
+
+pub spec fn beds_booked(order: Order, place: PlaceId, night: Int) -> Int {
+  order.booked.sum(row => if row.place == place and covers(row.period, night) {
+    row.beds
+  } else {
+    0
+  })
+}
+
+// Rule 6. Others may have booked more beds than there are, and then no porter stays.
 pub spec fn overfills_no_lodge(order: Order, plan: Plan) -> Bool {
   every place: PlaceId {
     every night: Int {
-      guests(order, plan.loads, place, night) <= beds_at(order, place)
+      guests(order, plan.loads, place, night)
+        <= max(beds_at(order, place) - beds_booked(order, place, night), 0)
+    }
+  }
+}
+
+pub spec fn is_away(order: Order, who: PorterId, date: Int) -> Bool {
+  any row in order.away {
+    (row.porter is none or row.porter == who) and covers(row.period, date)
+  }
+}
+
+// Rule 16: no day of a trip falls while its porter is away.
+pub spec fn spares_days_away(order: Order, trip: Trip) -> Bool {
+  every at in 0..trip.days.size { not is_away(order, trip.porter, trip.first_day + at) }
+}
+
+// Rule 16: nobody walks a stage while it's shut.
+pub spec fn avoids_shut_stages(order: Order, trip: Trip) -> Bool {
+  every row in order.shut {
+    every at, day in trip.days {
+      not (day.stage == row.stage and covers(row.period, trip.first_day + at))
     }
   }
 }
@@ -288,7 +321,11 @@ pub spec fn wastes_no_room(order: Order, plan: Plan) -> Bool {
 pub spec fn are_all_kept(order: Order, plan: Plan) -> Bool {
   (every load in plan.loads {
     every trip in load.trips {
-      goes_home_to_home(order, trip) and has_rests(order, trip) and never_hungers(order, trip)
+      goes_home_to_home(order, trip)
+        and has_rests(order, trip)
+        and never_hungers(order, trip)
+        and spares_days_away(order, trip)
+        and avoids_shut_stages(order, trip)
     }
   })
     and (every load in plan.loads {
