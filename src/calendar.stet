@@ -27,11 +27,17 @@ pub fn Calendar.first_quiet_day(self) -> Int {
   max(@trips.items.map(days => days.size).max() else 1, 1)
 }
 
-// Finds the first day, from `not_before` on, when the whole trip fits. There's always one, unless
-// something that it needs closes for good.
-pub fn Calendar.first_start(self, order: Order, itinerary: Itinerary, not_before: Int) -> Int? {
+// Finds the first day in a range on which a trip can start, so that all of it fits. With no end to
+// the range there's always one, unless something that the trip needs closes for good.
+pub fn Calendar.first_start(
+  self,
+  order: Order,
+  itinerary: Itinerary,
+  not_before: Int,
+  not_after: Int = Int.max_value(),
+) -> Int? {
   var start = not_before
-  loop {
+  while start <= not_after {
     if @last_busy_day(itinerary, start) is some(day) {
       start = day + 1
       continue
@@ -41,13 +47,8 @@ pub fn Calendar.first_start(self, order: Order, itinerary: Itinerary, not_before
     if wait == 0 and @has_beds(order, itinerary, start) { return start }
     start += max(wait, 1)
   }
-}
 
-// Whether the whole trip fits, if it starts on this day.
-pub fn Calendar.is_free(self, order: Order, itinerary: Itinerary, start: Int) -> Bool {
-  @last_busy_day(itinerary, start) is none
-    and @closures.wait(order, itinerary, start) == 0
-    and @has_beds(order, itinerary, start)
+  none
 }
 
 fn Calendar.last_busy_day(self, itinerary: Itinerary, start: Int) -> Int? {

@@ -37,19 +37,21 @@ pub type Closures {
   porters: SideTable<PorterId, Timeline>,
   stages: SideTable<StageId, Timeline>,
   lodges: SideTable<PlaceId, Timeline>,
-  pub readonly periods: List<Period>,  // of every row
-  pub readonly has_onward: Bool,       // Without such a row, any trip fits sooner or later.
+  pub readonly changes: List<Int>,  // the days on which a row starts or stops applying, in order
+  pub readonly has_onward: Bool,    // Without such a row, any trip fits sooner or later.
 }
 
 pub fn Closures.of(order: Order) -> Closures {
   periods = order.away.map(row => row.period)
     + order.shut.map(row => row.period)
     + order.booked.map(row => row.period)
+  changes = periods.map(period => Int(period.first))
+    + periods.filter_map(period => period.last.map(day => day + 1))
   var closures = Closures {
     porters: SideTable(),
     stages: SideTable(),
     lodges: SideTable(),
-    periods,
+    changes: changes.sorted(),
     has_onward: periods.any(period => period.last is none),
   }
 
@@ -79,7 +81,7 @@ pub fn Closures.beds_booked(self, place: PlaceId, night: Int) -> Int {
 // Returns 0 if nothing is closed to a trip that starts on this day. Otherwise it's how long the
 // trip has to be put off at least, or none if it can't start then or ever after.
 pub fn Closures.wait(self, order: Order, itinerary: Itinerary, start: Int) -> Int? {
-  if @periods.is_empty() { return 0 }
+  if @changes.is_empty() { return 0 }
 
   var wait = 0
   for at, day in itinerary.days {

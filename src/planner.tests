@@ -303,7 +303,13 @@ fn check_turns(world: World) {
     ahead = draft.plan.loads.filter(load => has_goods_up_to(order, load.cargo.lots(), own_turn))
     shifts = ahead.flat_map(load => load.trips).flat_map(trip => {
       List.filled_by(trip.days.size, at => {
-        Shift { porter: Int(trip.porter), day: trip.first_day + at, to: Int(trip.days[at].to) }
+        day = trip.days[at]
+        Shift {
+          porter: Int(trip.porter),
+          day: trip.first_day + at,
+          from: Int(day.from),
+          to: Int(day.to),
+        }
       })
     })
 

@@ -35,9 +35,7 @@ fn Offer.is_for(self, package: Kg) -> Bool { package > @only_over }
 fn Offer.meets(self, need: Need) -> Bool { @itinerary.room >= need.room and @is_for(need.package) }
 
 // The porter takes the load on a later day than it came.
-fn Offer.soonest_start(self, so_far: Relay) -> Int {
-  max(@not_before, so_far.arrival + 1 - @itinerary.pick_up)
-}
+fn Offer.soonest_start(self, came: Int) -> Int { max(@not_before, came + 1 - @itinerary.pick_up) }
 
 type Booking { from_stop: Size, offer: Size, first_day: Int }
 
@@ -170,8 +168,8 @@ fn heaviest_load(offers: [List<Offer>], may_use: fn(Offer) -> Bool) -> Kg {
   heaviest[offers.size]
 }
 
-// Finds a cheap relay that meets a need, and leaves on `not_before` or later. It keeps the best way
-// to each stop, and extends that by every offer from there. The calendar ends as it began.
+// Finds a cheap relay that meets a need, and leaves on `not_before` or later. The calendar ends as
+// it began.
 pub fn Dispatcher.find(
   edit self,
   order: Order,
@@ -179,6 +177,35 @@ pub fn Dispatcher.find(
   pace: Pace,
   not_before: Int = 1,
 ) -> Relay? {
+  if @cheapest(order, need, pace, not_before) is some(relay) { return relay }
+
+  // The cheapest way to a stop may get there after the way on has closed for good.
+  if not @calendar.closures.has_onward { return none }
+  if @soonest_arrival(order, need, not_before) is none { return none }
+  @cheapest(order, need, :hurried, not_before) else @search(order, need, not_before, last_day: none)
+}
+
+// No relay arrives before this day. It's as if a relay's legs never wanted the same porter or bed.
+fn Dispatcher.soonest_arrival(self, order: Order, need: Need, not_before: Int) -> Int? {
+  var arrivals = List<Int?>.filled(@offers.size + 1, none)
+  arrivals[0] = not_before - 1
+  for stop, offers in @offers {
+    came = arrivals[stop] else continue
+    for offer in offers {
+      if not offer.meets(need) { continue }
+      itinerary = offer.itinerary
+      last_start = (arrivals[offer.to_stop] else Int.max_value()) - 1 - itinerary.put_down
+      start =
+        @calendar.first_start(order, itinerary, offer.soonest_start(came), last_start) else continue
+      arrivals[offer.to_stop] = start + itinerary.put_down
+    }
+  }
+
+  arrivals[@offers.size]
+}
+
+// Keeps the best way to each stop, and extends that by every offer from there.
+fn Dispatcher.cheapest(edit self, order: Order, need: Need, pace: Pace, not_before: Int) -> Relay? {
   var best = List<Relay?>.filled(@offers.size + 1, none)
   best[0] = Relay.ready_on(not_before)
   for stop in 0..@offers.size {
@@ -188,7 +215,7 @@ pub fn Dispatcher.find(
     for booking in so_far.bookings { @hold(order, booking) }
     for at, offer in @offers[stop] {
       if not offer.meets(need) { continue }
-      soonest = offer.soonest_start(so_far)
+      soonest = offer.soonest_start(so_far.arrival)
       if not @improves(best[offer.to_stop], so_far, offer, soonest, pace) { continue }
       first_day = @calendar.first_start(order, offer.itinerary, soonest) else continue
       if not @improves(best[offer.to_stop], so_far, offer, first_day, pace) { continue }

@@ -1,10 +1,12 @@
-import ./relay_model { Shift, has_cold_relay }
+import ./relay_model { Shift, has_cold_relay, has_place_for, has_relay }
 import ./trip_model { heavy_world }
-import ./valley { valley_order }
-import ./worlds { World }
+import ./valley { calendar_text, valley_text }
+import ./worlds { Closure, World, dated_world }
 
-fn crew(porters: Str, agreements: Str = "") -> Order {
-  valley_order(porters, "Rice | 1 | 10 | routine | no", agreements: agreements)
+fn crew(porters: Str, agreements: Str = "", calendar: Str = "") -> Order {
+  Order.read(
+    valley_text(porters, "Rice | 1 | 10 | routine | no", agreements: agreements) + calendar
+  )
 }
 
 // Books a relay, and says who takes it where on which days.
@@ -79,6 +81,22 @@ test "a cold box waits in the fridge until it can go straight through" {
   expect dispatcher.hire(order, found) == expected
 }
 
+fn add_shifts(world: World, edit shifts: List<Shift>, trips: [Trip]) {
+  for trip in trips {
+    for at, day in trip.days {
+      shift = Shift {
+        porter: Int(trip.porter),
+        day: trip.first_day + at,
+        from: Int(day.from),
+        to: Int(day.to),
+      }
+
+      expect has_place_for(world, shifts, shift)
+      shifts.push(shift)
+    }
+  }
+}
+
 // Sends boxes one after another, each with the shortest cold life that any relay could meet.
 fn check_cold_relays(world: World, weights: [Int] = [20_000, 15_000, 5000]) {
   order = Order.read(world.order_text())
@@ -89,12 +107,7 @@ fn check_cold_relays(world: World, weights: [Int] = [20_000, 15_000, 5000]) {
       expect (found is not none) == has_cold_relay(world, shifts, grams, hours)
       relay = found else continue
       expect relay.room.units >= grams and relay.cold_hours(order) <= hours
-      for trip in dispatcher.book(order, relay) {
-        for at, day in trip.days {
-          shifts.push(Shift { porter: Int(trip.porter), day: trip.first_day + at, to: Int(day.to) })
-        }
-      }
-
+      add_shifts(world, edit shifts, dispatcher.book(order, relay))
       break
     }
   }
@@ -109,4 +122,57 @@ test "that holds in the first 500 random valleys" { check_cold_relays(World.of(u
 test "it holds for a box that only goes if rests are moved" (seed: u64) {
   world = heavy_world(seed)
   check_cold_relays(world, world.wares.first_items(3).map(ware => ware.weight))
+}
+
+// Sends loads one after another, for as long as the calendar leaves a relay.
+fn check_last_relays(
+  world: World,
+  pace: Pace,
+  weights: [Int] = [20_000, 20_000, 15_000, 15_000, 5000, 5000],
+) {
+  order = Order.read(world.order_text())
+  var dispatcher = Dispatcher(order), shifts = List<Shift>()
+  for grams in weights {
+    need = Need.of(Kg.units(grams))
+    is_possible = has_relay(world, shifts, grams)
+
+    // `find` seldom has to fall back on the search, so that's tried by itself too.
+    expect (dispatcher.search(order, need, 1, last_day: none) is not none) == is_possible
+    found = dispatcher.find(order, need, pace)
+    expect (found is not none) == is_possible
+    relay = found else continue
+    add_shifts(world, edit shifts, dispatcher.book(order, relay))
+  }
+}
+
+test "a load gets a relay exactly if some chain of porters fits the calendar" (
+  seed: u64,
+  pace: Pace,
+) {
+  check_last_relays(dated_world(seed), pace)
+}
+
+test "that holds for the first 1,000 random calendars" {
+  check_last_relays(dated_world(u64(each(0..1000))), :thrifty)
+}
+
+test "it holds whichever day the last stage shuts for good" (seed: u64) {
+  for day in 5..45 {
+    var world = dated_world(seed)
+    world.calendar.push(Closure { closed: :stage(world.hospital), first: day, last: none })
+    check_last_relays(world, :thrifty, [10_000, 10_000])
+  }
+}
+
+test "a load gets through in time even if the first porter to hand is needed further up" {
+  // Only Dawa crosses the pass. If he also fetches the load, he isn't back over it in time.
+  (away, shut_from, expected) = each(
+    ("Bal | 1 | 1", 9, "Bal to Bridge 2-2, Dawa to Hospital 3-5"),
+    ("Bal | 1 | 1", 8, "none"),
+    ("everyone | 1 | 900; Bal | 901 | 901", 909, "Bal to Bridge 902-902, Dawa to Hospital 903-905"),
+  )
+  calendar = calendar_text(away, shut: "Camp | Pass | {shut_from} | onward")
+  var order = crew("Dawa | Bridge | 30 | 4; Bal | Road | 30 | 4", "Bal | Camp | Pass | 0", calendar)
+  order.terms.max_walking_days = 3
+  expect relays(order, [10], each(Pace.all)) == [expected]
 }

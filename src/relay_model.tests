@@ -1,10 +1,10 @@
-// Judges whether a cold box could get through, by trying every chain of porters on every day. It
+// Judges whether a package could get through, by trying every chain of porters on every day. It
 // shares nothing with the program.
 import ./trip_model { ModelTrip, heaviest_load, model_trip }
 import ./worlds { World }
 
-// One day of a porter's trip, and where it ends.
-pub data Shift { porter: Int, day: Int, to: Int }
+// One day of a porter's trip, and where it starts and ends.
+pub data Shift { porter: Int, day: Int, from: Int, to: Int }
 
 // `pick_up` and `put_down` are positions in the trip's days.
 data Leg { porter: Int, from: Int, to: Int, trip: ModelTrip, pick_up: Int, put_down: Int }
@@ -27,13 +27,20 @@ fn legs_for(world: World, grams: Int) -> List<Leg> {
   legs
 }
 
-fn has_place_for(world: World, shifts: [Shift], added: Shift) -> Bool {
+pub fn has_place_for(world: World, shifts: [Shift], added: Shift) -> Bool {
+  if not world.allows(added.porter, added.from, added.to, added.day) { return false }
   others = shifts.filter(shift => shift.day == added.day)
   if others.any(other => other.porter == added.porter) { return false }
   inn = world.villages[added.to].inn else return true
   added.to == world.walkers[added.porter].home
     or others.count(other => other.to == added.to and world.walkers[other.porter].home != added.to)
-      < inn.beds
+      < inn.beds - world.beds_booked(added.to, added.day)
+}
+
+fn Leg.shifts(self, start: Int) -> List<Shift> {
+  List.filled_by(@trip.days.size, at => {
+    Shift { porter: @porter, day: start + at, from: @trip.days[at].from, to: @trip.days[at].to }
+  })
 }
 
 // Whether a load that can leave `place` on day `ready` can be in by `last_day`.
@@ -51,10 +58,7 @@ fn can_finish(
 
     // Each stage after this leg takes a day at least.
     for start in max(ready - leg.pick_up, 1)..=last_day - (world.hospital - leg.to) - leg.put_down {
-      added = List.filled_by(leg.trip.days.size, at => {
-        Shift { porter: leg.porter, day: start + at, to: leg.trip.days[at].to }
-      })
-
+      added = leg.shifts(start)
       if added.all(shift => has_place_for(world, shifts, shift))
           and can_finish(world, legs, added + shifts, leg.to, start + leg.put_down + 1, last_day) {
         return true
@@ -76,4 +80,49 @@ pub fn has_cold_relay(world: World, shifts: [Shift], grams: Int, hours: Int) -> 
 
   // The box can wait until everyone else is home, and its own porters have had time to come.
   can_finish(world, legs, [], place: 0, ready: 100, last_day: 99 + days)
+}
+
+// This day and all that follow it are alike.
+fn first_plain_day(world: World, shifts: [Shift]) -> Int {
+  days = shifts.map(shift => shift.day) + world.calendar.map(row => row.last else row.first)
+  (days.max() else 0) + 1
+}
+
+// `known` has the answers for a load that has no earlier legs in its way, by its place and day.
+data Attempt {
+  world: World,
+  legs: List<Leg>,
+  shifts: List<Shift>,
+  known: Map<(Int, Int), Bool> = Map(),
+}
+
+// Whether a load that can leave `place` on day `ready` can ever be in, around its own earlier legs.
+fn Attempt.can_finish(edit self, own: [Shift], place: Int, ready: Int) -> Bool {
+  if place == @world.hospital { return true }
+  shifts = @shifts + own
+  for leg in @legs.filter(each => each.from == place) {
+    soonest = max(ready - leg.pick_up, 1)
+    for start in soonest..=max(soonest, first_plain_day(@world, shifts)) {
+      added = leg.shifts(start)
+      if not added.all(shift => has_place_for(@world, shifts, shift)) { continue }
+
+      // Earlier legs can only get in the way, and coming later can't help.
+      next = (leg.to, start + leg.put_down + 1)
+      if not @known.has(next) {
+        answer = @can_finish([], next.0, next.1)
+        @known[next] = answer
+      }
+
+      if not @known[next] { break }
+      if @can_finish(added + own, next.0, next.1) { return true }
+    }
+  }
+
+  false
+}
+
+// Whether some relay could take this weight, however slowly, and change none of `shifts`.
+pub fn has_relay(world: World, shifts: [Shift], grams: Int) -> Bool {
+  var attempt = Attempt { world, legs: legs_for(world, grams), shifts }
+  attempt.can_finish([], place: 0, ready: 1)
 }

@@ -172,6 +172,7 @@ fn Traveler.live_day(
     @load = number(load)
   }
 
+  @shifts.push(Shift { porter: @porter, day: @day, from: @place, to })
   @place = to
   if to != walker.home and world.villages[to].inn is some(inn) {
     guests.increment((to, @day))
@@ -182,7 +183,6 @@ fn Traveler.live_day(
   in_camp = to != walker.home and world.villages[to].inn is none
   expect night == if to == walker.home { "home" } else if in_camp { "camp" } else { "lodge" }
   @trip.push(Entry { is_rest, has_load: load != "-", in_camp })
-  @shifts.push(Shift { porter: @porter, day: @day, to })
   if is_rest and to == walker.home and load == "-" and @trip.any(entry => entry.has_load) {
     loads[@load - 1].legs.push(@leg(loads[@load - 1]))
     @trips += 1

@@ -16,6 +16,10 @@ pub fn Ware.rank(self) -> Int {
   ["urgent", "soon", "routine"].find(@urgency) else panic("an urgency")
 }
 
+// A row of the calendar. With no porter it's for everyone, and with no last day it's for good.
+pub type Closed = porter(Int?) | stage(Int) | beds(place: Int, count: Int)
+pub data Closure { closed: Closed, first: Int, last: Int? }
+
 pub data World {
   hospital: Int,
   wage: Int,
@@ -27,6 +31,7 @@ pub data World {
   walkers: List<Walker>,
   coolers: List<Cooler>,
   wares: List<Ware>,
+  calendar: List<Closure> = [],
 }
 
 pub fn World.of(seed: u64) -> World {
@@ -47,6 +52,54 @@ pub fn World.of(seed: u64) -> World {
     coolers: List.filled_by(rng.below(4), _ => cooler(edit rng)),
     wares: List.filled_by(rng.between(1, 7), _ => ware(edit rng)),
   }
+}
+
+// Adds some rows that start early enough to matter.
+pub fn World.with_calendar(take self, seed: u64) -> World {
+  var rng = random.new(~seed)
+  for _ in 0..rng.between(1, 6) {
+    place = rng.below(@villages.size)
+    closed: Closed = match rng.below(3) {
+      0 if place > 0 => :stage(place)
+      1 if @villages[place].inn is not none => :beds(place, rng.between(1, 3))
+      else => :porter(if rng.chance(0.15) { none } else { rng.below(@walkers.size) })
+    }
+
+    first = rng.between(1, 40)
+    @calendar.push(Closure {
+      closed,
+      first,
+      last: if rng.chance(0.35) { none } else { first + rng.below(12) },
+    })
+  }
+
+  self
+}
+
+pub fn dated_world(seed: u64) -> World { World.of(seed).with_calendar(seed) }
+
+// Whether the calendar lets a porter spend a day going from one place to another, or resting in
+// one.
+pub fn World.allows(self, porter: Int, from: Int, to: Int, day: Int) -> Bool {
+  @calendar.all(
+    row => not row.is_on(day) or match row.closed {
+      :porter(who) => who is some(other) and other != porter
+      :stage(stage) => from == to or max(from, to) != stage
+      :beds(_, _) => true
+    }
+  )
+}
+
+pub fn World.beds_booked(self, place: Int, night: Int) -> Int {
+  @calendar.sum(row => if row.closed is :beds(at, count) and at == place and row.is_on(night) {
+    count
+  } else {
+    0
+  })
+}
+
+fn Closure.is_on(self, day: Int) -> Bool {
+  day >= @first and not (@last is some(last) and day > last)
 }
 
 fn village(edit rng: Rng, joins: Int) -> Village {
@@ -144,5 +197,22 @@ pub fn World.order_text(self) -> Text {
     )
   }
 
-  text
+  text + @calendar_text()
+}
+
+fn World.calendar_text(self) -> Text {
+  var away = "[away]\nporter | first day | last day\n"
+  var shut = "[shut]\nfrom | to | first day | last day\n"
+  var booked = "[booked]\nplace | beds | first day | last day\n"
+  for row in @calendar {
+    days = "{row.first} | {row.last.map(day => "{day}") else "onward"}\n"
+    match row.closed {
+      :porter(some(porter)) => away.add("P{porter} | {days}")
+      :porter(none) => away.add("everyone | {days}")
+      :stage(stage) => shut.add("V{stage} | V{@villages[stage].joins} | {days}")
+      :beds(place, count) => booked.add("V{place} | {count} | {days}")
+    }
+  }
+
+  away + shut + booked
 }
