@@ -98,7 +98,8 @@
   no relay was left that could lift it in a spare box, however slowly. The other reasons come first.
 - The search for a relay that's quick enough for a box, or that gets through before something shuts
   for good, gives up after trying 2,000 legs. That takes a large crew and few beds, and the reason
-  given is then the same as if there were none.
+  given is then the same as if there were none. A box that waits in the fridge for a gap in the
+  calendar is then tried a whole cold life later, and twice as much later each time that happens.
 - Each load takes the box that holds the most. Long-lived boxes aren't kept back for later trips.
 - A cold box is used once. Bringing it back isn't planned.
 - Between equally good relays, the work goes to the porters who've had fewer days of it.

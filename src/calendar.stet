@@ -9,6 +9,7 @@ import ./trail { PlaceId }
 pub type Calendar {
   trips: SideTable<PorterId, List<Int>>,
   guests: SideTable<PlaceId, List<Int>>,
+  is_full: SideTable<PlaceId, List<Bool>>,  // whether those guests have taken the last bed
   pub readonly days_worked: SideTable<PorterId, Int>,
   pub readonly closures: Frozen<Closures>,
 }
@@ -17,6 +18,7 @@ pub fn Calendar.new(order: Order) -> Calendar {
   Calendar {
     trips: SideTable.filled(order.porters, List<Int>()),
     guests: SideTable.filled(order.trail.places, List<Int>()),
+    is_full: SideTable.filled(order.trail.places, List<Bool>()),
     days_worked: SideTable.filled(order.porters, 0),
     closures: Frozen.of(Closures.of(order)),
   }
@@ -25,6 +27,18 @@ pub fn Calendar.new(order: Order) -> Calendar {
 // Nothing is booked from this day on.
 pub fn Calendar.first_quiet_day(self) -> Int {
   max(@trips.items.map(days => days.size).max() else 1, 1)
+}
+
+// The days that may differ from the day before, in order.
+pub fn Calendar.changes(self) -> List<Int> {
+  var days = Set.of([1] + @closures.changes)
+  for trips in @trips.items {
+    for day, count in trips {
+      if count > 0 { days.extend([day, day + 1]) }
+    }
+  }
+
+  days.keys().sorted()
 }
 
 // Finds the first day in a range on which a trip can start, so that all of it fits. With no end to
@@ -40,12 +54,13 @@ pub fn Calendar.first_start(
   while start <= not_after {
     if @last_busy_day(itinerary, start) is some(day) {
       start = day + 1
-      continue
+    } else if @loses_bed(order, itinerary, start) {
+      start += 1
+    } else {
+      wait = try @closures.wait(order, itinerary, start)
+      if wait == 0 { return start }
+      start += wait
     }
-
-    wait = try @closures.wait(order, itinerary, start)
-    if wait == 0 and @has_beds(order, itinerary, start) { return start }
-    start += max(wait, 1)
   }
 
   none
@@ -60,14 +75,14 @@ fn Calendar.last_busy_day(self, itinerary: Itinerary, start: Int) -> Int? {
   none
 }
 
-fn Calendar.has_beds(self, order: Order, itinerary: Itinerary, start: Int) -> Bool {
+// Whether other porters have the last bed on some night. A lodge that's fully booked is a closure.
+fn Calendar.loses_bed(self, order: Order, itinerary: Itinerary, start: Int) -> Bool {
+  home = order.porters[itinerary.porter].home
   for at, day in itinerary.days {
-    place = lodge_for_night(order, itinerary.porter, day) else continue
-    guests = (@guests[place].get(start + at) else 0) + @closures.beds_booked(place, start + at)
-    if order.trail.places[place].lodge is some(lodge) and guests >= lodge.beds { return false }
+    if day.to != home and @is_full[day.to].get(start + at) == true { return true }
   }
 
-  true
+  false
 }
 
 pub fn Calendar.book(edit self, order: Order, itinerary: Itinerary, start: Int) {
@@ -83,7 +98,10 @@ fn Calendar.count(edit self, order: Order, itinerary: Itinerary, start: Int, cha
   for at, day in itinerary.days {
     add_on_day(edit @trips[itinerary.porter], start + at, change)
     place = lodge_for_night(order, itinerary.porter, day) else continue
-    add_on_day(edit @guests[place], start + at, change)
+    night = start + at
+    add_on_day(edit @guests[place], night, change)
+    @is_full[place].grow_to(night + 1, false)
+    @is_full[place][night] = @guests[place][night] >= @closures.beds_left(place, night)
   }
 }
 

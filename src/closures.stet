@@ -7,28 +7,29 @@ import ./trail { PlaceId, StageId }
 
 // One porter, stage or lodge. Each list is indexed by the day, and its last entry holds for good.
 type Timeline {
-  taken: List<Int>,
+  left: List<Int>,    // of its capacity, which is below 0 if it's overbooked
   waits: List<Int?>,  // the days until it can next be used, or none if it never can
 }
 
 // Each row takes some of the `capacity` for a period.
 fn Timeline.of(rows: [(Period, Int)], capacity: Int) -> Timeline {
   size = rows.map(((period, _)) => (period.last else period.first) + 2).max() else 1
-  var taken = List.filled(size, 0)
+  var left = List.filled(size, 0)
   for (period, count) in rows {
-    taken[period.first] += count
-    if period.last is some(last) { taken[last + 1] -= count }
+    left[period.first] -= count
+    if period.last is some(last) { left[last + 1] += count }
   }
 
-  for day in 1..size { taken[day] += taken[day - 1] }
+  left[0] = capacity
+  for day in 1..size { left[day] += left[day - 1] }
 
   var waits = List<Int?>.filled(size, none), wait: Int? = none
   for day in reverse 0..size {
-    wait = if taken[day] < capacity { some(0) } else { wait.map(days => days + 1) }
+    wait = if left[day] > 0 { some(0) } else { wait.map(days => days + 1) }
     waits[day] = wait
   }
 
-  Timeline { taken, waits }
+  Timeline { left, waits }
 }
 
 fn Timeline.wait_on(self, day: Int) -> Int? { @waits[min(day, @waits.size - 1)] }
@@ -73,9 +74,9 @@ pub fn Closures.of(order: Order) -> Closures {
   closures
 }
 
-pub fn Closures.beds_booked(self, place: PlaceId, night: Int) -> Int {
-  taken = @lodges[place].taken
-  taken[min(night, taken.size - 1)]
+pub fn Closures.beds_left(self, place: PlaceId, night: Int) -> Int {
+  left = @lodges[place].left
+  left[min(night, left.size - 1)]
 }
 
 // Returns 0 if nothing is closed to a trip that starts on this day. Otherwise it's how long the

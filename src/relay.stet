@@ -92,12 +92,15 @@ pub fn Dispatcher.new(order: Order) -> Dispatcher {
 
 fn Dispatcher.update_offers(edit self, order: Order) {
   for edit offers in @offers {
-    for at in reverse 0..offers.size {
-      match @calendar.first_start(order, offers[at].itinerary, offers[at].not_before) {
-        some(day) => offers[at].not_before = day
-        none => _ = offers.remove(at)
+    var hopeless = List<Size>()
+    for at, edit offer in offers {
+      match @calendar.first_start(order, offer.itinerary, offer.not_before) {
+        some(day) => offer.not_before = day
+        none => hopeless.push(at)
       }
     }
+
+    for at in reverse hopeless { _ = offers.remove(at) }
   }
 }
 
@@ -182,7 +185,8 @@ pub fn Dispatcher.find(
   // The cheapest way to a stop may get there after the way on has closed for good.
   if not @calendar.closures.has_onward { return none }
   if @soonest_arrival(order, need, not_before) is none { return none }
-  @cheapest(order, need, :hurried, not_before) else @search(order, need, not_before, last_day: none)
+  if @cheapest(order, need, :hurried, not_before) is some(relay) { return relay }
+  @search(order, need, not_before, last_day: none) catch GaveUp(_) { none }
 }
 
 // No relay arrives before this day. It's as if a relay's legs never wanted the same porter or bed.
@@ -272,6 +276,11 @@ pub fn Dispatcher.find_cold(edit self, order: Order, need: Need, cold_hours: Int
 
   // By this day, any porter could have walked to the load with nothing else in the way.
   clear_day = @calendar.first_quiet_day() + @longest_approach(need.package)
+  if @calendar.closures.changes.first() is some(day)
+      and day <= clear_day + cold_hours / 24 + @longest_trip() {
+    return @between_closures(order, need, cold_hours)
+  }
+
   unhindered = try @hurry(order, need, cold_hours, clear_day)
   if unhindered.cold_hours(order) > cold_hours { return none }
 
@@ -283,6 +292,38 @@ pub fn Dispatcher.find_cold(edit self, order: Order, need: Need, cold_hours: Int
   }
 
   relay
+}
+
+// With closures, the box may have just one chance. So a day to leave on is only passed over if it
+// can't work, or the search is giving up.
+fn Dispatcher.between_closures(edit self, order: Order, need: Need, cold_hours: Int) -> Relay? {
+  days = cold_hours / 24
+  margin = @longest_trip()
+  changes = @calendar.changes()
+  var departure = 1, leap = days
+  loop {
+    arrival = try @soonest_arrival(order, need, departure)
+    var next = max(departure + 1, arrival - days + 1)
+    if arrival < departure + days {
+      relay = try @find(order, need, :hurried, departure)
+      if relay.cold_hours(order) <= cold_hours { return relay }
+      found = @search(order, need, departure, last_day: departure + days - 1) catch GaveUp(_) {
+        next = departure + leap
+        leap *= 2
+        none
+      }
+
+      if found is not none { return found }
+    }
+
+    // Leaving later makes no difference until the relay's trips could reach a change.
+    change = try changes.get(changes.partition_point(day => day <= departure - margin))
+    departure = max(next, change - days - margin)
+  }
+}
+
+fn Dispatcher.longest_trip(self) -> Size {
+  @offers.flat_map(offers => offers.map(offer => offer.itinerary.days.size)).max() else 0
 }
 
 fn Dispatcher.longest_approach(self, package: Kg) -> Size {
@@ -307,7 +348,8 @@ fn Dispatcher.hurry(
 ) -> Relay? {
   relay = try @find(order, need, :hurried, not_before)
   if relay.cold_hours(order) <= cold_hours { return relay }
-  @search(order, need, not_before, last_day: not_before + cold_hours / 24 - 1) else relay
+  last_day = not_before + cold_hours / 24 - 1
+  (@search(order, need, not_before, last_day) catch GaveUp(_) { none }) else relay
 }
 
 pub fn Relay.cold_hours(self, order: Order) -> Int { cold_hours_used(order, @departure, @arrival) }

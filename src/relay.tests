@@ -176,3 +176,33 @@ test "a load gets through in time even if the first porter to hand is needed fur
   order.terms.max_walking_days = 3
   expect relays(order, [10], each(Pace.all)) == [expected]
 }
+
+test "a cold box gets a relay exactly if a quick enough one fits the calendar" (seed: u64) {
+  check_cold_relays(dated_world(seed))
+}
+
+test "so it does for the first 500 random calendars" {
+  check_cold_relays(dated_world(u64(each(0..500))))
+}
+
+test "a box waits in the fridge for the first days on which it can go straight through" {
+  (away, shut, expected) = each(
+    ("", "Camp | Pass | 1 | 9000", "Ang to Bridge 9003-9003, Dawa to Hospital 9004-9006"),
+    ("Dawa | 1 | 20", "Camp | Pass | 40 | onward", "Ang to Bridge 23-23, Dawa to Hospital 24-26"),
+    (
+      "Ang | 10 | 30; Ang | 40 | onward; Dawa | 1 | 20",
+      "",
+      "Ang to Bridge 31-31, Dawa to Hospital 32-34",
+    ),
+    ("Ang | 10 | onward; Dawa | 1 | 20", "", "none"),
+  )
+  var order = crew(
+    "Ang | Road | 30 | 4; Dawa | Pass | 30 | 4",
+    agreements: "Ang | Camp | Pass | 0; Dawa | Road | Bridge | 0",
+    calendar: calendar_text(away, shut),
+  )
+  order.terms.has_fridge = true
+  var dispatcher = Dispatcher(order)
+  found = dispatcher.find_cold(order, Need.of(10), 96)
+  expect dispatcher.hire(order, found) == expected
+}

@@ -78,6 +78,13 @@ pub fn has_cold_relay(world: World, shifts: [Shift], grams: Int, hours: Int) -> 
     return can_finish(world, legs, shifts, place: 0, ready: 1, last_day: days)
   }
 
+  if not world.calendar.is_empty() {
+    longest = legs.map(leg => leg.pick_up).max() else 0
+    return any day in 1..=first_plain_day(world, shifts) + longest {
+      can_finish(world, legs, shifts, place: 0, ready: day, last_day: day + days - 1)
+    }
+  }
+
   // The box can wait until everyone else is home, and its own porters have had time to come.
   can_finish(world, legs, [], place: 0, ready: 100, last_day: 99 + days)
 }

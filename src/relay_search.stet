@@ -5,6 +5,8 @@ part of relay
 // The chains can be too many to try, where a large crew competes for a few beds.
 const max_legs_tried = 2000
 
+type GaveUp {}
+
 // The last day for a load that's in time whenever it leaves.
 const no_deadline = Int.max_value()
 
@@ -39,12 +41,14 @@ fn Dispatcher.search(
         break
       }
 
-      if search.legs_tried == max_legs_tried { return none }
+      if search.legs_tried == max_legs_tried { fail GaveUp {} }
       day = @chance_before(order, search, stop, day)
     }
   }
 
-  @finish(order, Relay.ready_on(first_day), 0, edit search)
+  relay = @finish(order, Relay.ready_on(first_day), 0, edit search)
+  if relay is none and search.legs_tried == max_legs_tried { fail GaveUp {} }
+  relay
 }
 
 // From this day on, a load has the same relays whenever it leaves.
