@@ -1,9 +1,9 @@
 import ./audit
 import ./fair_model { Pile, check_evenness }
-import ./relay_model { Shift, has_cold_relay }
+import ./relay_model { Shift, has_cold_relay, has_relay }
 import ./trip_model { heaviest_load, heavy_world }
 import ./valley { valley_order }
-import ./worlds { World }
+import ./worlds { World, dated_world }
 
 // Describes each load as its arrival day and contents, and then whatever isn't sent.
 fn outcome(order: Order) -> List<Text> {
@@ -290,6 +290,15 @@ fn weight_up_to(order: Order, cargo: Cargo, last_turn: Int) -> Kg {
     + weight_of(order, cargo.lots().filter(lot => turn(order, lot) <= last_turn))
 }
 
+fn shifts_of(loads: [Load]) -> List<Shift> {
+  loads.flat_map(load => load.trips).flat_map(trip => {
+    List.filled_by(trip.days.size, at => {
+      (from, to) = (Int(trip.days[at].from), Int(trip.days[at].to))
+      Shift { porter: Int(trip.porter), day: trip.first_day + at, from, to }
+    })
+  })
+}
+
 // This looks at the loads as they're first packed, since the replay can't tell which goods each one
 // was packed for.
 fn check_turns(world: World) {
@@ -301,17 +310,14 @@ fn check_turns(world: World) {
     if not item.is_chilled { continue }
     own_turn = turn(order, left.lot)
     ahead = draft.plan.loads.filter(load => has_goods_up_to(order, load.cargo.lots(), own_turn))
-    shifts = ahead.flat_map(load => load.trips).flat_map(trip => {
-      List.filled_by(trip.days.size, at => {
-        day = trip.days[at]
-        Shift {
-          porter: Int(trip.porter),
-          day: trip.first_day + at,
-          from: Int(day.from),
-          to: Int(day.to),
-        }
+    shifts = shifts_of(ahead)
+    if left.reason == :too_slow {
+      earlier = ahead.filter(load => has_goods_up_to(order, load.cargo.lots(), own_turn - 1))
+      expect order.boxes.any(box => {
+        box.holds >= item.weight
+          and has_relay(world, shifts_of(earlier), (item.weight + box.empty_weight).units)
       })
-    })
+    }
 
     for kind: BoxId, box in order.boxes {
       taken = ahead.flat_map(load => load.cargo.boxes).count(packed => {
@@ -321,6 +327,7 @@ fn check_turns(world: World) {
       if taken == box.count or box.holds < item.weight { continue }
       weight = item.weight + box.empty_weight
       expect not has_cold_relay(world, shifts, weight.units, box.cold_hours)
+      if left.reason == :out_of_time { expect not has_relay(world, shifts, weight.units) }
       for at, load in draft.plan.loads {
         if load.cold_hours(order) > box.cold_hours { continue }
 
@@ -338,6 +345,10 @@ test "no chilled package stays behind for goods that come after it" (seed: u64) 
 }
 
 test "nor does one in the first 2,000 random orders" { check_turns(World.of(u64(each(0..2000)))) }
+
+test "nor does one with a calendar, and its reason says whether any relay was left" (seed: u64) {
+  check_turns(dated_world(seed))
+}
 
 test "less urgent goods give up their room to chilled goods that have no other way to go" {
   expect outcome(valley_order(ang, "{insulin}; Soap | 9 | 1 | routine | no", two_boxes))

@@ -4,11 +4,11 @@ import ./audit
 import ./fair_model { Pile, check_evenness }
 import ./order { Order }
 import ./planner
-import ./relay_model { Shift, has_cold_relay }
+import ./relay_model { Shift, has_cold_relay, has_place_for, has_relay }
 import ./report { report }
 import ./rest_model { Entry, best_rests, check_rests, rests_of }
 import ./trip_model { agreed, heaviest_load, heavy_world, model_trip }
-import ./worlds { Cooler, Ware, World }
+import ./worlds { Cooler, Ware, World, dated_world }
 
 const decoration = ascii_set("VPBI:,")
 
@@ -52,7 +52,7 @@ fn section(printed: Str, heading: Str) -> List<List<Str>> {
 data Case { kind: Int, grams: Int = 0, rank: Int = 2, packages: List<Int> = [] }
 
 // One porter's trip with a load.
-data Leg { porter: Int, from: Int, to: Int, days: List<Entry> }
+data Leg { porter: Int, from: Int, to: Int, days: List<Entry>, shifts: List<Shift> }
 
 data Bundle {
   grams: Int = 0,
@@ -136,6 +136,7 @@ fn Traveler.live_day(
   expect number(day) == @day + 1 or (number(day) > @day and @place == walker.home and @walked == 0)
   expect @place == if is_rest { to } else { number(first) }
   @day = number(day)
+  expect world.allows(@porter, @place, to, @day)
   @walked = if is_rest { 0 } else { @walked + 1 }
   expect @walked <= world.max_walking_days
 
@@ -176,7 +177,7 @@ fn Traveler.live_day(
   @place = to
   if to != walker.home and world.villages[to].inn is some(inn) {
     guests.increment((to, @day))
-    expect guests[(to, @day)] <= inn.beds
+    expect guests[(to, @day)] <= inn.beds - world.beds_booked(to, @day)
     @beds += inn.price * 1000
   }
 
@@ -195,7 +196,13 @@ fn Traveler.live_day(
 // The trip that the porter has just finished.
 fn Traveler.leg(self, load: Bundle) -> Leg {
   carried = @shifts.filter_map(shift => load.nights.get(shift.day)).filter(day => day.0 == @porter)
-  Leg { porter: @porter, from: carried[0].1, to: carried[carried.size - 1].2, days: @trip }
+  Leg {
+    porter: @porter,
+    from: carried[0].1,
+    to: carried[carried.size - 1].2,
+    days: @trip,
+    shifts: @shifts,
+  }
 }
 
 // The numbers in a row of the payroll, all in thousandths.
@@ -420,6 +427,7 @@ fn check_unsent(world: World, printed: Str, loads: [Bundle]) {
   rows = section(printed, "NOT SENT").filter(row => row[0] != "Item")
   if rows.is_empty() { return }
   most = heaviest_load(world, may_move_rests: true)
+  shifts = loads.flat_map(load => load.shifts)
   for row in rows {
     ware = world.wares[number(row[0])]
     big_enough = spare_boxes(world, [], ware)
@@ -434,7 +442,7 @@ fn check_unsent(world: World, printed: Str, loads: [Bundle]) {
       ahead = loads_ahead_of(world, loads, ware)
       expect not spare_boxes(world, ahead, ware).any(box => could_go(world, ahead, ware, box))
     } else {
-      expect ware.weight > most
+      expect ware.weight > most or not has_relay(world, shifts, ware.weight)
     }
 
     // A box that was spare when the reason was given may have gone to other goods since.
@@ -442,23 +450,60 @@ fn check_unsent(world: World, printed: Str, loads: [Bundle]) {
     is_heavy = ware.weight > most
       or (big_enough.any(box => ware.weight + box.empty > most)
         and spare.all(box => ware.weight + box.empty > most))
+
+    // Relays are only ever used up, so these are the most and the fewest that it had at its turn.
+    had_relay = big_enough.any(box => has_relay(world, [], ware.weight + box.empty))
+    is_late = if ware.is_chilled {
+      is_light and not spare.any(box => has_relay(world, shifts, ware.weight + box.empty))
+    } else {
+      ware.weight <= most
+    }
+
     limit = "no load over {kg_text(most)} kg can go the whole way"
     reasons: List<(Text, Bool)> = [
       ("the porters can't cover every stage between them", most == 0),
-      ("too heavy: {limit}", not ware.is_chilled and most > 0),
+      ("too heavy: {limit}", not ware.is_chilled and ware.weight > most > 0),
       ("too heavy with its box: {limit}", ware.is_chilled and most > 0 and is_heavy),
       ("no cold box is big enough", ware.is_chilled and big_enough.is_empty()),
       (
         "every cold box that's big enough is in use",
         ware.is_chilled and not big_enough.is_empty() and spare.is_empty(),
       ),
-      ("no relay was found that's quick enough for a spare cold box", ware.is_chilled and is_light),
+      (
+        "no relay was found that's quick enough for a spare cold box",
+        ware.is_chilled and is_light and had_relay,
+      ),
+      ("the calendar leaves no relay for it", is_late),
     ]
     expect reasons
       .filter(((_, is_true)) => is_true)
       .map(((reason, _)) => reason)
       .has(row[3..].join(" "))
   }
+}
+
+// No trip could start sooner, with the others as they are. Only a box in the fridge may wait.
+fn check_starts(world: World, loads: [Bundle]) {
+  shifts = loads.flat_map(load => load.shifts)
+  for load in loads {
+    for leg in load.legs {
+      if leg.from == 0 and world.has_fridge and not load.boxes.is_empty() { continue }
+      came = if leg.from == 0 { 0 } else { load.put_down_at(leg.from) }
+      start = leg.shifts[0].day
+      pick_up = leg.days.find_where(day => day.has_load) else panic("it has a load")
+      others = shifts.filter(shift => not leg.shifts.has(shift))
+      for sooner in 1..=min(start - 1, start + pick_up - came - 1) {
+        expect not leg.shifts.all(shift => has_place_for(world, others, Shift {
+          ..shift,
+          day: shift.day - sooner,
+        }))
+      }
+    }
+  }
+}
+
+fn Bundle.put_down_at(self, place: Int) -> Int {
+  @nights.keys().filter(day => @nights[day].2 == place).min() else panic("it comes there")
 }
 
 fn Leg.has_usual_rests(self, world: World) -> Bool {
@@ -558,6 +603,7 @@ fn replay(world: World) -> Int {
   check_nights(world, printed, loads)
   check_packages(world, printed, loads)
   check_unsent(world, printed, loads)
+  check_starts(world, loads)
   check_rest_days(world, loads)
   check_urgency(world, loads)
   check_nothing_waits(world, loads)
@@ -578,6 +624,35 @@ test "the first 500 such orders keep every rule" { _ = replay(heavy_world(u64(ea
 
 test "so does one where moved rests make a later load quick enough for a box" {
   _ = replay(heavy_world(46_517))
+}
+
+test "so does a plan around a calendar" (seed: u64) { _ = replay(dated_world(seed)) }
+
+test "the first 1,000 orders with a calendar keep every rule" {
+  _ = replay(dated_world(u64(each(0..1000))))
+}
+
+test "so does one with a calendar, and packages that only go if rests are moved" (seed: u64) {
+  _ = replay(heavy_world(seed).with_calendar(seed))
+}
+
+test "a calendar that starts long after the work is done changes nothing" (seed: u64) {
+  var world = dated_world(seed)
+  for edit row in world.calendar {
+    row.first += 9000
+    row.last = row.last.map(day => day + 9000)
+  }
+
+  expect printed_plan(world) == printed_plan(World.of(seed))
+}
+
+test "random calendars often change the plan, and often leave goods behind" {
+  plans = List.filled_by(200, seed => printed_plan(dated_world(u64(seed))))
+  expect plans.count(printed => printed.contains("the calendar leaves")) > 30
+  expect List
+      .filled_by(200, seed => plans[seed] != printed_plan(World.of(u64(seed))))
+      .count(differs => differs)
+    > 100
 }
 
 test "most random orders have something to replay" {
