@@ -8,6 +8,12 @@ pub data Lot { item: ItemId, count: Size }
 pub data PackedBox { kind: BoxId, lots: List<Lot> }
 pub data Cargo { boxes: List<PackedBox> = [], loose: List<Lot> = [] }
 
+// Goods queue in turn. Within a turn, heavy packages come first, since they're the hardest to fit.
+pub fn Lot.place_in_queue(self, order: Order) -> ((Int, Bool), Kg, ItemId) {
+  item = order.items[@item]
+  (item.turn(), -item.weight, @item)
+}
+
 pub fn weight_of(order: Order, lots: [Lot]) -> Kg {
   claim result.units == rules.grams_of(order, lots)
 
@@ -56,6 +62,13 @@ pub fn Cargo.add_to_boxes(edit self, order: Order, lot: Lot, max_weight: Kg) -> 
   lot.count - rest.count
 }
 
+// The same, for a lot that needs no box.
+pub fn Cargo.add_loose(edit self, order: Order, lot: Lot, max_weight: Kg) -> Size {
+  part = part_that_fits(order, lot, max_weight - @weight(order))
+  add_lot(edit @loose, part)
+  part.count
+}
+
 // Adds the part of a lot that fits both in the box and in `room`, and returns that part.
 fn PackedBox.add(edit self, order: Order, lot: Lot, room: Kg) -> Lot {
   space = order.boxes[@kind].holds - weight_of(order, @lots)
@@ -65,19 +78,14 @@ fn PackedBox.add(edit self, order: Order, lot: Lot, room: Kg) -> Lot {
 }
 
 pub type Stock {
-  // These are in turn. Within a turn, heavy packages come first, since they're the hardest to fit.
-  pub readonly waiting: List<Lot>,
+  pub readonly waiting: List<Lot>,  // in the order of the queue
   pub readonly boxes: SideTable<BoxId, Size>,
 }
 
 pub fn Stock.of(order: Order) -> Stock {
   var waiting = List<Lot>()
   for id: ItemId, item in order.items { waiting.push(Lot { item: id, count: item.count }) }
-  waiting.sort_by(lot => {
-    item = order.items[lot.item]
-    (item.turn(), -item.weight)
-  })
-
+  waiting.sort_by(lot => lot.place_in_queue(order))
   Stock { waiting, boxes: SideTable.filled_by(order.boxes, box => box.count) }
 }
 

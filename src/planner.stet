@@ -6,12 +6,14 @@ import ./fairness
 import ./order { BoxId, Item, Order, Urgency }
 import ./plan { Load, Plan, Reason, Unsent }
 import ./relay { Dispatcher, Need, Pace, Relay }
-import ./top_up { stow, topped_up }
+import ./squeeze { squeeze_in }
+import ./top_up { fill_boxes, stow, topped_up }
 import ./units { Kg, gram }
 
 type Draft {
   plan: Plan = Plan {},
-  rooms: List<Kg> = [],  // the most that each load's porters can take
+  rooms: List<Kg> = [],      // the most that each load's porters can take
+  only_over: List<Kg> = [],  // what a package must weigh more than to need each load's moved rests
   stock: Stock,
   dispatcher: Dispatcher,
 }
@@ -24,26 +26,63 @@ type Choice { relay: Relay, cargo: Cargo }
 
 pub fn propose(order: Order) -> Plan {
   var draft = Draft { stock: Stock.of(order), dispatcher: Dispatcher(order) }
-  for urgency in Urgency.all {
-    // Hurrying each load can tie up the porters that the next one needs, so every pace is tried.
-    var attempts = Pace.all.map(pace => draft.after_sending(order, urgency, pace))
-    best = attempts.find_min_by(attempt => attempt.shortcomings(draft.plan.loads.size))
-      else panic("there's a pace")
-    draft = attempts.remove(best)
-  }
+  for urgency in Urgency.all { draft = draft.at_best_pace(order, urgency) }
+  draft.repacked(order)
+}
 
-  repacked(order, draft.plan, draft.rooms)
+// Hurrying each load can tie up the porters that the next one needs, so every pace is tried.
+fn Draft.at_best_pace(self, order: Order, urgency: Urgency) -> Draft {
+  var attempts = Pace.all.map(pace => @after_sending(order, urgency, pace))
+  best = attempts.find_min_by(attempt => attempt.shortcomings(@plan.loads.size))
+    else panic("there's a pace")
+  attempts.remove(best)
 }
 
 // The boxes are filled before any goods are brought forward, so that those can't take the room of a
 // package that would then stay behind. Each step can make room for the others, but neither evening
-// out nor filling the boxes delays urgent or soon goods, so this ends.
-fn repacked(order: Order, take plan: Plan, rooms: [Kg]) -> Plan {
+// out nor filling the boxes delays urgent or soon goods, and another turn only ever sends goods in
+// place of less urgent ones, so this ends.
+fn Draft.repacked(take self, order: Order) -> Plan {
   loop {
-    fairness.even_out(order, edit plan.loads, rooms, delays: :routine_goods)
-    plan = topped_up(order, plan, rooms)
-    if not bring_forward(order, edit plan.loads, rooms) { return plan }
+    fairness.even_out(order, edit @plan.loads, @rooms, delays: :routine_goods)
+    if @give_another_turn(order) { continue }
+    @plan = topped_up(order, take @plan, @rooms)
+    if bring_forward(order, edit @plan.loads, @rooms) { continue }
+    if not @give_another_turn(order) { return take @plan }
   }
+}
+
+// Puts the unchilled goods that the calendar left behind back in the queue, since trades may have
+// made room for them. Chilled goods keep their turn for that room. Returns whether any unchilled
+// ones went, and otherwise changes nothing.
+fn Draft.give_another_turn(edit self, order: Order) -> Bool {
+  others = @plan.unsent.filter(
+    left => left.reason != :out_of_time or order.items[left.lot.item].is_chilled
+  )
+  if others.size == @plan.unsent.size { return false }
+
+  var draft = copy self
+  draft.plan.unsent = others
+  draft.restock(order)
+  for urgency in Urgency.all {
+    _ = fill_boxes(order, edit draft.plan, draft.rooms, urgency)
+    draft = draft.at_best_pace(order, urgency)
+  }
+
+  if draft.plan.loads.map(load => load.cargo.loose) == @plan.loads.map(load => load.cargo.loose) {
+    return false
+  }
+
+  draft.plan.unsent.sort_by(left => left.lot.place_in_queue(order))
+  self = draft
+  true
+}
+
+// Queues all that's neither in a load nor listed as not sent.
+fn Draft.restock(edit self, order: Order) {
+  @stock = Stock.of(order)
+  for load in @plan.loads { @stock.remove(load.cargo) }
+  for unsent in @plan.unsent { @stock.set_aside(unsent.lot) }
 }
 
 // What counts against a draft, gravest first: packages left behind, the day that its new loads are
@@ -62,6 +101,11 @@ fn Draft.after_sending(take self, order: Order, urgency: Urgency, pace: Pace) ->
     if @send(order, item, pace, :usual) { continue }
     if item.is_chilled and @make_room_for(order, lot) { continue }
     if @send(order, item, pace, :moved) { continue }
+    if not item.is_chilled and squeeze_in(order, edit @plan.loads, @rooms, @only_over, lot) {
+      @restock(order)
+      continue
+    }
+
     reason = @why_unsent(order, item)
     @plan.unsent.push(Unsent { lot, reason })
     @stock.set_aside(lot)
@@ -75,6 +119,7 @@ fn Draft.send(edit self, order: Order, item: Item, pace: Pace, rests: Rests) -> 
   choice = best_choice(order, @choices(order, item, pace, rests), pace) else return false
   @stock.remove(choice.cargo)
   @rooms.push(choice.relay.room)
+  @only_over.push(choice.relay.only_over)
   trips = @dispatcher.book(order, choice.relay)
   @plan.loads.push(Load { cargo: choice.cargo, trips })
   true
@@ -88,14 +133,12 @@ fn Draft.make_room_for(edit self, order: Order, lot: Lot) -> Bool {
   for edit load in plan.loads { load.cargo = load.cargo.up_to(order, order.items[lot.item]) }
   if stow(order, edit plan, @rooms, lot) == 0 { return false }
 
-  @stock = Stock.of(order)
-  for load in plan.loads { @stock.remove(load.cargo) }
-  for unsent in plan.unsent { @stock.set_aside(unsent.lot) }
-  for at, edit load in plan.loads {
+  @plan = plan
+  @restock(order)
+  for at, edit load in @plan.loads {
     @stock.fill_up(order, edit load.cargo, @rooms[at], load.cold_hours(order))
   }
 
-  @plan = plan
   true
 }
 

@@ -1,8 +1,11 @@
+import random
 import ./audit
+import ./cargo { add_lot, remove_lot }
 import ./fair_model { Pile, check_evenness }
+import ./itinerary { own_weight }
 import ./relay_model { Shift, has_cold_relay, has_relay }
 import ./trip_model { heaviest_load, heavy_world }
-import ./valley { valley_order }
+import ./valley { calendar_text, valley_order, valley_text }
 import ./worlds { World, dated_world }
 
 // Describes each load as its arrival day and contents, and then whatever isn't sent.
@@ -212,7 +215,7 @@ fn check_repacking(world: World) {
   fairness.even_out(order, edit before.loads, draft.rooms, delays: :routine_goods)
   before = topped_up(order, before, draft.rooms)
 
-  after = repacked(order, draft.plan, draft.rooms)
+  after = draft.repacked(order)
   expect after.loads.map(load => load.trips) == before.loads.map(load => load.trips)
   for at, load in before.loads {
     for place, box in load.cargo.boxes {
@@ -378,7 +381,12 @@ test "no rest is moved just so that a box is in time, though a heavy package's t
 
 // The hospital sells no food. Ang would rest there, and has room for 26.2 kg on day 3. If he rests
 // at the road end instead, he has room for 27 kg on day 4.
-fn with_bare_hospital(goods: Str, boxes: Str = "", porters: Str = "Ang | A | 30 | 3") -> Order {
+fn with_bare_hospital(
+  goods: Str,
+  boxes: Str = "",
+  porters: Str = "Ang | A | 30 | 3",
+  calendar: Str = "",
+) -> Order {
   text = """
     [terms]; road end | Road; hospital | Hospital; daily wage | 1500; ration kg | 0.8
     walking days before rest | 3
@@ -388,7 +396,7 @@ fn with_bare_hospital(goods: Str, boxes: Str = "", porters: Str = "Ang | A | 30 
     [boxes]; name | count | empty kg | holds kg | cold hours; {boxes}
     [goods]; item | count | kg each | urgency | chilled; {goods}
     """
-  Order.read(text.replace(";", "\n"))
+  Order.read(text.replace(";", "\n") + calendar)
 }
 
 test "a package that needs a rest moved takes its usual turn" {
@@ -427,4 +435,93 @@ test "a load whose rests are moved takes a box that needs that" {
     porters: "Ang | A | 30 | 3; Bal | Hospital | 29.5 | 3",
   )
   expect outcome(order) == ["day 4: 1 Blood"] and weights(order) == [27]
+}
+
+// Everyone has time for one trip. Ang has room for 23 kg, and Bal for 18.
+fn last_trips(goods: Str, boxes: Str = "", porters: Str = "") -> Order {
+  text = valley_text("{ang}; Bal | Road | 24 | 4; {porters}", goods, boxes)
+  Order.read(text + calendar_text(away: "everyone | 11 | onward"))
+}
+
+// The oxygen is packed for Ang and the saline for Bal, and they then trade.
+test "a package that has no relay takes the room that trades have made" {
+  goods = "Oxygen | 2 | 10 | urgent | no; Saline | 2 | 6 | urgent | no; Rice | 2 | 7 | routine | no"
+  expect outcome(last_trips(goods))
+    == ["day 4: 1 Oxygen, 2 Saline", "day 4: 1 Oxygen, 1 Rice", "1 Rice: out_of_time"]
+}
+
+const one_saline_over =
+  "Oxygen | 2 | 9 | urgent | no; Saline | 3 | 7 | urgent | no; Rice | 1 | 3 | routine | no"
+
+test "less urgent goods give way to it" {
+  expect outcome(last_trips(one_saline_over))
+    == ["day 4: 3 Saline", "day 4: 2 Oxygen", "1 Rice: out_of_time"]
+}
+
+test "they then go with any porter who's left and can lift them" {
+  expect outcome(last_trips(one_saline_over, porters: "Chhiri | Road | 9 | 4"))
+    == ["day 4: 3 Saline", "day 4: 2 Oxygen", "day 4: 1 Rice"]
+}
+
+test "chilled and unchilled goods take their turn for that room" {
+  (drops, rice, expected) =
+    each(("routine", "soon", "1 Drops: out_of_time"), ("soon", "soon", "1 Rice: out_of_time"))
+  goods = "Oxygen | 2 | 10 | urgent | no; Saline | 2 | 6 | urgent | no; Rice | 1 | 7 | {rice} | no; Drops | 1 | 3 | {drops} | yes"
+  expect outcome(last_trips(goods, "Blue | 1 | 4 | 3 | 96"))[2..] == [expected]
+}
+
+test "no rest is moved for the calendar's sake, even by way of a heavy package's place" {
+  // There's only time for a trip with its rest at the road end, which the pump needs.
+  calendar = calendar_text(away: "Ang | 7 | onward", shut: "A | Hospital | 3 | 3")
+  (goods, expected) = each(
+    ("Rice | 1 | 20 | routine | no", "1 Oxygen: out_of_time; 1 Rice: out_of_time"),
+    ("Pump | 1 | 27 | routine | no", "day 4: 1 Pump; 1 Oxygen: out_of_time"),
+    (
+      "Pump | 1 | 26.5 | routine | no; Pills | 1 | 0.5 | urgent | no",
+      "day 4: 1 Pump, 1 Pills; 1 Oxygen: out_of_time",
+    ),
+  )
+  order = with_bare_hospital("Oxygen | 1 | 20 | urgent | no; {goods}", calendar: calendar)
+  expect outcome(order).join("; ") == expected
+}
+
+// Trades seldom make room in a random order. So this takes packages out of its loads by chance, and
+// lists them as left behind by the calendar.
+fn with_goods_taken_out(order: Order, seed: u64) -> Draft {
+  var rng = random.new(seed), draft = packed_draft(order), taken = List<Lot>()
+  for edit load in draft.plan.loads {
+    for lot in copy load.cargo.loose {
+      if load.cargo.package_count() == 1 or rng.chance(0.5) { continue }
+      remove_lot(edit load.cargo.loose, Lot { ..lot, count: 1 })
+      add_lot(edit taken, Lot { ..lot, count: 1 })
+    }
+  }
+
+  draft.plan.unsent.append(taken.map(lot => Unsent { lot, reason: :out_of_time }))
+  draft
+}
+
+fn check_second_turns(seed: u64) {
+  world = dated_world(seed)
+  order = Order.read(world.order_text())
+  plan = audit.approve(order, with_goods_taken_out(order, seed).repacked(order)).plan
+  for left in plan.unsent {
+    item = order.items[left.lot.item]
+    if item.is_chilled or left.reason != :out_of_time { continue }
+    expect not has_relay(world, shifts_of(plan.loads), item.weight.units)
+    for load in plan.loads {
+      others =
+        load.cargo.loose.filter(lot => Int(order.items[lot.item].urgency) > Int(item.urgency))
+      weight = load.cargo.weight(order) - weight_of(order, others) + item.weight
+      expect load.trips.any(trip => trip.days.any(day => {
+        day.has_load
+          and day.stage is some(stage)
+          and own_weight(order, trip.porter, day) + weight > order.agreed_weight(trip.porter, stage)
+      }))
+    }
+  }
+}
+
+test "however room appears, nothing unchilled stays behind that a relay or a load could take" {
+  check_second_turns(u64(each(0..1000)))
 }

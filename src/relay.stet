@@ -44,6 +44,7 @@ pub type Relay {
   pub readonly departure: Int,
   pub readonly arrival: Int,
   pub readonly room: Kg,
+  pub readonly only_over: Kg,  // A package has to weigh more than this to need all its moved rests.
   pub readonly porter_days: Int,
   days_worked_before: Int,
 }
@@ -55,6 +56,7 @@ fn Relay.ready_on(day: Int) -> Relay {
     departure: day,
     arrival: day - 1,
     room: Kg.units(Int.max_value()),
+    only_over: 0,
     porter_days: 0,
     days_worked_before: 0,
   }
@@ -261,6 +263,7 @@ fn Dispatcher.extended(self, so_far: Relay, booking: Booking) -> Relay {
     departure: if is_first { booking.first_day + itinerary.pick_up } else { so_far.departure },
     arrival: booking.first_day + itinerary.put_down,
     room: min(so_far.room, itinerary.room),
+    only_over: max(so_far.only_over, @offers[booking.from_stop][booking.offer].only_over),
     porter_days: so_far.porter_days + itinerary.days.size,
     days_worked_before: so_far.days_worked_before + @calendar.days_worked[itinerary.porter],
   }

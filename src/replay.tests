@@ -365,6 +365,21 @@ fn Bundle.room_for(self, world: World, ware: Ware) -> Int {
   @room() - @grams + if is_first { @loose(world).sum(other => other.weight) } else { 0 }
 }
 
+// The room that an unchilled package could have in place of less urgent loose goods. By rule 8, one
+// of those stays if nothing else in the load would need its moved rests.
+fn Bundle.room_in_place_of_others(self, world: World, ware: Ware) -> Int {
+  others = @loose(world).filter(other => other.rank() > ware.rank()).map(other => other.weight)
+  room = @room() - @grams + others.sum()
+  if room < ware.weight or @legs.all(leg => leg.has_usual_rests(world)) { return room }
+
+  kept = @loose(world).filter(other => other.rank() <= ware.rank()).map(other => other.weight)
+  if (kept + @boxed(world) + [ware.weight]).any(grams => @has_rests_for(world, grams)) {
+    return room
+  }
+
+  room - (others.filter(grams => @has_rests_for(world, grams)).min() else 0)
+}
+
 fn Bundle.keeps_cold(self, world: World, box: Cooler) -> Bool {
   days = if world.has_fridge { @arrival() - @departure() + 1 } else { @arrival() }
   days * 24 <= box.hours
@@ -443,6 +458,7 @@ fn check_unsent(world: World, printed: Str, loads: [Bundle]) {
       expect not spare_boxes(world, ahead, ware).any(box => could_go(world, ahead, ware, box))
     } else {
       expect ware.weight > most or not has_relay(world, shifts, ware.weight)
+      expect loads.all(load => load.room_in_place_of_others(world, ware) < ware.weight)
     }
 
     // A box that was spare when the reason was given may have gone to other goods since.
@@ -518,19 +534,22 @@ fn check_rest_days(world: World, loads: [Bundle]) {
     for leg in usual { check_rests(leg.days, world.max_walking_days) }
     if usual.size == load.legs.size { continue }
 
-    limit = heaviest_load(world, may_move_rests: false)
     loose = loads.flat_map(other => other.loose(world)).map(ware => ware.weight)
-    boxed = load.boxes.flat_map(box => {
-      box.packages.map(grams => grams + world.coolers[box.kind].empty)
-    })
-
-    expect (loose + boxed).any(grams => {
-      limit < grams <= load.room() and load.legs.all(leg => {
-        trip = model_trip(world, leg.porter, leg.from, leg.to, grams, may_move_rests: true)
-        trip?.rests == rests_of(leg.days)
-      })
-    })
+    expect (loose + load.boxed(world)).any(grams => load.has_rests_for(world, grams))
   }
+}
+
+// The grams of each chilled package with its box.
+fn Bundle.boxed(self, world: World) -> List<Int> {
+  @boxes.flat_map(box => box.packages.map(grams => grams + world.coolers[box.kind].empty))
+}
+
+// Whether a package of this weight needs rests moved, and just as this load's are.
+fn Bundle.has_rests_for(self, world: World, grams: Int) -> Bool {
+  heaviest_load(world, may_move_rests: false) < grams <= @room() and @legs.all(leg => {
+    trip = model_trip(world, leg.porter, leg.from, leg.to, grams, may_move_rests: true)
+    trip?.rests == rests_of(leg.days)
+  })
 }
 
 // An urgent or soon package only waits if the first loads had no room for it. So what arrives
@@ -630,6 +649,10 @@ test "so does a plan around a calendar" (seed: u64) { _ = replay(dated_world(see
 
 test "the first 1,000 orders with a calendar keep every rule" {
   _ = replay(dated_world(u64(each(0..1000))))
+}
+
+test "so do some in which trades make room for goods that the calendar left behind" {
+  _ = replay(dated_world(each(1320, 5897, 8340, 9436, 19_811)))
 }
 
 test "so does one with a calendar, and packages that only go if rests are moved" (seed: u64) {

@@ -33,7 +33,7 @@ fn filled_in_turn(order: Order, take plan: Plan, rooms: [Kg], urgencies: [Urgenc
 }
 
 // Returns how many packages went in.
-fn fill_boxes(order: Order, edit plan: Plan, rooms: [Kg], urgency: Urgency) -> Size {
+pub fn fill_boxes(order: Order, edit plan: Plan, rooms: [Kg], urgency: Urgency) -> Size {
   var total = 0
   for at in 0..plan.unsent.size {
     lot = plan.unsent[at].lot
