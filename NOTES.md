@@ -87,13 +87,14 @@
 - Urgent and soon goods are brought forward after that, so no chilled package loses its room to
   them. Those trades change no porter's days and no load's number, and move no box. If any are made,
   the loads are evened out and the boxes filled again from the start, until there are no more. So
-  routine goods may then wait to make up for a fuller box. With no such trade, nothing does.
+  routine goods may then wait to make up for a fuller box.
 - Where those trades compete, urgent goods have first call, and then the earliest load is filled
   first, from the latest. A trade brings forward as much weight as it can and sends back as little,
   and routine goods give way before soon ones.
 - An unchilled package that has no relay takes spare room if any load has it, then the place of
   routine goods, and then of soon ones, each in the load that arrives first. Goods that give way
-  have their own turn again. All that's left behind has another turn whenever trades make room.
+  have their own turn again. All that's left behind has another turn whenever trades make room,
+  and if that sends more unchilled goods, the loads are evened out afresh as above.
 - A chilled package stays behind for the calendar, and not for want of a quick relay, if at its turn
   no relay was left that could lift it in a spare box, however slowly. The other reasons come first.
 - The search for a relay that's quick enough for a box, or that gets through before something shuts

@@ -31,9 +31,43 @@ order. A line that starts with `#` and a space is a comment. Anything marked ? m
 | `[agreements]`? | porter, from, to, agreed kg | Another weight for one stage. 0 means that they don't walk it. |
 | `[boxes]`? | name, count, empty kg, holds kg, cold hours | Cold boxes. The empty weight includes the ice. |
 | `[goods]` | item, count, kg each, urgency, chilled | `count` packages, which are never split. Urgency is urgent, soon or routine. |
+| `[away]`? | porter, first day, last day | No day of their trips falls then, not even the closing rest. `everyone` means all porters, unless one has that name. |
+| `[shut]`? | from, to, first day, last day | Nobody walks that stage then, in either direction. |
+| `[booked]`? | place, beds, first day, last day | Others have that many of the lodge's beds on those nights. Rows add up. The keeper still holds loads and sells food. |
 
 In a journey, `Buy` is the rations to get that morning, and `Rations` is how many are then in the
 pack. [NOTES.md](NOTES.md) has the finer rules.
+
+## The calendar
+The last three tables are the calendar. Days run from 1 to 10,000, and both ends are included. A
+`last day` of `onward` means for good, and rows may overlap. This is
+[examples/calendar.txt](examples/calendar.txt):
+
+    [away]
+    porter      | first day | last day
+    Dawa Sherpa | 1         | 3
+    everyone    | 14        | 15
+
+    [shut]
+    from      | to     | first day | last day
+    High Camp | Kharka | 20        | onward
+
+    [booked]
+    place  | beds | first day | last day
+    Kharka | 3    | 4         | 8
+
+Add it to the spring order, and the last load comes in on day 21 and not day 15. The pass then shuts
+too soon for two sacks of rice, which are listed with `the calendar leaves no relay for it`.
+
+    cat examples/spring.txt examples/calendar.txt | tmp/main -
+
+Each trip starts on the first day that all of it fits. A load may wait with a lodge keeper while any
+box's cold life runs on, and with a fridge, a box leaves later if that gets it in cold. No load sets
+out unless it arrives and all its porters get home and rested.
+
+Nobody waits on the trail, and no rest is moved or added for the calendar's sake. So goods can come
+late or stay behind where a day's wait at a lodge, or a rest on another day, would have let them
+through.
 
 ## How far to trust it
 **Checked on every run, by an audit that's proved right.** The program stops rather than print a
@@ -47,7 +81,8 @@ it refuses none that does, and that the report can only be given a plan that pas
   spare one that would last.
 - Every trip follows the trail from home to home, has no more walking days in a row than the terms
   allow, and ends with a rest day. Nobody has two trips at once.
-- Nobody goes hungry, and no lodge has more porters than beds.
+- No day of a trip falls while its porter is away, and nobody walks a stage that's shut.
+- Nobody goes hungry, and no lodge has more porters than the beds that others have left.
 - Every package is in one load or listed as not sent, and each load passes from hand to hand, or
   through a lodge keeper, all the way to the hospital.
 
@@ -75,12 +110,16 @@ numbers that are handed over for printing. They don't rule out a crash.
   something in the later one. Here too, finding the trades and making them is only tested.
 
 **Only tested.** Reading the order has its own examples. For the rest, the printed plans for over
-2,500 random valleys are played out against separate models, which check these as well as the rules:
+2,500 random valleys, and 1,000 with a calendar, are played out against separate models, which check
+these as well as the rules:
 
 - The days, weights, counts and pay that are printed are right.
-- Goods that aren't chilled are sent if any relay could lift them. A chilled package is sent if a
-  spare box and any chain of porters could take it, with no other trip changed. Both count the
-  moves of rests that NOTES.md allows, and the second holds only up to the search's limit there.
+- A package is sent if any chain of porters could take it with no other trip changed, and in a spare
+  box that lasts if it's chilled. That counts the moves of rests that NOTES.md allows. For a chilled
+  package, or where something closes for good, it holds only up to the search's limit there.
+- No unchilled package stays behind while a load has room for it, even in place of less urgent loose
+  goods. The one exception is the place of a package that the load's rests were moved for.
+- No trip could start sooner with the others as they are, unless its box is waiting in the fridge.
 - Each reason for staying behind is true, with its weight limit. Nothing is called too heavy if an
   allowed placing of rests would let it go.
 - No loose urgent or soon packages could move to a load that arrives earlier, into its spare room or
@@ -98,7 +137,7 @@ want of a box, a porter or room in a load that went to goods which come after it
 whose rests were moved for those goods. They also check that evening out delays only routine goods,
 and as many as it takes, that filling the boxes delays nothing, that bringing goods forward changes
 no trip, moves no box and leaves nothing more behind, and that goods with one name in the plan have
-one weight.
+one weight. A calendar that starts long after the work is done is checked to change nothing.
 
 The planner looks for a good plan. It doesn't promise the quickest, the cheapest or the one that
 sends the most chilled goods. In particular:
@@ -110,7 +149,10 @@ sends the most chilled goods. In particular:
   short-lived box first would have brought them all in.
 - Loads trade in pairs, never three or more at once. So a wider reshuffle could sometimes make them
   more even, or bring an urgent package in sooner.
+- Relays are booked one at a time, in the goods' turn. So when time runs out, other relays might
+  have got more through between them.
 
 Four tonnes and 40 porters take a tenth of a second, 20 tonnes and 150 porters 5 seconds, and 67
 tonnes and 400 porters 45 seconds. The time grows with the square of the number of loads, so a count
-that's far too large can look like a hang.
+that's far too large can look like a hang. A calendar can double or triple those times. It costs
+more where boxes wait in a fridge for a large crew that shares very few beds.

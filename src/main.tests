@@ -4,6 +4,7 @@ import server/scenarios { CommandResult, run_command, start_command }
 import ./valley { valley_text }
 
 const spring: [u8] = embed "../examples/spring.txt"
+const calendar: [u8] = embed "../examples/calendar.txt"
 const spring_plan: [u8] = embed "../examples/spring-plan.txt"
 
 // Each order NAME.txt with no mistake has its whole plan in NAME-plan.txt.
@@ -21,6 +22,14 @@ test "the example gives the plan that's kept beside it" with scenarios {
   with_tool(() => {
     expect run_command("-", input: spring.utf8_lossy())
       == CommandResult { exit_code: 1, stdout: spring_plan.utf8_lossy() }
+  })
+}
+
+test "the example's calendar does what README.md says" with scenarios {
+  with_tool(() => {
+    result = run_command("-", input: spring.utf8_lossy() + calendar.utf8_lossy())
+    expect result.exit_code == 1 and result.stdout.contains("The last load arrives on day 21.")
+    expect result.stdout.contains("Rice          routine         2  the calendar leaves no relay")
   })
 }
 
@@ -145,8 +154,9 @@ test "a mistake in the calendar names its line" with scenarios {
 test "a damaged order is refused or planned, and never hangs or panics" (
   position: u16,
   new_byte: u8?,
+  has_calendar: Bool,
 ) {
-  var input = copy spring
+  var input = if has_calendar { concat([spring, calendar]) } else { copy spring }
   index = Int(position) % input.size
   if new_byte is some(byte) { input[index] = byte } else { input.truncate(index) }
   text = input.utf8() else return

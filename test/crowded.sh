@@ -21,3 +21,10 @@ code=0
 timeout 60 "$PROGRAM" order > plan || code=$?
 [ "$code" = 1 ]
 grep -q '^  Sent: 4 packages' plan
+
+# With a calendar, there's a search for each day that the box could leave on.
+printf '[away]\nporter | first day | last day\nP3 | 6 | 8\n' >> order
+code=0
+timeout 60 "$PROGRAM" order > plan || code=$?
+[ "$code" = 1 ]
+grep -q '^  Sent: 4 packages' plan

@@ -27,3 +27,21 @@ tail -n 1 plan | grep -q ': 0 at V0, 0 on the trail, 3000 at V12$'
 # The plan took 208 days when this was written. A much longer one means that the search got worse.
 last_day=$(sed -n 's/^  The last load arrives on day \([0-9]*\)\..*/\1/p' plan)
 [ "$last_day" -le 220 ]
+
+# Every porter has days off over 27 years, and the first stage is shut for nearly all of that.
+awk 'BEGIN {
+  print "[away]\nporter | first day | last day"
+  for (i = 0; i < 3000; i++) print "P" i % 150 " | " 1 + i * 37 % 9990 " | " 4 + i * 37 % 9990
+  print "[booked]\nplace | beds | first day | last day\nV1 | 20 | 5 | onward"
+  print "[shut]\nfrom | to | first day | last day"
+}' >> order
+
+echo 'V0 | V1 | 100 | 10000' | cat order - | timeout 120 "$PROGRAM" - > plan
+grep -q '^  Sent: 3,000 packages' plan
+
+# If it shuts for good, all that's left behind is put down to the calendar.
+code=0
+echo 'V0 | V1 | 100 | onward' | cat order - | timeout 120 "$PROGRAM" - > plan || code=$?
+[ "$code" = 1 ]
+reasons=$(sed -n '/^NOT SENT/,/^$/s/^  I[0-9].*  //p' plan | sort -u)
+[ "$reasons" = 'the calendar leaves no relay for it' ]
