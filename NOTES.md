@@ -1,9 +1,10 @@
 # Notes
 
 ## Open questions
-- **May a package that the calendar leaves behind take the place of the one that a load's rests were
-  moved for?** For now it may not, even if it's more urgent, unless it needs the same rests. They'd
-  otherwise be moved for the calendar's sake, against rule 8. It's the one exception to rule 18.
+- **What should happen to an extra when the load that arrives first has no room for it?** The ticket
+  says that extras ride in that load, but that would break rule 1. For now each package takes the
+  first load to arrive that has room for it, so a row may be spread over several loads, and come
+  late. It's only listed as not sent if no load has room. The other choice is to list it at once.
 
 ## Rules that must always hold
 1. Nobody carries more than their agreed weight for that stage, counting food and personal gear.
@@ -44,8 +45,15 @@
     Nobody waits on the trail, and no rest is moved or added for the calendar's sake.
 18. An unchilled package only stays behind for the calendar if, in the plan as printed, no relay
     could take it with no other trip changed, up to the search's limit, and no load has room for it,
-    even in place of less urgent loose goods. A load does keep one package that needs its moved
-    rests.
+    even in place of less urgent loose goods. Rule 19 is the one exception.
+19. A load keeps one package that needs its moved rests. A package that the calendar leaves behind
+    can't take that one's place, however urgent it is, unless it needs the same rests. They'd
+    otherwise be moved for the calendar's sake, against rule 8.
+20. Extras never change anyone's days, or the load that another package is in. The plan is made as
+    if they weren't there, so rules 12, 14 and 18 are judged without them, and other goods that
+    aren't sent keep their reasons.
+21. Every extra arrives or is listed as not sent. It counts like any other package in the weights,
+    the pay and the nights.
 
 ## Other rules
 - All goods are at the road end on the morning of day 1, and all porters are at home.
@@ -107,6 +115,9 @@
 - Loads whose shares of their room are within 2 points count as even. Any two that are further apart
   trade loose packages, in any numbers, until no trade would bring them closer. Boxes are never
   traded, and no load is emptied.
+- An extra that no load has room for doesn't hold up the lighter ones that are listed after it.
+- An order still needs goods if it has extras. An `[extras]` table with no rows is no mistake.
 - Names match whatever their case. Two rows of goods or of boxes may have the same name. If they
-  differ in weight, size or cold life, the plan says which it means, as in `Rice (20 kg)`.
+  differ in weight, size or cold life, the plan says which it means, as in `Rice (20 kg)`. Extras
+  count as goods here, so one can add the weight to the name of a row in `[goods]`.
 - To catch slips, a weight is at most 10,000 kg, a price 10,000,000 and a count 1,000,000.
