@@ -165,7 +165,7 @@ type Packer {
 }
 
 // The part of a lot that fits in `room`.
-fn part_that_fits(order: Order, lot: Lot, room: Kg) -> Lot {
+pub fn part_that_fits(order: Order, lot: Lot, room: Kg) -> Lot {
   Lot { ..lot, count: min(lot.count, room.units / order.items[lot.item].weight.units) }
 }
 

@@ -11,7 +11,7 @@ import ./report { report }
 
 // Divides a hospital's supplies into porter loads, and plans the relays that carry them.
 data Options {
-  file: cli.FileOrDash,  // the order: terms, stages, lodges, porters, cold boxes and goods
+  file: cli.FileOrDash,  // the order: terms, stages, lodges, porters, cold boxes, goods and extras
 }
 
 Options is cli.Cli { file as "FILE" }

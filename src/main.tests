@@ -1,7 +1,7 @@
 // These tests run the real main on a simulated machine.
 import tasks
 import server/scenarios { CommandResult, run_command, start_command }
-import ./valley { valley_text }
+import ./valley { extras_text, valley_text }
 
 const spring: [u8] = embed "../examples/spring.txt"
 const calendar: [u8] = embed "../examples/calendar.txt"
@@ -99,6 +99,23 @@ test "no load sets out unless its porters can get home and rested" with scenario
   expect_case(each("shut-for-good", "everyone-away-for-good"), 1)
 }
 
+test "extras ride loose in the first load to arrive, and count like other packages" with scenarios {
+  expect_case(each("extra-is-paid-for", "extras-move-nothing", "extras-beside-a-box"), 0)
+  expect_case(each("extra-in-the-first-to-arrive", "extras-on-a-tie"), 0)
+}
+
+test "goods that aren't sent keep their reasons, and extras have their own" with scenarios {
+  expect_case(each("extra-passes-rice-left-behind", "extra-with-no-load"), 1)
+}
+
+test "an extra that stays behind is enough for exit code 1" with scenarios {
+  with_tool(() => {
+    result = run_command("-", input: rice_order() + extras_text("Post | 2 | 2"))
+    expect result.exit_code == 1 and result.stdout.contains("Sent: 3 packages, 22 kg, in 1 load.")
+    expect result.stdout.contains("Post  extra           1  no load can take it\n")
+  })
+}
+
 test "a porter who isn't needed is still listed" with scenarios {
   with_tool(() => {
     order = valley_text("Ang | Road | 30 | 4; Bal | Farm | 30 | 4", "Rice | 1 | 10 | soon | no")
@@ -147,6 +164,15 @@ test "a mistake in the calendar names its line" with scenarios {
     expect run_command("-", input: case_text("last-day-before-first.txt")) == CommandResult {
       exit_code: 2,
       stderr: "porters: line 22: last day \"6\": that's before the first day\n",
+    }
+  })
+}
+
+test "so does one in the extras" with scenarios {
+  with_tool(() => {
+    expect run_command("-", input: case_text("extra-with-no-weight.txt")) == CommandResult {
+      exit_code: 2,
+      stderr: "porters: line 22: kg each \"0\": expected more than 0\n",
     }
   })
 }

@@ -1,5 +1,5 @@
 // All that the storekeeper lists: the terms of hire, the trail, the porters, the cold boxes, the
-// goods and the calendar.
+// goods, the extras and the calendar.
 import unicode
 import ./sheet { Mistake, Row, Sheet }
 import ./trail { PlaceId, StageId, Trail, is_same_name }
@@ -37,8 +37,10 @@ pub data ColdBox {
   cold_hours: Count,
 }
 
-// The most pressing comes first.
-pub type Urgency = urgent | soon | routine
+// The most pressing comes first. Extras only ride along in a plan that's made for the other goods.
+pub type Urgency = urgent | soon | routine | extra
+
+pub const goods_urgencies: List<Urgency> = [:urgent, :soon, :routine]
 
 // A number of packages that are all alike. A package is never opened or split.
 pub data Item {
@@ -71,10 +73,15 @@ pub data Order {
   trail: Trail,
   porters: List<Porter>,
   boxes: List<ColdBox>,
-  items: List<Item>,
+  items: List<Item>,  // the goods, and then the extras
   away: List<Away>,
   shut: List<Shut>,
   booked: List<Booked>,
+}
+
+// Extras are listed last, so the goods keep their ids.
+pub fn Order.without_extras(self) -> Order {
+  Order { ..self, items: @items.filter(item => item.urgency != :extra) }
 }
 
 // The most that a porter carries on a stage, all told. Zero means that they don't walk it at all.
@@ -89,7 +96,8 @@ pub fn Order.agreed_weight(self, porter: PorterId, stage: StageId) -> Kg {
 }
 
 const headings: List<Str> = [
-  "terms", "stages", "lodges", "porters", "agreements", "boxes", "goods", "away", "shut", "booked",
+  "terms", "stages", "lodges", "porters", "agreements", "boxes", "goods", "extras", "away", "shut",
+  "booked",
 ]
 
 const term_names: List<Str> = [
@@ -114,7 +122,7 @@ pub fn Order.read(text: Str) -> Order {
     fail Mistake { line: none, message: "no [porters] are listed" }
   }
 
-  if items.is_empty() {
+  if items.all(item => item.urgency == :extra) {
     fail Mistake { line: none, message: "no [goods] are listed" }
   }
 
@@ -214,21 +222,31 @@ fn read_box(row: Row) -> ColdBox {
 }
 
 fn read_items(sheet: Sheet) -> List<Item> {
-  var items = sheet.rows("goods", ["item", "count", "kg each", "urgency", "chilled"]).map(read_item)
+  var items =
+    sheet.rows("goods", ["item", "count", "kg each", "urgency", "chilled"]).map(read_goods)
+  items.append(sheet.rows("extras", ["item", "count", "kg each"]).map(read_extra))
   names = told_apart(items.map(item => (item.name, "{kg(item.weight)} kg")))
   for at, name in names { items[at].name = name }
   items
 }
 
-fn read_item(row: Row) -> Item {
-  urgency = Urgency.from_name(row.text("urgency").lower_ascii())
+fn read_goods(row: Row) -> Item {
+  written = row.text("urgency").lower_ascii()
+  urgency = goods_urgencies.first_where(known => known.name == written)
     else fail row.mistake("urgency", "expected urgent, soon or routine")
+  Item { ..read_packages(row, urgency), is_chilled: row.yes_or_no("chilled") }
+}
+
+fn read_extra(row: Row) -> Item { read_packages(row, :extra) }
+
+// The columns that goods and extras share.
+fn read_packages(row: Row, urgency: Urgency) -> Item {
   Item {
     name: row.text("item"),
     count: row.count("count", at_least: 1),
     weight: positive_weight(row, "kg each"),
     urgency,
-    is_chilled: row.yes_or_no("chilled"),
+    is_chilled: false,
   }
 }
 

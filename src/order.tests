@@ -1,4 +1,4 @@
-import ./valley { calendar_text, place, valley_order, valley_text }
+import ./valley { calendar_text, extras_text, place, valley_order, valley_text }
 
 const ang = "Ang | Farm | 30 | 4"
 const rice = "Rice | 3 | 10 | routine | no"
@@ -83,6 +83,35 @@ test "boxes that are given one name in the plan are alike" (
 test "rows that share a name and a weight keep that name" {
   order = valley_order(ang, "{rice}; Rice | 1 | 10.0 | urgent | no")
   expect order.items.map(item => item.name) == ["Rice", "Rice"]
+}
+
+test "extras are read after the goods, wherever their table is" {
+  order = Order.read("{extras_text("Post | 3 | 0.5")}\n{valley_text(ang, rice)}")
+  expect order.items[1..]
+    == [Item { name: "Post", count: 3, weight: 0.5, urgency: :extra, is_chilled: false }]
+  expect order.without_extras() == valley_order(ang, rice)
+  expect Order.read(valley_text(ang, rice) + extras_text("")) == valley_order(ang, rice)
+}
+
+test "extras have the same mistakes as goods, and no urgency or chill of their own" {
+  order = valley_text(ang, rice)
+  row = each(" | 1 | 1", "Post | 0 | 1", "Post | 1000001 | 1", "Post | 1 |", "Post | 1 | 0.0001")
+  as_goods = complaint(valley_text(ang, "{row} | soon | no"))
+  expect as_goods != "accepted" and complaint(order + extras_text(row)) == as_goods
+  expect complaint("{order}\n[extras]\nitem | count | kg each | chilled")
+    == `unknown column "chilled" (expected one of: item, count, kg each)`
+}
+
+test "extras don't stand in for goods, and goods can't be called extra" {
+  expect complaint(valley_text(ang, "") + extras_text("Post | 1 | 1")) == "no [goods] are listed"
+  expect complaint(valley_text(ang, "Post | 1 | 1 | extra | no"))
+    == `urgency "extra": expected urgent, soon or routine`
+}
+
+test "extras are told apart from each other, and from goods of the same name" {
+  extras = extras_text("Post | 1 | 1; RICE | 1 | 2; Post | 1 | 0.5; Pens | 1 | 1; Pens | 2 | 1")
+  expect Order.read(valley_text(ang, rice) + extras).items.map(item => item.name)
+    == ["Rice (10 kg)", "Post (1 kg)", "RICE (2 kg)", "Post (0.5 kg)", "Pens", "Pens"]
 }
 
 test "a calendar is read with its days away, shut stages and booked beds" {

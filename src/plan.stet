@@ -17,6 +17,7 @@ pub type Reason =
   | boxes_used_up
   | too_slow
   | out_of_time  // A relay could take it, if it weren't for the calendar.
+  | no_room      // It's an extra, and no load has room for it.
 
 pub data Unsent { lot: Lot, reason: Reason }
 pub data Plan { loads: List<Load> = [], unsent: List<Unsent> = [] }

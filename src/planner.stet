@@ -2,8 +2,9 @@
 // plan, which may not be the best one. The audit decides whether it's safe.
 import ./cargo { Cargo, Lot, Stock, weight_of }
 import ./expedite { bring_forward }
+import ./extras { add_extras }
 import ./fairness
-import ./order { BoxId, Item, Order, Urgency }
+import ./order { BoxId, Item, Order, Urgency, goods_urgencies }
 import ./plan { Load, Plan, Reason, Unsent }
 import ./relay { Dispatcher, Need, Pace, Relay }
 import ./squeeze { squeeze_in }
@@ -25,8 +26,14 @@ type Rests = usual | moved
 type Choice { relay: Relay, cargo: Cargo }
 
 pub fn propose(order: Order) -> Plan {
+  var draft = draft_for_goods(order.without_extras())
+  add_extras(order, edit draft.plan, draft.rooms)
+  draft.plan
+}
+
+fn draft_for_goods(order: Order) -> Draft {
   var draft = Draft { stock: Stock.of(order), dispatcher: Dispatcher(order) }
-  for urgency in Urgency.all { draft = draft.at_best_pace(order, urgency) }
+  for urgency in goods_urgencies { draft = draft.at_best_pace(order, urgency) }
   draft.repacked(order)
 }
 
@@ -42,13 +49,13 @@ fn Draft.at_best_pace(self, order: Order, urgency: Urgency) -> Draft {
 // package that would then stay behind. Each step can make room for the others, but neither evening
 // out nor filling the boxes delays urgent or soon goods, and another turn only ever sends goods in
 // place of less urgent ones, so this ends.
-fn Draft.repacked(take self, order: Order) -> Plan {
+fn Draft.repacked(take self, order: Order) -> Draft {
   loop {
     fairness.even_out(order, edit @plan.loads, @rooms, delays: :routine_goods)
     if @give_another_turn(order) { continue }
     @plan = topped_up(order, take @plan, @rooms)
     if bring_forward(order, edit @plan.loads, @rooms) { continue }
-    if not @give_another_turn(order) { return take @plan }
+    if not @give_another_turn(order) { return self }
   }
 }
 
@@ -64,7 +71,7 @@ fn Draft.give_another_turn(edit self, order: Order) -> Bool {
   var draft = copy self
   draft.plan.unsent = others
   draft.restock(order)
-  for urgency in Urgency.all {
+  for urgency in goods_urgencies {
     _ = fill_boxes(order, edit draft.plan, draft.rooms, urgency)
     draft = draft.at_best_pace(order, urgency)
   }

@@ -215,7 +215,7 @@ fn check_repacking(world: World) {
   fairness.even_out(order, edit before.loads, draft.rooms, delays: :routine_goods)
   before = topped_up(order, before, draft.rooms)
 
-  after = draft.repacked(order)
+  after = draft.repacked(order).plan
   expect after.loads.map(load => load.trips) == before.loads.map(load => load.trips)
   for at, load in before.loads {
     for place, box in load.cargo.boxes {
@@ -504,7 +504,7 @@ fn with_goods_taken_out(order: Order, seed: u64) -> Draft {
 fn check_second_turns(seed: u64) {
   world = dated_world(seed)
   order = Order.read(world.order_text())
-  plan = audit.approve(order, with_goods_taken_out(order, seed).repacked(order)).plan
+  plan = audit.approve(order, with_goods_taken_out(order, seed).repacked(order).plan).plan
   for left in plan.unsent {
     item = order.items[left.lot.item]
     if item.is_chilled or left.reason != :out_of_time { continue }

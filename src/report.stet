@@ -89,6 +89,7 @@ fn reason_text(reason: Reason, is_chilled: Bool) -> Text {
     :boxes_used_up => "every cold box that's big enough is in use"
     :too_slow => "no relay was found that's quick enough for a spare cold box"
     :out_of_time => "the calendar leaves no relay for it"
+    :no_room => "no load can take it"
   }
 }
 

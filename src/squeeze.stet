@@ -1,7 +1,7 @@
 // Finds places for unchilled goods that the calendar leaves no relay for, in the loads that are
 // going anyway. Trades often leave a load with room, or with goods that should give way.
 import ./cargo { Cargo, Lot, add_lot, remove_lot }
-import ./order { Order, Urgency }
+import ./order { Order, Urgency, goods_urgencies }
 import ./plan { Load }
 import ./units { Kg }
 
@@ -18,7 +18,7 @@ pub fn squeeze_in(
   lot: Lot,
 ) -> Bool {
   by_arrival = List.filled_by(loads.size, at => at).sorted_by(at => loads[at].arrival())
-  for kept in reverse Urgency.all[Int(order.items[lot.item].urgency)..] {
+  for kept in reverse goods_urgencies[Int(order.items[lot.item].urgency)..] {
     for at in by_arrival {
       loads[at].cargo =
         with_lot(order, loads[at].cargo, rooms[at], only_over[at], lot, kept) else continue

@@ -2,14 +2,14 @@
 // that was full when it was packed often has room once the loads are evened out.
 import ./cargo { Cargo, Lot, PackedBox }
 import ./fairness
-import ./order { BoxId, Order, Urgency }
+import ./order { BoxId, Order, Urgency, goods_urgencies }
 import ./plan { Plan }
 import ./units { Kg }
 
 // The loads have to be even already. `rooms` has the most that each one's porters can take.
 pub fn topped_up(order: Order, take plan: Plan, rooms: [Kg]) -> Plan {
   if not plan.unsent.any(unsent => order.items[unsent.lot.item].is_chilled) { return plan }
-  filled_in_turn(order, plan, rooms, Urgency.all)
+  filled_in_turn(order, plan, rooms, goods_urgencies)
 }
 
 // Fills the boxes with the goods of each urgency in turn, and then evens out the extra weight. That

@@ -58,6 +58,11 @@ pub fn calendar_text(away: Str = "", shut: Str = "", booked: Str = "") -> Text {
   tables.replace(";", "\n")
 }
 
+// The same, for the table of extras.
+pub fn extras_text(extras: Str) -> Text {
+  "; [extras]; item | count | kg each; {extras}".replace(";", "\n")
+}
+
 pub fn place(order: Order, name: Str) -> PlaceId {
   PlaceId(order.trail.places.find_where(each => each.name == name) else panic("no such place"))
 }
