@@ -181,8 +181,10 @@ test "a damaged order is refused or planned, and never hangs or panics" (
   position: u16,
   new_byte: u8?,
   has_calendar: Bool,
+  has_extras: Bool,
 ) {
   var input = if has_calendar { concat([spring, calendar]) } else { copy spring }
+  if has_extras { input.extend(extras_text("Post | 3 | 0.5; Valve | 1 | 4")) }
   index = Int(position) % input.size
   if new_byte is some(byte) { input[index] = byte } else { input.truncate(index) }
   text = input.utf8() else return

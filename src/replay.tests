@@ -612,15 +612,21 @@ fn printed_plan(world: World) -> Text {
   report(audit.approve(order, planner.propose(order)))
 }
 
-// Returns the number of loads.
-fn replay(world: World) -> Int {
-  printed = printed_plan(world)
+// Follows the porters and checks the printed sums. Returns the loads as they were carried.
+fn play_out(world: World, printed: Str) -> List<Bundle> {
   var loads = read_loads(world, printed)
   travelers = walk_journeys(world, printed, edit loads)
   check_payroll(world, printed, travelers)
   check_overview(world, printed, loads)
   check_nights(world, printed, loads)
   check_packages(world, printed, loads)
+  loads
+}
+
+// Returns the number of loads.
+fn replay(world: World) -> Int {
+  printed = printed_plan(world)
+  loads = play_out(world, printed)
   check_unsent(world, printed, loads)
   check_starts(world, loads)
   check_rest_days(world, loads)
@@ -676,6 +682,85 @@ test "random calendars often change the plan, and often leave goods behind" {
       .filled_by(200, seed => plans[seed] != printed_plan(World.of(u64(seed))))
       .count(differs => differs)
     > 100
+}
+
+// Puts each package of an extra in the first load to arrive whose porters can all take it, going by
+// their printed journeys. Returns how many are left over.
+fn model_extra(edit loads: List<Bundle>, item: Int, ware: Ware) -> Int {
+  var taken = List.filled(loads.size, 0)
+  for _ in 0..ware.count {
+    with_room = List
+      .filled_by(loads.size, at => at)
+      .filter(at => loads[at].grams + (taken[at] + 1) * ware.weight <= loads[at].room())
+    first = with_room.min_by(at => (loads[at].arrival(), at)) else break
+    taken[first] += 1
+  }
+
+  for at, edit load in loads {
+    if taken[at] == 0 { continue }
+    load.spare = load.room() - load.grams - taken[at] * ware.weight
+    load.grams += taken[at] * ware.weight
+    load.wares.push((item, taken[at]))
+  }
+
+  ware.count - taken.sum()
+}
+
+fn table_rows(printed: Str, heading: Str) -> List<Text> {
+  section(printed, heading).filter(row => row[0] != "Item").map(row => row.join(" "))
+}
+
+// The rows of ARRIVALS for one extra.
+fn extra_arrivals(loads: [Bundle], item: Int, ware: Ware) -> List<Text> {
+  var days = Map<Int, (Int, List<Text>)>()
+  for at, load in loads {
+    (_, count) = load.wares.first_where(((other, _)) => other == item) else continue
+    edit day = days.get_or_insert(load.arrival(), (0, []))
+    day.0 += count
+    day.1.push("{at + 1}")
+  }
+
+  days.keys().sorted().map(day => {
+    "I{item} extra {days[day].0} of {ware.count} {day} {days[day].1.join(", ")}"
+  })
+}
+
+// The plan with extras is the one without, down to each porter's days, with just them added.
+fn replay_with_extras(plain: World, seed: u64) {
+  before = printed_plan(plain)
+  var loads = play_out(plain, before)
+  var unsent = table_rows(before, "NOT SENT"), arrivals = table_rows(before, "ARRIVALS")
+  world = plain.with_extras(seed)
+  for item in plain.wares.size..world.wares.size {
+    left = model_extra(edit loads, item, world.wares[item])
+    if left > 0 { unsent.push("I{item} extra {left} no load can take it") }
+    arrivals.append(extra_arrivals(loads, item, world.wares[item]))
+  }
+
+  printed = printed_plan(world)
+  expect play_out(world, printed) == loads
+  expect table_rows(printed, "NOT SENT") == unsent
+  expect table_rows(printed, "ARRIVALS") == arrivals
+}
+
+fn plain_worlds(seed: u64) -> List<World> { [World.of(seed), dated_world(seed), heavy_world(seed)] }
+
+test "extras take the first room there is, and change nothing else" (seed: u64) {
+  for world in plain_worlds(seed) { replay_with_extras(world, seed) }
+}
+
+test "so they do in the first 200 orders of each kind" {
+  seed = u64(each(0..200))
+  for world in plain_worlds(seed) { replay_with_extras(world, seed) }
+}
+
+test "random extras often go, often need a later load, and often find loads with no room" {
+  plans = List.filled_by(200, seed => printed_plan(World.of(u64(seed)).with_extras(u64(seed))))
+  sent = plans.map(printed => section(printed, "ARRIVALS").filter(row => row[1] == "extra"))
+  expect sent.count(rows => not rows.is_empty()) > 100
+  expect sent.count(rows => rows.any(row => row[5] != rows[0][5])) > 30
+  expect plans.count(printed => printed.contains("no load can take") and printed.contains("LOADS"))
+    > 30
 }
 
 test "most random orders have something to replay" {

@@ -78,6 +78,21 @@ pub fn World.with_calendar(take self, seed: u64) -> World {
 
 pub fn dated_world(seed: u64) -> World { World.of(seed).with_calendar(seed) }
 
+// Adds some extras after the goods. Most are small, and some would fill a load.
+pub fn World.with_extras(take self, seed: u64) -> World {
+  var rng = random.new(seed +% 1)
+  for _ in 0..rng.between(1, 5) {
+    @wares.push(Ware {
+      count: rng.between(1, 9),
+      weight: rng.between(1, if rng.chance(0.8) { 2000 } else { 20_000 }),
+      urgency: "extra",
+      is_chilled: false,
+    })
+  }
+
+  self
+}
+
 // Whether the calendar lets a porter spend a day going from one place to another, or resting in
 // one.
 pub fn World.allows(self, porter: Int, from: Int, to: Int, day: Int) -> Bool {
@@ -191,12 +206,17 @@ pub fn World.order_text(self) -> Text {
   }
 
   text.add("[goods]\nitem | count | kg each | urgency | chilled\n")
+  var extras = ""
   for at, item in @wares {
-    text.add(
-      "I{at} | {item.count} | {kg(item.weight)} | {item.urgency} | {yes_or_no(item.is_chilled)}\n"
-    )
+    row = "I{at} | {item.count} | {kg(item.weight)}"
+    if item.urgency == "extra" {
+      extras.add("{row}\n")
+    } else {
+      text.add("{row} | {item.urgency} | {yes_or_no(item.is_chilled)}\n")
+    }
   }
 
+  if not extras.is_empty() { text.add("[extras]\nitem | count | kg each\n{extras}") }
   text + @calendar_text()
 }
 
