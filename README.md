@@ -69,6 +69,9 @@ Nobody waits on the trail, and no rest is moved or added for the calendar's sake
 late or stay behind where a day's wait at a lodge, or a rest on another day, would have let them
 through.
 
+A load whose rests were moved for a heavy package keeps one package that needs them. So when the
+calendar leaves no other relay, urgent goods can stay behind while a routine package goes.
+
 ## How far to trust it
 **Checked on every run, by an audit that's proved right.** The program stops rather than print a
 plan that breaks one of the rules below. [src/rules.stet](src/rules.stet) states them without using
