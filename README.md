@@ -31,12 +31,36 @@ order. A line that starts with `#` and a space is a comment. Anything marked ? m
 | `[agreements]`? | porter, from, to, agreed kg | Another weight for one stage. 0 means that they don't walk it. |
 | `[boxes]`? | name, count, empty kg, holds kg, cold hours | Cold boxes. The empty weight includes the ice. |
 | `[goods]` | item, count, kg each, urgency, chilled | `count` packages, which are never split. Urgency is urgent, soon or routine. |
+| `[extras]`? | item, count, kg each | Last-minute parcels, which ride along and change nobody's days. They're never chilled. |
 | `[away]`? | porter, first day, last day | No day of their trips falls then, not even the closing rest. `everyone` means all porters, unless one has that name. |
 | `[shut]`? | from, to, first day, last day | Nobody walks that stage then, in either direction. |
 | `[booked]`? | place, beds, first day, last day | Others have that many of the lodge's beds on those nights. Rows add up. The keeper still holds loads and sells food. |
 
 In a journey, `Buy` is the rations to get that morning, and `Rations` is how many are then in the
 pack. [NOTES.md](NOTES.md) has the finer rules.
+
+## Extras
+Adding to `[goods]` plans everything afresh. Once the porters know their days, list small things
+such as the post under `[extras]` instead. This is [examples/extras.txt](examples/extras.txt):
+
+    [extras]
+    item       | count | kg each
+    Spectacles | 2     | 0.1
+    Post       | 1     | 1
+    Stove      | 1     | 9
+
+The plan is made as if they weren't there, and then they're added in the table's order. Each package
+rides loose in the first load to arrive that has room for it, or the lowest-numbered one on a tie.
+No trip is added, no other package moves, and evenness and urgency are judged without them.
+
+    cat examples/spring.txt examples/extras.txt | tmp/main -
+
+Here the spectacles fill load 1, which arrives on day 5. Load 2 is too full for the post as well, so
+that comes in load 3 on day 7. No load has room for the stove, so it's listed with `no load can take
+it`, which is enough for exit code 1. Move it to `[goods]` to have it planned for.
+
+Extras count like any other package in the summary, the weights, the pay and the nights. They're
+listed after the other goods, with the urgency `extra`.
 
 ## The calendar
 The last three tables are the calendar. Days run from 1 to 10,000, and both ends are included. A
@@ -86,8 +110,8 @@ it refuses none that does, and that the report can only be given a plan that pas
   allow, and ends with a rest day. Nobody has two trips at once.
 - No day of a trip falls while its porter is away, and nobody walks a stage that's shut.
 - Nobody goes hungry, and no lodge has more porters than the beds that others have left.
-- Every package is in one load or listed as not sent, and each load passes from hand to hand, or
-  through a lodge keeper, all the way to the hospital.
+- Every package, extras included, is in one load or listed as not sent, and each load passes from
+  hand to hand, or through a lodge keeper, all the way to the hospital.
 
 That the planner always comes up with such a plan is only tested. The rules alone would let it send
 nothing.
@@ -111,6 +135,9 @@ numbers that are handed over for printing. They don't rule out a crash.
   and empties neither. Finding those trades and making them is only tested.
 - A shift of weight to an earlier load is allowed exactly if it overloads neither and leaves
   something in the later one. Here too, finding the trades and making them is only tested.
+- Adding the extras to a plan adds no load, changes no trip, moves no other package and changes no
+  other package's reason for staying behind. That the plan was first made as if they weren't there,
+  and which load each one takes, are only tested.
 
 **Only tested.** Reading the order has its own examples. For the rest, the printed plans for over
 2,500 random valleys, and 1,000 with a calendar, are played out against separate models, which check
@@ -134,6 +161,10 @@ these as well as the rules:
 - No trip loses a day to its rests, unless they were moved for a heavy package. That's also tried
   for every trip on a six-stage trail. Moved rests are the best placing that gives the room, and add
   no rest in a camp.
+
+Those orders have no extras. Another 600 are planned both with and without some. The days, weights,
+counts and pay are checked again, and the two plans have to differ only by the extras, each in the
+first load to arrive that has room for it, or else listed as not sent.
 
 Other random tests check that, as the loads are first packed, no chilled package stays behind for
 want of a box, a porter or room in a load that went to goods which come after it, apart from a load

@@ -5,6 +5,7 @@ import ./valley { extras_text, valley_text }
 
 const spring: [u8] = embed "../examples/spring.txt"
 const calendar: [u8] = embed "../examples/calendar.txt"
+const extras: [u8] = embed "../examples/extras.txt"
 const spring_plan: [u8] = embed "../examples/spring-plan.txt"
 
 // Each order NAME.txt with no mistake has its whole plan in NAME-plan.txt.
@@ -30,6 +31,16 @@ test "the example's calendar does what README.md says" with scenarios {
     result = run_command("-", input: spring.utf8_lossy() + calendar.utf8_lossy())
     expect result.exit_code == 1 and result.stdout.contains("The last load arrives on day 21.")
     expect result.stdout.contains("Rice          routine         2  the calendar leaves no relay")
+  })
+}
+
+test "so do the example's extras" with scenarios {
+  with_tool(() => {
+    result = run_command("-", input: spring.utf8_lossy() + extras.utf8_lossy())
+    expect result.exit_code == 1
+    expect result.stdout.contains("Spectacles         extra      2 of 2    5  1\n")
+    expect result.stdout.contains("Post               extra      1 of 1    7  3\n")
+    expect result.stdout.contains("Stove         extra           1  no load can take it\n")
   })
 }
 
@@ -184,7 +195,7 @@ test "a damaged order is refused or planned, and never hangs or panics" (
   has_extras: Bool,
 ) {
   var input = if has_calendar { concat([spring, calendar]) } else { copy spring }
-  if has_extras { input.extend(extras_text("Post | 3 | 0.5; Valve | 1 | 4")) }
+  if has_extras { input.extend(extras) }
   index = Int(position) % input.size
   if new_byte is some(byte) { input[index] = byte } else { input.truncate(index) }
   text = input.utf8() else return

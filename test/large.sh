@@ -28,6 +28,18 @@ tail -n 1 plan | grep -q ': 0 at V0, 0 on the trail, 3000 at V12$'
 last_day=$(sed -n 's/^  The last load arrives on day \([0-9]*\)\..*/\1/p' plan)
 [ "$last_day" -le 220 ]
 
+# There are enough extras to fill every load to the last gram, and still nobody's legs change.
+code=0
+awk 'BEGIN {
+  print "[extras]\nitem | count | kg each"
+  for (i = 0; i < 10000; i++) print "E" i " | 1 | " (1 + i % 9) / 1000
+  print "Stamps | 1000000 | 0.001"
+}' | cat order - | timeout 120 "$PROGRAM" - > with_extras || code=$?
+[ "$code" = 1 ]
+grep -q '^  Stamps  *extra .* no load can take it$' with_extras
+grep -e ' takes it from ' -e ' x I' plan > before
+grep -e ' takes it from ' -e ' x I' with_extras | cmp before -
+
 # Every porter has days off over 27 years, and the first stage is shut for nearly all of that.
 awk 'BEGIN {
   print "[away]\nporter | first day | last day"
