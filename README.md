@@ -97,15 +97,21 @@ A load whose rests were moved for a heavy package keeps one package that needs t
 calendar leaves no other relay, urgent goods can stay behind while a routine package goes.
 
 ## How far to trust it
+The proofs start from the order once it's been read, and stop at the numbers that are handed over
+for printing. So reading the order and printing the plan, with its names, are only tested. No proof
+rules out a crash.
+
 **Checked on every run, by an audit that's proved right.** The program stops rather than print a
-plan that breaks one of the rules below. [src/rules.stet](src/rules.stet) states them without using
-any of the program's code. It's proved that the audit passes a plan only if it keeps them all, that
-it refuses none that does, and that the report can only be given a plan that passed.
+plan that breaks one of the rules below. It's proved that the audit passes exactly the plans that
+keep them all, and that only a plan that passed is handed over for printing.
+[src/rules.stet](src/rules.stet) states them without using any of the program's code.
 
 - Nobody carries more than their agreed weight or the stage's limit, counting food, gear and boxes.
 - Chilled goods travel in a box that holds them, and arrive within its cold life. No box is used
-  twice. None stays behind while a load leaves with room for it, in one of its own boxes or in a
-  spare one that would last.
+  twice.
+- No chilled package stays behind while a load leaves with room to spare for it, in one of its own
+  boxes or in a spare one that would last. Room that extras or less urgent goods have taken doesn't
+  count as spare here.
 - Every trip follows the trail from home to home, has no more walking days in a row than the terms
   allow, and ends with a rest day. Nobody has two trips at once.
 - No day of a trip falls while its porter is away, and nobody walks a stage that's shut.
@@ -113,31 +119,35 @@ it refuses none that does, and that the report can only be given a plan that pas
 - Every package, extras included, is in one load or listed as not sent, and each load passes from
   hand to hand, or through a lodge keeper, all the way to the hospital.
 
-That the planner always comes up with such a plan is only tested. The rules alone would let it send
-nothing.
+That the planner always comes up with such a plan is only tested. So are the reasons given for goods
+that aren't sent. The rules alone would let it send nothing.
 
-**Proved for every input.** The proofs start from the order once it's been read, and stop at the
-numbers that are handed over for printing. They don't rule out a crash.
+**Proved for every input.**
 
-- On any night of a plan that passed, each load is in exactly one place: at the road end, with one
-  porter, with one lodge keeper or delivered. That's the place that the report is given. Its counts
-  at the two ends are right, and with those on the trail they add up to the whole order.
-- A trip as it's first worked out never has more walking days in a row than the terms allow, and
-  ends with a rest day.
-- The rations that are bought cover every day that needs one, and none is carried past a place that
-  sells food. Which days and places the planner takes those to be is left to the audit and the
-  tests.
-- The room that's worked out for a load keeps the porter within the agreed weight on every day of
-  the trip. That weight is the lower of the porter's and the stage's.
+- Each night, every load is in exactly one place: at the road end, with one porter, with one lodge
+  keeper or delivered. The plan gives that place. Its counts of packages at the road end and at the
+  hospital are right, and with those on the trail they add up to the whole order.
 - A trip's pay is the wage for every day, each stage's rate on the load, rounded up, and the price
-  of every ration and lodge bed. Giving each porter the pay for their own trips is only tested.
-- A shift of weight only counts as fairer if it brings two loads' shares closer, overloads neither
-  and empties neither. Finding those trades and making them is only tested.
-- A shift of weight to an earlier load is allowed exactly if it overloads neither and leaves
-  something in the later one. Here too, finding the trades and making them is only tested.
-- Adding the extras to a plan adds no load, changes no trip, moves no other package and changes no
-  other package's reason for staying behind. That the plan was first made as if they weren't there,
-  and which load each one takes, are only tested.
+  of every ration and lodge bed. That each porter is paid for their own trips, at the weights of
+  their own loads, is only tested.
+- Adding the extras to a plan adds no load, changes nobody's days, moves no other package and
+  changes no other package's reason for staying behind. That the plan was first made as if they
+  weren't there, and which load each one takes, are only tested.
+
+These steps of the planning are proved too, each by itself. Putting them together is left to the
+audit and the tests.
+
+- Rest days are placed so that nobody walks more days in a row than the terms allow, and the trip
+  ends with one.
+- Given which days need a ration and which places sell food, enough rations are bought, and none is
+  carried past such a place.
+- The room that's worked out for a load keeps its porter within their agreed weight and the stage's
+  limit on every walking day. That it's all the room there is, is only tested.
+- Moving weight between two loads only counts as fairer if it leaves them more equally full,
+  overloads neither and empties neither.
+- Moving weight to an earlier load is allowed exactly if it overloads neither load and leaves
+  something in the later one. For both kinds of move, choosing the packages and moving them is only
+  tested, so it isn't proved that loads end up even, or that urgent goods come first.
 
 **Only tested.** Reading the order has its own examples. For the rest, the printed plans for over
 2,500 random valleys, and 1,000 with a calendar, are played out against separate models, which check
