@@ -1,5 +1,101 @@
 # Reviews
 
+## 2027-01-09, at 289ce00
+One bug, which is rare but leaves urgent chilled goods behind. Nothing crashed. The clash of
+printed names in the review below is still there.
+
+### What I tried
+I looked mostly where the review below didn't: rests, trades of several packages, and long trails.
+
+- 107,000 random orders, read back by a checker of my own that tries every placing of rests (rules
+  8 and 15), every set of packages in a trade (rules 12 and 14), and chains of porters for what's
+  left behind. 24,000 of them were on trails where moving a rest makes room. It found no rule
+  broken, but doesn't judge rule 15 or ties between rests where the road end is a camp.
+- 330,000 orders on trails of 6 to 14 stages. Where something stayed behind, I compared the plan
+  with that of a scratch copy of the program that searches 1,000 times as long. Four sent less.
+- 300,000 small orders, planned again without the less urgent goods where others stayed behind.
+- 70,000 orders of up to 40 porters, for time, with weights to the gram and long calendars.
+- Numbers such as `1e1`, `-0` and `1.500`, Nepali digits and joiners, and `[extras]` given twice,
+  with no column names or with a `chilled` column.
+
+### Bug: a vaccine that would arrive in time isn't sent, though it is in a shorter-lived box
+    [terms]
+    road end | V0
+    hospital | V12
+    daily wage | 1000
+    ration kg | 0.8
+    walking days before rest | 4
+    [stages]
+    from | to | food | max kg
+    V0 | V1 | yes |
+    V1 | V2 | yes |
+    V2 | V3 | yes |
+    V3 | V4 | yes |
+    V4 | V5 | yes |
+    V5 | V6 | yes |
+    V6 | V7 | yes |
+    V7 | V8 | yes |
+    V8 | V9 | no | 22
+    V9 | V10 | yes |
+    V10 | V11 | yes |
+    V11 | V12 | yes |
+    V7 | Farm | yes |
+    [lodges]
+    place | beds | food
+    V1 | 10 | yes
+    V4 | 10 | yes
+    V5 | 10 | yes
+    V6 | 10 | yes
+    V7 | 10 | yes
+    V8 | 10 | yes
+    V9 | 10 | no
+    [porters]
+    name | home | agreed kg | gear kg
+    Maya | V0 | 32 | 3
+    Dawa | Farm | 29 | 3
+    [boxes]
+    name | count | empty kg | holds kg | cold hours
+    Chest | 1 | 9 | 8 | 480
+    [goods]
+    item | count | kg each | urgency | chilled
+    Vaccine | 1 | 8 | urgent | yes
+
+**Right answer:** Maya takes the chest from V0 on day 1 to V9 on day 11, and Dawa takes it on to V12
+by day 14. That uses 336 of its 480 hours. The program prints just that plan if the chest is worse,
+with 336 to 432 cold hours. README.md says that a package is sent if any chain of porters could take
+it, up to the search's limit, and NOTES.md that reaching the limit "takes a large crew and few
+beds". Here there are two porters, one package, and ten beds in every lodge.
+
+**What it did:** `Nothing can be sent.`, with exit code 1 and `no relay was found that's quick
+enough for a spare cold box`. It's the same for 456 and 504 hours. From 528 the vaccine goes again,
+but comes in on day 22.
+
+I also saw chilled goods stay behind like this with a fridge, five porters and ten beds in every
+lodge, but only on trails of 12 stages or more. I couldn't make it happen to unchilled goods.
+
+### For the owner to decide
+README.md or NOTES.md allows each of these, so I don't count them as bugs. I saw each one happen.
+
+1. **One small, less urgent package can leave an urgent one behind.** A trail has four stages with
+   food, and one lodge, halfway, with 3 beds and no food. Its last stage shuts for good on day 28.
+   One porter lives at the road end and one at the lodge. Each carries 25 kg with 2 kg of gear, and
+   rests after 3 days, and a ration is 1 kg. Five urgent 20 kg cylinders all go. Add one 2 kg parcel
+   that's wanted soon, and it goes while a cylinder stays. Less urgent goods kept more urgent ones
+   back in about 1 small order in 700, chilled ones among them.
+2. **A weekly day off can stop everything for months.** Add `everyone | 7 | 7`, `everyone | 14 | 14`
+   and so on up to day 182 to the spring order's `[away]`. The urgent measles vaccine then arrives
+   on day 187 and not day 5, with no warning, since nobody can take a day off on the trail.
+3. **A reason can be out of date.** In about 1 small order in 500, a chilled package is put down to
+   a slow relay or the calendar, when in the printed plan every box that's big enough is in use. A
+   storekeeper who finds a quicker porter may then still have no box for it.
+4. **A calendar can cost far more time than README.md's figures.** It warns of a fridge, a large
+   crew and very few beds, but gives a tenth of a second for 40 porters. With 40 porters, a fridge,
+   lodges of 2 to 4 beds and 2 tonnes, it took over 30 seconds to send two loads, and still 21 with
+   twice the beds. One order with 1 or 2 beds took 24 seconds with no chilled goods at all. Of
+   21,000 such orders, 17 took over 10 seconds, and I stopped two more after about a minute.
+5. **A wage of `1.500` is read as 1.50,** with no warning, though a price may have only 2 decimal
+   places. Someone who writes thousands that way sees 121.50 for the spring order's wages.
+
 ## 2027-01-09, at b99646e
 One small bug. No plan overloaded a porter, spoiled a box or lost a package, and nothing crashed.
 
