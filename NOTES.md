@@ -1,10 +1,7 @@
 # Notes
 
 ## Open questions
-- **What should happen to an extra when the load that arrives first has no room for it?** The ticket
-  says that extras ride in that load, but that would break rule 1. For now each package takes the
-  first load to arrive that has room for it, so a row may be spread over several loads, and come
-  late. It's only listed as not sent if no load has room. The other choice is to list it at once.
+None.
 
 ## Rules that must always hold
 1. Nobody carries more than their agreed weight for that stage, counting food and personal gear.
@@ -54,6 +51,8 @@
     aren't sent keep their reasons.
 21. Every extra arrives or is listed as not sent. It counts like any other package in the weights,
     the pay and the nights.
+22. Each package of an extra takes the first load to arrive that has room for it, so a row may be
+    spread over several loads. It's only listed as not sent if no load has room.
 
 ## Other rules
 - All goods are at the road end on the morning of day 1, and all porters are at home.
