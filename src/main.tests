@@ -188,6 +188,24 @@ test "so does one in the extras" with scenarios {
   })
 }
 
+fn expect_refusal(name: Str, message: Str) {
+  with_tool(() => {
+    expect run_command("-", input: case_text("{name}.txt"))
+      == CommandResult { exit_code: 2, stderr: "porters: {message}\n" }
+  })
+}
+
+test "an extra that's named like chilled goods is refused" with scenarios {
+  expect_refusal(
+    "extra-that-is-chilled",
+    `line 23: item "insulin": that's chilled, and chilled goods belong in [goods]`,
+  )
+}
+
+test "one that's named like unchilled goods rides along" with scenarios {
+  expect_case("extra-named-like-unchilled-goods", 0)
+}
+
 test "a damaged order is refused or planned, and never hangs or panics" (
   position: u16,
   new_byte: u8?,

@@ -1,0 +1,38 @@
+SUMMARY
+  From A to B is 1 stage.
+  Sent: 5 packages, 5 kg, in 1 load.
+  The last load arrives on day 1. Everyone is home and rested after day 3.
+
+ARRIVALS
+  Item     Urgency  Packages  Day  Loads
+  Insulin  urgent     2 of 2    1  1
+  Soap     routine    1 of 1    1  1
+  Soap     extra      2 of 2    1  1
+
+LOADS
+  Load 1: 10 kg, arrives on day 1
+    Box, packed on day 1, uses 24 of 48 cold hours:
+      2 x Insulin
+    1 x Soap
+    2 x Soap
+    Maya takes it from A on day 1 to B on day 1.
+
+JOURNEYS
+  Maya of A, with 2 kg of gear
+    Day  Journey    Load  Load kg  Buy  Rations  Total kg  Agreed kg  Night
+      1  A to B        1       10    -        -        12         25  camp
+      2  B to A        -        -    -        -         2         25  home
+      3  Rest at A     -        -    -        -         -          -  home
+    Pay: 3,000.00 for 3 days
+
+  Dawa of A has no trips.
+
+PAY
+  Porter    Trips  Days     Wages  Carrying  Rations  Lodges     Total
+  Maya          1     3  3,000.00      0.00     0.00    0.00  3,000.00
+  Dawa          0     0      0.00      0.00     0.00    0.00      0.00
+  Everyone      1     3  3,000.00      0.00     0.00    0.00  3,000.00
+
+NIGHTS
+  Each night accounts for all 5 packages.
+  Night 1: 0 at A, 0 on the trail, 5 at B
