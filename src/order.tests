@@ -114,6 +114,35 @@ test "extras are told apart from each other, and from goods of the same name" {
     == ["Rice (10 kg)", "Post (1 kg)", "RICE (2 kg)", "Post (0.5 kg)", "Pens", "Pens"]
 }
 
+// The line that an order is refused for, as it's written.
+fn refused_line(text: Str) -> Text? {
+  _ = Order.read(text) catch mistake {
+    return text.lines()[(mistake.line else panic("it has a line")) - 1].trim()
+  }
+
+  none
+}
+
+test "an extra is refused exactly if some chilled goods have its name" (
+  goods: List<(Name, Small, Bool)>,
+  extras: List<(Name, Small)>,
+  are_extras_first: Bool,
+) {
+  rows = goods.map(((name, kg, is_chilled)) => {
+    "{name.written()} | 1 | {kg} | soon | {if is_chilled { "yes" } else { "no" }}"
+  })
+
+  order = valley_text(ang, "{rice}; {rows.join(";")}")
+  lines = extras.map(((name, kg)) => "{name.written()} | 1 | {kg}")
+  added = extras_text(lines.join(";"))
+  warm = extras.find_where(((name, _)) => {
+    goods.any(((other, _, is_chilled)) => is_chilled and (name == :salt) == (other == :salt))
+  })
+
+  expect refused_line(if are_extras_first { "{added}\n{order}" } else { order + added })
+    == warm.map(at => lines[at])
+}
+
 test "a calendar is read with its days away, shut stages and booked beds" {
   calendar = calendar_text(
     away: "ANG | 3 | 3; Everyone | 10000 | Onward",
