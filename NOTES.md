@@ -53,6 +53,8 @@ None.
     the pay and the nights.
 22. Each package of an extra takes the first load to arrive that has room for it, so a row may be
     spread over several loads. It's only listed as not sent if no load has room.
+23. An extra never has the written name of a chilled row in `[goods]`, whatever its case or weight.
+    Such an order is refused.
 
 ## Other rules
 - All goods are at the road end on the morning of day 1, and all porters are at home.

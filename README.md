@@ -62,6 +62,10 @@ it`, which is enough for exit code 1. Move it to `[goods]` to have it planned fo
 Extras count like any other package in the summary, the weights, the pay and the nights. They're
 listed after the other goods, with the urgency `extra`.
 
+Chilled goods belong in `[goods]`. An extra with the name of a chilled row there is refused,
+whatever its case or weight. Only the same name is caught: `Insulin pens` beside a chilled `Insulin`
+would travel warm, and so would anything that's only listed as an extra.
+
 ## The calendar
 The last three tables are the calendar. Days run from 1 to 10,000, and both ends are included. A
 `last day` of `onward` means for good, and rows may overlap. This is

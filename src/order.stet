@@ -224,7 +224,10 @@ fn read_box(row: Row) -> ColdBox {
 fn read_items(sheet: Sheet) -> List<Item> {
   var items =
     sheet.rows("goods", ["item", "count", "kg each", "urgency", "chilled"]).map(read_goods)
-  items.append(sheet.rows("extras", ["item", "count", "kg each"]).map(read_extra))
+  chilled = Set.of(items.filter(item => item.is_chilled).map(item => unicode.name_key(item.name)))
+  items.append(
+    sheet.rows("extras", ["item", "count", "kg each"]).map(row => read_extra(row, chilled))
+  )
   names = told_apart(items.map(item => (item.name, "{kg(item.weight)} kg")))
   for at, name in names { items[at].name = name }
   items
@@ -237,7 +240,16 @@ fn read_goods(row: Row) -> Item {
   Item { ..read_packages(row, urgency), is_chilled: row.yes_or_no("chilled") }
 }
 
-fn read_extra(row: Row) -> Item { read_packages(row, :extra) }
+// Extras ride loose, so one that's named like chilled goods would spoil. `chilled` has the keys of
+// those goods' names as they're written.
+fn read_extra(row: Row, chilled: Set<Text>) -> Item {
+  extra = read_packages(row, :extra)
+  if chilled.has(unicode.name_key(extra.name)) {
+    fail row.mistake("item", "that's chilled, and chilled goods belong in [goods]")
+  }
+
+  extra
+}
 
 // The columns that goods and extras share.
 fn read_packages(row: Row, urgency: Urgency) -> Item {
