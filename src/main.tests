@@ -244,3 +244,16 @@ test "a load says which packages and box it means, when rows share a name" with 
     expect printed.contains("Blue (4 kg, holds 3 kg, 96 hours), packed on day 1")
   })
 }
+
+test "rows that differ are refused if they'd still print under one name" with scenarios {
+  problem = "a row that differs from this one would print under this name too, so please rename it"
+  (name, cell) = each(
+    ("one-name-for-two-weights", `item "Milk powder (1 kg)"`),
+    ("one-name-for-two-boxes", `name "Box (5 kg, holds 7 kg, 48 hours)"`),
+  )
+  expect_refusal(name, "line 17: {cell}: {problem}")
+}
+
+test "equal weights may share a name" with scenarios {
+  expect_case("one-name-for-equal-weights", 0)
+}
