@@ -143,6 +143,76 @@ test "an extra is refused exactly if some chilled goods have its name" (
     == warm.map(at => lines[at])
 }
 
+// A row whose name may end in some size's details, which needn't be its own.
+data Label { name: Name, ends_with: Small?, size: Small }
+
+fn Label.written(self, details: fn(Int) -> Text) -> Text {
+  "{@name.written()}{@ends_with.map(size => " ({details(size)})") else ""}"
+}
+
+fn Label.is_written_like(self, other: Label) -> Bool {
+  (@name == :salt) == (other.name == :salt) and @ends_with == other.ends_with
+}
+
+// Whether the row has its details added, since another size is written with its name.
+fn Label.is_told_apart(self, labels: [Label]) -> Bool {
+  labels.any(other => other.is_written_like(self) and other.size != @size)
+}
+
+// The first row that prints as it's written, under a name that another size is given.
+fn first_clash(labels: [Label]) -> Size? {
+  labels.find_where(
+    label => not label.is_told_apart(labels) and labels.any(other => {
+      other.ends_with is none
+        and other.is_told_apart(labels)
+        and label.is_written_like(Label { ..other, ends_with: other.size })
+        and other.size != label.size
+    })
+  )
+}
+
+// Longer lists would nearly always have both sizes of every name.
+type Labels = List<Label> where it.size <= 6
+
+test "one name means one weight, or else the first line with that name is refused" (
+  goods: Labels,
+  extras: Labels,
+  are_extras_first: Bool,
+) {
+  labels = if are_extras_first { extras + goods } else { goods + extras }
+  rows = List.filled_by(labels.size, at => {
+    is_extra = if are_extras_first { at < extras.size } else { at >= goods.size }
+    row = "{labels[at].written(kg => "{kg} kg")} | {at + 1} | {labels[at].size}"
+    (is_extra, if is_extra { row } else { "{row} | soon | no" })
+  })
+
+  added = extras_text(rows.filter(row => row.0).map(row => row.1).join(";"))
+  listed = rows.filter(row => not row.0).map(row => row.1).join(";")
+  order = valley_text(ang, "Soap | 1 | 1 | soon | no; {listed}")
+  text = if are_extras_first { "{added}\n{order}" } else { order + added }
+  expect refused_line(text) == first_clash(labels).map(at => rows[at].1)
+
+  items = Order.read(text).items catch _ { return }
+  for a in items {
+    expect items.all(b => not is_same_name(a.name, b.name) or a.weight == b.weight)
+  }
+}
+
+test "so one name means one kind of box" (labels: Labels) {
+  rows = List.filled_by(labels.size, at => {
+    name = labels[at].written(hours => "4 kg, holds 3 kg, {hours} hours")
+    "{name} | {at + 1} | 4 | 3 | {labels[at].size}"
+  })
+
+  text = valley_text(ang, rice, boxes: rows.join(";"))
+  expect refused_line(text) == first_clash(labels).map(at => rows[at])
+
+  boxes = Order.read(text).boxes catch _ { return }
+  for a in boxes {
+    expect boxes.all(b => not is_same_name(a.name, b.name) or a.cold_hours == b.cold_hours)
+  }
+}
+
 test "a calendar is read with its days away, shut stages and booked beds" {
   calendar = calendar_text(
     away: "ANG | 3 | 3; Everyone | 10000 | Onward",
