@@ -55,6 +55,8 @@ None.
     spread over several loads. It's only listed as not sent if no load has room.
 23. An extra never has the written name of a chilled row in `[goods]`, whatever its case or weight.
     Such an order is refused.
+24. One name in the plan means one weight of goods or extras, or one kind of box, whatever its case.
+    An order that would break this is refused, at the first line that's written with that name.
 
 ## Other rules
 - All goods are at the road end on the morning of day 1, and all porters are at home.

@@ -36,6 +36,10 @@ order. A line that starts with `#` and a space is a comment. Anything marked ? m
 | `[shut]`? | from, to, first day, last day | Nobody walks that stage then, in either direction. |
 | `[booked]`? | place, beds, first day, last day | Others have that many of the lodge's beds on those nights. Rows add up. The keeper still holds loads and sells food. |
 
+Rows that share a name but differ in weight are told apart in the plan, as in `Rice (20 kg)`, and so
+are boxes that differ. If a row of another weight is itself called `Rice (20 kg)`, the order is
+refused until it's renamed.
+
 In a journey, `Buy` is the rations to get that morning, and `Rations` is how many are then in the
 pack. [NOTES.md](NOTES.md) has the finer rules.
 

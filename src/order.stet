@@ -188,26 +188,40 @@ fn read_stage(row: Row, trail: Trail) -> StageId {
 }
 
 // The plan only shows names. So where rows share one but differ in their details, each row's name
-// gets its details added.
-fn told_apart(rows: [(Text, Text)]) -> List<Text> {
-  var meanings = Map<Text, Set<Text>>()
-  for (name, details) in rows {
-    meanings.get_or_insert(unicode.name_key(name), Set()).add(details)
+// gets its details added. Another row may be written with just that name, and is then refused.
+fn told_apart(rows: [Row], column: Str, details: [Text]) -> List<Text> {
+  var names = rows.map(row => row.text(column))
+  for at in with_shared_names(names, details) { names[at] = "{names[at]} ({details[at]})" }
+
+  as_written = with_shared_names(names, details).filter(at => names[at] == rows[at].text(column))
+  if as_written.min_by(at => rows[at].line) is some(at) {
+    fail rows[at].mistake(
+      column,
+      "a row that differs from this one would print under this name too, so please rename it",
+    )
   }
 
-  rows.map(((name, details)) => {
-    if meanings[unicode.name_key(name)].size > 1 { "{name} ({details})" } else { name }
-  })
+  names
+}
+
+// The positions of the names that go with more than one set of details.
+fn with_shared_names(names: [Text], details: [Text]) -> List<Int> {
+  var meanings = Map<Text, Set<Text>>()
+  for at, name in names {
+    meanings.get_or_insert(unicode.name_key(name), Set()).add(details[at])
+  }
+
+  List.filled_by(names.size, at => at).filter(at => meanings[unicode.name_key(names[at])].size > 1)
 }
 
 fn read_boxes(sheet: Sheet) -> List<ColdBox> {
-  var boxes =
-    sheet.rows("boxes", ["name", "count", "empty kg", "holds kg", "cold hours"]).map(read_box)
-  names = told_apart(boxes.map(box => {
-    (box.name, "{kg(box.empty_weight)} kg, holds {kg(box.holds)} kg, {box.cold_hours} hours")
-  }))
+  rows = sheet.rows("boxes", ["name", "count", "empty kg", "holds kg", "cold hours"])
+  var boxes = rows.map(read_box)
+  details = boxes.map(box => {
+    "{kg(box.empty_weight)} kg, holds {kg(box.holds)} kg, {box.cold_hours} hours"
+  })
 
-  for at, name in names { boxes[at].name = name }
+  for at, name in told_apart(rows, "name", details) { boxes[at].name = name }
   boxes
 }
 
@@ -222,14 +236,13 @@ fn read_box(row: Row) -> ColdBox {
 }
 
 fn read_items(sheet: Sheet) -> List<Item> {
-  var items =
-    sheet.rows("goods", ["item", "count", "kg each", "urgency", "chilled"]).map(read_goods)
+  goods = sheet.rows("goods", ["item", "count", "kg each", "urgency", "chilled"])
+  var items = goods.map(read_goods)
   chilled = Set.of(items.filter(item => item.is_chilled).map(item => unicode.name_key(item.name)))
-  items.append(
-    sheet.rows("extras", ["item", "count", "kg each"]).map(row => read_extra(row, chilled))
-  )
-  names = told_apart(items.map(item => (item.name, "{kg(item.weight)} kg")))
-  for at, name in names { items[at].name = name }
+  extras = sheet.rows("extras", ["item", "count", "kg each"])
+  items.append(extras.map(row => read_extra(row, chilled)))
+  details = items.map(item => "{kg(item.weight)} kg")
+  for at, name in told_apart(goods + extras, "item", details) { items[at].name = name }
   items
 }
 
