@@ -110,6 +110,17 @@ test "no load sets out unless its porters can get home and rested" with scenario
   expect_case(each("shut-for-good", "everyone-away-for-good"), 1)
 }
 
+test "a longer-lived box goes by the relay that a shorter-lived one has" with scenarios {
+  hours = each(336, 432, 456, 480, 504)
+  with_tool(() => {
+    order = case_text("a-longer-lived-box.txt").replace("| 480", "| {hours}")
+    expect run_command("-", input: order) == CommandResult {
+      exit_code: 0,
+      stdout: case_text("a-longer-lived-box-plan.txt").replace("of 480", "of {hours}"),
+    }
+  })
+}
+
 test "extras ride loose in the first load to arrive, and count like other packages" with scenarios {
   expect_case(each("extra-is-paid-for", "extras-move-nothing", "extras-beside-a-box"), 0)
   expect_case(each("extra-in-the-first-to-arrive", "extras-on-a-tie"), 0)
