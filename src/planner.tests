@@ -6,7 +6,7 @@ import ./itinerary { own_weight }
 import ./relay_model { Shift, has_cold_relay, has_relay }
 import ./trip_model { heaviest_load, heavy_world }
 import ./valley { calendar_text, valley_order, valley_text }
-import ./worlds { World, dated_world }
+import ./worlds { World, dated_world, long_world }
 
 // Describes each load as its arrival day and contents, and then whatever isn't sent.
 fn outcome(order: Order) -> List<Text> {
@@ -524,4 +524,24 @@ fn check_second_turns(seed: u64) {
 
 test "however room appears, nothing unchilled stays behind that a relay or a load could take" {
   check_second_turns(u64(each(0..1000)))
+}
+
+// Tries the world's one box with each cold life up to a month.
+fn check_longer_lives(take world: World) {
+  var was_sent = false
+  for days in 1..=30 {
+    world.coolers[0].hours = 24 * days
+    order = Order.read(world.order_text())
+    is_sent = audit.approve(order, propose(order)).plan.unsent.is_empty()
+    expect is_sent or not was_sent
+    was_sent = is_sent
+  }
+}
+
+test "a longer cold life never leaves a package behind that a shorter one sends" (seed: u64) {
+  check_longer_lives(long_world(seed))
+}
+
+test "nor does it on the first 100 long trails" {
+  check_longer_lives(long_world(u64(each(0..100))))
 }

@@ -78,6 +78,42 @@ pub fn World.with_calendar(take self, seed: u64) -> World {
 
 pub fn dated_world(seed: u64) -> World { World.of(seed).with_calendar(seed) }
 
+// One package and one box on a long trail, with a hard stage near the top and two or three porters.
+// The quickest way up often takes a porter who's needed later, so the search has much to try.
+pub fn long_world(seed: u64) -> World {
+  var rng = random.new(seed)
+  hospital = rng.between(10, 13)
+  hard = hospital - rng.between(1, 4)
+  villages = List.filled_by(hospital + 2, at => {
+    has_inn = 0 < at <= hard and (at >= hard - 1 or rng.chance(0.8))
+    Village {
+      joins: if at <= hospital { at - 1 } else { hard - rng.between(1, 4) },
+      stage_has_food: at != hard,
+      stage_limit: if at == hard { 22_000 } else { none },
+      per_kg: 0,
+      inn: if has_inn { Inn { beds: 10, sells_food: at != hard, price: 0 } } else { none },
+    }
+  })
+
+  homes = [0, hospital + 1, rng.below(hospital)].first_items(if rng.chance(0.3) { 3 } else { 2 })
+  world = World {
+    hospital,
+    wage: 1000,
+    ration: 800,
+    ration_price: 0,
+    max_walking_days: rng.between(3, 5),
+    has_fridge: rng.chance(0.5),
+    villages,
+    walkers: homes.map(home => {
+      Walker { home, gear: 3000, usual: rng.between(29, 32) * 1000, agreements: Map() }
+    }),
+    coolers: [Cooler { count: 1, empty: 9000, holds: 8000, hours: 480 }],
+    wares: [Ware { count: 1, weight: 8000, urgency: "urgent", is_chilled: true }],
+  }
+
+  if rng.chance(0.4) { world.with_calendar(seed) } else { world }
+}
+
 // Adds some extras after the goods. Most are small, and some would fill a load.
 pub fn World.with_extras(take self, seed: u64) -> World {
   var rng = random.new(seed +% 1)
