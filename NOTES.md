@@ -57,6 +57,8 @@ None.
     Such an order is refused.
 24. One name in the plan means one weight of goods or extras, or one kind of box, whatever its case.
     An order that would break this is refused, at the first line that's written with that name.
+25. With one package and one box, a longer cold life never leaves the package behind where a shorter
+    one sends it.
 
 ## Other rules
 - All goods are at the road end on the morning of day 1, and all porters are at home.
@@ -109,9 +111,12 @@ None.
 - A chilled package stays behind for the calendar, and not for want of a quick relay, if at its turn
   no relay was left that could lift it in a spare box, however slowly. The other reasons come first.
 - The search for a relay that's quick enough for a box, or that gets through before something shuts
-  for good, gives up after trying 2,000 legs. That takes a large crew and few beds, and the reason
-  given is then the same as if there were none. A box that waits in the fridge for a gap in the
-  calendar is then tried a whole cold life later, and twice as much later each time that happens.
+  for good, gives up after trying 2,000 legs. Any order with chilled goods or an `onward` row may
+  meet that limit, and no other can. Two porters with ample beds are enough on a long trail. The
+  reason given is then the same as if there were no relay. A box that waits in the fridge for a gap
+  in the calendar is then tried a whole cold life later, and twice as much later each time.
+- If the search gave up and a chilled package would stay behind, its boxes are tried as if they
+  lasted a day less, and so on down. It takes the relay of the longest life that has one.
 - Each load takes the box that holds the most. Long-lived boxes aren't kept back for later trips.
 - A cold box is used once. Bringing it back isn't planned.
 - Between equally good relays, the work goes to the porters who've had fewer days of it.

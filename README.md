@@ -164,7 +164,7 @@ these as well as the rules:
 - The days, weights, counts and pay that are printed are right.
 - A package is sent if any chain of porters could take it with no other trip changed, and in a spare
   box that lasts if it's chilled. That counts the moves of rests that NOTES.md allows. For a chilled
-  package, or where something closes for good, it holds only up to the search's limit there.
+  package, or where something closes for good, it holds only up to the search's limit, below.
 - No unchilled package stays behind while a load has room for it, even in place of less urgent loose
   goods. The one exception is the place of a package that the load's rests were moved for.
 - No trip could start sooner with the others as they are, unless its box is waiting in the fridge.
@@ -189,7 +189,8 @@ want of a box, a porter or room in a load that went to goods which come after it
 whose rests were moved for those goods. They also check that evening out delays only routine goods,
 and as many as it takes, that filling the boxes delays nothing, that bringing goods forward changes
 no trip, moves no box and leaves nothing more behind, and that goods with one name in the plan have
-one weight. A calendar that starts long after the work is done is checked to change nothing.
+one weight. A calendar that starts long after the work is done is checked to change nothing. On
+100 long trails with one package and one box, a longer cold life is checked never to lose it.
 
 The planner looks for a good plan. It doesn't promise the quickest, the cheapest or the one that
 sends the most chilled goods. In particular:
@@ -203,6 +204,11 @@ sends the most chilled goods. In particular:
   more even, or bring an urgent package in sooner.
 - Relays are booked one at a time, in the goods' turn. So when time runs out, other relays might
   have got more through between them.
+- The search for a relay gives up after 2,000 legs, so goods can stay behind that some chain of
+  porters could take. Any order with chilled goods or an `onward` row may meet that limit, and no
+  other can. It's likeliest with many porters and few beds, or on a long trail with many lodges,
+  where two porters with ample beds are enough. Before a chilled package is left behind for that,
+  its boxes are tried with shorter cold lives, which leave fewer chains to try.
 
 Four tonnes and 40 porters take a tenth of a second, 20 tonnes and 150 porters 5 seconds, and 67
 tonnes and 400 porters 45 seconds. The time grows with the square of the number of loads, so a count

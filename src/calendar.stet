@@ -29,6 +29,13 @@ pub fn Calendar.first_quiet_day(self) -> Int {
   max(@trips.items.map(days => days.size).max() else 1, 1)
 }
 
+// Trips that were canceled count towards the first quiet day until this is called.
+pub fn Calendar.trim(edit self) {
+  for edit days in @trips.items {
+    while days.last() == 0 { _ = days.pop() }
+  }
+}
+
 // The days that may differ from the day before, in order.
 pub fn Calendar.changes(self) -> List<Int> {
   var days = Set.of([1] + @closures.changes)

@@ -22,6 +22,9 @@ type Draft {
 // Whether a relay's rests all fall as usual, or some are moved to make room for a package.
 type Rests = usual | moved
 
+// Whether a box's relay is looked for with its own cold life, or with shorter ones.
+type Life = own | shorter
+
 // One way to send the next load.
 type Choice { relay: Relay, cargo: Cargo }
 
@@ -103,11 +106,17 @@ fn Draft.shortcomings(self, first_new_load: Size) -> (Int, Int, Int) {
 fn Draft.after_sending(take self, order: Order, urgency: Urgency, pace: Pace) -> Draft {
   while @stock.waiting.first() is some(lot) and order.items[lot.item].urgency == urgency {
     item = order.items[lot.item]
+    given_up = @dispatcher.times_given_up
 
     // Rests are moved only for a package that has no other way to go.
     if @send(order, item, pace, :usual) { continue }
     if item.is_chilled and @make_room_for(order, lot) { continue }
     if @send(order, item, pace, :moved) { continue }
+    if item.is_chilled and @dispatcher.times_given_up > given_up {
+      if @send(order, item, pace, :usual, :shorter) { continue }
+      if @send(order, item, pace, :moved, :shorter) { continue }
+    }
+
     if not item.is_chilled and squeeze_in(order, edit @plan.loads, @rooms, @only_over, lot) {
       @restock(order)
       continue
@@ -122,8 +131,15 @@ fn Draft.after_sending(take self, order: Order, urgency: Urgency, pace: Pace) ->
 }
 
 // Books a load that has a package of this item, and returns whether there was a relay for it.
-fn Draft.send(edit self, order: Order, item: Item, pace: Pace, rests: Rests) -> Bool {
-  choice = best_choice(order, @choices(order, item, pace, rests), pace) else return false
+fn Draft.send(
+  edit self,
+  order: Order,
+  item: Item,
+  pace: Pace,
+  rests: Rests,
+  life: Life = :own,
+) -> Bool {
+  choice = best_choice(order, @choices(order, item, pace, rests, life), pace) else return false
   @stock.remove(choice.cargo)
   @rooms.push(choice.relay.room)
   @only_over.push(choice.relay.only_over)
@@ -150,7 +166,14 @@ fn Draft.make_room_for(edit self, order: Order, lot: Lot) -> Bool {
 }
 
 // Ways to send a load that has a package of this item, which is first in the queue.
-fn Draft.choices(edit self, order: Order, item: Item, pace: Pace, rests: Rests) -> List<Choice> {
+fn Draft.choices(
+  edit self,
+  order: Order,
+  item: Item,
+  pace: Pace,
+  rests: Rests,
+  life: Life,
+) -> List<Choice> {
   if not item.is_chilled {
     if @rests_for(item.weight) != rests { return [] }
     return @ever_stronger_relays(order, item.weight, pace, none)
@@ -166,10 +189,39 @@ fn Draft.choices(edit self, order: Order, item: Item, pace: Pace, rests: Rests) 
     box = order.boxes[kind]
     weight = item.weight + box.empty_weight
     lightest_box = if rests == :moved { box.empty_weight } else { 0 }
-    choices.append(@ever_stronger_relays(order, weight, pace, box.cold_hours, lightest_box))
+    choices.append(match life {
+      :own => @ever_stronger_relays(order, weight, pace, box.cold_hours, lightest_box)
+      :shorter => @relays_for_shorter_life(order, weight, pace, box.cold_hours, lightest_box)
+    })
   }
 
   choices
+}
+
+// Days to spare give the search more chains to try, so it can give up on a box and yet succeed for
+// a worse one. These are the relays of the longest cold life under this one that has any.
+fn Draft.relays_for_shorter_life(
+  edit self,
+  order: Order,
+  package: Kg,
+  pace: Pace,
+  cold_hours: Int,
+  lightest_box: Kg,
+) -> List<Choice> {
+  // Every cold life starts with this search, so it would be given up on for each of them.
+  @dispatcher.forget_searches()
+  if not @dispatcher.has_relay_for(order, package) { return [] }
+
+  for days in reverse 1..cold_hours / 24 {
+    @dispatcher.forget_searches()
+    given_up = @dispatcher.times_given_up
+    choices = @ever_stronger_relays(order, package, pace, 24 * days, lightest_box)
+
+    // If every chain was tried, there's none for a shorter life either.
+    if not choices.is_empty() or @dispatcher.times_given_up == given_up { return choices }
+  }
+
+  []
 }
 
 fn Draft.rests_for(self, package: Kg) -> Rests {

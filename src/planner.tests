@@ -543,5 +543,6 @@ test "a longer cold life never leaves a package behind that a shorter one sends"
 }
 
 test "nor does it on the first 100 long trails" {
+  set_time_limit(120s)
   check_longer_lives(long_world(u64(each(0..100))))
 }

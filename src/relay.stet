@@ -68,7 +68,8 @@ pub type Dispatcher {
   offers: List<List<Offer>>,
   calendar: Calendar,
   pub readonly usual_limit: Kg,  // the heaviest load that can go with no rest moved, or else 0
-  limit: Kg,                     // the same, wherever the rests fall
+  limit: Kg,  // the same, wherever the rests fall
+  pub readonly times_given_up: Int = 0,  // how many searches have met their limit
 }
 
 pub fn Dispatcher.new(order: Order) -> Dispatcher {
@@ -296,6 +297,9 @@ pub fn Dispatcher.find_cold(edit self, order: Order, need: Need, cold_hours: Int
 
   relay
 }
+
+// Makes the next search go just as it would if none had been made since the last booking.
+pub fn Dispatcher.forget_searches(edit self) { @calendar.trim() }
 
 // With closures, the box may have just one chance. So a day to leave on is only passed over if it
 // can't work, or the search is giving up.

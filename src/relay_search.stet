@@ -2,7 +2,8 @@
 // but the one way that it keeps to each stop can take a porter or a bed that a later leg needs.
 part of relay
 
-// The chains can be too many to try, where a large crew competes for a few beds.
+// The chains can be too many to try, where a large crew competes for a few beds, or even two
+// porters have many lodges to choose from and days to spare.
 const max_legs_tried = 2000
 
 type GaveUp {}
@@ -41,14 +42,20 @@ fn Dispatcher.search(
         break
       }
 
-      if search.legs_tried == max_legs_tried { fail GaveUp {} }
+      @give_up_if_spent(search)
       day = @chance_before(order, search, stop, day)
     }
   }
 
   relay = @finish(order, Relay.ready_on(first_day), 0, edit search)
-  if relay is none and search.legs_tried == max_legs_tried { fail GaveUp {} }
+  if relay is none { @give_up_if_spent(search) }
   relay
+}
+
+fn Dispatcher.give_up_if_spent(edit self, search: Search) {
+  if search.legs_tried < max_legs_tried { return }
+  @times_given_up += 1
+  fail GaveUp {}
 }
 
 // From this day on, a load has the same relays whenever it leaves.
