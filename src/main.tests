@@ -73,6 +73,10 @@ test "chilled goods go in a box that leaves with room, as far as they fit" with 
   expect_case("room-for-one-reagent", 1)
 }
 
+test "blood takes the place of routine reagents in the box" with scenarios {
+  expect_case("blood-before-reagents", 1)
+}
+
 test "urgent and soon goods take the place of rice in an earlier load" with scenarios {
   expect_case(each("oxygen-before-rice", "two-saline-for-one-rice"), 0)
 }
