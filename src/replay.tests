@@ -48,8 +48,8 @@ fn section(printed: Str, heading: Str) -> List<List<Str>> {
   lines
 }
 
-// `rank` is that of its most urgent goods, and `packages` has the grams of each of its items.
-data Case { kind: Int, grams: Int = 0, rank: Int = 2, packages: List<Int> = [] }
+// `rank` is that of its most urgent goods.
+data Case { kind: Int, grams: Int = 0, rank: Int = 2, packages: List<Ware> = [] }
 
 // One porter's trip with a load.
 data Leg { porter: Int, from: Int, to: Int, days: List<Entry>, shifts: List<Shift> }
@@ -90,7 +90,7 @@ fn read_loads(world: World, printed: Str) -> List<Bundle> {
         if is_in_box {
           edit box = load.boxes.last() else panic("a box comes before what's in it")
           box.grams += ware.weight * number(count)
-          box.packages.push(ware.weight)
+          box.packages.append(List.filled(number(count), ware))
           box.rank = min(box.rank, ware.rank())
         }
 
@@ -380,6 +380,48 @@ fn Bundle.room_in_place_of_others(self, world: World, ware: Ware) -> Int {
   room - (others.filter(grams => @has_rests_for(world, grams)).min() else 0)
 }
 
+// Whether a chilled package would fit in one of the load's boxes or in a spare one, in place of
+// less urgent chilled goods. One of those stays if nothing else would need the load's moved rests.
+fn Bundle.has_place_for(self, world: World, ware: Ware, spare_kinds: [Int]) -> Bool {
+  kinds = @boxes.map(box => box.kind) + spare_kinds
+  var kept = List<(Int, Ware)>(), others = List<(Int, Ware)>()
+  for at, box in @boxes {
+    for other in box.packages {
+      if other.rank() > ware.rank() { others.push((at, other)) } else { kept.push((at, other)) }
+    }
+  }
+
+  any at in 0..kinds.size {
+    packed = kept + [(at, ware)]
+    @could_hold(world, kinds, packed) and {
+      heavy = others.filter(other => @needs_rests(world, kinds, other))
+      heavy.is_empty()
+        or @loose(world).any(other => @has_rests_for(world, other.weight))
+        or packed.any(other => @needs_rests(world, kinds, other))
+        or heavy.any(other => @could_hold(world, kinds, packed + [other]))
+    }
+  }
+}
+
+// Each package is given with its box's position in `kinds`. A box that has none isn't carried.
+fn Bundle.could_hold(self, world: World, kinds: [Int], packed: [(Int, Ware)]) -> Bool {
+  var grams = @loose(world).sum(ware => ware.weight)
+  for at, kind in kinds {
+    box = world.coolers[kind]
+    inside = packed.sum(((place, ware)) => if place == at { ware.weight } else { 0 })
+    if inside == 0 { continue }
+    if inside > box.holds or not @keeps_cold(world, box) { return false }
+    grams += box.empty + inside
+  }
+
+  grams <= @room()
+}
+
+fn Bundle.needs_rests(self, world: World, kinds: [Int], package: (Int, Ware)) -> Bool {
+  not @legs.all(leg => leg.has_usual_rests(world))
+    and @has_rests_for(world, package.1.weight + world.coolers[kinds[package.0]].empty)
+}
+
 fn Bundle.keeps_cold(self, world: World, box: Cooler) -> Bool {
   days = if world.has_fridge { @arrival() - @departure() + 1 } else { @arrival() }
   days * 24 <= box.hours
@@ -453,6 +495,11 @@ fn check_unsent(world: World, printed: Str, loads: [Bundle]) {
         room = load.room_for(world, ware)
         expect not spare.any(box => load.keeps_cold(world, box) and box.empty + ware.weight <= room)
       }
+
+      spare_kinds = List
+        .filled_by(world.coolers.size, kind => kind)
+        .filter(kind => boxes_used(loads, kind) < world.coolers[kind].count)
+      expect not loads.any(load => load.has_place_for(world, ware, spare_kinds))
 
       ahead = loads_ahead_of(world, loads, ware)
       expect not spare_boxes(world, ahead, ware).any(box => could_go(world, ahead, ware, box))
@@ -541,7 +588,7 @@ fn check_rest_days(world: World, loads: [Bundle]) {
 
 // The grams of each chilled package with its box.
 fn Bundle.boxed(self, world: World) -> List<Int> {
-  @boxes.flat_map(box => box.packages.map(grams => grams + world.coolers[box.kind].empty))
+  @boxes.flat_map(box => box.packages.map(ware => ware.weight + world.coolers[box.kind].empty))
 }
 
 // Whether a package of this weight needs rests moved, and just as this load's are.
@@ -649,6 +696,16 @@ test "the first 500 such orders keep every rule" { _ = replay(heavy_world(u64(ea
 
 test "so does one where moved rests make a later load quick enough for a box" {
   _ = replay(heavy_world(46_517))
+}
+
+test "so does a plan in which chilled goods compete for the boxes" (seed: u64) {
+  _ = replay(World.of(seed).with_few_boxes(seed))
+  _ = replay(dated_world(seed).with_few_boxes(seed))
+}
+
+test "the first 1,000 orders with few boxes keep every rule" {
+  seed = u64(each(0..1000))
+  _ = replay(World.of(seed).with_few_boxes(seed))
 }
 
 test "so does a plan around a calendar" (seed: u64) { _ = replay(dated_world(seed)) }

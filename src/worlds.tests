@@ -114,6 +114,40 @@ pub fn long_world(seed: u64) -> World {
   if rng.chance(0.4) { world.with_calendar(seed) } else { world }
 }
 
+// Replaces the boxes and the goods. Urgent loose goods fill the first loads until they're traded,
+// and the chilled goods are more than the boxes hold. Each porter has a twin, since urgent goods are
+// only traded to a load that's no later.
+pub fn World.with_few_boxes(take self, seed: u64) -> World {
+  var rng = random.new(seed +% 2)
+  @walkers = @walkers + @walkers
+  for edit village in @villages {
+    if edit village.inn is some(inn) { inn.beds *= 2 }
+  }
+
+  @coolers = List.filled_by([1, 1, 2, 3][rng.below(4)], _ => Cooler {
+    count: 1,
+    empty: rng.between(1, 5) * 1000,
+    holds: rng.between(4, 9) * 1000,
+    hours: rng.between(6, 30) * 24,
+  })
+
+  @wares = [
+    Ware { count: rng.between(1, 2), weight: 1000, urgency: "urgent", is_chilled: true },
+    Ware { count: rng.between(1, 4), weight: rng.between(4, 14) * 1000, urgency: "urgent", is_chilled: false },
+  ]
+  for at in 0..rng.between(2, 5) {
+    urgency = if at < 2 { ["soon", "routine"][at] } else { ["urgent", "soon", "routine"][rng.below(3)] }
+    @wares.push(Ware {
+      count: rng.between(1, if urgency == "routine" { 9 } else { 2 }),
+      weight: if urgency == "routine" { rng.between(1, 3) * 500 } else { rng.between(2, 6) * 1000 },
+      urgency,
+      is_chilled: at < 2 or rng.chance(0.7),
+    })
+  }
+
+  self
+}
+
 // Adds some extras after the goods. Most are small, and some would fill a load.
 pub fn World.with_extras(take self, seed: u64) -> World {
   var rng = random.new(seed +% 1)
