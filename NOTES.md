@@ -59,6 +59,9 @@ None.
     An order that would break this is refused, at the first line that's written with that name.
 25. With one package and one box, a longer cold life never leaves the package behind where a shorter
     one sends it.
+26. In the plan as printed, extras aside, no chilled package stays behind while a load would have
+    room for it in place of less urgent chilled goods, in one of its own boxes or in a spare one
+    that would last. A load keeps one package that needs its moved rests, as in rule 19.
 
 ## Other rules
 - All goods are at the road end on the morning of day 1, and all porters are at home.
@@ -80,7 +83,8 @@ None.
 - Rests are moved for a chilled package only if it can't go in a lighter spare box or in a load
   that's already booked. Its load then takes no box so light that the moves would be needless.
 - No rest is moved just so that a box is in time. If a later, heavy package's moved rests make its
-  load quick enough, chilled goods that were left behind get only the room that's spare in it.
+  load quick enough, chilled goods that were left behind get only the room that's spare in it, or
+  that rule 26 gives them.
 - A heavy loose package is traded like any other, and the trips that it leaves keep their rests.
 - Rations come from home or from a lodge that sells food, and are paid for either way. A rest day
   anywhere else uses one. Other meals are covered by the wage or the lodge's price.
@@ -108,6 +112,11 @@ None.
   routine goods, and then of soon ones, each in the load that arrives first. Goods that give way
   have their own turn again. All that's left behind has another turn whenever trades make room,
   and if that sends more unchilled goods, the loads are evened out afresh as above.
+- Chilled goods give way under rule 26 last of all: routine before soon, each in the load that
+  arrives first. A box that's left empty stays behind. What gave way goes back in any room there is,
+  or by a relay of its own, or is listed with the reason that holds then. It moves no loose goods
+  aside. If a box came free, all chilled goods that are left behind have that turn too. The loads
+  are then evened out afresh.
 - A chilled package stays behind for the calendar, and not for want of a quick relay, if at its turn
   no relay was left that could lift it in a spare box, however slowly. The other reasons come first.
 - The search for a relay that's quick enough for a box, or that gets through before something shuts

@@ -158,7 +158,7 @@ audit and the tests.
   tested, so it isn't proved that loads end up even, or that urgent goods come first.
 
 **Only tested.** Reading the order has its own examples. For the rest, the printed plans for over
-2,500 random valleys, and 1,000 with a calendar, are played out against separate models, which check
+3,500 random valleys, and 1,000 with a calendar, are played out against separate models, which check
 these as well as the rules:
 
 - The days, weights, counts and pay that are printed are right.
@@ -167,6 +167,8 @@ these as well as the rules:
   package, or where something closes for good, it holds only up to the search's limit, below.
 - No unchilled package stays behind while a load has room for it, even in place of less urgent loose
   goods. The one exception is the place of a package that the load's rests were moved for.
+- Nor does a chilled package, while a load has room for it in place of less urgent chilled goods, in
+  one of its own boxes or a spare one. That has the same exception.
 - No trip could start sooner with the others as they are, unless its box is waiting in the fridge.
 - Each reason for staying behind is true, with its weight limit. Nothing is called too heavy if an
   allowed placing of rests would let it go.

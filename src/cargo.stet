@@ -36,6 +36,15 @@ pub fn Cargo.package_count(self) -> Int {
   @boxes.sum(box => box.lots.sum(lot => lot.count)) + @loose.sum(lot => lot.count)
 }
 
+// A chilled package counts with its box.
+pub fn Cargo.heaviest_package(self, order: Order) -> Kg {
+  boxed = @boxes.flat_map(box => {
+    box.lots.map(lot => order.items[lot.item].weight + order.boxes[box.kind].empty_weight)
+  })
+
+  (boxed + @loose.map(lot => Kg(order.items[lot.item].weight))).max() else 0
+}
+
 // What's left once the goods whose turn comes after this item's are taken out.
 pub fn Cargo.up_to(self, order: Order, item: Item) -> Cargo {
   boxes = @boxes.map(box => PackedBox { ..box, lots: lots_up_to(order, box.lots, item) })
@@ -60,6 +69,16 @@ pub fn Cargo.add_to_boxes(edit self, order: Order, lot: Lot, max_weight: Kg) -> 
   }
 
   lot.count - rest.count
+}
+
+// The same, for just one of the boxes. Any others that are empty won't go, so they don't count.
+pub fn Cargo.add_to_box(edit self, order: Order, at: Size, lot: Lot, max_weight: Kg) -> Size {
+  var room = max_weight - @weight(order)
+  for other, box in @boxes {
+    if other != at and box.lots.is_empty() { room += order.boxes[box.kind].empty_weight }
+  }
+
+  if room > 0 { @boxes[at].add(order, lot, room).count } else { 0 }
 }
 
 // The same, for a lot that needs no box.

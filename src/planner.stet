@@ -4,6 +4,7 @@ import ./cargo { Cargo, Lot, Stock, weight_of }
 import ./expedite { bring_forward }
 import ./extras { add_extras }
 import ./fairness
+import ./give_way { give_way }
 import ./order { BoxId, Item, Order, Urgency, goods_urgencies }
 import ./plan { Load, Plan, Reason, Unsent }
 import ./relay { Dispatcher, Need, Pace, Relay }
@@ -37,7 +38,7 @@ pub fn propose(order: Order) -> Plan {
 fn draft_for_goods(order: Order) -> Draft {
   var draft = Draft { stock: Stock.of(order), dispatcher: Dispatcher(order) }
   for urgency in goods_urgencies { draft = draft.at_best_pace(order, urgency) }
-  draft.repacked(order)
+  draft.finished(order)
 }
 
 // Hurrying each load can tie up the porters that the next one needs, so every pace is tried.
@@ -46,6 +47,40 @@ fn Draft.at_best_pace(self, order: Order, urgency: Urgency) -> Draft {
   best = attempts.find_min_by(attempt => attempt.shortcomings(@plan.loads.size))
     else panic("there's a pace")
   attempts.remove(best)
+}
+
+// Chilled goods give way last, so only if the plan would otherwise be printed with a more urgent
+// package left behind. Each time round sends goods in place of less urgent ones, so this ends.
+fn Draft.finished(take self, order: Order) -> Draft {
+  loop {
+    self = @repacked(order)
+    used = List.filled_by(order.boxes.size, kind => @plan.boxes_used(kind))
+    if not give_way(order, edit @plan, @rooms, @only_over) { return self }
+    is_box_freed = any kind, count in used { @plan.boxes_used(kind) < count }
+    @requeue_chilled_goods(order, is_box_freed)
+  }
+}
+
+// Gives the goods that gave way another turn, along with any others of their rows. If a box has
+// come free, all the chilled goods that are left behind have one.
+fn Draft.requeue_chilled_goods(edit self, order: Order, is_box_freed: Bool) {
+  @restock(order)
+  gave_way = @stock.waiting.map(lot => lot.item)
+  @plan.unsent.retain(left => {
+    not (gave_way.has(left.lot.item) or (is_box_freed and order.items[left.lot.item].is_chilled))
+  })
+
+  @restock(order)
+  while @stock.waiting.first() is some(lot) {
+    if stow(order, edit @plan, @rooms, lot) > 0 {
+      @restock(order)
+    } else {
+      // Some loads were booked for goods that come after these, and repacking could empty them.
+      @take_turn(order, lot, :steady, may_repack: false)
+    }
+  }
+
+  @plan.unsent.sort_by(left => left.lot.place_in_queue(order))
 }
 
 // The boxes are filled before any goods are brought forward, so that those can't take the room of a
@@ -105,29 +140,33 @@ fn Draft.shortcomings(self, first_new_load: Size) -> (Int, Int, Int) {
 
 fn Draft.after_sending(take self, order: Order, urgency: Urgency, pace: Pace) -> Draft {
   while @stock.waiting.first() is some(lot) and order.items[lot.item].urgency == urgency {
-    item = order.items[lot.item]
-    given_up = @dispatcher.times_given_up
-
-    // Rests are moved only for a package that has no other way to go.
-    if @send(order, item, pace, :usual) { continue }
-    if item.is_chilled and @make_room_for(order, lot) { continue }
-    if @send(order, item, pace, :moved) { continue }
-    if item.is_chilled and @dispatcher.times_given_up > given_up {
-      if @send(order, item, pace, :usual, :shorter) { continue }
-      if @send(order, item, pace, :moved, :shorter) { continue }
-    }
-
-    if not item.is_chilled and squeeze_in(order, edit @plan.loads, @rooms, @only_over, lot) {
-      @restock(order)
-      continue
-    }
-
-    reason = @why_unsent(order, item)
-    @plan.unsent.push(Unsent { lot, reason })
-    @stock.set_aside(lot)
+    @take_turn(order, lot, pace, may_repack: true)
   }
 
   self
+}
+
+// Sends some of the lot that's first in the queue, or else lists it as not sent.
+fn Draft.take_turn(edit self, order: Order, lot: Lot, pace: Pace, may_repack: Bool) {
+  item = order.items[lot.item]
+  given_up = @dispatcher.times_given_up
+
+  // Rests are moved only for a package that has no other way to go.
+  if @send(order, item, pace, :usual) { return }
+  if item.is_chilled and may_repack and @make_room_for(order, lot) { return }
+  if @send(order, item, pace, :moved) { return }
+  if item.is_chilled and @dispatcher.times_given_up > given_up {
+    if @send(order, item, pace, :usual, :shorter) { return }
+    if @send(order, item, pace, :moved, :shorter) { return }
+  }
+
+  if not item.is_chilled and squeeze_in(order, edit @plan.loads, @rooms, @only_over, lot) {
+    return @restock(order)
+  }
+
+  reason = @why_unsent(order, item)
+  @plan.unsent.push(Unsent { lot, reason })
+  @stock.set_aside(lot)
 }
 
 // Books a load that has a package of this item, and returns whether there was a relay for it.

@@ -145,6 +145,24 @@ test "room that appears in that way is used too, by the more urgent goods first"
     == ["day 4: 1 Vaccine, 1 Serum, 1 Drops, 5 Soap", "day 4: 20 Soap", "3 Drops: boxes_used_up"]
 }
 
+test "chilled goods that give way go in any other room, then by their own relay, or are listed" {
+  // The drops are packed while the saline leaves no room for the serum.
+  (flask, porter, expected) = each(
+    ("Flask | 1 | 2 | 2 | 96", "", ", 1 Drops; day 4: 3 Saline"),
+    (
+      "Flask | 1 | 10 | 2 | 96",
+      "Chhiri | Road | 17 | 4",
+      ", 1 Saline; day 4: 2 Saline; day 4: 1 Drops",
+    ),
+    ("Flask | 1 | 10 | 2 | 96", "", ", 1 Saline; day 4: 2 Saline; 1 Drops: too_slow"),
+    ("", "", ", 1 Saline; day 4: 2 Saline; 1 Drops: boxes_used_up"),
+  )
+  goods = "Vaccine | 1 | 3 | urgent | yes; Saline | 3 | 7 | urgent | no; "
+    + "Serum | 1 | 5 | soon | yes; Drops | 2 | 1 | routine | yes"
+  lines = outcome(valley_order("{equals}; {porter}", goods, "Blue | 1 | 4 | 9 | 96; {flask}"))
+  expect lines.join("; ") == "day 4: 1 Vaccine, 1 Serum, 1 Drops{expected}"
+}
+
 // How many packages of an item have arrived by a day.
 fn arrived(plan: Plan, item: Int, day: Int) -> Int {
   lots = plan.loads.filter(load => load.arrival() <= day).flat_map(load => load.cargo.lots())

@@ -700,7 +700,7 @@ test "so does one where moved rests make a later load quick enough for a box" {
 
 test "so does a plan in which chilled goods compete for the boxes" (seed: u64) {
   _ = replay(World.of(seed).with_few_boxes(seed))
-  _ = replay(dated_world(seed).with_few_boxes(seed))
+  _ = replay(World.of(seed).with_few_boxes(seed).with_calendar(seed))
 }
 
 test "the first 1,000 orders with few boxes keep every rule" {

@@ -49,7 +49,7 @@ fn with_lot(
   }
 
   // No rest is moved for the calendar's sake, so the load keeps a package that needs its rests.
-  if max(order.items[lot.item].weight, heaviest_package(order, packed)) <= only_over {
+  if max(order.items[lot.item].weight, packed.heaviest_package(order)) <= only_over {
     heavy = others.filter(other => order.items[other.item].weight > only_over)
     if heavy.min_by(other => order.items[other.item].weight) is some(lightest) {
       remove_lot(edit others, Lot { ..lightest, count: 1 })
@@ -63,13 +63,4 @@ fn with_lot(
   }
 
   packed
-}
-
-// A chilled package counts with its box.
-fn heaviest_package(order: Order, cargo: Cargo) -> Kg {
-  boxed = cargo.boxes.flat_map(box => {
-    box.lots.map(lot => order.items[lot.item].weight + order.boxes[box.kind].empty_weight)
-  })
-
-  (boxed + cargo.loose.map(lot => Kg(order.items[lot.item].weight))).max() else 0
 }

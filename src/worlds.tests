@@ -115,11 +115,11 @@ pub fn long_world(seed: u64) -> World {
 }
 
 // Replaces the boxes and the goods. Urgent loose goods fill the first loads until they're traded,
-// and the chilled goods are more than the boxes hold. Each porter has a twin, since urgent goods are
-// only traded to a load that's no later.
+// and the chilled goods are more than the boxes hold. Each porter has a twin, since urgent goods
+// are only traded to a load that's no later.
 pub fn World.with_few_boxes(take self, seed: u64) -> World {
   var rng = random.new(seed +% 2)
-  @walkers = @walkers + @walkers
+  @walkers = @walkers.first_items(3) + @walkers.first_items(3)
   for edit village in @villages {
     if edit village.inn is some(inn) { inn.beds *= 2 }
   }
@@ -128,15 +128,25 @@ pub fn World.with_few_boxes(take self, seed: u64) -> World {
     count: 1,
     empty: rng.between(1, 5) * 1000,
     holds: rng.between(4, 9) * 1000,
-    hours: rng.between(6, 30) * 24,
+    hours: rng.between(6, 12) * 24,
   })
 
   @wares = [
     Ware { count: rng.between(1, 2), weight: 1000, urgency: "urgent", is_chilled: true },
-    Ware { count: rng.between(1, 4), weight: rng.between(4, 14) * 1000, urgency: "urgent", is_chilled: false },
+    Ware {
+      count: rng.between(1, 4),
+      weight: rng.between(4, 14) * 1000,
+      urgency: "urgent",
+      is_chilled: false,
+    },
   ]
   for at in 0..rng.between(2, 5) {
-    urgency = if at < 2 { ["soon", "routine"][at] } else { ["urgent", "soon", "routine"][rng.below(3)] }
+    urgency = if at < 2 {
+      ["soon", "routine"][at]
+    } else {
+      ["urgent", "soon", "routine"][rng.below(3)]
+    }
+
     @wares.push(Ware {
       count: rng.between(1, if urgency == "routine" { 9 } else { 2 }),
       weight: if urgency == "routine" { rng.between(1, 3) * 500 } else { rng.between(2, 6) * 1000 },
