@@ -114,6 +114,10 @@ test "no load sets out unless its porters can get home and rested" with scenario
   expect_case(each("shut-for-good", "everyone-away-for-good"), 1)
 }
 
+test "a small parcel doesn't cost an urgent cylinder its trip" with scenarios {
+  expect_case("cylinders-before-a-parcel", 0)
+}
+
 test "a longer-lived box goes by the relay that a shorter-lived one has" with scenarios {
   hours = each(336, 432, 456, 480, 504)
   with_tool(() => {
