@@ -6,7 +6,7 @@ import ./itinerary { own_weight }
 import ./relay_model { Shift, has_cold_relay, has_relay }
 import ./trip_model { heaviest_load, heavy_world }
 import ./valley { calendar_text, valley_order, valley_text }
-import ./worlds { World, dated_world, long_world }
+import ./worlds { World, closing_world, dated_world, long_world }
 
 // Describes each load as its arrival day and contents, and then whatever isn't sent.
 fn outcome(order: Order) -> List<Text> {
@@ -563,4 +563,38 @@ test "a longer cold life never leaves a package behind that a shorter one sends"
 test "nor does it on the first 100 long trails" {
   set_time_limit(120s)
   check_longer_lives(long_world(u64(each(0..100))))
+}
+
+// How many urgent and soon packages are sent, once the goods after `last_rank` are taken off.
+fn pressing_sent(world: World, last_rank: Int) -> (Int, Int) {
+  wares = world.wares.filter(ware => ware.rank() <= last_rank)
+  if wares.is_empty() { return (0, 0) }
+  order = Order.read(World { ..world, wares }.order_text())
+  lots = audit.approve(order, propose(order)).plan.loads.flat_map(load => load.cargo.lots())
+  (
+    lots.sum(lot => if wares[Int(lot.item)].rank() == 0 { lot.count } else { 0 }),
+    lots.sum(lot => if wares[Int(lot.item)].rank() == 1 { lot.count } else { 0 }),
+  )
+}
+
+fn check_nothing_held_back(world: World) {
+  (urgent_only, no_routine, all) =
+    (pressing_sent(world, 0), pressing_sent(world, 1), pressing_sent(world, 2))
+  expect no_routine.0 >= urgent_only.0 and all.0 >= urgent_only.0
+  expect all >= no_routine
+}
+
+test "less urgent goods never get fewer urgent or soon packages sent" (seed: u64) {
+  for world in [World.of(seed), dated_world(seed), heavy_world(seed).with_calendar(seed)] {
+    check_nothing_held_back(world)
+  }
+}
+
+test "nor do they in the first 1,000 orders whose trail shuts for good" {
+  check_nothing_held_back(closing_world(u64(each(0..1000))))
+}
+
+test "nor in the first 1,000 with few boxes and no calendar" {
+  seed = u64(each(0..1000))
+  check_nothing_held_back(World.of(seed).with_few_boxes(seed))
 }

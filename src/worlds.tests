@@ -78,6 +78,14 @@ pub fn World.with_calendar(take self, seed: u64) -> World {
 
 pub fn dated_world(seed: u64) -> World { World.of(seed).with_calendar(seed) }
 
+// The last stage shuts for good, often before all the goods are in.
+pub fn closing_world(seed: u64) -> World {
+  var world = World.of(seed)
+  first = world.hospital * (2 + Int(seed % 7))
+  world.calendar.push(Closure { closed: :stage(world.hospital), first, last: none })
+  world
+}
+
 // One package and one box on a long trail, with a hard stage near the top and two or three porters.
 // The quickest way up often takes a porter who's needed later, so the search has much to try.
 pub fn long_world(seed: u64) -> World {
