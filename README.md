@@ -158,7 +158,7 @@ audit and the tests.
   tested, so it isn't proved that loads end up even, or that urgent goods come first.
 
 **Only tested.** Reading the order has its own examples. For the rest, the printed plans for over
-3,500 random valleys, and 1,000 with a calendar, are played out against separate models, which check
+3,500 random valleys, and 2,000 with a calendar, are played out against separate models, which check
 these as well as the rules:
 
 - The days, weights, counts and pay that are printed are right.
@@ -186,6 +186,10 @@ Those orders have no extras. Another 600 are planned both with and without some.
 counts and pay are checked again, and the two plans have to differ only by the extras, each in the
 first load to arrive that has room for it, or else listed as not sent.
 
+Another 2,000 are planned again without their routine goods, and without the soon ones too. The
+whole order has to send as many urgent packages as either, and if it sends no more than without its
+routine goods, as many soon ones.
+
 Other random tests check that, as the loads are first packed, no chilled package stays behind for
 want of a box, a porter or room in a load that went to goods which come after it, apart from a load
 whose rests were moved for those goods. They also check that evening out delays only routine goods,
@@ -206,6 +210,8 @@ sends the most chilled goods. In particular:
   more even, or bring an urgent package in sooner.
 - Relays are booked one at a time, in the goods' turn. So when time runs out, other relays might
   have got more through between them.
+- An order does at least as well for its urgent goods as it would with all the routine goods taken
+  off, or all the soon and routine ones. Taking off only some of them can, rarely, do better still.
 - The search for a relay gives up after 2,000 legs, so goods can stay behind that some chain of
   porters could take. Any order with chilled goods or an `onward` row may meet that limit, and no
   other can. It's likeliest with many porters and few beds, or on a long trail with many lodges,
@@ -215,4 +221,6 @@ sends the most chilled goods. In particular:
 Four tonnes and 40 porters take a tenth of a second, 20 tonnes and 150 porters 5 seconds, and 67
 tonnes and 400 porters 45 seconds. The time grows with the square of the number of loads, so a count
 that's far too large can look like a hang. A calendar can double or triple those times. It costs
-more where boxes wait in a fridge for a large crew that shares very few beds.
+more where boxes wait in a fridge for a large crew that shares very few beds. An order that leaves
+urgent or soon goods behind is planned up to three times, and takes longer again if the search for a
+box's relay has met its limit.

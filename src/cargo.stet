@@ -103,7 +103,10 @@ pub type Stock {
 
 pub fn Stock.of(order: Order) -> Stock {
   var waiting = List<Lot>()
-  for id: ItemId, item in order.items { waiting.push(Lot { item: id, count: item.count }) }
+  for id: ItemId, item in order.items {
+    if item.count > 0 { waiting.push(Lot { item: id, count: item.count }) }
+  }
+
   waiting.sort_by(lot => lot.place_in_queue(order))
   Stock { waiting, boxes: SideTable.filled_by(order.boxes, box => box.count) }
 }

@@ -84,6 +84,22 @@ pub fn Order.without_extras(self) -> Order {
   Order { ..self, items: @items.filter(item => item.urgency != :extra) }
 }
 
+// Their rows stay, with no packages, so that the other goods keep their ids.
+pub fn Order.without_goods(self, urgency: Urgency) -> Order {
+  Order {
+    ..self,
+    items: @items.map(item => Item {
+      ..item,
+      count: if item.urgency == urgency { 0 } else { item.count },
+    }),
+  }
+}
+
+pub fn Order.least_urgency(self) -> Urgency {
+  urgencies = @items.filter(item => item.count > 0).map(item => item.urgency)
+  urgencies.max_by(urgency => Int(urgency)) else panic("an order has goods")
+}
+
 // The most that a porter carries on a stage, all told. Zero means that they don't walk it at all.
 pub fn Order.agreed_weight(self, porter: PorterId, stage: StageId) -> Kg {
   spec own = @porters[porter].agreements.get(stage) else @porters[porter].usual_weight

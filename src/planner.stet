@@ -35,10 +35,36 @@ pub fn propose(order: Order) -> Plan {
   draft.plan
 }
 
+// Each load is chosen and packed with the less urgent goods in view, which can cost a more urgent
+// package its relay or its box. So if one stays behind, the order is also planned without its least
+// urgent goods. If that does better, they're added to that plan instead.
 fn draft_for_goods(order: Order) -> Draft {
   var draft = Draft { stock: Stock.of(order), dispatcher: Dispatcher(order) }
   for urgency in goods_urgencies { draft = draft.at_best_pace(order, urgency) }
-  draft.finished(order)
+  draft = draft.finished(order)
+
+  least = order.least_urgency()
+  left_behind = draft.left_behind_before(order, least)
+  if left_behind.sum() == 0 { return draft }
+  fewer = draft_for_goods(order.without_goods(least))
+  if left_behind <= fewer.left_behind_before(order, least) { return draft }
+  fewer.with_goods_added(order, least)
+}
+
+// How many packages stay behind of each urgency that comes before this one, the most urgent first.
+fn Draft.left_behind_before(self, order: Order, last: Urgency) -> List<Int> {
+  goods_urgencies[..Int(last)].map(urgency => {
+    @plan.unsent
+      .filter(left => order.items[left.lot.item].urgency == urgency)
+      .sum(left => left.lot.count)
+  })
+}
+
+// Adds the least urgent goods to a plan that was made without them: first in its loads' spare room,
+// and then in loads of their own. A package only ever gives way to one that comes before it.
+fn Draft.with_goods_added(take self, order: Order, urgency: Urgency) -> Draft {
+  @fill_loads(order)
+  @at_best_pace(order, urgency).finished(order)
 }
 
 // Hurrying each load can tie up the porters that the next one needs, so every pace is tried.
@@ -196,12 +222,17 @@ fn Draft.make_room_for(edit self, order: Order, lot: Lot) -> Bool {
   if stow(order, edit plan, @rooms, lot) == 0 { return false }
 
   @plan = plan
+  @fill_loads(order)
+  true
+}
+
+// Packs all that's neither in a load nor listed as not sent into the loads, as far as it fits, and
+// queues the rest.
+fn Draft.fill_loads(edit self, order: Order) {
   @restock(order)
   for at, edit load in @plan.loads {
     @stock.fill_up(order, edit load.cargo, @rooms[at], load.cold_hours(order))
   }
-
-  true
 }
 
 // Ways to send a load that has a package of this item, which is first in the queue.

@@ -8,7 +8,7 @@ import ./relay_model { Shift, has_cold_relay, has_place_for, has_relay }
 import ./report { report }
 import ./rest_model { Entry, best_rests, check_rests, rests_of }
 import ./trip_model { agreed, heaviest_load, heavy_world, model_trip }
-import ./worlds { Cooler, Ware, World, dated_world }
+import ./worlds { Cooler, Ware, World, closing_world, dated_world }
 
 const decoration = ascii_set("VPBI:,")
 
@@ -712,6 +712,10 @@ test "so does a plan around a calendar" (seed: u64) { _ = replay(dated_world(see
 
 test "the first 1,000 orders with a calendar keep every rule" {
   _ = replay(dated_world(u64(each(0..1000))))
+}
+
+test "so do the first 1,000 whose trail shuts for good" {
+  _ = replay(closing_world(u64(each(0..1000))))
 }
 
 test "so do some in which trades make room for goods that the calendar left behind" {
