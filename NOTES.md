@@ -1,11 +1,12 @@
 # Notes
 
 ## Open questions
-- **Is rule 27 all that "adding less urgent goods never gets fewer urgent packages sent" means?** The
-  ticket spells it out as two comparisons, and both always hold. But some less urgent goods can
+- **Is rule 27 all that "adding less urgent goods never gets fewer urgent packages sent" means?**
+  The ticket spells it out as two comparisons, and both always hold. But some less urgent goods can
   happen to get one more urgent package through than the urgent goods manage alone, and adding
   others can lose that again. About 1 random order in 13,000 did so. Ruling it out would mean
-  planning every selection of the less urgent goods, or holding back an urgent package that could go.
+  planning every selection of the less urgent goods, or holding back an urgent package that could
+  go.
 
 ## Rules that must always hold
 1. Nobody carries more than their agreed weight for that stage, counting food and personal gear.
@@ -66,9 +67,9 @@
 26. In the plan as printed, extras aside, no chilled package stays behind while a load would have
     room for it in place of less urgent chilled goods, in one of its own boxes or in a spare one
     that would last. A load keeps one package that needs its moved rests, as in rule 19.
-27. An order sends at least as many urgent packages as it would with its soon and routine goods taken
-    off. It does at least as well as with just its routine goods taken off, counting urgent packages
-    first and then soon ones.
+27. An order sends at least as many urgent packages as it would with its soon and routine goods
+    taken off. It does at least as well as with just its routine goods taken off, counting urgent
+    packages first and then soon ones.
 
 ## Other rules
 - All goods are at the road end on the morning of day 1, and all porters are at home.
@@ -101,8 +102,8 @@
 - Urgent goods get porters first, then soon, then routine. Within each, chilled goods go first. So
   without a fridge, routine chilled goods can be left behind because urgent goods took the porters.
 - Where rule 27 would be broken, the plan is the one for the order without its least urgent goods,
-  and those are then added: in its loads' spare room, and then by relays of their own. Its trips stay
-  as they are, and the loads are evened out afresh.
+  and those are then added: in its loads' spare room, and then by relays of their own. Its trips
+  stay as they are, and the loads are evened out afresh.
 - Chilled goods that have no relay of their own take the place of goods that come after them, in
   loads that are already booked, with a part-full box if need be. Those goods go later, or may stay
   behind if they're chilled too.
