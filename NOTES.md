@@ -1,73 +1,67 @@
 # Notes
 
-## Open questions
-- **Is rule 27 all that "adding less urgent goods never gets fewer urgent packages sent" means?**
-  The ticket spells it out as two comparisons, and both always hold. But some less urgent goods can
-  happen to get one more urgent package through than the urgent goods manage alone, and adding
-  others can lose that again. About 1 random order in 13,000 did so. Ruling it out would mean
-  planning every selection of the less urgent goods, or holding back an urgent package that could
-  go.
-
 ## Rules that must always hold
 1. Nobody carries more than their agreed weight for that stage, counting food and personal gear.
-2. Chilled goods arrive within their box's cold life, or aren't sent.
-3. Every porter gets their rest and walks home, and is never needed in two places at once.
-4. Every package is accounted for each night, and either arrives or is listed as not sent.
+2. Chilled goods arrive within their box's cold life, or aren't sent. That life starts on the
+   morning of day 1, or on the morning that the box leaves if the road end has a fridge. The day of
+   arrival counts as a whole 24 hours, since nobody knows at what hour the porter gets in.
+3. Nobody walks more days in a row than the order allows, or is needed in two places at once. Every
+   trip ends with the walk home and a rest day there.
+4. Every package is accounted for each night, and either arrives or is listed as not sent. An extra
+   counts like any other package, in the weights and the pay too.
 5. Nobody goes hungry: food for a day without any is bought beforehand, where it's sold.
 6. No lodge is sent more porters than it has beds, less those that others have booked that night.
-7. Every day of a trip is paid, including rest and the walk home.
+7. Porters are paid for every day of a trip, including rest, walking unloaded and the way home, plus
+   a rate for each kilogram on each stage. Rations and lodges are paid for on top of that.
 8. No rest day holds up a load unless it's needed, or spares a rest in a camp or with the load. That
    is, no other placing of a trip's rests puts the load down sooner, with no more rests in a camp
-   and no more with the load, both counted over the whole trip. There's one exception. Where no
-   relay can lift a package (with its box, if chilled) with the rests placed as usual, they may be
-   moved or added to so that one can. Only a trip that needs the room changes, and it never gets
-   more rest days in a camp.
-9. No chilled package stays behind while a box and its load both leave with room for it, or while a
-   load leaves with room for it and for a spare box that would hold it and last.
-10. A cold box's life starts on the morning of day 1, unless the order says that the road end has a
-    fridge. Then it starts on the morning that the box leaves. The day of arrival counts as a whole
-    24 hours, since nobody knows at what hour the porter gets in.
-11. Nobody walks more days in a row than the order allows, and every trip ends with a paid rest day
-    at home.
+   and no more with the load, both counted over the whole trip. Rule 9 is the one exception.
+9. Rests are moved only for a heavy package. That's one that no relay can lift (with its box, if
+   chilled) with the rests placed as usual. They may then be moved or added to so that one can.
+   - Only a trip that needs the room changes, and it never gets more rest days in a camp. Its rests
+     go where they give that room with the fewest in a camp, then the fewest with the load, then the
+     load put down soonest, and then each as late as it can fall.
+   - The package takes its usual turn for porters, and other goods may fill the rest of its load. If
+     it's loose, it's traded like any other, and the trips that it leaves keep their rests.
+   - Rests are moved for a chilled package only if it can't go in a lighter spare box or in a load
+     that's already booked. Its load then takes no box so light that the moves would be needless.
+   - No rest is moved or added for the calendar's sake, or just so that a box is in time. If a later
+     load is quick enough because of its moved rests, chilled goods that were left behind get only
+     the room that's spare in it, or that rule 11 gives them.
+   - So when goods give way, a load keeps one package that needs its moved rests. A package that was
+     left behind can't take that one's place, however urgent it is, unless it needs the same rests.
+10. A package is only called too heavy if no placing of rests that rule 9 allows would let it go.
+    The weight in that reason is the most that could go with rests moved. Both are judged as if
+    there were no calendar, and so is whether the porters can cover every stage.
+11. No chilled package stays behind while a load leaves with room for it, in one of its own boxes or
+    in a spare one that would hold it and last. In the plan as printed, extras aside, that includes
+    room in place of less urgent chilled goods, apart from the package that rule 9 keeps.
 12. A fair load fills the same share of what its porters agreed to carry as the other loads do, as
     nearly as whole packages allow. Only routine goods are delayed to get there. Loads trade in
     pairs, never three or more at once.
-13. Porters are paid by the day, including rest and walking unloaded, plus a rate for each kilogram
-    on each stage. Rations and lodges are paid for on top of that.
-14. No loose urgent or soon packages could move to a load that arrives earlier, into its spare room
+13. No loose urgent or soon packages could move to a load that arrives earlier, into its spare room
     or in exchange for loose packages that are less urgent than all of them, in any numbers. A trade
     that would overload anyone or empty a load doesn't count. This comes ahead of rule 12, and may
     delay soon goods for urgent ones.
-15. A package is only called too heavy if no placing of rests that rule 8 allows would let it go.
-    The weight in that reason is the most that could go with rests moved. Both are judged as if
-    there were no calendar, and so is whether the porters can cover every stage.
-16. No day of a trip falls while its porter is away, not even the closing rest. Nobody walks a shut
+14. No day of a trip falls while its porter is away, not even the closing rest. Nobody walks a shut
     stage, in either direction, loaded or empty.
-17. Whatever shuts, no load sets out unless it arrives and all its porters get home and rested.
-    Nobody waits on the trail, and no rest is moved or added for the calendar's sake.
-18. An unchilled package only stays behind for the calendar if, in the plan as printed, no relay
+15. Whatever shuts, no load sets out unless it arrives and all its porters get home and rested.
+    Nobody waits on the trail.
+16. An unchilled package only stays behind for the calendar if, in the plan as printed, no relay
     could take it with no other trip changed, up to the search's limit, and no load has room for it,
-    even in place of less urgent loose goods. Rule 19 is the one exception.
-19. A load keeps one package that needs its moved rests. A package that the calendar leaves behind
-    can't take that one's place, however urgent it is, unless it needs the same rests. They'd
-    otherwise be moved for the calendar's sake, against rule 8.
-20. Extras never change anyone's days, or the load that another package is in. The plan is made as
-    if they weren't there, so rules 12, 14 and 18 are judged without them, and other goods that
+    even in place of less urgent loose goods. The package that rule 9 keeps is the one exception.
+17. Extras never change anyone's days, or the load that another package is in. The plan is made as
+    if they weren't there, so rules 12, 13 and 16 are judged without them, and other goods that
     aren't sent keep their reasons.
-21. Every extra arrives or is listed as not sent. It counts like any other package in the weights,
-    the pay and the nights.
-22. Each package of an extra takes the first load to arrive that has room for it, so a row may be
+18. Each package of an extra takes the first load to arrive that has room for it, so a row may be
     spread over several loads. It's only listed as not sent if no load has room.
-23. An extra never has the written name of a chilled row in `[goods]`, whatever its case or weight.
+19. An extra never has the written name of a chilled row in `[goods]`, whatever its case or weight.
     Such an order is refused.
-24. One name in the plan means one weight of goods or extras, or one kind of box, whatever its case.
+20. One name in the plan means one weight of goods or extras, or one kind of box, whatever its case.
     An order that would break this is refused, at the first line that's written with that name.
-25. With one package and one box, a longer cold life never leaves the package behind where a shorter
+21. With one package and one box, a longer cold life never leaves the package behind where a shorter
     one sends it.
-26. In the plan as printed, extras aside, no chilled package stays behind while a load would have
-    room for it in place of less urgent chilled goods, in one of its own boxes or in a spare one
-    that would last. A load keeps one package that needs its moved rests, as in rule 19.
-27. An order sends at least as many urgent packages as it would with its soon and routine goods
+22. An order sends at least as many urgent packages as it would with its soon and routine goods
     taken off. It does at least as well as with just its routine goods taken off, counting urgent
     packages first and then soon ones.
 
@@ -85,15 +79,6 @@
 - Sparing a camp comes before sparing a rest with the load, with one exception: a porter who can't
   carry the load in one go may rest in a camp at the road end, rather than rest once more with it.
 - A rest under a roof comes before cold life. Nobody rests in a camp so that a box can go.
-- Rests that are moved for a heavy package go where they give it room with the fewest in a camp,
-  then the fewest with the load, then the load put down soonest, and then each as late as it can
-  fall. The package takes its usual turn for porters, and other goods may fill the rest of its load.
-- Rests are moved for a chilled package only if it can't go in a lighter spare box or in a load
-  that's already booked. Its load then takes no box so light that the moves would be needless.
-- No rest is moved just so that a box is in time. If a later, heavy package's moved rests make its
-  load quick enough, chilled goods that were left behind get only the room that's spare in it, or
-  that rule 26 gives them.
-- A heavy loose package is traded like any other, and the trips that it leaves keep their rests.
 - Rations come from home or from a lodge that sells food, and are paid for either way. A rest day
   anywhere else uses one. Other meals are covered by the wage or the lodge's price.
 - A porter needs no lodge bed in their own village.
@@ -101,7 +86,7 @@
 - Pay per kilogram is on the load with its boxes, and is rounded up to 0.01 for each stage.
 - Urgent goods get porters first, then soon, then routine. Within each, chilled goods go first. So
   without a fridge, routine chilled goods can be left behind because urgent goods took the porters.
-- Where rule 27 would be broken, the plan is the one for the order without its least urgent goods,
+- Where rule 22 would be broken, the plan is the one for the order without its least urgent goods,
   and those are then added: in its loads' spare room, and then by relays of their own. Its trips
   stay as they are, and the loads are evened out afresh.
 - Chilled goods that have no relay of their own take the place of goods that come after them, in
@@ -123,11 +108,11 @@
   routine goods, and then of soon ones, each in the load that arrives first. Goods that give way
   have their own turn again. All that's left behind has another turn whenever trades make room,
   and if that sends more unchilled goods, the loads are evened out afresh as above.
-- Chilled goods give way under rule 26 last of all: routine before soon, each in the load that
-  arrives first. A box that's left empty stays behind. What gave way goes back in any room there is,
-  or by a relay of its own, or is listed with the reason that holds then. It moves no loose goods
-  aside. If a box came free, all chilled goods that are left behind have that turn too. The loads
-  are then evened out afresh.
+- Chilled goods give way under rule 11 last of all: routine before soon, each in the load that
+  arrives first. A spare box may replace a box of less urgent goods, and a box that's left empty
+  stays behind. What gave way goes back in any room there is, or by a relay of its own, or is listed
+  with the reason that holds then. It moves no loose goods aside. If a box came free, all chilled
+  goods that are left behind have that turn too. The loads are then evened out afresh.
 - A chilled package stays behind for the calendar, and not for want of a quick relay, if at its turn
   no relay was left that could lift it in a spare box, however slowly. The other reasons come first.
 - The search for a relay that's quick enough for a box, or that gets through before something shuts

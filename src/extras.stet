@@ -23,7 +23,7 @@ spec fn only_gains_extras(order: Order, before: Load, after: Load) -> Bool {
 // has room for it, or the lowest-numbered one on a tie. `rooms` has the most that each load's
 // porters can take.
 pub fn add_extras(order: Order, edit plan: Plan, rooms: [Kg]) {
-  // Rule 20: nobody's days change, no load is added, and no other package moves.
+  // Rule 17: nobody's days change, no load is added, and no other package moves.
   claim plan.loads.size == (old plan).loads.size
   claim every at, load in plan.loads { only_gains_extras(order, (old plan).loads[at], load) }
 

@@ -24,7 +24,7 @@ pub fn Pay.add(edit self, other: Pay) {
   @lodges += other.lodges
 }
 
-// Rule 13, in hundredths: a stage's rate for each kilogram of the load, rounded up.
+// Rule 7, in hundredths: a stage's rate for each kilogram of the load, rounded up.
 spec fn carrying_due(order: Order, day: Day, load: Kg) -> Int {
   id = day.stage else return 0
   stage = order.trail.stages.get(Int(id)) else return 0

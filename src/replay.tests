@@ -365,7 +365,7 @@ fn Bundle.room_for(self, world: World, ware: Ware) -> Int {
   @room() - @grams + if is_first { @loose(world).sum(other => other.weight) } else { 0 }
 }
 
-// The room that an unchilled package could have in place of less urgent loose goods. By rule 8, one
+// The room that an unchilled package could have in place of less urgent loose goods. By rule 9, one
 // of those stays if nothing else in the load would need its moved rests.
 fn Bundle.room_in_place_of_others(self, world: World, ware: Ware) -> Int {
   others = @loose(world).filter(other => other.rank() > ware.rank()).map(other => other.weight)

@@ -73,7 +73,7 @@ pub spec fn goes_home_to_home(order: Order, trip: Trip) -> Bool {
     and every day in days { is_on_trail(order, day) }
 }
 
-// Rule 11: any run of days that's longer than the limit has a rest in it, and the last day is one.
+// Rule 3: any run of days that's longer than the limit has a rest in it, and the last day is one.
 pub spec fn has_rests(order: Order, trip: Trip) -> Bool {
   limit = order.terms.max_walking_days
   days = trip.days
@@ -152,7 +152,7 @@ pub spec fn is_chilled(order: Order, item: ItemId) -> Bool {
   order.items.get(Int(item)) is some(found) and found.is_chilled
 }
 
-// Rule 10: the box lasts from its first morning to the end of day `last`, if it leaves on `first`.
+// Rule 2: the box lasts from its first morning to the end of day `last`, if it leaves on `first`.
 pub spec fn lasts(order: Order, kind: ColdBox, first: Int, last: Int) -> Bool {
   24 * (if order.terms.has_fridge { last - first + 1 } else { last }) <= kind.cold_hours
 }
@@ -244,12 +244,12 @@ pub spec fn is_away(order: Order, who: PorterId, date: Int) -> Bool {
   }
 }
 
-// Rule 16: no day of a trip falls while its porter is away.
+// Rule 14: no day of a trip falls while its porter is away.
 pub spec fn spares_days_away(order: Order, trip: Trip) -> Bool {
   every at in 0..trip.days.size { not is_away(order, trip.porter, trip.first_day + at) }
 }
 
-// Rule 16: nobody walks a stage while it's shut.
+// Rule 14: nobody walks a stage while it's shut.
 pub spec fn avoids_shut_stages(order: Order, trip: Trip) -> Bool {
   every row in order.shut {
     every at, day in trip.days {
@@ -308,7 +308,7 @@ pub spec fn could_add_box(order: Order, load: Load, kind: ColdBox, grams: Int) -
     and overloads_nobody(order, load, kind.empty_weight.units + grams)
 }
 
-// Rule 9.
+// Rule 11, as far as spare room goes.
 pub spec fn wastes_no_room(order: Order, plan: Plan) -> Bool {
   every left in plan.unsent {
     every load in plan.loads {
