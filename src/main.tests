@@ -276,3 +276,35 @@ test "rows that differ are refused if they'd still print under one name" with sc
 test "equal weights may share a name" with scenarios {
   expect_case("one-name-for-equal-weights", 0)
 }
+
+test "rations and lodge beds are paid for at their prices" with scenarios {
+  expect_case("priced-food-and-beds", 1)
+}
+
+test "the plan says when no box fits, the boxes run out or no relay gets through" with scenarios {
+  expect_case(each("no-box-big-or-light-enough", "boxes-run-out", "nobody-to-hand-over-to"), 1)
+}
+
+test "routine rice gives way to urgent saline that the calendar leaves no relay for"
+    with scenarios {
+  expect_case("saline-before-rice", 1)
+}
+
+test "an extra is spread over two loads, and what's left of it is listed" with scenarios {
+  expect_case("extra-over-two-loads", 1)
+}
+
+test "a file is read whatever its case, its order of columns and its line ends" with scenarios {
+  with_tool(() => {
+    scenarios.write_file("order.txt", case_text("loosely-written.txt"))
+    expect run_command("order.txt")
+      == CommandResult { exit_code: 0, stdout: case_text("loosely-written-plan.txt") }
+  })
+}
+
+test "a stage that leads nowhere is refused at its line" with scenarios {
+  expect_refusal(
+    "stage-that-leads-nowhere",
+    "line 10: there's no way from this stage to the hospital",
+  )
+}
