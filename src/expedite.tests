@@ -1,33 +1,10 @@
-import ./cargo { Cargo }
-import ./itinerary { Day }
-import ./order { ItemId, PorterId }
-import ./plan { Trip }
-import ./valley { valley_order }
+import ./pretend { Pretend }
 
-// Brings goods forward among loads that arrive a day apart, and returns what each then has. Each is
-// given as its room and its packages, as in "urgent 5, routine 2".
+// Brings goods forward among loads that arrive a day apart, and returns what each then has.
 fn expedited(packed: [(Kg, Str)]) -> List<Text> {
-  packages = packed.flat_map(((_, goods)) => goods.split_text(", ").map(name => Text(name)))
-  rows = packages.map(name => {
-    [urgency, weight] = name.words().list() else panic("an urgency and a weight")
-    "{name} | 1 | {weight} | {urgency} | no"
-  })
-
-  order = valley_order("Ang | Road | 30 | 4", rows.join(";"))
-  day = Day { from: order.trail.road_end, to: order.trail.hospital, stage: none, has_load: true }
-  var loads = List<Load>(), listed = 0
-  for at, (_, goods) in packed {
-    count = goods.count(",") + 1
-    loose = List.filled_by(count, next => Lot { item: ItemId(listed + next), count: 1 })
-    listed += count
-    loads.push(Load {
-      cargo: Cargo { loose },
-      trips: [Trip { porter: PorterId(0), first_day: at + 1, days: [day] }],
-    })
-  }
-
-  _ = bring_forward(order, edit loads, packed.map(((room, _)) => room))
-  loads.map(load => load.cargo.loose.map(lot => order.items[lot.item].name).sorted().join(", "))
+  var case = Pretend.of(packed)
+  _ = bring_forward(case.order, edit case.plan.loads, case.rooms)
+  case.contents()
 }
 
 test "spare room is used before anything is delayed, to the last gram" {

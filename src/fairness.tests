@@ -1,28 +1,13 @@
-import ./cargo { Cargo }
-import ./itinerary { Day }
-import ./order { ItemId, PorterId }
-import ./plan { Trip }
-import ./valley { valley_order }
+import ./pretend { Pretend }
 
 // Evens out loads that all arrive together, and returns their weights. Each is given as its room
 // and the weights of its packages.
 fn evened(packed: [(Kg, List<Kg>)]) -> List<Kg> {
-  weights = packed.flat_map(((_, packages)) => packages)
-  goods = weights.map(weight => "Rice | 1 | {weight} | routine | no").join(";")
-  order = valley_order("Ang | Road | 30 | 4", goods)
-  day = Day { from: order.trail.road_end, to: order.trail.hospital, stage: none, has_load: true }
-  var loads = List<Load>(), listed = 0
-  for (_, packages) in packed {
-    loose = List.filled_by(packages.size, at => Lot { item: ItemId(listed + at), count: 1 })
-    listed += packages.size
-    loads.push(Load {
-      cargo: Cargo { loose },
-      trips: [Trip { porter: PorterId(0), first_day: 1, days: [day] }],
-    })
-  }
-
-  even_out(order, edit loads, packed.map(((room, _)) => room), :routine_goods)
-  loads.map(load => load.cargo.weight(order))
+  names = packed.map(((_, weights)) => weights.map(weight => "routine {weight}").join(", "))
+  var case =
+    Pretend.of(List.filled_by(packed.size, at => (packed[at].0, names[at][..])), days_apart: 0)
+  even_out(case.order, edit case.plan.loads, case.rooms, :routine_goods)
+  case.plan.loads.map(load => load.cargo.weight(case.order))
 }
 
 test "no trade leaves two loads further apart than they were" {

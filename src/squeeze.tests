@@ -1,38 +1,12 @@
-import ./itinerary { Day }
-import ./order { ItemId, PorterId }
-import ./plan { Trip }
-import ./valley { valley_order }
+import ./pretend { Pretend }
 
-// Squeezes a package into loads that arrive a day apart, and returns what each then has. Each is
-// given as its room and its packages, as in "urgent 5, routine 2".
+// Squeezes a package into loads that arrive a day apart, and returns what each then has.
 fn squeezed(package: Str, packed: [(Kg, Str)], only_over: Kg = 0) -> List<Text> {
-  packages = [Text(package)]
-    + packed.flat_map(((_, goods)) => goods.split_text(", ").map(name => Text(name)))
-  rows = packages.map(name => {
-    [urgency, weight] = name.words().list() else panic("an urgency and a weight")
-    "{name} | 1 | {weight} | {urgency} | no"
-  })
-
-  order = valley_order("Ang | Road | 30 | 4", rows.join(";"))
-  day = Day { from: order.trail.road_end, to: order.trail.hospital, stage: none, has_load: true }
-  var loads = List<Load>(), listed = 1
-  for at, (_, goods) in packed {
-    count = goods.count(",") + 1
-    loose = List.filled_by(count, next => Lot { item: ItemId(listed + next), count: 1 })
-    listed += count
-    loads.push(Load {
-      cargo: Cargo { loose },
-      trips: [Trip { porter: PorterId(0), first_day: at + 1, days: [day] }],
-    })
-  }
-
-  rooms = packed.map(((room, _)) => room)
-  _ = squeeze_in(order, edit loads, rooms, List.filled(loads.size, only_over), Lot {
-    item: ItemId(0),
-    count: 1,
-  })
-
-  loads.map(load => load.cargo.loose.map(lot => order.items[lot.item].name).sorted().join(", "))
+  var case = Pretend.of(packed, left_behind: package)
+  lot = case.plan.unsent[0].lot
+  limits = List.filled(packed.size, only_over)
+  _ = squeeze_in(case.order, edit case.plan.loads, case.rooms, limits, lot)
+  case.contents()
 }
 
 test "spare room is used first, to the last gram, and in the load that arrives first" {

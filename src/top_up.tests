@@ -1,14 +1,9 @@
-import ./itinerary { Day }
-import ./order { ItemId, PorterId }
-import ./plan { Load, Trip, Unsent }
+import ./order { ItemId }
+import ./plan { Unsent }
+import ./pretend { load_on }
 import ./valley { valley_order }
 
 fn lot(item: Size, count: Size) -> Lot { Lot { item: ItemId(item), count } }
-
-fn load_on(order: Order, arrival: Int, cargo: Cargo) -> Load {
-  day = Day { from: order.trail.road_end, to: order.trail.hospital, stage: none, has_load: true }
-  Load { cargo, trips: [Trip { porter: PorterId(0), first_day: arrival, days: [day] }] }
-}
 
 test "no load is left empty when the less urgent goods are placed afresh" {
   // The drops go in the flask in the late load, which then trades its soap away. Evening out also
