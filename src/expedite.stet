@@ -1,9 +1,9 @@
 // Brings urgent and soon goods forward once the loads' porters and days are settled. They get
 // porters first, but a load that's packed later can still come in sooner. Only loose packages move.
 import ./cargo { Lot, weight_of }
+import ./draft { DraftLoad, by_arrival }
 import ./fairness { Share, Trade }
 import ./order { Order, Urgency }
-import ./plan { Load }
 import ./selections { Selections }
 import ./units { Kg, gram }
 
@@ -19,12 +19,12 @@ type Trader {
   is_settled: List<Bool>,  // for each pressing urgency, whether its trades have been ruled out
 }
 
-fn Trader.of(order: Order, loads: [Load], rooms: [Kg], load: Size) -> Trader {
+fn Trader.of(order: Order, loads: [DraftLoad], load: Size) -> Trader {
   cargo = loads[load].cargo
   Trader {
     load,
-    arrival: loads[load].arrival(),
-    share: Share { weight: cargo.weight(order), room: rooms[load] },
+    arrival: loads[load].arrival,
+    share: Share { weight: cargo.weight(order), room: loads[load].room },
     loose: Urgency.all.map(urgency => {
       cargo.loose.filter(lot => order.items[lot.item].urgency == urgency)
     }),
@@ -36,10 +36,8 @@ fn Trader.lots(self, urgency: Urgency) -> [Lot] { @loose[Int(urgency)] }
 
 // Trades until no urgent or soon package could arrive sooner, and returns whether any has moved.
 // Each trade brings goods forward and delays only less urgent ones, so the trading ends.
-pub fn bring_forward(order: Order, edit loads: List<Load>, rooms: [Kg]) -> Bool {
-  var traders = List.filled_by(loads.size, load => Trader.of(order, loads, rooms, load))
-  traders.sort_by(trader => trader.arrival)
-
+pub fn bring_forward(order: Order, edit loads: List<DraftLoad>) -> Bool {
+  var traders = by_arrival(loads, _ => true).map(load => Trader.of(order, loads, load))
   var has_traded = false
   while next_unsettled(traders) is some((urgency, at)) {
     (from, to, trade) = find_trade(order, traders, at, urgency) else {
@@ -49,7 +47,7 @@ pub fn bring_forward(order: Order, edit loads: List<Load>, rooms: [Kg]) -> Bool 
 
     trade.make(edit loads, traders[from].load, traders[to].load)
     for changed in [from, to] {
-      traders[changed] = Trader.of(order, loads, rooms, traders[changed].load)
+      traders[changed] = Trader.of(order, loads, traders[changed].load)
     }
 
     has_traded = true

@@ -3,7 +3,7 @@ import ./pretend { Pretend }
 // Brings goods forward among loads that arrive a day apart, and returns what each then has.
 fn expedited(packed: [(Kg, Str)]) -> List<Text> {
   var case = Pretend.of(packed)
-  _ = bring_forward(case.order, edit case.plan.loads, case.rooms)
+  _ = bring_forward(case.order, edit case.draft.loads)
   case.contents()
 }
 

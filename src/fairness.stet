@@ -2,8 +2,8 @@
 // leaves the last ones light, so loose packages are traded until each load takes up about the same
 // share of its room.
 import ./cargo { Lot, add_lot, remove_lot, weight_of }
+import ./draft { DraftLoad }
 import ./order { Order }
-import ./plan { Load }
 import ./selections { Selection, Selections }
 import ./units { Kg }
 
@@ -32,23 +32,22 @@ type Offers { in_time: Selections, delayed: Selections }
 
 // Simple trades go first, since they're quicker to find and mix the goods up less. In the end, no
 // way of sharing out the loose packages of two uneven loads would bring them closer.
-pub fn even_out(order: Order, edit loads: List<Load>, rooms: [Kg], delays: Delays) {
-  trade_until_settled(order, edit loads, rooms, delays, is_thorough: false)
-  trade_until_settled(order, edit loads, rooms, delays, is_thorough: true)
+pub fn even_out(order: Order, edit loads: List<DraftLoad>, delays: Delays) {
+  trade_until_settled(order, edit loads, delays, is_thorough: false)
+  trade_until_settled(order, edit loads, delays, is_thorough: true)
 }
 
 // Each trade brings two shares closer. That lowers the sum over all the loads of weight times
 // share, so the trading ends.
 fn trade_until_settled(
   order: Order,
-  edit loads: List<Load>,
-  rooms: [Kg],
+  edit loads: List<DraftLoad>,
   delays: Delays,
   is_thorough: Bool,
 ) {
   var traders = List.filled_by(loads.size, at => Trader {
-    share: Share { weight: loads[at].cargo.weight(order), room: rooms[at] },
-    arrival: loads[at].arrival(),
+    share: Share { weight: loads[at].cargo.weight(order), room: loads[at].room },
+    arrival: loads[at].arrival,
   })
 
   everyone = List.filled_by(loads.size, at => at)
@@ -85,12 +84,12 @@ fn trade_until_settled(
   }
 }
 
-pub fn Trade.make(self, edit loads: List<Load>, from: Size, to: Size) {
+pub fn Trade.make(self, edit loads: List<DraftLoad>, from: Size, to: Size) {
   for lot in @given { move(edit loads, lot, from, to) }
   for lot in @returned { move(edit loads, lot, to, from) }
 }
 
-fn move(edit loads: List<Load>, lot: Lot, from: Size, to: Size) {
+fn move(edit loads: List<DraftLoad>, lot: Lot, from: Size, to: Size) {
   remove_lot(edit loads[from].cargo.loose, lot)
   add_lot(edit loads[to].cargo.loose, lot)
 }
@@ -143,9 +142,9 @@ fn may_move(order: Order, lot: Lot, from: Trader, to: Trader, delays: Delays) ->
 // two shares equal.
 fn best_simple_trade(
   order: Order,
-  from: Load,
+  from: DraftLoad,
   giver: Trader,
-  to: Load,
+  to: DraftLoad,
   taker: Trader,
   delays: Delays,
 ) -> Trade? {
@@ -168,7 +167,7 @@ fn best_simple_trade(
   Trade { given: [given], returned: if returned is some(lot) { [lot] } else { [] } }
 }
 
-fn offers_of(order: Order, load: Load, delays: Delays) -> Offers {
+fn offers_of(order: Order, load: DraftLoad, delays: Delays) -> Offers {
   loose = load.cargo.loose
   Offers {
     in_time: Selections.of(order, loose),

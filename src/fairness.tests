@@ -6,8 +6,8 @@ fn evened(packed: [(Kg, List<Kg>)]) -> List<Kg> {
   names = packed.map(((_, weights)) => weights.map(weight => "routine {weight}").join(", "))
   var case =
     Pretend.of(List.filled_by(packed.size, at => (packed[at].0, names[at][..])), days_apart: 0)
-  even_out(case.order, edit case.plan.loads, case.rooms, :routine_goods)
-  case.plan.loads.map(load => load.cargo.weight(case.order))
+  even_out(case.order, edit case.draft.loads, :routine_goods)
+  case.draft.loads.map(load => load.cargo.weight(case.order))
 }
 
 test "no trade leaves two loads further apart than they were" {

@@ -6,12 +6,13 @@ const boxes = "Blue | 2 | 4 | 7 | 96; Flask | 2 | 1 | 3 | 96"
 fn after_offering(
   package: Str,
   packed: [(Kg, Str)],
-  only_over: Kg = 0,
+  rests_moved_above: Kg = 0,
   kinds: Str = boxes,
 ) -> List<Text> {
-  var case = Pretend.of(packed, left_behind: package, boxes: kinds)
-  went = give_way(case.order, edit case.plan, case.rooms, List.filled(packed.size, only_over))
-  expect went == case.plan.unsent.is_empty()
+  var case =
+    Pretend.of(packed, left_behind: package, boxes: kinds, rests_moved_above: rests_moved_above)
+  went = give_way(case.order, edit case.draft)
+  expect went == case.draft.unsent.is_empty()
   case.contents()
 }
 
@@ -40,14 +41,15 @@ test "a spare box may take the place of one that's too small, if it lasts" {
 }
 
 test "a load keeps one package that needs its moved rests, unless the new one does" {
-  (package, only_over, expected) = each<(Str, Kg, Str)>(
+  (package, rests_moved_above, expected) = each<(Str, Kg, Str)>(
     ("urgent 2", 9, "Blue: routine 6, routine 1"),
     ("urgent 2", 6, "Blue: routine 6, routine 1"),
     ("urgent 2", 5.999, "Blue: urgent 2, routine 1"),
   )
-  expect after_offering(package, [(11, "Blue: routine 6, routine 1")], only_over) == [expected]
-  expect after_offering("urgent 2", [(11, "Blue: routine 3, soon 4")], only_over: 7)
+  expect after_offering(package, [(11, "Blue: routine 6, routine 1")], rests_moved_above)
+    == [expected]
+  expect after_offering("urgent 2", [(11, "Blue: routine 3, soon 4")], rests_moved_above: 7)
     == ["Blue: soon 4, urgent 2"]
-  expect after_offering("urgent 2", [(11, "Blue: soon 3, soon 4")], only_over: 6)
+  expect after_offering("urgent 2", [(11, "Blue: soon 3, soon 4")], rests_moved_above: 6)
     == ["Blue: urgent 2, soon 3"]
 }

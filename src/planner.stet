@@ -1,24 +1,19 @@
 // Proposes a plan, one load at a time, starting with the most urgent goods. It looks for a good
 // plan, which may not be the best one. The audit decides whether it's safe.
 import ./cargo { Cargo, Lot, Stock, weight_of }
+import ./draft { Draft, DraftLoad }
 import ./expedite { bring_forward }
 import ./extras { add_extras }
 import ./fairness
 import ./give_way { give_way }
 import ./order { BoxId, Item, Order, Urgency, goods_urgencies }
-import ./plan { Load, Plan, Reason, Unsent }
+import ./plan { Plan, Reason, Unsent }
 import ./relay { Dispatcher, Need, Pace, Relay }
 import ./squeeze { squeeze_in }
 import ./top_up { fill_boxes, stow, topped_up }
 import ./units { Kg, gram }
 
-type Draft {
-  plan: Plan = Plan {},
-  rooms: List<Kg> = [],      // the most that each load's porters can take
-  only_over: List<Kg> = [],  // what a package must weigh more than to need each load's moved rests
-  stock: Stock,
-  dispatcher: Dispatcher,
-}
+type Attempt { draft: Draft = Draft {}, stock: Stock, dispatcher: Dispatcher }
 
 // Whether a relay's rests all fall as usual, or some are moved to make room for a package.
 type Rests = usual | moved
@@ -30,31 +25,31 @@ type Life = own | shorter
 type Choice { relay: Relay, cargo: Cargo }
 
 pub fn propose(order: Order) -> Plan {
-  var draft = draft_for_goods(order.without_extras())
-  add_extras(order, edit draft.plan, draft.rooms)
-  draft.plan
+  var attempt = attempt_for_goods(order.without_extras())
+  add_extras(order, edit attempt.draft)
+  attempt.draft.to_plan()
 }
 
 // Each load is chosen and packed with the less urgent goods in view, which can cost a more urgent
 // package its relay or its box. So if one stays behind, the order is also planned without its least
 // urgent goods. If that does better, they're added to that plan instead.
-fn draft_for_goods(order: Order) -> Draft {
-  var draft = Draft { stock: Stock.of(order), dispatcher: Dispatcher(order) }
-  for urgency in goods_urgencies { draft = draft.at_best_pace(order, urgency) }
-  draft = draft.finished(order)
+fn attempt_for_goods(order: Order) -> Attempt {
+  var attempt = Attempt { stock: Stock.of(order), dispatcher: Dispatcher(order) }
+  for urgency in goods_urgencies { attempt = attempt.at_best_pace(order, urgency) }
+  attempt = attempt.finished(order)
 
   least = order.least_urgency()
-  left_behind = draft.left_behind_before(order, least)
-  if left_behind.sum() == 0 { return draft }
-  fewer = draft_for_goods(order.without_goods(least))
-  if left_behind <= fewer.left_behind_before(order, least) { return draft }
+  left_behind = attempt.left_behind_before(order, least)
+  if left_behind.sum() == 0 { return attempt }
+  fewer = attempt_for_goods(order.without_goods(least))
+  if left_behind <= fewer.left_behind_before(order, least) { return attempt }
   fewer.with_goods_added(order, least)
 }
 
 // How many packages stay behind of each urgency that comes before this one, the most urgent first.
-fn Draft.left_behind_before(self, order: Order, last: Urgency) -> List<Int> {
+fn Attempt.left_behind_before(self, order: Order, last: Urgency) -> List<Int> {
   goods_urgencies[..Int(last)].map(urgency => {
-    @plan.unsent
+    @draft.unsent
       .filter(left => order.items[left.lot.item].urgency == urgency)
       .sum(left => left.lot.count)
   })
@@ -62,43 +57,43 @@ fn Draft.left_behind_before(self, order: Order, last: Urgency) -> List<Int> {
 
 // Adds the least urgent goods to a plan that was made without them: first in its loads' spare room,
 // and then in loads of their own. A package only ever gives way to one that comes before it.
-fn Draft.with_goods_added(take self, order: Order, urgency: Urgency) -> Draft {
+fn Attempt.with_goods_added(take self, order: Order, urgency: Urgency) -> Attempt {
   @fill_loads(order)
   @at_best_pace(order, urgency).finished(order)
 }
 
 // Hurrying each load can tie up the porters that the next one needs, so every pace is tried.
-fn Draft.at_best_pace(self, order: Order, urgency: Urgency) -> Draft {
+fn Attempt.at_best_pace(self, order: Order, urgency: Urgency) -> Attempt {
   var attempts = Pace.all.map(pace => @after_sending(order, urgency, pace))
-  best = attempts.find_min_by(attempt => attempt.shortcomings(@plan.loads.size))
+  best = attempts.find_min_by(attempt => attempt.shortcomings(@draft.loads.size))
     else panic("there's a pace")
   attempts.remove(best)
 }
 
 // Chilled goods give way last, so only if the plan would otherwise be printed with a more urgent
 // package left behind. Each time round sends goods in place of less urgent ones, so this ends.
-fn Draft.finished(take self, order: Order) -> Draft {
+fn Attempt.finished(take self, order: Order) -> Attempt {
   loop {
     self = @repacked(order)
-    used = List.filled_by(order.boxes.size, kind => @plan.boxes_used(kind))
-    if not give_way(order, edit @plan, @rooms, @only_over) { return self }
-    is_box_freed = any kind, count in used { @plan.boxes_used(kind) < count }
+    used = List.filled_by(order.boxes.size, kind => @draft.boxes_used(kind))
+    if not give_way(order, edit @draft) { return self }
+    is_box_freed = any kind, count in used { @draft.boxes_used(kind) < count }
     @requeue_chilled_goods(order, is_box_freed)
   }
 }
 
 // Gives the goods that gave way another turn, along with any others of their rows. If a box has
 // come free, all the chilled goods that are left behind have one.
-fn Draft.requeue_chilled_goods(edit self, order: Order, is_box_freed: Bool) {
+fn Attempt.requeue_chilled_goods(edit self, order: Order, is_box_freed: Bool) {
   @restock(order)
   gave_way = @stock.waiting.map(lot => lot.item)
-  @plan.unsent.retain(left => {
+  @draft.unsent.retain(left => {
     not (gave_way.has(left.lot.item) or (is_box_freed and order.items[left.lot.item].is_chilled))
   })
 
   @restock(order)
   while @stock.waiting.first() is some(lot) {
-    if stow(order, edit @plan, @rooms, lot) > 0 {
+    if stow(order, edit @draft, lot) > 0 {
       @restock(order)
     } else {
       // Some loads were booked for goods that come after these, and repacking could empty them.
@@ -106,19 +101,19 @@ fn Draft.requeue_chilled_goods(edit self, order: Order, is_box_freed: Bool) {
     }
   }
 
-  @plan.unsent.sort_by(left => left.lot.place_in_queue(order))
+  @draft.unsent.sort_by(left => left.lot.place_in_queue(order))
 }
 
 // The boxes are filled before any goods are brought forward, so that those can't take the room of a
 // package that would then stay behind. Each step can make room for the others, but neither evening
 // out nor filling the boxes delays urgent or soon goods, and another turn only ever sends goods in
 // place of less urgent ones, so this ends.
-fn Draft.repacked(take self, order: Order) -> Draft {
+fn Attempt.repacked(take self, order: Order) -> Attempt {
   loop {
-    fairness.even_out(order, edit @plan.loads, @rooms, delays: :routine_goods)
+    fairness.even_out(order, edit @draft.loads, delays: :routine_goods)
     if @give_another_turn(order) { continue }
-    @plan = topped_up(order, take @plan, @rooms)
-    if bring_forward(order, edit @plan.loads, @rooms) { continue }
+    @draft = topped_up(order, take @draft)
+    if bring_forward(order, edit @draft.loads) { continue }
     if not @give_another_turn(order) { return self }
   }
 }
@@ -126,45 +121,47 @@ fn Draft.repacked(take self, order: Order) -> Draft {
 // Puts the unchilled goods that the calendar left behind back in the queue, since trades may have
 // made room for them. Chilled goods keep their turn for that room. Returns whether any unchilled
 // ones went, and otherwise changes nothing.
-fn Draft.give_another_turn(edit self, order: Order) -> Bool {
-  others = @plan.unsent.filter(
+fn Attempt.give_another_turn(edit self, order: Order) -> Bool {
+  others = @draft.unsent.filter(
     left => left.reason != :out_of_time or order.items[left.lot.item].is_chilled
   )
-  if others.size == @plan.unsent.size { return false }
+  if others.size == @draft.unsent.size { return false }
 
-  var draft = copy self
-  draft.plan.unsent = others
-  draft.restock(order)
+  var attempt = copy self
+  attempt.draft.unsent = others
+  attempt.restock(order)
   for urgency in goods_urgencies {
-    _ = fill_boxes(order, edit draft.plan, draft.rooms, urgency)
-    draft = draft.at_best_pace(order, urgency)
+    _ = fill_boxes(order, edit attempt.draft, urgency)
+    attempt = attempt.at_best_pace(order, urgency)
   }
 
-  if draft.plan.loads.map(load => load.cargo.loose) == @plan.loads.map(load => load.cargo.loose) {
+  if attempt.draft.loads.map(load => load.cargo.loose)
+      == @draft.loads.map(load => load.cargo.loose) {
     return false
   }
 
-  draft.plan.unsent.sort_by(left => left.lot.place_in_queue(order))
-  self = draft
+  attempt.draft.unsent.sort_by(left => left.lot.place_in_queue(order))
+  self = attempt
   true
 }
 
 // Queues all that's neither in a load nor listed as not sent.
-fn Draft.restock(edit self, order: Order) {
+fn Attempt.restock(edit self, order: Order) {
   @stock = Stock.of(order)
-  for load in @plan.loads { @stock.remove(load.cargo) }
-  for unsent in @plan.unsent { @stock.set_aside(unsent.lot) }
+  for load in @draft.loads { @stock.remove(load.cargo) }
+  for unsent in @draft.unsent { @stock.set_aside(unsent.lot) }
 }
 
-// What counts against a draft, gravest first: packages left behind, the day that its new loads are
-// all in, and the days of work that they take.
-fn Draft.shortcomings(self, first_new_load: Size) -> (Int, Int, Int) {
-  loads = @plan.loads[first_new_load..]
-  last_arrival = loads.map(load => load.arrival()).max() else 0
-  (@plan.unsent_count(), last_arrival, loads.sum(load => load.trips.sum(trip => trip.days.size)))
+// What counts against an attempt, gravest first: packages left behind, the day that its new loads
+// are all in, and the days of work that they take.
+fn Attempt.shortcomings(self, first_new_load: Size) -> (Int, Int, Int) {
+  loads = @draft.loads[first_new_load..]
+  last_arrival = loads.map(load => load.arrival).max() else 0
+  unsent = @draft.unsent.sum(left => left.lot.count)
+  (unsent, last_arrival, loads.sum(load => load.trips.sum(trip => trip.days.size)))
 }
 
-fn Draft.after_sending(take self, order: Order, urgency: Urgency, pace: Pace) -> Draft {
+fn Attempt.after_sending(take self, order: Order, urgency: Urgency, pace: Pace) -> Attempt {
   while @stock.waiting.first() is some(lot) and order.items[lot.item].urgency == urgency {
     @take_turn(order, lot, pace, may_repack: true)
   }
@@ -173,7 +170,7 @@ fn Draft.after_sending(take self, order: Order, urgency: Urgency, pace: Pace) ->
 }
 
 // Sends some of the lot that's first in the queue, or else lists it as not sent.
-fn Draft.take_turn(edit self, order: Order, lot: Lot, pace: Pace, may_repack: Bool) {
+fn Attempt.take_turn(edit self, order: Order, lot: Lot, pace: Pace, may_repack: Bool) {
   item = order.items[lot.item]
   given_up = @dispatcher.times_given_up
 
@@ -186,17 +183,15 @@ fn Draft.take_turn(edit self, order: Order, lot: Lot, pace: Pace, may_repack: Bo
     if @send(order, item, pace, :moved, :shorter) { return }
   }
 
-  if not item.is_chilled and squeeze_in(order, edit @plan.loads, @rooms, @only_over, lot) {
-    return @restock(order)
-  }
+  if not item.is_chilled and squeeze_in(order, edit @draft.loads, lot) { return @restock(order) }
 
   reason = @why_unsent(order, item)
-  @plan.unsent.push(Unsent { lot, reason })
+  @draft.unsent.push(Unsent { lot, reason })
   @stock.set_aside(lot)
 }
 
 // Books a load that has a package of this item, and returns whether there was a relay for it.
-fn Draft.send(
+fn Attempt.send(
   edit self,
   order: Order,
   item: Item,
@@ -206,37 +201,43 @@ fn Draft.send(
 ) -> Bool {
   choice = best_choice(order, @choices(order, item, pace, rests, life), pace) else return false
   @stock.remove(choice.cargo)
-  @rooms.push(choice.relay.room)
-  @only_over.push(choice.relay.only_over)
-  trips = @dispatcher.book(order, choice.relay)
-  @plan.loads.push(Load { cargo: choice.cargo, trips })
+  relay = choice.relay
+  @draft.loads.push(DraftLoad {
+    cargo: choice.cargo,
+    trips: @dispatcher.book(order, relay),
+    arrival: relay.arrival,
+    cold_hours: relay.cold_hours(order),
+    room: relay.room,
+    rests_moved_above: relay.rests_moved_above,
+  })
+
   true
 }
 
 // Chilled goods that have no relay of their own take the place of goods that come after them, in
 // the loads that are already booked. Those goods are packed again around them, and what no longer
 // fits goes back in the queue. Returns whether any went in.
-fn Draft.make_room_for(edit self, order: Order, lot: Lot) -> Bool {
-  var plan = copy @plan
-  for edit load in plan.loads { load.cargo = load.cargo.up_to(order, order.items[lot.item]) }
-  if stow(order, edit plan, @rooms, lot) == 0 { return false }
+fn Attempt.make_room_for(edit self, order: Order, lot: Lot) -> Bool {
+  var draft = copy @draft
+  for edit load in draft.loads { load.cargo = load.cargo.up_to(order, order.items[lot.item]) }
+  if stow(order, edit draft, lot) == 0 { return false }
 
-  @plan = plan
+  @draft = draft
   @fill_loads(order)
   true
 }
 
 // Packs all that's neither in a load nor listed as not sent into the loads, as far as it fits, and
 // queues the rest.
-fn Draft.fill_loads(edit self, order: Order) {
+fn Attempt.fill_loads(edit self, order: Order) {
   @restock(order)
-  for at, edit load in @plan.loads {
-    @stock.fill_up(order, edit load.cargo, @rooms[at], load.cold_hours(order))
+  for edit load in @draft.loads {
+    @stock.fill_up(order, edit load.cargo, load.room, load.cold_hours)
   }
 }
 
 // Ways to send a load that has a package of this item, which is first in the queue.
-fn Draft.choices(
+fn Attempt.choices(
   edit self,
   order: Order,
   item: Item,
@@ -270,7 +271,7 @@ fn Draft.choices(
 
 // Days to spare give the search more chains to try, so it can give up on a box and yet succeed for
 // a worse one. These are the relays of the longest cold life under this one that has any.
-fn Draft.relays_for_shorter_life(
+fn Attempt.relays_for_shorter_life(
   edit self,
   order: Order,
   package: Kg,
@@ -294,11 +295,11 @@ fn Draft.relays_for_shorter_life(
   []
 }
 
-fn Draft.rests_for(self, package: Kg) -> Rests {
+fn Attempt.rests_for(self, package: Kg) -> Rests {
   if package > @dispatcher.usual_limit { :moved } else { :usual }
 }
 
-fn Draft.spare_boxes_for(self, order: Order, item: Item) -> List<BoxId> {
+fn Attempt.spare_boxes_for(self, order: Order, item: Item) -> List<BoxId> {
   var kinds = List<BoxId>()
   for kind: BoxId, box in order.boxes {
     if @stock.boxes[kind] > 0 and box.holds >= item.weight { kinds.push(kind) }
@@ -308,7 +309,7 @@ fn Draft.spare_boxes_for(self, order: Order, item: Item) -> List<BoxId> {
 }
 
 // A relay carries only what its weakest porter can, so a later or dearer one may be better value.
-fn Draft.ever_stronger_relays(
+fn Attempt.ever_stronger_relays(
   edit self,
   order: Order,
   package: Kg,
@@ -342,7 +343,7 @@ fn best_choice(order: Order, choices: [Choice], pace: Pace) -> Choice? {
   })
 }
 
-fn Draft.why_unsent(edit self, order: Order, item: Item) -> Reason {
+fn Attempt.why_unsent(edit self, order: Order, item: Item) -> Reason {
   most = @dispatcher.heaviest_load() else return :no_relay
   if item.weight > most { return :too_heavy(most) }
   if not item.is_chilled { return :out_of_time }

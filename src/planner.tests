@@ -3,6 +3,7 @@ import ./audit
 import ./cargo { add_lot, remove_lot }
 import ./fair_model { Pile, check_evenness }
 import ./itinerary { own_weight }
+import ./plan { Trip }
 import ./relay_model { Shift, has_cold_relay, has_relay }
 import ./trip_model { heaviest_load, heavy_world }
 import ./valley { calendar_text, valley_order, valley_text }
@@ -164,30 +165,31 @@ test "chilled goods that give way go in any other room, then by their own relay,
 }
 
 // How many packages of an item have arrived by a day.
-fn arrived(plan: Plan, item: Int, day: Int) -> Int {
-  lots = plan.loads.filter(load => load.arrival() <= day).flat_map(load => load.cargo.lots())
+fn arrived(draft: Draft, item: Int, day: Int) -> Int {
+  lots =
+    draft.to_plan().loads.filter(load => load.arrival() <= day).flat_map(load => load.cargo.lots())
   lots.sum(lot => if Int(lot.item) == item { lot.count } else { 0 })
 }
 
 // The loads as they're first packed.
-fn packed_draft(order: Order) -> Draft {
-  var draft = Draft { stock: Stock.of(order), dispatcher: Dispatcher(order) }
-  for urgency in Urgency.all { draft = draft.after_sending(order, urgency, :steady) }
-  draft
+fn first_packed(order: Order) -> Attempt {
+  var attempt = Attempt { stock: Stock.of(order), dispatcher: Dispatcher(order) }
+  for urgency in Urgency.all { attempt = attempt.after_sending(order, urgency, :steady) }
+  attempt
 }
 
 // The replay can't ask this much of a plan with boxes, since it only sees them after they're
 // filled.
 test "evening out delays only routine goods, and as many of them as it takes" (seed: u64) {
   order = Order.read(World.of(seed).order_text())
-  draft = packed_draft(order)
-  var after = copy draft.plan
-  fairness.even_out(order, edit after.loads, draft.rooms, delays: :routine_goods)
-  for at, load in draft.plan.loads {
+  attempt = first_packed(order)
+  var after = copy attempt.draft
+  fairness.even_out(order, edit after.loads, delays: :routine_goods)
+  for at, load in attempt.draft.loads {
     expect after.loads[at].trips == load.trips and after.loads[at].cargo.boxes == load.cargo.boxes
     for id, item in order.items {
       if item.urgency == :routine { continue }
-      expect arrived(after, id, load.arrival()) >= arrived(draft.plan, id, load.arrival())
+      expect arrived(after, id, load.arrival) >= arrived(attempt.draft, id, load.arrival)
     }
   }
 
@@ -200,8 +202,8 @@ test "evening out delays only routine goods, and as many of them as it takes" (s
 
     Pile {
       grams: load.cargo.weight(order).units,
-      room: draft.rooms[at].units,
-      arrival: load.arrival(),
+      room: load.room.units,
+      arrival: load.arrival,
       loose,
     }
   }))
@@ -209,15 +211,15 @@ test "evening out delays only routine goods, and as many of them as it takes" (s
 
 test "filling the boxes delays nothing, and changes no trip" (seed: u64) {
   order = Order.read(World.of(seed).order_text())
-  var draft = packed_draft(order)
-  fairness.even_out(order, edit draft.plan.loads, draft.rooms, delays: :routine_goods)
+  var attempt = first_packed(order)
+  fairness.even_out(order, edit attempt.draft.loads, delays: :routine_goods)
 
-  before = draft.plan
-  after = topped_up(order, before, draft.rooms)
+  before = attempt.draft
+  after = topped_up(order, before)
   expect after.loads.map(load => load.trips) == before.loads.map(load => load.trips)
   for load in before.loads {
     for item in 0..order.items.size {
-      expect arrived(after, item, load.arrival()) >= arrived(before, item, load.arrival())
+      expect arrived(after, item, load.arrival) >= arrived(before, item, load.arrival)
     }
   }
 
@@ -228,12 +230,12 @@ test "filling the boxes delays nothing, and changes no trip" (seed: u64) {
 
 fn check_repacking(world: World) {
   order = Order.read(world.order_text())
-  draft = packed_draft(order)
-  var before = copy draft.plan
-  fairness.even_out(order, edit before.loads, draft.rooms, delays: :routine_goods)
-  before = topped_up(order, before, draft.rooms)
+  attempt = first_packed(order)
+  var before = copy attempt.draft
+  fairness.even_out(order, edit before.loads, delays: :routine_goods)
+  before = topped_up(order, before)
 
-  after = draft.repacked(order).plan
+  after = attempt.repacked(order).draft
   expect after.loads.map(load => load.trips) == before.loads.map(load => load.trips)
   for at, load in before.loads {
     for place, box in load.cargo.boxes {
@@ -245,7 +247,7 @@ fn check_repacking(world: World) {
 
     for id, item in order.items {
       if item.urgency != :urgent { continue }
-      expect arrived(after, id, load.arrival()) >= arrived(before, id, load.arrival())
+      expect arrived(after, id, load.arrival) >= arrived(before, id, load.arrival)
     }
   }
 
@@ -311,8 +313,8 @@ fn weight_up_to(order: Order, cargo: Cargo, last_turn: Int) -> Kg {
     + weight_of(order, cargo.lots().filter(lot => turn(order, lot) <= last_turn))
 }
 
-fn shifts_of(loads: [Load]) -> List<Shift> {
-  loads.flat_map(load => load.trips).flat_map(trip => {
+fn shifts_of(trips: [Trip]) -> List<Shift> {
+  trips.flat_map(trip => {
     List.filled_by(trip.days.size, at => {
       (from, to) = (Int(trip.days[at].from), Int(trip.days[at].to))
       Shift { porter: Int(trip.porter), day: trip.first_day + at, from, to }
@@ -324,19 +326,23 @@ fn shifts_of(loads: [Load]) -> List<Shift> {
 // was packed for.
 fn check_turns(world: World) {
   order = Order.read(world.order_text())
-  draft = packed_draft(order)
+  attempt = first_packed(order)
   usual_limit = Kg.units(heaviest_load(world, may_move_rests: false))
-  for left in draft.plan.unsent {
+  for left in attempt.draft.unsent {
     item = order.items[left.lot.item]
     if not item.is_chilled { continue }
     own_turn = turn(order, left.lot)
-    ahead = draft.plan.loads.filter(load => has_goods_up_to(order, load.cargo.lots(), own_turn))
-    shifts = shifts_of(ahead)
+    ahead = attempt.draft.loads.filter(load => has_goods_up_to(order, load.cargo.lots(), own_turn))
+    shifts = shifts_of(ahead.flat_map(load => load.trips))
     if left.reason == :too_slow {
       earlier = ahead.filter(load => has_goods_up_to(order, load.cargo.lots(), own_turn - 1))
       expect order.boxes.any(box => {
         box.holds >= item.weight
-          and has_relay(world, shifts_of(earlier), (item.weight + box.empty_weight).units)
+          and has_relay(
+            world,
+            shifts_of(earlier.flat_map(load => load.trips)),
+            (item.weight + box.empty_weight).units,
+          )
       })
     }
 
@@ -349,13 +355,13 @@ fn check_turns(world: World) {
       weight = item.weight + box.empty_weight
       expect not has_cold_relay(world, shifts, weight.units, box.cold_hours)
       if left.reason == :out_of_time { expect not has_relay(world, shifts, weight.units) }
-      for at, load in draft.plan.loads {
-        if load.cold_hours(order) > box.cold_hours { continue }
+      for load in attempt.draft.loads {
+        if load.cold_hours > box.cold_hours { continue }
 
         // A later load can be the quicker for its moved rests, which this package had no claim to.
         is_later = not has_goods_up_to(order, load.cargo.lots(), own_turn)
-        if is_later and draft.rooms[at] > usual_limit { continue }
-        expect weight_up_to(order, load.cargo, own_turn) + weight > draft.rooms[at]
+        if is_later and load.room > usual_limit { continue }
+        expect weight_up_to(order, load.cargo, own_turn) + weight > load.room
       }
     }
   }
@@ -505,9 +511,9 @@ test "no rest is moved for the calendar's sake, even by way of a heavy package's
 
 // Trades seldom make room in a random order. So this takes packages out of its loads by chance, and
 // lists them as left behind by the calendar.
-fn with_goods_taken_out(order: Order, seed: u64) -> Draft {
-  var rng = random.new(seed), draft = packed_draft(order), taken = List<Lot>()
-  for edit load in draft.plan.loads {
+fn with_goods_taken_out(order: Order, seed: u64) -> Attempt {
+  var rng = random.new(seed), attempt = first_packed(order), taken = List<Lot>()
+  for edit load in attempt.draft.loads {
     for lot in copy load.cargo.loose {
       if load.cargo.package_count() == 1 or rng.chance(0.5) { continue }
       remove_lot(edit load.cargo.loose, Lot { ..lot, count: 1 })
@@ -515,18 +521,23 @@ fn with_goods_taken_out(order: Order, seed: u64) -> Draft {
     }
   }
 
-  draft.plan.unsent.append(taken.map(lot => Unsent { lot, reason: :out_of_time }))
-  draft
+  attempt.draft.unsent.append(taken.map(lot => Unsent { lot, reason: :out_of_time }))
+  attempt
 }
 
 fn check_second_turns(seed: u64) {
   world = dated_world(seed)
   order = Order.read(world.order_text())
-  plan = audit.approve(order, with_goods_taken_out(order, seed).repacked(order).plan).plan
+  plan =
+    audit.approve(order, with_goods_taken_out(order, seed).repacked(order).draft.to_plan()).plan
   for left in plan.unsent {
     item = order.items[left.lot.item]
     if item.is_chilled or left.reason != :out_of_time { continue }
-    expect not has_relay(world, shifts_of(plan.loads), item.weight.units)
+    expect not has_relay(
+      world,
+      shifts_of(plan.loads.flat_map(load => load.trips)),
+      item.weight.units,
+    )
     for load in plan.loads {
       others =
         load.cargo.loose.filter(lot => Int(order.items[lot.item].urgency) > Int(item.urgency))

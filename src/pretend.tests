@@ -1,18 +1,17 @@
 // Pretend loads, for testing the steps that move goods between loads. Nobody's journey is planned:
 // each load just arrives on a given day.
 import ./cargo { Cargo, Lot, PackedBox }
-import ./itinerary { Day }
-import ./order { BoxId, ItemId, Order, PorterId }
-import ./plan { Load, Plan, Trip, Unsent }
+import ./draft { Draft, DraftLoad }
+import ./order { BoxId, ItemId, Order }
+import ./plan { Unsent }
 import ./units { Kg }
 import ./valley { valley_order }
 
-pub fn load_on(order: Order, arrival: Int, cargo: Cargo) -> Load {
-  day = Day { from: order.trail.road_end, to: order.trail.hospital, stage: none, has_load: true }
-  Load { cargo, trips: [Trip { porter: PorterId(0), first_day: arrival, days: [day] }] }
+pub fn load_on(arrival: Int, room: Kg, cargo: Cargo) -> DraftLoad {
+  DraftLoad { cargo, trips: [], arrival, cold_hours: 24 * arrival, room, rests_moved_above: 0 }
 }
 
-pub data Pretend { order: Order, plan: Plan, rooms: List<Kg> }
+pub data Pretend { order: Order, draft: Draft }
 
 // Each load is given as its room and its packages, which are named by their urgency and weight.
 // They're either loose, as in "urgent 5, routine 2", or chilled and in some of `boxes`, as in
@@ -22,19 +21,22 @@ pub fn Pretend.of(
   packed: [(Kg, Str)],
   left_behind: Str = "",
   boxes: Str = "",
+  rests_moved_above: Kg = 0,
   days_apart: Int = 1,
 ) -> Pretend {
   kinds = boxes.split_text("; ").map(row => row.cut_text(" | ").0)
-  var rows = List<Text>(), plan = Plan {}
+  var rows = List<Text>(), draft = Draft {}
   if not left_behind.is_empty() {
     lots = listed(edit rows, left_behind, is_chilled: not boxes.is_empty())
-    plan.unsent = lots.map(lot => Unsent { lot, reason: :out_of_time })
+    draft.unsent = lots.map(lot => Unsent { lot, reason: :out_of_time })
   }
 
-  cargoes = packed.map(((_, text)) => read_cargo(edit rows, text, kinds))
-  order = valley_order("Ang | Road | 30 | 4", rows.join(";"), boxes)
-  for at, cargo in cargoes { plan.loads.push(load_on(order, 1 + at * days_apart, cargo)) }
-  Pretend { order, plan, rooms: packed.map(((room, _)) => room) }
+  for at, (room, text) in packed {
+    load = load_on(1 + at * days_apart, room, read_cargo(edit rows, text, kinds))
+    draft.loads.push(DraftLoad { ..load, rests_moved_above })
+  }
+
+  Pretend { order: valley_order("Ang | Road | 30 | 4", rows.join(";"), boxes), draft }
 }
 
 fn read_cargo(edit rows: List<Text>, text: Str, kinds: [Str]) -> Cargo {
@@ -63,7 +65,7 @@ fn listed(edit rows: List<Text>, names: Str, is_chilled: Bool) -> List<Lot> {
 
 // What each load has, written as for `Pretend.of`. Loose packages are sorted by name.
 pub fn Pretend.contents(self) -> List<Text> {
-  @plan.loads.map(load => {
+  @draft.loads.map(load => {
     boxed = load.cargo.boxes.map(box => {
       "{@order.boxes[box.kind].name}: {@names(box.lots).join(", ")}"
     })

@@ -26,11 +26,12 @@ pub fn Need.of(package: Kg) -> Need { Need { package, room: package } }
 type Offer {
   to_stop: Size,
   itinerary: Itinerary,
-  only_over: Kg = 0,  // If its rests are moved, a package has to weigh more than this to need that.
+  // If its rests are moved, only a package above this weight needs that.
+  rests_moved_above: Kg = 0,
   not_before: Int = 1,  // It can't start sooner. This saves searching the calendar from day 1.
 }
 
-fn Offer.is_for(self, package: Kg) -> Bool { package > @only_over }
+fn Offer.is_for(self, package: Kg) -> Bool { package > @rests_moved_above }
 
 fn Offer.meets(self, need: Need) -> Bool { @itinerary.room >= need.room and @is_for(need.package) }
 
@@ -44,7 +45,7 @@ pub type Relay {
   pub readonly departure: Int,
   pub readonly arrival: Int,
   pub readonly room: Kg,
-  pub readonly only_over: Kg,  // A package has to weigh more than this to need all its moved rests.
+  pub readonly rests_moved_above: Kg,  // the highest of its offers'
   pub readonly porter_days: Int,
   days_worked_before: Int,
 }
@@ -56,7 +57,7 @@ fn Relay.ready_on(day: Int) -> Relay {
     departure: day,
     arrival: day - 1,
     room: Kg.units(Int.max_value()),
-    only_over: 0,
+    rests_moved_above: 0,
     porter_days: 0,
     days_worked_before: 0,
   }
@@ -133,10 +134,11 @@ fn moved_offers(
   for to_stop in from_stop + 1..stops.size {
     (from, to) = (stops[from_stop], stops[to_stop])
     for porter: PorterId, _ in order.porters {
-      var only_over = max(usual_limit, rooms.get((to_stop, porter)) else 0)
-      while Itinerary.with_room_for(order, porter, from, to, only_over + gram) is some(itinerary) {
-        offers.push(Offer { to_stop, itinerary, only_over })
-        only_over = itinerary.room
+      var rests_moved_above = max(usual_limit, rooms.get((to_stop, porter)) else 0)
+      while Itinerary.with_room_for(order, porter, from, to, rests_moved_above + gram)
+          is some(itinerary) {
+        offers.push(Offer { to_stop, itinerary, rests_moved_above })
+        rests_moved_above = itinerary.room
       }
     }
   }
@@ -264,7 +266,10 @@ fn Dispatcher.extended(self, so_far: Relay, booking: Booking) -> Relay {
     departure: if is_first { booking.first_day + itinerary.pick_up } else { so_far.departure },
     arrival: booking.first_day + itinerary.put_down,
     room: min(so_far.room, itinerary.room),
-    only_over: max(so_far.only_over, @offers[booking.from_stop][booking.offer].only_over),
+    rests_moved_above: max(
+      so_far.rests_moved_above,
+      @offers[booking.from_stop][booking.offer].rests_moved_above,
+    ),
     porter_days: so_far.porter_days + itinerary.days.size,
     days_worked_before: so_far.days_worked_before + @calendar.days_worked[itinerary.porter],
   }

@@ -1,11 +1,11 @@
 import ./pretend { Pretend }
+import ./units { Kg }
 
 // Squeezes a package into loads that arrive a day apart, and returns what each then has.
-fn squeezed(package: Str, packed: [(Kg, Str)], only_over: Kg = 0) -> List<Text> {
-  var case = Pretend.of(packed, left_behind: package)
-  lot = case.plan.unsent[0].lot
-  limits = List.filled(packed.size, only_over)
-  _ = squeeze_in(case.order, edit case.plan.loads, case.rooms, limits, lot)
+fn squeezed(package: Str, packed: [(Kg, Str)], rests_moved_above: Kg = 0) -> List<Text> {
+  var case = Pretend.of(packed, left_behind: package, rests_moved_above: rests_moved_above)
+  lot = case.draft.unsent[0].lot
+  _ = squeeze_in(case.order, edit case.draft.loads, lot)
   case.contents()
 }
 
@@ -27,8 +27,8 @@ test "nothing gives way to goods that are no more urgent" {
 }
 
 test "a load keeps one package that needs its moved rests, unless the new one does" {
-  expect squeezed("urgent 2", [(9, "routine 5, routine 4")], only_over: 3)
+  expect squeezed("urgent 2", [(9, "routine 5, routine 4")], rests_moved_above: 3)
     == ["routine 4, urgent 2"]
-  expect squeezed("urgent 3", [(9, "routine 9")], only_over: 3) == ["routine 9"]
-  expect squeezed("urgent 3.001", [(9, "routine 9")], only_over: 3) == ["urgent 3.001"]
+  expect squeezed("urgent 3", [(9, "routine 9")], rests_moved_above: 3) == ["routine 9"]
+  expect squeezed("urgent 3.001", [(9, "routine 9")], rests_moved_above: 3) == ["urgent 3.001"]
 }

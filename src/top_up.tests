@@ -15,13 +15,13 @@ test "no load is left empty when the less urgent goods are placed afresh" {
     boxes: "Chest | 1 | 5 | 20 | 96; Flask | 1 | 4 | 5 | 96",
   )
   chest = PackedBox { kind: BoxId(0), lots: [lot(1, 1)] }
-  plan = Plan {
+  draft = Draft {
     loads: [
-      load_on(order, 2, Cargo { loose: [lot(0, 1)] }),
-      load_on(order, 1, Cargo { boxes: [chest], loose: [lot(0, 20)] }),
-      load_on(order, 1, Cargo { loose: [lot(0, 1)] }),
-      load_on(order, 1, Cargo { loose: [lot(0, 1)] }),
-      load_on(order, 1, Cargo { loose: [lot(0, 1)] }),
+      load_on(2, 10, Cargo { loose: [lot(0, 1)] }),
+      load_on(1, 30, Cargo { boxes: [chest], loose: [lot(0, 20)] }),
+      load_on(1, 8, Cargo { loose: [lot(0, 1)] }),
+      load_on(1, 8, Cargo { loose: [lot(0, 1)] }),
+      load_on(1, 8, Cargo { loose: [lot(0, 1)] }),
     ],
     unsent: [
       Unsent { lot: lot(2, 1), reason: :too_slow },
@@ -29,6 +29,6 @@ test "no load is left empty when the less urgent goods are placed afresh" {
     ],
   }
 
-  after = topped_up(order, plan, [10, 30, 8, 8, 8])
+  after = topped_up(order, draft)
   expect after.unsent.is_empty() and after.loads.all(load => load.cargo.package_count() > 0)
 }

@@ -1,0 +1,43 @@
+// A plan while it's being made. Its loads know what the planner needs to repack them, which the
+// finished plan leaves out, so that the audit has to work everything out for itself.
+import ./cargo { Cargo }
+import ./plan { Load, Plan, Trip, Unsent }
+import ./units { Kg }
+
+// Once a load is booked, only its cargo changes.
+pub data DraftLoad {
+  cargo: Cargo,
+  trips: List<Trip>,
+  arrival: Int,
+  cold_hours: Int,        // how long a box has to last, to go in this load
+  room: Kg,               // the most that all of its porters can take
+  rests_moved_above: Kg,  // Its rests were moved for packages above this weight, or else it's 0.
+}
+
+pub data Draft { loads: List<DraftLoad> = [], unsent: List<Unsent> = [] }
+
+// The positions of the loads that are wanted, with the first to arrive first, or the
+// lowest-numbered one on a tie.
+pub fn by_arrival(loads: [DraftLoad], is_wanted: fn(DraftLoad) -> Bool) -> List<Size> {
+  var positions = List<Size>()
+  for at, load in loads {
+    if is_wanted(load) { positions.push(at) }
+  }
+
+  positions.sort_by(at => loads[at].arrival)
+  positions
+}
+
+// `kind` is a position in the order's boxes.
+pub fn Draft.boxes_used(self, kind: Int) -> Int {
+  @loads.sum(load => load.cargo.boxes.count(box => Int(box.kind) == kind))
+}
+
+pub fn Draft.to_plan(self) -> Plan {
+  claim result.unsent == @unsent and result.loads.size == @loads.size
+  claim every at, load in result.loads {
+    load.cargo == @loads[at].cargo and load.trips == @loads[at].trips
+  }
+
+  Plan { loads: @loads.map(load => Load { cargo: load.cargo, trips: load.trips }), unsent: @unsent }
+}
