@@ -285,10 +285,15 @@ fn outlasts(order: Order, kind: ColdBox, load: Load) -> Bool {
   cold_hours_used(order, load.departure(), load.arrival()) <= kind.cold_hours
 }
 
+// `kind` is a position in the order's boxes.
+fn boxes_used(plan: Plan, kind: Int) -> Int {
+  plan.loads.sum(load => load.cargo.boxes.count(box => Int(box.kind) == kind))
+}
+
 fn has_boxes(order: Order, plan: Plan) -> Bool {
   claim result == rules.has_enough_boxes(order, plan)
 
-  every at, kind in order.boxes { plan.boxes_used(at) <= kind.count }
+  every at, kind in order.boxes { boxes_used(plan, at) <= kind.count }
 }
 
 fn accounts_for_packages(order: Order, plan: Plan) -> Bool {
@@ -328,7 +333,7 @@ fn uses_spare_room(order: Order, plan: Plan) -> Bool {
     left_behind.filter(item => item.is_chilled).map(item => item.weight).min() else return true
   not plan.loads.any(load => has_room_in_box(order, load, lightest))
     and every at, kind in order.boxes {
-      plan.boxes_used(at) >= kind.count
+      boxes_used(plan, at) >= kind.count
         or not plan.loads.any(load => could_add_box(order, load, kind, lightest))
     }
 }

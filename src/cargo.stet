@@ -1,4 +1,4 @@
-// What goes into one load, and the stock at the road end that it's packed from.
+// What goes into one load, and the queue of goods at the road end that it's packed from.
 import ./order { BoxId, Item, ItemId, Order }
 import ./rules
 import ./units { Kg }
@@ -96,28 +96,29 @@ fn PackedBox.add(edit self, order: Order, lot: Lot, room: Kg) -> Lot {
   part
 }
 
-pub type Stock {
-  pub readonly waiting: List<Lot>,  // in the order of the queue
-  pub readonly boxes: SideTable<BoxId, Size>,
-}
+// How many boxes of each kind are in no load.
+pub type SpareBoxes = SideTable<BoxId, Size>
 
-pub fn Stock.of(order: Order) -> Stock {
+pub fn all_boxes(order: Order) -> SpareBoxes { SideTable.filled_by(order.boxes, box => box.count) }
+
+pub type Queue { pub readonly waiting: List<Lot> }
+
+pub fn Queue.of(order: Order) -> Queue {
   var waiting = List<Lot>()
   for id: ItemId, item in order.items {
     if item.count > 0 { waiting.push(Lot { item: id, count: item.count }) }
   }
 
   waiting.sort_by(lot => lot.place_in_queue(order))
-  Stock { waiting, boxes: SideTable.filled_by(order.boxes, box => box.count) }
+  Queue { waiting }
 }
 
-pub fn Stock.remove(edit self, cargo: Cargo) {
-  for box in cargo.boxes { @boxes[box.kind] -= 1 }
+pub fn Queue.remove(edit self, cargo: Cargo) {
   for lot in cargo.lots() { remove_lot(edit @waiting, lot) }
 }
 
 // Takes a lot out of the queue, when there's no way to send it.
-pub fn Stock.set_aside(edit self, lot: Lot) { remove_lot(edit @waiting, lot) }
+pub fn Queue.set_aside(edit self, lot: Lot) { remove_lot(edit @waiting, lot) }
 
 pub fn add_lot(edit lots: List<Lot>, added: Lot) {
   if added.count == 0 { return }
@@ -132,13 +133,14 @@ pub fn remove_lot(edit lots: List<Lot>, removed: Lot) {
 }
 
 // Packs as much as fits in `room`, in the order of the queue, for a journey on which a box would
-// have to stay cold for `hours`. It adds to `begun`, which is no longer in the stock. The stock
+// have to stay cold for `hours`. It adds to `begun`, which is no longer in the queue. The queue
 // isn't changed, so that several loads can be compared. No box under `lightest_box` is opened.
-pub fn Stock.pack(
+pub fn Queue.pack(
   self,
   order: Order,
   room: Kg,
   hours: Int,
+  spare_boxes: SpareBoxes,
   begun: Cargo = Cargo {},
   lightest_box: Kg = 0,
 ) -> Cargo {
@@ -148,7 +150,7 @@ pub fn Stock.pack(
     room: room - begun.weight(order),
     hours,
     lightest_box,
-    spare_boxes: @boxes,
+    spare_boxes,
     chilled_left: weight_of(order, chilled),
   }
 
@@ -166,14 +168,21 @@ pub fn Stock.pack(
   packer.cargo
 }
 
-// Packs more into a cargo, and takes that out of the stock.
-pub fn Stock.fill_up(edit self, order: Order, edit cargo: Cargo, room: Kg, hours: Int) {
-  filled = @pack(order, room, hours, begun: cargo)
+// Packs more into a cargo, and takes that out of the queue and the spare boxes.
+pub fn Queue.fill_up(
+  edit self,
+  order: Order,
+  edit cargo: Cargo,
+  room: Kg,
+  hours: Int,
+  edit spare_boxes: SpareBoxes,
+) {
+  filled = @pack(order, room, hours, spare_boxes, begun: cargo)
   var added = List<Lot>()
   for lot in filled.lots() { add_lot(edit added, lot) }
   for lot in cargo.lots() { remove_lot(edit added, lot) }
   for lot in added { remove_lot(edit @waiting, lot) }
-  for box in filled.boxes[cargo.boxes.size..] { @boxes[box.kind] -= 1 }
+  for box in filled.boxes[cargo.boxes.size..] { spare_boxes[box.kind] -= 1 }
   cargo = filled
 }
 
@@ -182,7 +191,7 @@ type Packer {
   room: Kg,
   hours: Int,
   lightest_box: Kg,
-  spare_boxes: SideTable<BoxId, Size>,
+  spare_boxes: SpareBoxes,
   chilled_left: Kg,
 }
 

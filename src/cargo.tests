@@ -1,3 +1,5 @@
+import ./draft { Draft }
+import ./pretend { load_on }
 import ./valley { valley_order }
 
 fn names(order: Order, lots: [Lot]) -> Text {
@@ -11,7 +13,7 @@ fn order_of(goods: Str, boxes: Str = "") -> Order {
 // Describes the first load that's packed, with each box's contents in brackets.
 fn packed(goods: Str, room: Kg, boxes: Str = "", hours: Int = 96) -> Text {
   order = order_of(goods, boxes)
-  cargo = Stock.of(order).pack(order, room, hours)
+  cargo = Queue.of(order).pack(order, room, hours, all_boxes(order))
   boxed = cargo.boxes.map(box => "{order.boxes[box.kind].name}[{names(order, box.lots)}] ")
   "{boxed.join("")}{names(order, cargo.loose)}".trim()
 }
@@ -49,11 +51,12 @@ test "routine goods don't take the box that an urgent package is waiting for" {
   expect packed(goods, room: 10, boxes: boxes) == "Blue[1 Blood, 1 Drops]"
 }
 
-test "what's packed is taken out of the stock" {
+test "what's packed is taken out of the queue and the spare boxes" {
   order = order_of("{insulin}; Rice | 1 | 10 | routine | no", "Blue | 1 | 4 | 3 | 96")
-  var stock = Stock.of(order)
-  cargo = stock.pack(order, 25, 96)
+  var queue = Queue.of(order)
+  cargo = queue.pack(order, 25, 96, all_boxes(order))
   expect cargo.weight(order) == 17 and cargo.package_count() == 7
-  stock.remove(cargo)
-  expect names(order, stock.waiting) == "4 Insulin" and stock.boxes.items == [0]
+  queue.remove(cargo)
+  draft = Draft { loads: [load_on(4, 25, cargo)] }
+  expect names(order, queue.waiting) == "4 Insulin" and draft.spare_boxes(order).items == [0]
 }

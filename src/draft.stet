@@ -1,6 +1,7 @@
 // A plan while it's being made. Its loads know what the planner needs to repack them, which the
 // finished plan leaves out, so that the audit has to work everything out for itself.
-import ./cargo { Cargo }
+import ./cargo { Cargo, SpareBoxes, all_boxes }
+import ./order { Order }
 import ./plan { Load, Plan, Trip, Unsent }
 import ./units { Kg }
 
@@ -28,9 +29,14 @@ pub fn by_arrival(loads: [DraftLoad], is_wanted: fn(DraftLoad) -> Bool) -> List<
   positions
 }
 
-// `kind` is a position in the order's boxes.
-pub fn Draft.boxes_used(self, kind: Int) -> Int {
-  @loads.sum(load => load.cargo.boxes.count(box => Int(box.kind) == kind))
+pub fn Draft.spare_boxes(self, order: Order) -> SpareBoxes {
+  var spare = all_boxes(order)
+  if order.boxes.is_empty() { return spare }
+  for load in @loads {
+    for box in load.cargo.boxes { spare[box.kind] -= 1 }
+  }
+
+  spare
 }
 
 pub fn Draft.to_plan(self) -> Plan {

@@ -32,8 +32,9 @@ type Place { load: Size, cargo: Cargo, count: Size }
 // load that arrives first. A load's own boxes come before the spare ones, lightest first.
 fn find_place(order: Order, draft: Draft, lot: Lot) -> Place? {
   var spares = List<PackedBox>()
-  for kind: BoxId, box in order.boxes {
-    if draft.boxes_used(Int(kind)) < box.count { spares.push(PackedBox { kind, lots: [] }) }
+  spare_boxes = draft.spare_boxes(order)
+  for kind: BoxId, _ in order.boxes {
+    if spare_boxes[kind] > 0 { spares.push(PackedBox { kind, lots: [] }) }
   }
 
   spares.sort_by(box => order.boxes[box.kind].empty_weight)

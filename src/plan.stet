@@ -24,11 +24,6 @@ pub data Plan { loads: List<Load> = [], unsent: List<Unsent> = [] }
 
 pub fn Plan.unsent_count(self) -> Int { @unsent.sum(left => left.lot.count) }
 
-// `kind` is a position in the order's boxes.
-pub fn Plan.boxes_used(self, kind: Int) -> Int {
-  @loads.sum(load => load.cargo.boxes.count(box => Int(box.kind) == kind))
-}
-
 pub fn Trip.last_day(self) -> Int { @first_day + @days.size - 1 }
 
 // The positions in `days` of the first and last days with the load.

@@ -1,6 +1,6 @@
 // Proposes a plan, one load at a time, starting with the most urgent goods. It looks for a good
 // plan, which may not be the best one. The audit decides whether it's safe.
-import ./cargo { Cargo, Lot, Stock, weight_of }
+import ./cargo { Cargo, Lot, Queue, weight_of }
 import ./draft { Draft, DraftLoad }
 import ./expedite { bring_forward }
 import ./extras { add_extras }
@@ -13,7 +13,7 @@ import ./squeeze { squeeze_in }
 import ./top_up { fill_boxes, stow, topped_up }
 import ./units { Kg, gram }
 
-type Attempt { draft: Draft = Draft {}, stock: Stock, dispatcher: Dispatcher }
+type Attempt { draft: Draft = Draft {}, queue: Queue, dispatcher: Dispatcher }
 
 // Whether a relay's rests all fall as usual, or some are moved to make room for a package.
 type Rests = usual | moved
@@ -34,7 +34,7 @@ pub fn propose(order: Order) -> Plan {
 // package its relay or its box. So if one stays behind, the order is also planned without its least
 // urgent goods. If that does better, they're added to that plan instead.
 fn attempt_for_goods(order: Order) -> Attempt {
-  var attempt = Attempt { stock: Stock.of(order), dispatcher: Dispatcher(order) }
+  var attempt = Attempt { queue: Queue.of(order), dispatcher: Dispatcher(order) }
   for urgency in goods_urgencies { attempt = attempt.at_best_pace(order, urgency) }
   attempt = attempt.finished(order)
 
@@ -75,9 +75,9 @@ fn Attempt.at_best_pace(self, order: Order, urgency: Urgency) -> Attempt {
 fn Attempt.finished(take self, order: Order) -> Attempt {
   loop {
     self = @repacked(order)
-    used = List.filled_by(order.boxes.size, kind => @draft.boxes_used(kind))
+    spare_before = @draft.spare_boxes(order).items
     if not give_way(order, edit @draft) { return self }
-    is_box_freed = any kind, count in used { @draft.boxes_used(kind) < count }
+    is_box_freed = any kind, count in @draft.spare_boxes(order).items { count > spare_before[kind] }
     @requeue_chilled_goods(order, is_box_freed)
   }
 }
@@ -85,16 +85,16 @@ fn Attempt.finished(take self, order: Order) -> Attempt {
 // Gives the goods that gave way another turn, along with any others of their rows. If a box has
 // come free, all the chilled goods that are left behind have one.
 fn Attempt.requeue_chilled_goods(edit self, order: Order, is_box_freed: Bool) {
-  @restock(order)
-  gave_way = @stock.waiting.map(lot => lot.item)
+  @refresh_queue(order)
+  gave_way = @queue.waiting.map(lot => lot.item)
   @draft.unsent.retain(left => {
     not (gave_way.has(left.lot.item) or (is_box_freed and order.items[left.lot.item].is_chilled))
   })
 
-  @restock(order)
-  while @stock.waiting.first() is some(lot) {
+  @refresh_queue(order)
+  while @queue.waiting.first() is some(lot) {
     if stow(order, edit @draft, lot) > 0 {
-      @restock(order)
+      @refresh_queue(order)
     } else {
       // Some loads were booked for goods that come after these, and repacking could empty them.
       @take_turn(order, lot, :steady, may_repack: false)
@@ -129,7 +129,7 @@ fn Attempt.give_another_turn(edit self, order: Order) -> Bool {
 
   var attempt = copy self
   attempt.draft.unsent = others
-  attempt.restock(order)
+  attempt.refresh_queue(order)
   for urgency in goods_urgencies {
     _ = fill_boxes(order, edit attempt.draft, urgency)
     attempt = attempt.at_best_pace(order, urgency)
@@ -146,10 +146,10 @@ fn Attempt.give_another_turn(edit self, order: Order) -> Bool {
 }
 
 // Queues all that's neither in a load nor listed as not sent.
-fn Attempt.restock(edit self, order: Order) {
-  @stock = Stock.of(order)
-  for load in @draft.loads { @stock.remove(load.cargo) }
-  for unsent in @draft.unsent { @stock.set_aside(unsent.lot) }
+fn Attempt.refresh_queue(edit self, order: Order) {
+  @queue = Queue.of(order)
+  for load in @draft.loads { @queue.remove(load.cargo) }
+  for unsent in @draft.unsent { @queue.set_aside(unsent.lot) }
 }
 
 // What counts against an attempt, gravest first: packages left behind, the day that its new loads
@@ -162,7 +162,7 @@ fn Attempt.shortcomings(self, first_new_load: Size) -> (Int, Int, Int) {
 }
 
 fn Attempt.after_sending(take self, order: Order, urgency: Urgency, pace: Pace) -> Attempt {
-  while @stock.waiting.first() is some(lot) and order.items[lot.item].urgency == urgency {
+  while @queue.waiting.first() is some(lot) and order.items[lot.item].urgency == urgency {
     @take_turn(order, lot, pace, may_repack: true)
   }
 
@@ -183,11 +183,13 @@ fn Attempt.take_turn(edit self, order: Order, lot: Lot, pace: Pace, may_repack: 
     if @send(order, item, pace, :moved, :shorter) { return }
   }
 
-  if not item.is_chilled and squeeze_in(order, edit @draft.loads, lot) { return @restock(order) }
+  if not item.is_chilled and squeeze_in(order, edit @draft.loads, lot) {
+    return @refresh_queue(order)
+  }
 
   reason = @why_unsent(order, item)
   @draft.unsent.push(Unsent { lot, reason })
-  @stock.set_aside(lot)
+  @queue.set_aside(lot)
 }
 
 // Books a load that has a package of this item, and returns whether there was a relay for it.
@@ -200,7 +202,7 @@ fn Attempt.send(
   life: Life = :own,
 ) -> Bool {
   choice = best_choice(order, @choices(order, item, pace, rests, life), pace) else return false
-  @stock.remove(choice.cargo)
+  @queue.remove(choice.cargo)
   relay = choice.relay
   @draft.loads.push(DraftLoad {
     cargo: choice.cargo,
@@ -230,9 +232,10 @@ fn Attempt.make_room_for(edit self, order: Order, lot: Lot) -> Bool {
 // Packs all that's neither in a load nor listed as not sent into the loads, as far as it fits, and
 // queues the rest.
 fn Attempt.fill_loads(edit self, order: Order) {
-  @restock(order)
+  @refresh_queue(order)
+  var spare_boxes = @draft.spare_boxes(order)
   for edit load in @draft.loads {
-    @stock.fill_up(order, edit load.cargo, load.room, load.cold_hours)
+    @queue.fill_up(order, edit load.cargo, load.room, load.cold_hours, edit spare_boxes)
   }
 }
 
@@ -300,9 +303,10 @@ fn Attempt.rests_for(self, package: Kg) -> Rests {
 }
 
 fn Attempt.spare_boxes_for(self, order: Order, item: Item) -> List<BoxId> {
+  spare_boxes = @draft.spare_boxes(order)
   var kinds = List<BoxId>()
   for kind: BoxId, box in order.boxes {
-    if @stock.boxes[kind] > 0 and box.holds >= item.weight { kinds.push(kind) }
+    if spare_boxes[kind] > 0 and box.holds >= item.weight { kinds.push(kind) }
   }
 
   kinds
@@ -317,6 +321,7 @@ fn Attempt.ever_stronger_relays(
   cold_hours: Int?,
   lightest_box: Kg = 0,
 ) -> List<Choice> {
+  spare_boxes = @draft.spare_boxes(order)
   var choices = List<Choice>(), need = Need.of(package)
   loop {
     found = match cold_hours {
@@ -326,7 +331,13 @@ fn Attempt.ever_stronger_relays(
 
     relay = found else return choices
     need.room = relay.room + gram
-    cargo = @stock.pack(order, relay.room, relay.cold_hours(order), lightest_box: lightest_box)
+    cargo = @queue.pack(
+      order,
+      relay.room,
+      relay.cold_hours(order),
+      spare_boxes,
+      lightest_box: lightest_box,
+    )
     choices.push(Choice { relay, cargo })
   }
 }

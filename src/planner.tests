@@ -173,7 +173,7 @@ fn arrived(draft: Draft, item: Int, day: Int) -> Int {
 
 // The loads as they're first packed.
 fn first_packed(order: Order) -> Attempt {
-  var attempt = Attempt { stock: Stock.of(order), dispatcher: Dispatcher(order) }
+  var attempt = Attempt { queue: Queue.of(order), dispatcher: Dispatcher(order) }
   for urgency in Urgency.all { attempt = attempt.after_sending(order, urgency, :steady) }
   attempt
 }

@@ -66,9 +66,10 @@ pub fn stow(order: Order, edit draft: Draft, lot: Lot) -> Size {
 
 // Chooses the load and the box that take the most of a lot, then the soonest, then the lightest.
 fn place_for_spare_box(order: Order, draft: Draft, lot: Lot) -> (Size, BoxId)? {
+  spare_boxes = draft.spare_boxes(order)
   var choices = List<(Int, Int, Kg, Size, BoxId)>()
   for kind: BoxId, box in order.boxes {
-    if draft.boxes_used(Int(kind)) == box.count { continue }
+    if spare_boxes[kind] == 0 { continue }
     for at, load in draft.loads {
       if load.cold_hours > box.cold_hours { continue }
       space = min(box.holds, load.room - load.cargo.weight(order) - box.empty_weight)
