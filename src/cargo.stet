@@ -58,42 +58,43 @@ fn lots_up_to(order: Order, lots: [Lot], item: Item) -> List<Lot> {
   lots.filter(lot => order.items[lot.item].turn() <= item.turn())
 }
 
-// Adds what fits of a chilled lot to the boxes, keeping the whole cargo within `max_weight`.
-// Returns how many packages went in.
-pub fn Cargo.add_to_boxes(edit self, order: Order, lot: Lot, max_weight: Kg) -> Size {
-  var rest = lot, room = max_weight - @weight(order)
-  for edit box in @boxes {
-    part = box.add(order, rest, room)
-    rest.count -= part.count
-    room -= weight_of(order, [part])
-  }
-
-  lot.count - rest.count
+// How much more could go in a load with this much room. A box that's empty doesn't go, so its own
+// weight only counts from its first package.
+pub fn Cargo.spare_room(self, order: Order, room: Kg) -> Kg {
+  empty =
+    @boxes.sum(box => if box.lots.is_empty() { Kg(order.boxes[box.kind].empty_weight) } else { 0 })
+  room - @weight(order) + empty
 }
 
-// The same, for just one of the boxes. Any others that are empty won't go, so they don't count.
-pub fn Cargo.add_to_box(edit self, order: Order, at: Size, lot: Lot, max_weight: Kg) -> Size {
-  var room = max_weight - @weight(order)
-  for other, box in @boxes {
-    if other != at and box.lots.is_empty() { room += order.boxes[box.kind].empty_weight }
-  }
-
-  if room > 0 { @boxes[at].add(order, lot, room).count } else { 0 }
+// The part of a lot that fits in `room`.
+pub fn part_that_fits(order: Order, lot: Lot, room: Kg) -> Lot {
+  Lot { ..lot, count: min(lot.count, room.units / order.items[lot.item].weight.units) }
 }
 
-// The same, for a lot that needs no box.
-pub fn Cargo.add_loose(edit self, order: Order, lot: Lot, max_weight: Kg) -> Size {
-  part = part_that_fits(order, lot, max_weight - @weight(order))
+// These three add what fits of a lot in a load's `spare_room`, and take its weight off that. They
+// return how many packages went in.
+pub fn Cargo.add_loose(edit self, order: Order, lot: Lot, edit spare_room: Kg) -> Size {
+  part = part_that_fits(order, lot, spare_room)
   add_lot(edit @loose, part)
+  spare_room -= weight_of(order, [part])
   part.count
 }
 
-// Adds the part of a lot that fits both in the box and in `room`, and returns that part.
-fn PackedBox.add(edit self, order: Order, lot: Lot, room: Kg) -> Lot {
-  space = order.boxes[@kind].holds - weight_of(order, @lots)
-  part = part_that_fits(order, lot, min(space, room))
+pub fn PackedBox.add(edit self, order: Order, lot: Lot, edit spare_room: Kg) -> Size {
+  box = order.boxes[@kind]
+  room = if @lots.is_empty() { spare_room - box.empty_weight } else { spare_room }
+  if room <= 0 { return 0 }
+  part = part_that_fits(order, lot, min(room, box.holds - weight_of(order, @lots)))
+  if part.count == 0 { return 0 }
   add_lot(edit @lots, part)
-  part
+  spare_room = room - weight_of(order, [part])
+  part.count
+}
+
+pub fn Cargo.add_to_each_box(edit self, order: Order, lot: Lot, edit spare_room: Kg) -> Size {
+  var rest = lot
+  for edit box in @boxes { rest.count -= box.add(order, rest, edit spare_room) }
+  lot.count - rest.count
 }
 
 // How many boxes of each kind are in no load.
@@ -147,7 +148,7 @@ pub fn Queue.pack(
   chilled = @waiting.filter(lot => order.items[lot.item].is_chilled)
   var packer = Packer {
     cargo: begun,
-    room: room - begun.weight(order),
+    spare_room: begun.spare_room(order, room),
     hours,
     lightest_box,
     spare_boxes,
@@ -157,7 +158,7 @@ pub fn Queue.pack(
   var may_open_boxes = true
   for lot in @waiting {
     if not order.items[lot.item].is_chilled {
-      packer.add_loose(order, lot)
+      _ = packer.cargo.add_loose(order, lot, edit packer.spare_room)
       continue
     }
 
@@ -188,44 +189,28 @@ pub fn Queue.fill_up(
 
 type Packer {
   cargo: Cargo,
-  room: Kg,
+  spare_room: Kg,
   hours: Int,
   lightest_box: Kg,
   spare_boxes: SpareBoxes,
   chilled_left: Kg,
 }
 
-// The part of a lot that fits in `room`.
-pub fn part_that_fits(order: Order, lot: Lot, room: Kg) -> Lot {
-  Lot { ..lot, count: min(lot.count, room.units / order.items[lot.item].weight.units) }
-}
-
-fn Packer.add_loose(edit self, order: Order, lot: Lot) {
-  part = part_that_fits(order, lot, @room)
-  add_lot(edit @cargo.loose, part)
-  @room -= weight_of(order, [part])
-}
-
 // Returns how many packages went in.
 fn Packer.add_chilled(edit self, order: Order, lot: Lot, may_open_boxes: Bool) -> Size {
-  var rest = lot
-  for at in 0..@cargo.boxes.size { rest.count -= @add_to_box(order, at, rest) }
-  while may_open_boxes and rest.count > 0 {
-    kind = @box_to_open(order, rest.item) else break
-    @spare_boxes[kind] -= 1
-    @room -= order.boxes[kind].empty_weight
-    @cargo.boxes.push(PackedBox { kind, lots: [] })
-    rest.count -= @add_to_box(order, @cargo.boxes.size - 1, rest)
+  var rest = lot, added = @cargo.add_to_each_box(order, lot, edit @spare_room)
+  loop {
+    rest.count -= added
+    @chilled_left -= weight_of(order, [Lot { ..lot, count: added }])
+    if rest.count == 0 or not may_open_boxes { break }
+
+    var box = PackedBox { kind: @box_to_open(order, lot.item) else break, lots: [] }
+    added = box.add(order, rest, edit @spare_room)
+    @spare_boxes[box.kind] -= 1
+    @cargo.boxes.push(box)
   }
 
   lot.count - rest.count
-}
-
-fn Packer.add_to_box(edit self, order: Order, at: Size, lot: Lot) -> Size {
-  part = @cargo.boxes[at].add(order, lot, @room)
-  @room -= weight_of(order, [part])
-  @chilled_left -= weight_of(order, [part])
-  part.count
 }
 
 // Chooses the box that takes the most chilled goods, and then the lightest. A box is used only
@@ -237,7 +222,7 @@ fn Packer.box_to_open(self, order: Order, item: ItemId) -> BoxId? {
     if @spare_boxes[kind] == 0 or box.cold_hours < @hours { continue }
     if box.empty_weight < @lightest_box { continue }
     wanted = min(box.holds, @chilled_left)
-    taken = min(wanted, @room - box.empty_weight)
+    taken = min(wanted, @spare_room - box.empty_weight)
     if taken >= order.items[item].weight and (is_first or taken == wanted) {
       choices.push((-taken, box.empty_weight, box.cold_hours, kind))
     }

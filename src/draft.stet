@@ -15,6 +15,8 @@ pub data DraftLoad {
   rests_moved_above: Kg,  // Its rests were moved for packages above this weight, or else it's 0.
 }
 
+pub fn DraftLoad.spare_room(self, order: Order) -> Kg { @cargo.spare_room(order, @room) }
+
 pub data Draft { loads: List<DraftLoad> = [], unsent: List<Unsent> = [] }
 
 // The positions of the loads that are wanted, with the first to arrive first, or the

@@ -36,7 +36,7 @@ pub fn add_extras(order: Order, edit draft: Draft) {
     }
   }
 
-  var spare = draft.loads.map(load => load.room - load.cargo.weight(order))
+  var spare = draft.loads.map(load => load.spare_room(order))
   in_turn = by_arrival(draft.loads, _ => true)
   for id: ItemId, item in order.items {
     if item.urgency != :extra { continue }

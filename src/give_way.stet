@@ -74,7 +74,8 @@ fn with_lot(
     }
   }
 
-  if cargo.add_to_box(order, box, Lot { ..lot, count: 1 }, load.room) == 0 { return none }
+  var spare_room = cargo.spare_room(order, load.room)
+  if cargo.boxes[box].add(order, Lot { ..lot, count: 1 }, edit spare_room) == 0 { return none }
 
   // The load keeps the lightest package that needs its moved rests, and that still fits.
   if cargo.heaviest_package(order) <= load.rests_moved_above {
@@ -86,7 +87,7 @@ fn with_lot(
 
     for (_, index) in heavy.sorted() {
       (at, other) = others[index]
-      if cargo.add_to_box(order, at, Lot { ..other, count: 1 }, load.room) == 0 { continue }
+      if cargo.boxes[at].add(order, Lot { ..other, count: 1 }, edit spare_room) == 0 { continue }
       others[index].1.count -= 1
       break
     }
@@ -96,9 +97,9 @@ fn with_lot(
     }
   }
 
-  count = 1 + cargo.add_to_box(order, box, Lot { ..lot, count: lot.count - 1 }, load.room)
+  count = 1 + cargo.boxes[box].add(order, Lot { ..lot, count: lot.count - 1 }, edit spare_room)
   for (at, other) in others.sorted_by(((_, other)) => other.place_in_queue(order)) {
-    _ = cargo.add_to_box(order, at, other, load.room)
+    _ = cargo.boxes[at].add(order, other, edit spare_room)
   }
 
   cargo.boxes.retain(packed => not packed.lots.is_empty())

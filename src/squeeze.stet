@@ -40,9 +40,10 @@ fn with_lot(order: Order, load: DraftLoad, lot: Lot, kept: Urgency) -> Cargo? {
     }
   }
 
-  if packed.add_loose(order, lot, load.room) == 0 { return none }
+  var spare_room = packed.spare_room(order, load.room)
+  if packed.add_loose(order, lot, edit spare_room) == 0 { return none }
   for other in others.sorted_by(other => other.place_in_queue(order)) {
-    _ = packed.add_loose(order, other, load.room)
+    _ = packed.add_loose(order, other, edit spare_room)
   }
 
   packed

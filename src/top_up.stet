@@ -53,12 +53,14 @@ pub fn fill_boxes(order: Order, edit draft: Draft, urgency: Urgency) -> Size {
 pub fn stow(order: Order, edit draft: Draft, lot: Lot) -> Size {
   var rest = lot
   for at in by_arrival(draft.loads, load => not load.cargo.boxes.is_empty()) {
-    rest.count -= draft.loads[at].cargo.add_to_boxes(order, rest, draft.loads[at].room)
+    var spare_room = draft.loads[at].spare_room(order)
+    rest.count -= draft.loads[at].cargo.add_to_each_box(order, rest, edit spare_room)
   }
 
   while place_for_spare_box(order, draft, rest) is some((at, kind)) {
-    draft.loads[at].cargo.boxes.push(PackedBox { kind, lots: [] })
-    rest.count -= draft.loads[at].cargo.add_to_boxes(order, rest, draft.loads[at].room)
+    var box = PackedBox { kind, lots: [] }, spare_room = draft.loads[at].spare_room(order)
+    rest.count -= box.add(order, rest, edit spare_room)
+    draft.loads[at].cargo.boxes.push(box)
   }
 
   lot.count - rest.count
@@ -72,7 +74,7 @@ fn place_for_spare_box(order: Order, draft: Draft, lot: Lot) -> (Size, BoxId)? {
     if spare_boxes[kind] == 0 { continue }
     for at, load in draft.loads {
       if load.cold_hours > box.cold_hours { continue }
-      space = min(box.holds, load.room - load.cargo.weight(order) - box.empty_weight)
+      space = min(box.holds, load.spare_room(order) - box.empty_weight)
       taken = min(lot.count, space.units / order.items[lot.item].weight.units)
       if taken > 0 {
         choices.push((-taken, load.arrival, box.empty_weight, at, kind))
