@@ -5,12 +5,13 @@ import ./draft { Draft, DraftLoad }
 import ./expedite { bring_forward }
 import ./extras { add_extras }
 import ./fairness
-import ./give_way { give_way }
 import ./order { BoxId, Item, Order, Urgency, goods_urgencies }
+import ./placing {
+  add_chilled_to_spare_room, displace_for_chilled, displace_for_unchilled, unpack_for_chilled,
+}
 import ./plan { Plan, Reason, Unsent }
 import ./relay { Dispatcher, Need, Pace, Relay }
-import ./squeeze { squeeze_in }
-import ./top_up { fill_boxes, stow, topped_up }
+import ./top_up { fill_boxes, topped_up }
 import ./units { Kg, gram }
 
 type Attempt { draft: Draft = Draft {}, queue: Queue, dispatcher: Dispatcher }
@@ -76,7 +77,7 @@ fn Attempt.finished(take self, order: Order) -> Attempt {
   loop {
     self = @repacked(order)
     spare_before = @draft.spare_boxes(order).items
-    if not give_way(order, edit @draft) { return self }
+    if not displace_for_chilled(order, edit @draft) { return self }
     is_box_freed = any kind, count in @draft.spare_boxes(order).items { count > spare_before[kind] }
     @requeue_chilled_goods(order, is_box_freed)
   }
@@ -93,7 +94,7 @@ fn Attempt.requeue_chilled_goods(edit self, order: Order, is_box_freed: Bool) {
 
   @refresh_queue(order)
   while @queue.waiting.first() is some(lot) {
-    if stow(order, edit @draft, lot) > 0 {
+    if add_chilled_to_spare_room(order, edit @draft, lot) > 0 {
       @refresh_queue(order)
     } else {
       // Some loads were booked for goods that come after these, and repacking could empty them.
@@ -176,14 +177,17 @@ fn Attempt.take_turn(edit self, order: Order, lot: Lot, pace: Pace, may_repack: 
 
   // Rests are moved only for a package that has no other way to go.
   if @send(order, item, pace, :usual) { return }
-  if item.is_chilled and may_repack and @make_room_for(order, lot) { return }
+  if item.is_chilled and may_repack and unpack_for_chilled(order, edit @draft, lot) {
+    return @fill_loads(order)
+  }
+
   if @send(order, item, pace, :moved) { return }
   if item.is_chilled and @dispatcher.times_given_up > given_up {
     if @send(order, item, pace, :usual, :shorter) { return }
     if @send(order, item, pace, :moved, :shorter) { return }
   }
 
-  if not item.is_chilled and squeeze_in(order, edit @draft.loads, lot) {
+  if not item.is_chilled and displace_for_unchilled(order, edit @draft, lot) {
     return @refresh_queue(order)
   }
 
@@ -213,19 +217,6 @@ fn Attempt.send(
     rests_moved_above: relay.rests_moved_above,
   })
 
-  true
-}
-
-// Chilled goods that have no relay of their own take the place of goods that come after them, in
-// the loads that are already booked. Those goods are packed again around them, and what no longer
-// fits goes back in the queue. Returns whether any went in.
-fn Attempt.make_room_for(edit self, order: Order, lot: Lot) -> Bool {
-  var draft = copy @draft
-  for edit load in draft.loads { load.cargo = load.cargo.up_to(order, order.items[lot.item]) }
-  if stow(order, edit draft, lot) == 0 { return false }
-
-  @draft = draft
-  @fill_loads(order)
   true
 }
 

@@ -1,4 +1,5 @@
-import ./order { ItemId }
+import ./cargo { Lot, PackedBox }
+import ./order { BoxId, ItemId }
 import ./plan { Unsent }
 import ./pretend { load_on }
 import ./valley { valley_order }
