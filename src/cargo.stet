@@ -135,7 +135,7 @@ pub fn remove_lot(edit lots: List<Lot>, removed: Lot) {
 
 // Packs as much as fits in `room`, in the order of the queue, for a journey on which a box would
 // have to stay cold for `hours`. It adds to `begun`, which is no longer in the queue. The queue
-// isn't changed, so that several loads can be compared. No box under `lightest_box` is opened.
+// isn't changed, so that several loads can be compared.
 pub fn Queue.pack(
   self,
   order: Order,
@@ -143,14 +143,12 @@ pub fn Queue.pack(
   hours: Int,
   spare_boxes: SpareBoxes,
   begun: Cargo = Cargo {},
-  lightest_box: Kg = 0,
 ) -> Cargo {
   chilled = @waiting.filter(lot => order.items[lot.item].is_chilled)
   var packer = Packer {
     cargo: begun,
     spare_room: begun.spare_room(order, room),
     hours,
-    lightest_box,
     spare_boxes,
     chilled_left: weight_of(order, chilled),
   }
@@ -187,14 +185,7 @@ pub fn Queue.fill_up(
   cargo = filled
 }
 
-type Packer {
-  cargo: Cargo,
-  spare_room: Kg,
-  hours: Int,
-  lightest_box: Kg,
-  spare_boxes: SpareBoxes,
-  chilled_left: Kg,
-}
+type Packer { cargo: Cargo, spare_room: Kg, hours: Int, spare_boxes: SpareBoxes, chilled_left: Kg }
 
 // Returns how many packages went in.
 fn Packer.add_chilled(edit self, order: Order, lot: Lot, may_open_boxes: Bool) -> Size {
@@ -220,7 +211,6 @@ fn Packer.box_to_open(self, order: Order, item: ItemId) -> BoxId? {
   var choices = List<(Kg, Kg, Int, BoxId)>()
   for kind: BoxId, box in order.boxes {
     if @spare_boxes[kind] == 0 or box.cold_hours < @hours { continue }
-    if box.empty_weight < @lightest_box { continue }
     wanted = min(box.holds, @chilled_left)
     taken = min(wanted, @spare_room - box.empty_weight)
     if taken >= order.items[item].weight and (is_first or taken == wanted) {

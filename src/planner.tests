@@ -1,9 +1,12 @@
 import random
 import ./audit
-import ./cargo { add_lot, remove_lot }
+import ./cargo { Cargo, add_lot, remove_lot, weight_of }
 import ./fair_model { Pile, check_evenness }
 import ./itinerary { own_weight }
-import ./plan { Trip }
+import ./draft { Draft }
+import ./order { BoxId }
+import ./plan { Trip, Unsent }
+import ./units { Kg }
 import ./relay_model { Shift, has_cold_relay, has_relay }
 import ./trip_model { heaviest_load, heavy_world }
 import ./valley { calendar_text, valley_order, valley_text }
@@ -173,8 +176,8 @@ fn arrived(draft: Draft, item: Int, day: Int) -> Int {
 
 // The loads as they're first packed.
 fn first_packed(order: Order) -> Attempt {
-  var attempt = Attempt { queue: Queue.of(order), dispatcher: Dispatcher(order) }
-  for urgency in Urgency.all { attempt = attempt.after_sending(order, urgency, :steady) }
+  var attempt = Attempt(order)
+  for urgency in Urgency.all { attempt = after_sending(order, attempt, urgency, :steady) }
   attempt
 }
 
@@ -235,7 +238,7 @@ fn check_repacking(world: World) {
   fairness.even_out(order, edit before.loads, delays: :routine_goods)
   before = topped_up(order, before)
 
-  after = attempt.repacked(order).draft
+  after = repacked(order, attempt).draft
   expect after.loads.map(load => load.trips) == before.loads.map(load => load.trips)
   for at, load in before.loads {
     for place, box in load.cargo.boxes {
@@ -529,7 +532,7 @@ fn check_second_turns(seed: u64) {
   world = dated_world(seed)
   order = Order.read(world.order_text())
   plan =
-    audit.approve(order, with_goods_taken_out(order, seed).repacked(order).draft.to_plan()).plan
+    audit.approve(order, repacked(order, with_goods_taken_out(order, seed)).draft.to_plan()).plan
   for left in plan.unsent {
     item = order.items[left.lot.item]
     if item.is_chilled or left.reason != :out_of_time { continue }
