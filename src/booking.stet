@@ -124,14 +124,13 @@ fn Booker.book_best(
 // This finds ever stronger ones, and packs a cargo for each.
 fn find_choices(order: Order, edit attempt: Attempt, request: Request, pace: Pace) -> Choices {
   var all = List<Choice>(), need = Need.of(request.weight)
-  given_up = attempt.dispatcher.times_given_up
   loop {
     found = match request.cold_hours {
       some(hours) => attempt.dispatcher.find_cold(order, need, hours)
       none => attempt.dispatcher.find(order, need, pace)
     }
 
-    relay = found else return Choices { all, gave_up: attempt.dispatcher.times_given_up > given_up }
+    relay = found.relay else return Choices { all, gave_up: found.gave_up }
     need.room = relay.room + gram
     cargo = attempt.queue.pack(order, relay.room, relay.cold_hours(order), request.boxes)
     all.push(Choice { relay, cargo })

@@ -63,14 +63,17 @@ fn Relay.ready_on(day: Int) -> Relay {
   }
 }
 
+// What looking for a relay came to. Where there's none, `gave_up` says that a search met its limit,
+// so there may be one all the same.
+pub data Finding { relay: Relay? = none, gave_up: Bool = false }
+
 // The offers from each stop but the hospital, and the calendar that they have to fit into. An offer
 // is dropped once it can never fit, but the two limits are as if there were no calendar.
 pub type Dispatcher {
   offers: List<List<Offer>>,
   calendar: Calendar,
   pub readonly usual_limit: Kg,  // the heaviest load that can go with no rest moved, or else 0
-  limit: Kg,  // the same, wherever the rests fall
-  pub readonly times_given_up: Int = 0,  // how many searches have met their limit
+  limit: Kg,                     // the same, wherever the rests fall
 }
 
 pub fn Dispatcher.new(order: Order) -> Dispatcher {
@@ -154,7 +157,7 @@ pub fn Dispatcher.heaviest_load(self) -> Kg? {
 // Whether any relay is left for a package, however slow.
 pub fn Dispatcher.has_relay_for(edit self, order: Order, package: Kg) -> Bool {
   if not @calendar.closures.has_onward { return package <= @limit }
-  @find(order, Need.of(package), :hurried) is not none
+  @find(order, Need.of(package), :hurried).relay is not none
 }
 
 // Returns 0 if the offers that may be used don't cover the whole way.
@@ -184,14 +187,14 @@ pub fn Dispatcher.find(
   need: Need,
   pace: Pace,
   not_before: Int = 1,
-) -> Relay? {
-  if @cheapest(order, need, pace, not_before) is some(relay) { return relay }
+) -> Finding {
+  if @cheapest(order, need, pace, not_before) is some(relay) { return Finding { relay } }
 
   // The cheapest way to a stop may get there after the way on has closed for good.
-  if not @calendar.closures.has_onward { return none }
-  if @soonest_arrival(order, need, not_before) is none { return none }
-  if @cheapest(order, need, :hurried, not_before) is some(relay) { return relay }
-  @search(order, need, not_before, last_day: none) catch GaveUp(_) { none }
+  if not @calendar.closures.has_onward { return Finding {} }
+  if @soonest_arrival(order, need, not_before) is none { return Finding {} }
+  if @cheapest(order, need, :hurried, not_before) is some(relay) { return Finding { relay } }
+  @search(order, need, not_before, last_day: none)
 }
 
 // No relay arrives before this day. It's as if a relay's legs never wanted the same porter or bed.
@@ -275,14 +278,27 @@ fn Dispatcher.extended(self, so_far: Relay, booking: Booking) -> Relay {
   }
 }
 
-// Finds a relay that a box with this cold life would survive. If there's a fridge, the box waits
-// in it until its porters are free one after another.
-pub fn Dispatcher.find_cold(edit self, order: Order, need: Need, cold_hours: Int) -> Relay? {
-  if need.room > heaviest_load(@offers, offer => offer.meets(need)) { return none }
-  var relay = try @hurry(order, need, cold_hours, not_before: 1)
-  if relay.cold_hours(order) <= cold_hours { return relay }
-  if not order.terms.has_fridge { return none }
+// Finds a relay that a box with this cold life would survive.
+pub fn Dispatcher.find_cold(edit self, order: Order, need: Need, cold_hours: Int) -> Finding {
+  if need.room > heaviest_load(@offers, offer => offer.meets(need)) { return Finding {} }
+  at_once = @hurry(order, need, cold_hours, not_before: 1)
+  relay = at_once.relay else return at_once
+  if relay.cold_hours(order) <= cold_hours { return at_once }
+  if not order.terms.has_fridge { return Finding { gave_up: at_once.gave_up } }
 
+  later = @from_fridge(order, need, cold_hours, relay)
+  Finding { ..later, gave_up: at_once.gave_up or later.gave_up }
+}
+
+// The box waits in the fridge until its porters are free one after another. `relay` is the one that
+// it would take if it left at once, which is too slow.
+fn Dispatcher.from_fridge(
+  edit self,
+  order: Order,
+  need: Need,
+  cold_hours: Int,
+  take relay: Relay,
+) -> Finding {
   // By this day, any porter could have walked to the load with nothing else in the way.
   clear_day = @calendar.first_quiet_day() + @longest_approach(need.package)
   if @calendar.closures.changes.first() is some(day)
@@ -290,17 +306,19 @@ pub fn Dispatcher.find_cold(edit self, order: Order, need: Need, cold_hours: Int
     return @between_closures(order, need, cold_hours)
   }
 
-  unhindered = try @hurry(order, need, cold_hours, clear_day)
-  if unhindered.cold_hours(order) > cold_hours { return none }
+  unhindered = @hurry(order, need, cold_hours, clear_day)
+  if not (unhindered.relay is some(quickest) and quickest.cold_hours(order) <= cold_hours) {
+    return Finding { gave_up: unhindered.gave_up }
+  }
 
   while relay.cold_hours(order) > cold_hours {
     // This is the first day that the box could leave, and still last until that relay's arrival.
     departure = relay.arrival - cold_hours / 24 + 1
     if departure >= clear_day { return unhindered }
-    relay = @hurry(order, need, cold_hours, departure) else return unhindered
+    relay = @hurry(order, need, cold_hours, departure).relay else return unhindered
   }
 
-  relay
+  Finding { relay }
 }
 
 // Makes the next search go just as it would if none had been made since the last booking.
@@ -308,30 +326,32 @@ pub fn Dispatcher.forget_searches(edit self) { @calendar.trim() }
 
 // With closures, the box may have just one chance. So a day to leave on is only passed over if it
 // can't work, or the search is giving up.
-fn Dispatcher.between_closures(edit self, order: Order, need: Need, cold_hours: Int) -> Relay? {
+fn Dispatcher.between_closures(edit self, order: Order, need: Need, cold_hours: Int) -> Finding {
   days = cold_hours / 24
   margin = @longest_trip()
   changes = @calendar.changes()
-  var departure = 1, leap = days
-  loop {
-    arrival = try @soonest_arrival(order, need, departure)
+  var departure = 1, leap = days, gave_up = false
+  while @soonest_arrival(order, need, departure) is some(arrival) {
     var next = max(departure + 1, arrival - days + 1)
     if arrival < departure + days {
-      relay = try @find(order, need, :hurried, departure)
-      if relay.cold_hours(order) <= cold_hours { return relay }
-      found = @search(order, need, departure, last_day: departure + days - 1) catch GaveUp(_) {
+      quick = @find(order, need, :hurried, departure)
+      relay = quick.relay else return Finding { gave_up: gave_up or quick.gave_up }
+      if relay.cold_hours(order) <= cold_hours { return quick }
+      searched = @search(order, need, departure, last_day: departure + days - 1)
+      if searched.relay is not none { return searched }
+      if searched.gave_up {
+        gave_up = true
         next = departure + leap
         leap *= 2
-        none
       }
-
-      if found is not none { return found }
     }
 
     // Leaving later makes no difference until the relay's trips could reach a change.
-    change = try changes.get(changes.partition_point(day => day <= departure - margin))
+    change = changes.get(changes.partition_point(day => day <= departure - margin)) else break
     departure = max(next, change - days - margin)
   }
+
+  Finding { gave_up }
 }
 
 fn Dispatcher.longest_trip(self) -> Size {
@@ -357,11 +377,12 @@ fn Dispatcher.hurry(
   need: Need,
   cold_hours: Int,
   not_before: Int,
-) -> Relay? {
-  relay = try @find(order, need, :hurried, not_before)
-  if relay.cold_hours(order) <= cold_hours { return relay }
-  last_day = not_before + cold_hours / 24 - 1
-  (@search(order, need, not_before, last_day) catch GaveUp(_) { none }) else relay
+) -> Finding {
+  quick = @find(order, need, :hurried, not_before)
+  relay = quick.relay else return quick
+  if relay.cold_hours(order) <= cold_hours { return quick }
+  searched = @search(order, need, not_before, last_day: not_before + cold_hours / 24 - 1)
+  if searched.relay is none { Finding { relay, gave_up: searched.gave_up } } else { searched }
 }
 
 pub fn Relay.cold_hours(self, order: Order) -> Int { cold_hours_used(order, @departure, @arrival) }

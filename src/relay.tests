@@ -10,8 +10,8 @@ fn crew(porters: Str, agreements: Str = "", calendar: Str = "") -> Order {
 }
 
 // Books a relay, and says who takes it where on which days.
-fn Dispatcher.hire(edit self, order: Order, found: Relay?) -> Text {
-  relay = found else return "none"
+fn Dispatcher.hire(edit self, order: Order, found: Finding) -> Text {
+  relay = found.relay else return "none"
   legs = @book(order, relay).map(trip => {
     to = order.trail.name(trip.put_down_place())
     "{order.porters[trip.porter].name} to {to} {trip.pick_up_day()}-{trip.put_down_day()}"
@@ -104,8 +104,8 @@ fn check_cold_relays(world: World, weights: [Int] = [20_000, 15_000, 5000]) {
   for grams in weights {
     for hours in 24..=288 by 24 {
       found = dispatcher.find_cold(order, Need.of(Kg.units(grams)), hours)
-      expect (found is not none) == has_cold_relay(world, shifts, grams, hours)
-      relay = found else continue
+      expect (found.relay is not none) == has_cold_relay(world, shifts, grams, hours)
+      relay = found.relay else continue
       expect relay.room.units >= grams and relay.cold_hours(order) <= hours
       add_shifts(world, edit shifts, dispatcher.book(order, relay))
       break
@@ -137,10 +137,11 @@ fn check_last_relays(
     is_possible = has_relay(world, shifts, grams)
 
     // `find` seldom has to fall back on the search, so that's tried by itself too.
-    expect (dispatcher.search(order, need, 1, last_day: none) is not none) == is_possible
+    searched = dispatcher.search(order, need, 1, last_day: none)
+    expect not searched.gave_up and (searched.relay is not none) == is_possible
     found = dispatcher.find(order, need, pace)
-    expect (found is not none) == is_possible
-    relay = found else continue
+    expect (found.relay is not none) == is_possible
+    relay = found.relay else continue
     add_shifts(world, edit shifts, dispatcher.book(order, relay))
   }
 }

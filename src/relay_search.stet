@@ -6,8 +6,6 @@ part of relay
 // porters have many lodges to choose from and days to spare.
 const max_legs_tried = 2000
 
-type GaveUp {}
-
 // The last day for a load that's in time whenever it leaves.
 const no_deadline = Int.max_value()
 
@@ -25,7 +23,7 @@ fn Dispatcher.search(
   need: Need,
   first_day: Int,
   last_day: Int?,
-) -> Relay? {
+) -> Finding {
   var search = Search {
     candidates: @offers.map(offers => @candidates(offers, need)),
     last_ready: List.filled(@offers.size, first_day - 1)
@@ -42,21 +40,16 @@ fn Dispatcher.search(
         break
       }
 
-      @give_up_if_spent(search)
+      if search.is_spent() { return Finding { gave_up: true } }
       day = @chance_before(order, search, stop, day)
     }
   }
 
   relay = @finish(order, Relay.ready_on(first_day), 0, edit search)
-  if relay is none { @give_up_if_spent(search) }
-  relay
+  Finding { relay, gave_up: relay is none and search.is_spent() }
 }
 
-fn Dispatcher.give_up_if_spent(edit self, search: Search) {
-  if search.legs_tried < max_legs_tried { return }
-  @times_given_up += 1
-  fail GaveUp {}
-}
+fn Search.is_spent(self) -> Bool { @legs_tried == max_legs_tried }
 
 // From this day on, a load has the same relays whenever it leaves.
 fn Dispatcher.steady_day(self, need: Need) -> Int {
@@ -110,7 +103,7 @@ fn Dispatcher.finish(
     var soonest = @offers[stop][at].soonest_start(so_far.arrival)
     while @calendar.first_start(order, @offers[stop][at].itinerary, soonest, last_start)
         is some(first_day) {
-      if search.legs_tried == max_legs_tried { return none }
+      if search.is_spent() { return none }
       search.legs_tried += 1
 
       booking = Booking { from_stop: stop, offer: at, first_day }
