@@ -1,14 +1,15 @@
 import random
 import ./audit
-import ./cargo { Cargo, add_lot, remove_lot, weight_of }
+import ./cargo { Cargo, Lot, add_lot, remove_lot, weight_of }
+import ./draft { Draft }
 import ./fair_model { Pile, check_evenness }
 import ./itinerary { own_weight }
-import ./draft { Draft }
-import ./order { BoxId }
+import ./order { BoxId, Urgency }
 import ./plan { Trip, Unsent }
-import ./units { Kg }
 import ./relay_model { Shift, has_cold_relay, has_relay }
 import ./trip_model { heaviest_load, heavy_world }
+import ./turns { after_turns }
+import ./units { Kg }
 import ./valley { calendar_text, valley_order, valley_text }
 import ./worlds { World, closing_world, dated_world, long_world }
 
@@ -177,7 +178,7 @@ fn arrived(draft: Draft, item: Int, day: Int) -> Int {
 // The loads as they're first packed.
 fn first_packed(order: Order) -> Attempt {
   var attempt = Attempt(order)
-  for urgency in Urgency.all { attempt = after_sending(order, attempt, urgency, :steady) }
+  for urgency in Urgency.all { attempt = after_turns(order, attempt, urgency, :steady) }
   attempt
 }
 
@@ -187,7 +188,7 @@ test "evening out delays only routine goods, and as many of them as it takes" (s
   order = Order.read(World.of(seed).order_text())
   attempt = first_packed(order)
   var after = copy attempt.draft
-  fairness.even_out(order, edit after.loads, delays: :routine_goods)
+  even_out(order, edit after.loads, delays: :routine_goods)
   for at, load in attempt.draft.loads {
     expect after.loads[at].trips == load.trips and after.loads[at].cargo.boxes == load.cargo.boxes
     for id, item in order.items {
@@ -215,10 +216,11 @@ test "evening out delays only routine goods, and as many of them as it takes" (s
 test "filling the boxes delays nothing, and changes no trip" (seed: u64) {
   order = Order.read(World.of(seed).order_text())
   var attempt = first_packed(order)
-  fairness.even_out(order, edit attempt.draft.loads, delays: :routine_goods)
+  even_out(order, edit attempt.draft.loads, delays: :routine_goods)
 
   before = attempt.draft
-  after = topped_up(order, before)
+  var after = copy before
+  top_up_boxes(order, edit after)
   expect after.loads.map(load => load.trips) == before.loads.map(load => load.trips)
   for load in before.loads {
     for item in 0..order.items.size {
@@ -233,12 +235,13 @@ test "filling the boxes delays nothing, and changes no trip" (seed: u64) {
 
 fn check_repacking(world: World) {
   order = Order.read(world.order_text())
-  attempt = first_packed(order)
+  var attempt = first_packed(order)
   var before = copy attempt.draft
-  fairness.even_out(order, edit before.loads, delays: :routine_goods)
-  before = topped_up(order, before)
+  even_out(order, edit before.loads, delays: :routine_goods)
+  top_up_boxes(order, edit before)
 
-  after = repacked(order, attempt).draft
+  trade_and_top_up(order, edit attempt)
+  after = attempt.draft
   expect after.loads.map(load => load.trips) == before.loads.map(load => load.trips)
   for at, load in before.loads {
     for place, box in load.cargo.boxes {
@@ -531,8 +534,9 @@ fn with_goods_taken_out(order: Order, seed: u64) -> Attempt {
 fn check_second_turns(seed: u64) {
   world = dated_world(seed)
   order = Order.read(world.order_text())
-  plan =
-    audit.approve(order, repacked(order, with_goods_taken_out(order, seed)).draft.to_plan()).plan
+  var attempt = with_goods_taken_out(order, seed)
+  trade_and_top_up(order, edit attempt)
+  plan = audit.approve(order, attempt.draft.to_plan()).plan
   for left in plan.unsent {
     item = order.items[left.lot.item]
     if item.is_chilled or left.reason != :out_of_time { continue }

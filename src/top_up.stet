@@ -7,9 +7,9 @@ import ./order { Order, Urgency, goods_urgencies }
 import ./placing { add_chilled_to_spare_room }
 
 // The loads have to be even already.
-pub fn topped_up(order: Order, take draft: Draft) -> Draft {
-  if not draft.unsent.any(unsent => order.items[unsent.lot.item].is_chilled) { return draft }
-  filled_in_turn(order, draft, goods_urgencies)
+pub fn top_up_boxes(order: Order, edit draft: Draft) {
+  if not draft.unsent.any(unsent => order.items[unsent.lot.item].is_chilled) { return }
+  draft = filled_in_turn(order, replace(edit draft, Draft {}), goods_urgencies)
 }
 
 // Fills the boxes with the goods of each urgency in turn, and then evens out the extra weight. That

@@ -16,7 +16,7 @@ test "no load is left empty when the less urgent goods are placed afresh" {
     boxes: "Chest | 1 | 5 | 20 | 96; Flask | 1 | 4 | 5 | 96",
   )
   chest = PackedBox { kind: BoxId(0), lots: [lot(1, 1)] }
-  draft = Draft {
+  var draft = Draft {
     loads: [
       load_on(2, 10, Cargo { loose: [lot(0, 1)] }),
       load_on(1, 30, Cargo { boxes: [chest], loose: [lot(0, 20)] }),
@@ -30,6 +30,6 @@ test "no load is left empty when the less urgent goods are placed afresh" {
     ],
   }
 
-  after = topped_up(order, draft)
-  expect after.unsent.is_empty() and after.loads.all(load => load.cargo.package_count() > 0)
+  top_up_boxes(order, edit draft)
+  expect draft.unsent.is_empty() and draft.loads.all(load => load.cargo.package_count() > 0)
 }
