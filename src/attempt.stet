@@ -9,12 +9,12 @@ import ./relay { Dispatcher }
 pub data Attempt { draft: Draft, queue: Queue, dispatcher: Dispatcher }
 
 pub fn Attempt.new(order: Order) -> Attempt {
-  Attempt { draft: Draft {}, queue: Queue.of(order), dispatcher: Dispatcher(order) }
+  Attempt { draft: Draft(order), queue: Queue.of(order), dispatcher: Dispatcher(order) }
 }
 
 pub fn Attempt.add_load(edit self, take load: DraftLoad) {
   @queue.remove(load.cargo)
-  @draft.loads.push(load)
+  @draft.add_load(load)
 }
 
 pub fn Attempt.leave_behind(edit self, lot: Lot, reason: Reason) {
@@ -33,8 +33,9 @@ pub fn Attempt.refresh_queue(edit self, order: Order) {
 // queues the rest.
 pub fn Attempt.fill_loads(edit self, order: Order) {
   @refresh_queue(order)
-  var spare_boxes = @draft.spare_boxes(order)
-  for edit load in @draft.loads {
-    @queue.fill_up(order, edit load.cargo, load.room, load.cold_hours, edit spare_boxes)
+  for at in 0..@draft.loads.size {
+    load = @draft.loads[at]
+    filled = @queue.fill_up(order, load.cargo, load.room, load.cold_hours, @draft.spare_boxes)
+    @draft.replace_cargo(at, filled)
   }
 }

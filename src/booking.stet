@@ -26,7 +26,7 @@ pub type Booker {
 }
 
 pub fn Booker.new(order: Order, attempt: Attempt, item: Item, pace: Pace) -> Booker {
-  boxes = attempt.draft.spare_boxes(order)
+  boxes = attempt.draft.spare_boxes
   if not item.is_chilled {
     request = Request { weight: item.weight, cold_hours: none, boxes }
     return if item.weight <= attempt.dispatcher.usual_limit {
@@ -179,7 +179,7 @@ pub fn why_unsent(order: Order, edit attempt: Attempt, item: Item) -> Reason {
   if item.weight > most { return :too_heavy(most) }
   if not item.is_chilled { return :out_of_time }
   if not order.boxes.any(box => box.holds >= item.weight) { return :no_box }
-  spare = boxes_that_hold(order, attempt.draft.spare_boxes(order), item)
+  spare = boxes_that_hold(order, attempt.draft.spare_boxes, item)
   with_box = spare.map(box => item.weight + box.empty_weight)
   lightest = with_box.min() else return :boxes_used_up
   if lightest > most { return :too_heavy(most) }

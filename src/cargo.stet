@@ -100,8 +100,6 @@ pub fn Cargo.add_to_each_box(edit self, order: Order, lot: Lot, edit spare_room:
 // How many boxes of each kind are in no load.
 pub type SpareBoxes = SideTable<BoxId, Size>
 
-pub fn all_boxes(order: Order) -> SpareBoxes { SideTable.filled_by(order.boxes, box => box.count) }
-
 pub type Queue { pub readonly waiting: List<Lot> }
 
 pub fn Queue.of(order: Order) -> Queue {
@@ -167,22 +165,21 @@ pub fn Queue.pack(
   packer.cargo
 }
 
-// Packs more into a cargo, and takes that out of the queue and the spare boxes.
+// Returns a cargo with more packed into it, and takes those goods out of the queue.
 pub fn Queue.fill_up(
   edit self,
   order: Order,
-  edit cargo: Cargo,
+  cargo: Cargo,
   room: Kg,
   hours: Int,
-  edit spare_boxes: SpareBoxes,
-) {
+  spare_boxes: SpareBoxes,
+) -> Cargo {
   filled = @pack(order, room, hours, spare_boxes, begun: cargo)
   var added = List<Lot>()
   for lot in filled.lots() { add_lot(edit added, lot) }
   for lot in cargo.lots() { remove_lot(edit added, lot) }
   for lot in added { remove_lot(edit @waiting, lot) }
-  for box in filled.boxes[cargo.boxes.size..] { spare_boxes[box.kind] -= 1 }
-  cargo = filled
+  filled
 }
 
 type Packer { cargo: Cargo, spare_room: Kg, hours: Int, spare_boxes: SpareBoxes, chilled_left: Kg }

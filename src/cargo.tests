@@ -13,7 +13,7 @@ fn order_of(goods: Str, boxes: Str = "") -> Order {
 // Describes the first load that's packed, with each box's contents in brackets.
 fn packed(goods: Str, room: Kg, boxes: Str = "", hours: Int = 96) -> Text {
   order = order_of(goods, boxes)
-  cargo = Queue.of(order).pack(order, room, hours, all_boxes(order))
+  cargo = Queue.of(order).pack(order, room, hours, Draft(order).spare_boxes)
   boxed = cargo.boxes.map(box => "{order.boxes[box.kind].name}[{names(order, box.lots)}] ")
   "{boxed.join("")}{names(order, cargo.loose)}".trim()
 }
@@ -54,9 +54,10 @@ test "routine goods don't take the box that an urgent package is waiting for" {
 test "what's packed is taken out of the queue and the spare boxes" {
   order = order_of("{insulin}; Rice | 1 | 10 | routine | no", "Blue | 1 | 4 | 3 | 96")
   var queue = Queue.of(order)
-  cargo = queue.pack(order, 25, 96, all_boxes(order))
+  cargo = queue.pack(order, 25, 96, Draft(order).spare_boxes)
   expect cargo.weight(order) == 17 and cargo.package_count() == 7
   queue.remove(cargo)
-  draft = Draft { loads: [load_on(4, 25, cargo)] }
-  expect names(order, queue.waiting) == "4 Insulin" and draft.spare_boxes(order).items == [0]
+  var draft = Draft(order)
+  draft.add_load(load_on(4, 25, cargo))
+  expect names(order, queue.waiting) == "4 Insulin" and draft.spare_boxes.items == [0]
 }

@@ -1,6 +1,6 @@
 // A plan while it's being made. Its loads know what the planner needs to repack them, which the
 // finished plan leaves out, so that the audit has to work everything out for itself.
-import ./cargo { Cargo, SpareBoxes, all_boxes }
+import ./cargo { Cargo, PackedBox, SpareBoxes }
 import ./order { Order }
 import ./plan { Load, Plan, Trip, Unsent }
 import ./units { Kg }
@@ -17,7 +17,32 @@ pub data DraftLoad {
 
 pub fn DraftLoad.spare_room(self, order: Order) -> Kg { @cargo.spare_room(order, @room) }
 
-pub data Draft { loads: List<DraftLoad> = [], unsent: List<Unsent> = [] }
+// Only the methods here put a box in a load or take one out, since they count the spare ones.
+pub type Draft {
+  pub loads: List<DraftLoad> = [],
+  pub unsent: List<Unsent> = [],
+  pub readonly spare_boxes: SpareBoxes,
+}
+
+pub fn Draft.new(order: Order) -> Draft {
+  Draft { spare_boxes: SideTable.filled_by(order.boxes, box => box.count) }
+}
+
+pub fn Draft.add_load(edit self, take load: DraftLoad) {
+  for box in load.cargo.boxes { @spare_boxes[box.kind] -= 1 }
+  @loads.push(load)
+}
+
+pub fn Draft.add_box(edit self, at: Size, take box: PackedBox) {
+  @spare_boxes[box.kind] -= 1
+  @loads[at].cargo.boxes.push(box)
+}
+
+pub fn Draft.replace_cargo(edit self, at: Size, take cargo: Cargo) {
+  for box in @loads[at].cargo.boxes { @spare_boxes[box.kind] += 1 }
+  for box in cargo.boxes { @spare_boxes[box.kind] -= 1 }
+  @loads[at].cargo = cargo
+}
 
 // The positions of the loads that are wanted, with the first to arrive first, or the
 // lowest-numbered one on a tie.
@@ -29,16 +54,6 @@ pub fn by_arrival(loads: [DraftLoad], is_wanted: fn(DraftLoad) -> Bool) -> List<
 
   positions.sort_by(at => loads[at].arrival)
   positions
-}
-
-pub fn Draft.spare_boxes(self, order: Order) -> SpareBoxes {
-  var spare = all_boxes(order)
-  if order.boxes.is_empty() { return spare }
-  for load in @loads {
-    for box in load.cargo.boxes { spare[box.kind] -= 1 }
-  }
-
-  spare
 }
 
 pub fn Draft.to_plan(self) -> Plan {

@@ -22,7 +22,7 @@ pub fn add_chilled_to_spare_room(order: Order, edit draft: Draft, lot: Lot) -> S
   while place_for_spare_box(order, draft, rest) is some((at, kind)) {
     var box = PackedBox { kind, lots: [] }, spare_room = draft.loads[at].spare_room(order)
     rest.count -= box.add(order, rest, edit spare_room)
-    draft.loads[at].cargo.boxes.push(box)
+    draft.add_box(at, box)
   }
 
   lot.count - rest.count
@@ -32,10 +32,9 @@ fn has_boxes(load: DraftLoad) -> Bool { not load.cargo.boxes.is_empty() }
 
 // Chooses the load and the box that take the most of a lot, then the soonest, then the lightest.
 fn place_for_spare_box(order: Order, draft: Draft, lot: Lot) -> (Size, BoxId)? {
-  spare_boxes = draft.spare_boxes(order)
   var choices = List<(Int, Int, Kg, Size, BoxId)>()
   for kind: BoxId, box in order.boxes {
-    if spare_boxes[kind] == 0 { continue }
+    if draft.spare_boxes[kind] == 0 { continue }
     for at, load in draft.loads {
       if load.cold_hours > box.cold_hours { continue }
       space = min(box.holds, load.spare_room(order) - box.empty_weight)
@@ -54,7 +53,10 @@ fn place_for_spare_box(order: Order, draft: Draft, lot: Lot) -> (Size, BoxId)? {
 // loads again.
 pub fn unpack_for_chilled(order: Order, edit draft: Draft, lot: Lot) -> Bool {
   var unpacked = copy draft
-  for edit load in unpacked.loads { load.cargo = load.cargo.up_to(order, order.items[lot.item]) }
+  for at, load in draft.loads {
+    unpacked.replace_cargo(at, load.cargo.up_to(order, order.items[lot.item]))
+  }
+
   if add_chilled_to_spare_room(order, edit unpacked, lot) == 0 { return false }
   draft = unpacked
   true
@@ -118,7 +120,7 @@ fn displace(
   for kept in reverse goods_urgencies[Int(order.items[lot.item].urgency)..] {
     for at in in_turn {
       repacked = repack(draft.loads[at], kept) else continue
-      draft.loads[at].cargo = repacked.cargo
+      draft.replace_cargo(at, take repacked.cargo)
       return repacked.added
     }
   }
@@ -128,10 +130,9 @@ fn displace(
 
 // One of each kind, lightest first.
 fn empty_spare_boxes(order: Order, draft: Draft) -> List<PackedBox> {
-  spare_boxes = draft.spare_boxes(order)
   var boxes = List<PackedBox>()
   for kind: BoxId, _ in order.boxes {
-    if spare_boxes[kind] > 0 { boxes.push(PackedBox { kind, lots: [] }) }
+    if draft.spare_boxes[kind] > 0 { boxes.push(PackedBox { kind, lots: [] }) }
   }
 
   boxes.sorted_by(box => order.boxes[box.kind].empty_weight)

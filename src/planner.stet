@@ -49,7 +49,7 @@ fn plan_goods(order: Order) -> Attempt {
 fn improve_loads(order: Order, edit attempt: Attempt) {
   loop {
     trade_and_top_up(order, edit attempt)
-    spare_before = attempt.draft.spare_boxes(order)
+    spare_before = copy attempt.draft.spare_boxes
     if not displace_for_chilled(order, edit attempt.draft) { return }
     retry_chilled_goods(order, edit attempt, spare_before)
   }

@@ -104,6 +104,18 @@ test "the plan for any order passes the audit" (seed: u64) {
   _ = audit.approve(order, propose(order))
 }
 
+test "the boxes that a draft counts as spare are just those that are in no load" {
+  seed = u64(each(0..500))
+  for world in [World.of(seed), closing_world(seed).with_few_boxes(seed)] {
+    order = Order.read(world.order_text())
+    draft = plan_goods(order).draft
+    used = draft.loads.flat_map(load => load.cargo.boxes)
+    for kind: BoxId, box in order.boxes {
+      expect draft.spare_boxes[kind] + used.count(packed => packed.kind == kind) == box.count
+    }
+  }
+}
+
 test "a second porter is hired so that the only box can go full" {
   // Bal alone would be cheaper for each kilogram, but has room for just 7 of the 8 packages.
   porters = "Bal | Road | 17 | 4; Dawa | Farm | 18 | 4"

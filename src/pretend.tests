@@ -25,18 +25,21 @@ pub fn Pretend.of(
   days_apart: Int = 1,
 ) -> Pretend {
   kinds = boxes.split_text("; ").map(row => row.cut_text(" | ").0)
-  var rows = List<Text>(), draft = Draft {}
+  var rows = List<Text>(), unsent = List<Lot>()
   if not left_behind.is_empty() {
-    lots = listed(edit rows, left_behind, is_chilled: not boxes.is_empty())
-    draft.unsent = lots.map(lot => Unsent { lot, reason: :out_of_time })
+    unsent = listed(edit rows, left_behind, is_chilled: not boxes.is_empty())
   }
 
-  for at, (room, text) in packed {
-    load = load_on(1 + at * days_apart, room, read_cargo(edit rows, text, kinds))
-    draft.loads.push(DraftLoad { ..load, rests_moved_above })
+  cargoes = packed.map(((_, text)) => read_cargo(edit rows, text, kinds))
+  order = valley_order("Ang | Road | 30 | 4", rows.join(";"), boxes)
+  var draft = Draft(order)
+  draft.unsent = unsent.map(lot => Unsent { lot, reason: :out_of_time })
+  for at, cargo in cargoes {
+    load = load_on(1 + at * days_apart, packed[at].0, cargo)
+    draft.add_load(DraftLoad { ..load, rests_moved_above })
   }
 
-  Pretend { order: valley_order("Ang | Road | 30 | 4", rows.join(";"), boxes), draft }
+  Pretend { order, draft }
 }
 
 fn read_cargo(edit rows: List<Text>, text: Str, kinds: [Str]) -> Cargo {

@@ -56,7 +56,7 @@ fn loose_goods(attempt: Attempt) -> List<List<Lot>> {
 // This is for the chilled goods that have just given way, along with any others of their rows. If a
 // box has come free that wasn't in `spare_before`, it's for all that are left behind.
 pub fn retry_chilled_goods(order: Order, edit attempt: Attempt, spare_before: SpareBoxes) {
-  spare = attempt.draft.spare_boxes(order)
+  spare = attempt.draft.spare_boxes
   is_box_freed = any kind, count in spare.items { count > spare_before.items[kind] }
   attempt.refresh_queue(order)
   gave_way = attempt.queue.waiting.map(lot => lot.item)

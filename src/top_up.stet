@@ -9,7 +9,7 @@ import ./placing { add_chilled_to_spare_room }
 // The loads have to be even already.
 pub fn top_up_boxes(order: Order, edit draft: Draft) {
   if not draft.unsent.any(unsent => order.items[unsent.lot.item].is_chilled) { return }
-  draft = filled_in_turn(order, replace(edit draft, Draft {}), goods_urgencies)
+  draft = filled_in_turn(order, replace(edit draft, Draft(order)), goods_urgencies)
 }
 
 // Fills the boxes with the goods of each urgency in turn, and then evens out the extra weight. That

@@ -16,19 +16,11 @@ test "no load is left empty when the less urgent goods are placed afresh" {
     boxes: "Chest | 1 | 5 | 20 | 96; Flask | 1 | 4 | 5 | 96",
   )
   chest = PackedBox { kind: BoxId(0), lots: [lot(1, 1)] }
-  var draft = Draft {
-    loads: [
-      load_on(2, 10, Cargo { loose: [lot(0, 1)] }),
-      load_on(1, 30, Cargo { boxes: [chest], loose: [lot(0, 20)] }),
-      load_on(1, 8, Cargo { loose: [lot(0, 1)] }),
-      load_on(1, 8, Cargo { loose: [lot(0, 1)] }),
-      load_on(1, 8, Cargo { loose: [lot(0, 1)] }),
-    ],
-    unsent: [
-      Unsent { lot: lot(2, 1), reason: :too_slow },
-      Unsent { lot: lot(3, 1), reason: :too_slow },
-    ],
-  }
+  var draft = Draft(order)
+  draft.add_load(load_on(2, 10, Cargo { loose: [lot(0, 1)] }))
+  draft.add_load(load_on(1, 30, Cargo { boxes: [chest], loose: [lot(0, 20)] }))
+  for _ in 0..3 { draft.add_load(load_on(1, 8, Cargo { loose: [lot(0, 1)] })) }
+  draft.unsent = [2, 3].map(item => Unsent { lot: lot(item, 1), reason: :too_slow })
 
   top_up_boxes(order, edit draft)
   expect draft.unsent.is_empty() and draft.loads.all(load => load.cargo.package_count() > 0)
