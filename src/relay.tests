@@ -1,4 +1,4 @@
-import ./relay_model { Shift, has_cold_relay, has_place_for, has_relay }
+import ./relay_model { Shift, has_cold_relay, can_work_shift, has_relay }
 import ./trip_model { heavy_world }
 import ./valley { calendar_text, valley_text }
 import ./worlds { Closure, World, dated_world }
@@ -91,7 +91,7 @@ fn add_shifts(world: World, edit shifts: List<Shift>, trips: [Trip]) {
         to: Int(day.to),
       }
 
-      expect has_place_for(world, shifts, shift)
+      expect can_work_shift(world, shifts, shift)
       shifts.push(shift)
     }
   }

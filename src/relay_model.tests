@@ -27,7 +27,9 @@ fn legs_for(world: World, grams: Int) -> List<Leg> {
   legs
 }
 
-pub fn has_place_for(world: World, shifts: [Shift], added: Shift) -> Bool {
+// Whether the calendar and the other shifts leave the porter free that day, with a bed if they need
+// one.
+pub fn can_work_shift(world: World, shifts: [Shift], added: Shift) -> Bool {
   if not world.allows(added.porter, added.from, added.to, added.day) { return false }
   others = shifts.filter(shift => shift.day == added.day)
   if others.any(other => other.porter == added.porter) { return false }
@@ -59,7 +61,7 @@ fn can_finish(
     // Each stage after this leg takes a day at least.
     for start in max(ready - leg.pick_up, 1)..=last_day - (world.hospital - leg.to) - leg.put_down {
       added = leg.shifts(start)
-      if added.all(shift => has_place_for(world, shifts, shift))
+      if added.all(shift => can_work_shift(world, shifts, shift))
           and can_finish(world, legs, added + shifts, leg.to, start + leg.put_down + 1, last_day) {
         return true
       }
@@ -111,7 +113,7 @@ fn Attempt.can_finish(edit self, own: [Shift], place: Int, ready: Int) -> Bool {
     soonest = max(ready - leg.pick_up, 1)
     for start in soonest..=max(soonest, first_plain_day(@world, shifts)) {
       added = leg.shifts(start)
-      if not added.all(shift => has_place_for(@world, shifts, shift)) { continue }
+      if not added.all(shift => can_work_shift(@world, shifts, shift)) { continue }
 
       // Earlier legs can only get in the way, and coming later can't help.
       next = (leg.to, start + leg.put_down + 1)
