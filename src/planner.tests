@@ -7,11 +7,11 @@ import ./itinerary { own_weight }
 import ./order { BoxId, Urgency }
 import ./plan { Trip, Unsent }
 import ./relay_model { Shift, has_cold_relay, has_relay }
-import ./trip_model { heaviest_load, heavy_world }
+import ./trip_model { heaviest_load }
 import ./turns { after_turns }
 import ./units { Kg }
 import ./valley { calendar_text, valley_order, valley_text }
-import ./worlds { World, closing_world, dated_world, long_world }
+import ./worlds { World, closing_world, dated_world, heavy_world, long_world }
 
 // Describes each load as its arrival day and contents, and then whatever isn't sent.
 fn outcome(order: Order) -> List<Text> {

@@ -1,7 +1,6 @@
 import ./relay_model { Shift, has_cold_relay, can_work_shift, has_relay }
-import ./trip_model { heavy_world }
 import ./valley { calendar_text, valley_text }
-import ./worlds { Closure, World, dated_world }
+import ./worlds { Closure, World, dated_world, heavy_world }
 
 fn crew(porters: Str, agreements: Str = "", calendar: Str = "") -> Order {
   Order.read(

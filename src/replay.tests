@@ -8,8 +8,7 @@ import ./planner
 import ./play_out { play_out }
 import ./printout { section }
 import ./report { report }
-import ./trip_model { heavy_world }
-import ./worlds { World, closing_world, dated_world }
+import ./worlds { World, closing_world, dated_world, heavy_world }
 
 fn printed_plan(world: World) -> Text {
   order = Order.read(world.order_text())

@@ -1,6 +1,5 @@
 // Works out what the porters of a random valley could do, from SPEC.md and NOTES.md alone. It
 // shares nothing with the program.
-import random
 import ./rest_model { Entry, allowed_rests, best_rests }
 import ./worlds { World }
 
@@ -115,31 +114,4 @@ pub fn heaviest_load(world: World, may_move_rests: Bool) -> Int {
   }
 
   heaviest[world.hospital]
-}
-
-// A random world's packages seldom come within a ration of the limit. So this draws a valley where
-// moving rests raises it, and gives it some packages that only that lets go, or that just fail to.
-pub fn heavy_world(seed: u64) -> World {
-  var rng = random.new(seed)
-  loop {
-    var world = World.of(u64(rng.below(1 << 60)))
-    for edit village in world.villages {
-      if edit village.inn is some(inn) and rng.chance(0.4) { inn.sells_food = false }
-    }
-
-    usual = heaviest_load(world, may_move_rests: false)
-    most = heaviest_load(world, may_move_rests: true)
-    if most == usual { continue }
-    for at, edit ware in world.wares {
-      if at > 0 and rng.chance(0.7) { continue }
-      ware.count = rng.between(1, 3)
-      ware.weight = [usual + 1, most, most + 1, rng.between(usual + 1, most)][rng.below(4)]
-      if not ware.is_chilled or world.coolers.is_empty() { continue }
-      edit box = world.coolers[rng.below(world.coolers.size)]
-      ware.weight = max(ware.weight - box.empty, 1)
-      box.holds = max(box.holds, ware.weight)
-    }
-
-    return world
-  }
 }

@@ -1,6 +1,8 @@
-// Random orders for the replay test, as plain numbers that share nothing with the program. Weights
-// are in grams and prices are whole. Places are V0, V1…, porters P0…, boxes B0… and items I0….
+// Random orders of every kind that the tests draw, as plain numbers that share nothing with the
+// program. Weights are in grams and prices are whole. Places are V0, V1…, porters P0…, boxes B0…
+// and items I0….
 import random { Rng }
+import ./trip_model { heaviest_load }
 
 // Place n has the stage that joins it to an earlier one, apart from V0, which is the road end.
 pub data Village { joins: Int, stage_has_food: Bool, stage_limit: Int?, per_kg: Int, inn: Inn? }
@@ -84,6 +86,33 @@ pub fn closing_world(seed: u64) -> World {
   first = world.hospital * (2 + Int(seed % 7))
   world.calendar.push(Closure { closed: :stage(world.hospital), first, last: none })
   world
+}
+
+// A random world's packages seldom come within a ration of the limit. So this draws a valley where
+// moving rests raises it, and gives it some packages that only that lets go, or that just fail to.
+pub fn heavy_world(seed: u64) -> World {
+  var rng = random.new(seed)
+  loop {
+    var world = World.of(u64(rng.below(1 << 60)))
+    for edit village in world.villages {
+      if edit village.inn is some(inn) and rng.chance(0.4) { inn.sells_food = false }
+    }
+
+    usual = heaviest_load(world, may_move_rests: false)
+    most = heaviest_load(world, may_move_rests: true)
+    if most == usual { continue }
+    for at, edit ware in world.wares {
+      if at > 0 and rng.chance(0.7) { continue }
+      ware.count = rng.between(1, 3)
+      ware.weight = [usual + 1, most, most + 1, rng.between(usual + 1, most)][rng.below(4)]
+      if not ware.is_chilled or world.coolers.is_empty() { continue }
+      edit box = world.coolers[rng.below(world.coolers.size)]
+      ware.weight = max(ware.weight - box.empty, 1)
+      box.holds = max(box.holds, ware.weight)
+    }
+
+    return world
+  }
 }
 
 // One package and one box on a long trail, with a hard stage near the top and two or three porters.
