@@ -5,8 +5,9 @@ import ./draft { Draft }
 import ./fair_model { Pile, check_evenness }
 import ./itinerary { own_weight }
 import ./order { BoxId, Urgency }
-import ./plan { Trip, Unsent }
-import ./relay_model { Shift, has_cold_relay, has_relay }
+import ./plan { Unsent }
+import ./relay_model { has_cold_relay, has_relay }
+import ./shifts { shifts_of }
 import ./trip_model { heaviest_load }
 import ./turns { after_turns }
 import ./units { Kg }
@@ -329,15 +330,6 @@ fn weight_up_to(order: Order, cargo: Cargo, last_turn: Int) -> Kg {
   boxes = cargo.boxes.filter(box => has_goods_up_to(order, box.lots, last_turn))
   boxes.sum(box => order.boxes[box.kind].empty_weight)
     + weight_of(order, cargo.lots().filter(lot => turn(order, lot) <= last_turn))
-}
-
-fn shifts_of(trips: [Trip]) -> List<Shift> {
-  trips.flat_map(trip => {
-    List.filled_by(trip.days.size, at => {
-      (from, to) = (Int(trip.days[at].from), Int(trip.days[at].to))
-      Shift { porter: Int(trip.porter), day: trip.first_day + at, from, to }
-    })
-  })
 }
 
 // This looks at the loads as they're first packed, since the replay can't tell which goods each one

@@ -1,4 +1,5 @@
 import ./relay_model { Shift, has_cold_relay, can_work_shift, has_relay }
+import ./shifts { shifts_of }
 import ./valley { calendar_text, valley_text }
 import ./worlds { Closure, World, dated_world, heavy_world }
 
@@ -80,19 +81,11 @@ test "a cold box waits in the fridge until it can go straight through" {
   expect dispatcher.hire(order, found) == expected
 }
 
-fn add_shifts(world: World, edit shifts: List<Shift>, trips: [Trip]) {
-  for trip in trips {
-    for at, day in trip.days {
-      shift = Shift {
-        porter: Int(trip.porter),
-        day: trip.first_day + at,
-        from: Int(day.from),
-        to: Int(day.to),
-      }
-
-      expect can_work_shift(world, shifts, shift)
-      shifts.push(shift)
-    }
+// Adds the trips to the shifts that are already worked, and checks that they fit around them.
+fn expect_to_fit(world: World, edit shifts: List<Shift>, trips: [Trip]) {
+  for shift in shifts_of(trips) {
+    expect can_work_shift(world, shifts, shift)
+    shifts.push(shift)
   }
 }
 
@@ -106,7 +99,7 @@ fn check_cold_relays(world: World, weights: [Int] = [20_000, 15_000, 5000]) {
       expect (found.relay is not none) == has_cold_relay(world, shifts, grams, hours)
       relay = found.relay else continue
       expect relay.room.units >= grams and relay.cold_hours(order) <= hours
-      add_shifts(world, edit shifts, dispatcher.book(order, relay))
+      expect_to_fit(world, edit shifts, dispatcher.book(order, relay))
       break
     }
   }
@@ -141,7 +134,7 @@ fn check_last_relays(
     found = dispatcher.find(order, need, pace)
     expect (found.relay is not none) == is_possible
     relay = found.relay else continue
-    add_shifts(world, edit shifts, dispatcher.book(order, relay))
+    expect_to_fit(world, edit shifts, dispatcher.book(order, relay))
   }
 }
 
