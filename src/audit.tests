@@ -44,7 +44,7 @@ fn broken_by_trips(change: fn(edit List<Trip>)) -> Rule? {
   broken_by((_, plan) => change(edit plan.loads[0].trips))
 }
 
-test "the plan as it stands is approved" {
+test "a plan that only just keeps every rule is approved" {
   expect broken_by((_, _) => {}) is none
 }
 
@@ -185,7 +185,7 @@ test "a chilled package can't stay behind if the box and every porter have room 
   expect broken == expected
 }
 
-test "nor if a spare box would hold it and last, and every porter has room for both" {
+test "a chilled package can't stay behind if a load has room for it and a spare box that lasts" {
   (count, empty_weight, holds, cold_hours, expected) = each<(Count, Kg, Kg, Count, Rule?)>(
     (1, 7, 1, 120, :spare_room),
     (0, 7, 1, 120, none),

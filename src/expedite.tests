@@ -39,7 +39,7 @@ test "urgent goods have first call, though the soon ones would gain more days" {
     == ["urgent 5", "routine 5", "soon 9"]
 }
 
-test "that holds where an urgent package can only go along with a soon one" {
+test "an urgent package has first call even if it can only go along with a soon one" {
   expect expedited([(9, "routine 8"), (8, "urgent 4, soon 4"), (9, "soon 9")])
     == ["soon 4, urgent 4", "routine 8", "soon 9"]
   expect expedited([(9, "routine 9"), (18, "urgent 4, soon 4, soon 9")])

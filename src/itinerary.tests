@@ -123,7 +123,9 @@ test "moved rests are the best of all the placings that give the room" (seed: u6
   check_moved_rests(World.of(seed))
 }
 
-test "they are in the first 500 random valleys" { check_moved_rests(World.of(u64(each(0..500)))) }
+test "moved rests are the best placing in the first 500 random valleys" {
+  check_moved_rests(World.of(u64(each(0..500))))
+}
 
 test "a porter who lives where nothing is sold takes food from home" {
   itinerary =

@@ -34,7 +34,7 @@ test "the example's calendar does what README.md says" with scenarios {
   })
 }
 
-test "so do the example's extras" with scenarios {
+test "the example's extras do what README.md says" with scenarios {
   with_tool(() => {
     result = run_command("-", input: spring.utf8_lossy() + extras.utf8_lossy())
     expect result.exit_code == 1
@@ -81,7 +81,7 @@ test "urgent and soon goods take the place of rice in an earlier load" with scen
   expect_case(each("oxygen-before-rice", "two-saline-for-one-rice"), 0)
 }
 
-test "they don't if the rice would overload the later porter" with scenarios {
+test "urgent goods don't trade with rice that would overload the later porter" with scenarios {
   expect_case("rice-too-heavy-to-trade", 0)
 }
 
@@ -89,7 +89,7 @@ test "a rest is moved so that a heavy package can go" with scenarios {
   expect_case(each("rest-moved-to-the-road-end", "rest-moved-with-the-load"), 0)
 }
 
-test "the weight limit counts such moves, and lighter goods travel without them" with scenarios {
+test "the weight limit counts moved rests, and lighter goods travel without them" with scenarios {
   expect_case("too-heavy-wherever-the-rest", 1)
 }
 
@@ -198,7 +198,7 @@ test "a mistake in the calendar names its line" with scenarios {
   })
 }
 
-test "so does one in the extras" with scenarios {
+test "a mistake in the extras names its line" with scenarios {
   with_tool(() => {
     expect run_command("-", input: case_text("extra-with-no-weight.txt")) == CommandResult {
       exit_code: 2,
@@ -221,7 +221,7 @@ test "an extra that's named like chilled goods is refused" with scenarios {
   )
 }
 
-test "one that's named like unchilled goods rides along" with scenarios {
+test "an extra that's named like unchilled goods rides along" with scenarios {
   expect_case("extra-named-like-unchilled-goods", 0)
 }
 

@@ -198,7 +198,9 @@ test "one name means one weight, or else the first line with that name is refuse
   }
 }
 
-test "so one name means one kind of box" (labels: Labels) {
+test "one name means one kind of box, or else the first line with that name is refused" (
+  labels: Labels,
+) {
   rows = List.filled_by(labels.size, at => {
     name = labels[at].written(hours => "4 kg, holds 3 kg, {hours} hours")
     "{name} | {at + 1} | 4 | 3 | {labels[at].size}"
@@ -252,7 +254,7 @@ test "a calendar names porters, stages and lodges that there are" {
     == `beds "0": expected a whole number from 1 to 1000000`
 }
 
-test "a row needs both of its days, in order" {
+test "a row of the calendar needs both of its days, in order" {
   expect calendar_complaint(away: "Ang | | 2") == "first day: this is missing"
   expect calendar_complaint(away: "Ang | 1 |") == "last day: this is missing"
   expect calendar_complaint(away: "Ang | 7 | 6") == `last day "6": that's before the first day`

@@ -68,7 +68,7 @@ test "no chilled goods give way to ones that are no more urgent, or that the por
   expect offer_chilled("soon 5", [(9, "Blue: routine 3")]) == ["Blue: soon 5"]
 }
 
-test "goods in the load's other boxes give way too, and an empty box stays behind" {
+test "chilled goods in any of a load's boxes give way, and an empty box stays behind" {
   expect offer_chilled("soon 5", [(11, "Flask: routine 3; Blue: urgent 2")])
     == ["Blue: urgent 2, soon 5"]
 }

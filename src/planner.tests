@@ -156,7 +156,7 @@ test "the loads are evened out again once the box is filled" {
   expect weights(with_soap(equals, "Drops | 4 | 1 | routine | yes", box_holds: "5")) == [17, 17]
 }
 
-test "room that appears in that way is used too, by the more urgent goods first" {
+test "room that appears once a box is topped up is used, by the more urgent goods first" {
   // The 9 kg of serum only fits once the drops have pushed some soap into the other load.
   chilled = "Drops | 4 | 1 | routine | yes; Serum | 1 | 9 | soon | yes"
   expect outcome(with_soap(equals, chilled, box_holds: "11"))
@@ -281,7 +281,7 @@ test "bringing goods forward moves no trip or box, strands nothing and delays no
   check_repacking(World.of(seed))
 }
 
-test "nor does it in the first 2,000 random orders" {
+test "bringing goods forward does no harm in the first 2,000 random orders" {
   check_repacking(World.of(u64(each(0..2000))))
 }
 
@@ -381,9 +381,11 @@ test "no chilled package stays behind for goods that come after it" (seed: u64) 
   check_turns(World.of(seed))
 }
 
-test "nor does one in the first 2,000 random orders" { check_turns(World.of(u64(each(0..2000)))) }
+test "no chilled package stays behind for later goods in the first 2,000 random orders" {
+  check_turns(World.of(u64(each(0..2000))))
+}
 
-test "nor does one with a calendar, and its reason says whether any relay was left" (seed: u64) {
+test "with a calendar, chilled packages keep their turn and get a true reason" (seed: u64) {
   check_turns(dated_world(seed))
 }
 
@@ -392,14 +394,14 @@ test "less urgent goods give up their room to chilled goods that have no other w
     == ["day 4: 10 Insulin, 5 Insulin", "day 14: 9 Soap", "5 Insulin: boxes_used_up"]
 }
 
-test "even if they're chilled too" {
+test "less urgent chilled goods give up their room to ones that have no other way to go" {
   // Two boxes with a package of blood in each weigh 22 kg.
   goods = "Blood | 2 | 7 | urgent | yes; Drops | 3 | 1 | routine | yes"
   expect outcome(valley_order(ang, goods, two_boxes))
     == ["day 4: 1 Blood, 1 Drops, 1 Blood", "2 Drops: boxes_used_up"]
 }
 
-test "packages that need a rest moved keep their turn too" (seed: u64) {
+test "chilled packages keep their turn in orders that need rests moved" (seed: u64) {
   check_turns(heavy_world(seed))
 }
 
@@ -487,17 +489,17 @@ test "a package that has no relay takes the room that trades have made" {
 const one_saline_over =
   "Oxygen | 2 | 9 | urgent | no; Saline | 3 | 7 | urgent | no; Rice | 1 | 3 | routine | no"
 
-test "less urgent goods give way to it" {
+test "less urgent goods give way to an unchilled package that has no relay" {
   expect outcome(last_trips(one_saline_over))
     == ["day 4: 3 Saline", "day 4: 2 Oxygen", "1 Rice: out_of_time"]
 }
 
-test "they then go with any porter who's left and can lift them" {
+test "loose goods that give way go with any porter who's left and can lift them" {
   expect outcome(last_trips(one_saline_over, porters: "Chhiri | Road | 9 | 4"))
     == ["day 4: 3 Saline", "day 4: 2 Oxygen", "day 4: 1 Rice"]
 }
 
-test "chilled and unchilled goods take their turn for that room" {
+test "chilled and unchilled goods take their turn for the room that trades have made" {
   (drops, rice, expected) =
     each(("routine", "soon", "1 Drops: out_of_time"), ("soon", "soon", "1 Rice: out_of_time"))
   goods = "Oxygen | 2 | 10 | urgent | no; Saline | 2 | 6 | urgent | no; Rice | 1 | 7 | {rice} | no; Drops | 1 | 3 | {drops} | yes"
@@ -582,7 +584,7 @@ test "a longer cold life never leaves a package behind that a shorter one sends"
   check_longer_lives(long_world(seed))
 }
 
-test "nor does it on the first 100 long trails" {
+test "a longer cold life never loses the package on the first 100 long trails" {
   set_time_limit(120s)
   check_longer_lives(long_world(u64(each(0..100))))
 }
@@ -612,11 +614,11 @@ test "less urgent goods never get fewer urgent or soon packages sent" (seed: u64
   }
 }
 
-test "nor do they in the first 1,000 orders whose trail shuts for good" {
+test "less urgent goods hold nothing back in the first 1,000 orders whose trail shuts" {
   check_nothing_held_back(closing_world(u64(each(0..1000))))
 }
 
-test "nor in the first 1,000 with few boxes and no calendar" {
+test "less urgent goods hold nothing back in the first 1,000 orders with few boxes" {
   seed = u64(each(0..1000))
   check_nothing_held_back(World.of(seed).with_few_boxes(seed))
 }

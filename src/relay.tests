@@ -109,9 +109,11 @@ test "a cold box gets a relay exactly if some chain of porters is quick enough" 
   check_cold_relays(World.of(seed))
 }
 
-test "that holds in the first 500 random valleys" { check_cold_relays(World.of(u64(each(0..500)))) }
+test "cold relays agree with the model in the first 500 random valleys" {
+  check_cold_relays(World.of(u64(each(0..500))))
+}
 
-test "it holds for a box that only goes if rests are moved" (seed: u64) {
+test "cold relays agree with the model for a box that needs rests moved" (seed: u64) {
   world = heavy_world(seed)
   check_cold_relays(world, world.wares.first_items(3).map(ware => ware.weight))
 }
@@ -145,11 +147,11 @@ test "a load gets a relay exactly if some chain of porters fits the calendar" (
   check_last_relays(dated_world(seed), pace)
 }
 
-test "that holds for the first 1,000 random calendars" {
+test "relays agree with the model for the first 1,000 random calendars" {
   check_last_relays(dated_world(u64(each(0..1000))), :thrifty)
 }
 
-test "it holds whichever day the last stage shuts for good" (seed: u64) {
+test "relays agree with the model whichever day the last stage shuts for good" (seed: u64) {
   for day in 5..45 {
     var world = dated_world(seed)
     world.calendar.push(Closure { closed: :stage(world.hospital), first: day, last: none })
@@ -174,7 +176,7 @@ test "a cold box gets a relay exactly if a quick enough one fits the calendar" (
   check_cold_relays(dated_world(seed))
 }
 
-test "so it does for the first 500 random calendars" {
+test "cold relays agree with the model for the first 500 random calendars" {
   check_cold_relays(dated_world(u64(each(0..500))))
 }
 

@@ -28,17 +28,19 @@ test "the printed plan keeps every rule" (seed: u64) { _ = replay(World.of(seed)
 // These run every time, however few seeds the test above is given.
 test "the first 2,000 random orders keep every rule" { _ = replay(World.of(u64(each(0..2000)))) }
 
-test "so does the plan for packages that only go if rests are moved" (seed: u64) {
+test "a plan for packages that need rests moved keeps every rule" (seed: u64) {
   _ = replay(heavy_world(seed))
 }
 
-test "the first 500 such orders keep every rule" { _ = replay(heavy_world(u64(each(0..500)))) }
+test "the first 500 orders that need rests moved keep every rule" {
+  _ = replay(heavy_world(u64(each(0..500))))
+}
 
-test "so does one where moved rests make a later load quick enough for a box" {
+test "a plan keeps every rule where moved rests make a later load quick enough for a box" {
   _ = replay(heavy_world(46_517))
 }
 
-test "so does a plan in which chilled goods compete for the boxes" (seed: u64) {
+test "a plan in which chilled goods compete for the boxes keeps every rule" (seed: u64) {
   _ = replay(World.of(seed).with_few_boxes(seed))
   _ = replay(World.of(seed).with_few_boxes(seed).with_calendar(seed))
 }
@@ -48,21 +50,21 @@ test "the first 1,000 orders with few boxes keep every rule" {
   _ = replay(World.of(seed).with_few_boxes(seed))
 }
 
-test "so does a plan around a calendar" (seed: u64) { _ = replay(dated_world(seed)) }
+test "a plan around a calendar keeps every rule" (seed: u64) { _ = replay(dated_world(seed)) }
 
 test "the first 1,000 orders with a calendar keep every rule" {
   _ = replay(dated_world(u64(each(0..1000))))
 }
 
-test "so do the first 1,000 whose trail shuts for good" {
+test "the first 1,000 orders whose trail shuts for good keep every rule" {
   _ = replay(closing_world(u64(each(0..1000))))
 }
 
-test "so do some in which trades make room for goods that the calendar left behind" {
+test "plans keep every rule where trades make room for goods that the calendar left behind" {
   _ = replay(dated_world(each(1320, 5897, 8340, 9436, 19_811)))
 }
 
-test "so does one with a calendar, and packages that only go if rests are moved" (seed: u64) {
+test "a plan with both a calendar and moved rests keeps every rule" (seed: u64) {
   _ = replay(heavy_world(seed).with_calendar(seed))
 }
 
@@ -96,7 +98,7 @@ test "extras take the first room there is, and change nothing else" (seed: u64) 
   for world in plain_worlds(seed) { replay_with_extras(world, seed) }
 }
 
-test "so they do in the first 200 orders of each kind" {
+test "extras take the first room there is in the first 200 orders of each kind" {
   seed = u64(each(0..200))
   for world in plain_worlds(seed) { replay_with_extras(world, seed) }
 }
