@@ -66,23 +66,19 @@
     packages first and then soon ones.
 
 ## Other rules
-- All goods are at the road end on the morning of day 1, and all porters are at home.
+README.md has the rules for writing an order, and the planner's limits.
+
 - The trail has no loops. Porters camp where there's no lodge, and a camp has room for everyone.
 - A load stays packed all the way, so it weighs no more than its weakest leg allows. The next porter
   takes it on a later day than it came, and the lodge keeper holds it in between.
-- Each trip starts on the first day that all of it fits, though the load may then wait with a lodge
-  keeper, while any box's cold life runs on. With a fridge, a box leaves later if that gets it in
-  cold.
 - Porters go home after each load. Days at home between trips aren't paid, apart from the rest day.
 - A porter rests early if that spares a rest in a camp, or one with the load. Where several placings
   serve equally well, each rest falls as late as it can.
 - Sparing a camp comes before sparing a rest with the load, with one exception: a porter who can't
   carry the load in one go may rest in a camp at the road end, rather than rest once more with it.
-- A rest under a roof comes before cold life. Nobody rests in a camp so that a box can go.
 - Rations come from home or from a lodge that sells food, and are paid for either way. A rest day
   anywhere else uses one. Other meals are covered by the wage or the lodge's price.
 - A porter needs no lodge bed in their own village.
-- An agreement can't lift a stage's `max kg`.
 - Pay per kilogram is on the load with its boxes, and is rounded up to 0.01 for each stage.
 - Urgent goods get porters first, then soon, then routine. Within each, chilled goods go first. So
   without a fridge, routine chilled goods can be left behind because urgent goods took the porters.
@@ -115,22 +111,12 @@
   goods that are left behind have that turn too. The loads are then evened out afresh.
 - A chilled package stays behind for the calendar, and not for want of a quick relay, if at its turn
   no relay was left that could lift it in a spare box, however slowly. The other reasons come first.
-- The search for a relay that's quick enough for a box, or that gets through before something shuts
-  for good, gives up after trying 2,000 legs. Any order with chilled goods or an `onward` row may
-  meet that limit, and no other can. Two porters with ample beds are enough on a long trail. The
-  reason given is then the same as if there were no relay. A box that waits in the fridge for a gap
-  in the calendar is then tried a whole cold life later, and twice as much later each time.
-- If the search gave up and a chilled package would stay behind, its boxes are tried as if they
-  lasted a day less, and so on down. It takes the relay of the longest life that has one.
-- Each load takes the box that holds the most. Long-lived boxes aren't kept back for later trips.
-- A cold box is used once. Bringing it back isn't planned.
+- Where the search for a relay gives up, the reason given is the same as if there were no relay. A
+  box that waits in the fridge for a gap in the calendar is then tried a whole cold life later, and
+  twice as much later each time. Shorter cold lives are tried a day less at a time, and the package
+  takes the relay of the longest one that has any.
 - Between equally good relays, the work goes to the porters who've had fewer days of it.
 - Loads whose shares of their room are within 2 points count as even. Any two that are further apart
   trade loose packages, in any numbers, until no trade would bring them closer. Boxes are never
   traded, and no load is emptied.
 - An extra that no load has room for doesn't hold up the lighter ones that are listed after it.
-- An order still needs goods if it has extras. An `[extras]` table with no rows is no mistake.
-- Names match whatever their case. Two rows of goods or of boxes may have the same name. If they
-  differ in weight, size or cold life, the plan says which it means, as in `Rice (20 kg)`. Extras
-  count as goods here, so one can add the weight to the name of a row in `[goods]`.
-- To catch slips, a weight is at most 10,000 kg, a price 10,000,000 and a count 1,000,000.

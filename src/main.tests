@@ -3,6 +3,8 @@ import tasks
 import server/scenarios { CommandResult, run_command, start_command }
 import ./valley { extras_text, valley_text }
 
+const readme: [u8] = embed "../README.md"
+const small: [u8] = embed "../examples/small.txt"
 const spring: [u8] = embed "../examples/spring.txt"
 const calendar: [u8] = embed "../examples/calendar.txt"
 const extras: [u8] = embed "../examples/extras.txt"
@@ -17,6 +19,19 @@ fn with_tool(scene: fn()) {
 
 fn rice_order() -> Text {
   valley_text("Ang | Road | 30 | 4", "Rice | 2 | 10 | routine | no")
+}
+
+fn as_shown_in_readme(text: Str) -> Text {
+  text.lines().map(line => if line.is_empty() { "\n" } else { "    {line}\n" }).join("")
+}
+
+test "the small order and its plan are just as README.md shows them" with scenarios {
+  with_tool(() => {
+    result = run_command("-", input: small.utf8_lossy())
+    expect result.exit_code == 0 and result.stdout.starts_with("SUMMARY")
+    expect readme.contains("\n\n{as_shown_in_readme(small.utf8_lossy())}\n")
+    expect readme.contains("\n\n{as_shown_in_readme(result.stdout)}\n")
+  })
 }
 
 test "the example gives the plan that's kept beside it" with scenarios {
