@@ -26,10 +26,9 @@ fn plan_goods(order: Order) -> Attempt {
   // 2. Move goods between them, and find places for what was left behind.
   improve_loads(order, edit attempt)
 
-  // 3. Rule 22: each load was chosen and packed with the less urgent goods in view, which can cost
-  //    a
-  // more urgent package its relay or its box. So if one stays behind, plan the order again without
-  // its least urgent goods.
+  // 3. If a more urgent package stays behind, plan the order again without its least urgent goods
+  //    (rule 22). Each load was chosen and packed with those in view, which can cost such a package
+  //    its relay or its box.
   least = order.least_urgency()
   left_behind = left_behind_before(order, attempt.draft, least)
   if left_behind.sum() == 0 { return attempt }
@@ -37,7 +36,7 @@ fn plan_goods(order: Order) -> Attempt {
   if left_behind <= left_behind_before(order, fewer.draft, least) { return attempt }
 
   // 4. That did better, so add those goods to it: first in its loads' spare room, and then by steps
-  // 1 and 2. A package only ever gives way to one that comes before it.
+  //    1 and 2. A package only ever gives way to one that comes before it.
   fewer.fill_loads(order)
   send_goods(order, edit fewer, least)
   improve_loads(order, edit fewer)
